@@ -1,0 +1,88 @@
+// The kinds of coin, handfuls of them, and which sums a handful can make.
+
+pub table Kind | cents: Int {
+  penny        | 1
+  nickel       | 5
+  dime         | 10
+  quarter      | 25
+  half         | 50
+}
+
+// A handful is only how many there are of each kind.
+pub data Coins { pennies: u8 = 0, nickels: u8 = 0, dimes: u8 = 0, quarters: u8 = 0, halves: u8 = 0 }
+
+pub fn Coins.of(self, kind: Kind) -> edit u8 {
+  match kind {
+    :penny => @pennies
+    :nickel => @nickels
+    :dime => @dimes
+    :quarter => @quarters
+    :half => @halves
+  }
+}
+
+pub fn Coins.size(self) -> Int { Int(@pennies) + @nickels + @dimes + @quarters + @halves }
+
+pub fn Coins.cents(self) -> Int {
+  Int(@pennies) + 5 * Int(@nickels) + 10 * Int(@dimes) + 25 * Int(@quarters) + 50 * Int(@halves)
+}
+
+// Each coin in turn, from the least valuable.
+pub fn Coins.kinds(self) -> List<Kind> { Kind.all.flat_map(kind => List.filled(@of(kind), kind)) }
+
+// What it means for `part` to be some of these coins, and to add up to exactly this amount.
+pub spec fn Coins.pays_with(self, part: Coins, amount: Int) -> Bool {
+  part.cents() == amount and every kind: Kind { part.of(kind) <= @of(kind) }
+}
+
+pub fn Coins.can_make(self, amount: Int) -> Bool {
+  claim result == any part: Coins { @pays_with(part, amount) }
+
+  @change_for(amount) is not none
+}
+
+// Taking the largest coin first isn't enough, since a quarter and three dimes can make 30. So this
+// tries every number of the two large coins.
+fn Coins.change_for(self, amount: Int) -> Coins? {
+  claim if result is some(part) { @pays_with(part, amount) }
+  claim if result is none {
+    every part: Coins { not @pays_with(part, amount) }
+  }
+
+  for halves in 0..=Int(@halves) {
+    invariant every part: Coins {
+      if @pays_with(part, amount) { part.halves >= halves }
+    }
+
+    for quarters in 0..=Int(@quarters) {
+      invariant every part: Coins {
+        if @pays_with(part, amount) and part.halves == halves { part.quarters >= quarters }
+      }
+
+      if @top_up(u8(halves), u8(quarters), amount) is some(change) { return change }
+    }
+  }
+
+  none
+}
+
+// Adds dimes, nickels and pennies to these large coins. Each of those is worth a whole number of
+// the next, so here it never hurts to take the largest first.
+fn Coins.top_up(self, halves: u8, quarters: u8, amount: Int) -> Coins? {
+  require halves <= @halves and quarters <= @quarters
+  claim if result is some(part) { @pays_with(part, amount) }
+  claim if result is none {
+    every part: Coins {
+      if @pays_with(part, amount) { part.halves != halves or part.quarters != quarters }
+    }
+  }
+
+  large = 50 * Int(halves) + 25 * Int(quarters)
+  if amount < large { return none }
+  rest = amount - large
+  dimes = min(rest / 10, Int(@dimes))
+  nickels = min((rest - 10 * dimes) / 5, Int(@nickels))
+  pennies = rest - 10 * dimes - 5 * nickels
+  if pennies > @pennies { return none }
+  Coins { pennies: u8(pennies), nickels: u8(nickels), dimes: u8(dimes), quarters, halves }
+}

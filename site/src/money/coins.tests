@@ -1,0 +1,24 @@
+test "a quarter doesn't get in the way of three dimes" {
+  coins = Coins { dimes: 3, quarters: 1 }
+  sums = List.filled_by(60, amount => amount).filter(amount => coins.can_make(amount))
+  expect sums == [0, 10, 20, 25, 30, 35, 45, 55]
+}
+
+test "an empty hand makes only nothing" {
+  expect Coins {}.can_make(0)
+  expect not Coins {}.can_make(1) and not Coins {}.can_make(-1)
+}
+
+type FewKinds = List<Kind> where it.size <= 12
+
+test "it agrees with a list of every sum that the coins make" (kinds: FewKinds) {
+  var coins = Coins {}, sums = Set.of([0])
+  for kind in kinds {
+    coins.of(kind) += 1
+    for sum in copy sums { _ = sums.add(sum + kind.cents) }
+  }
+
+  expect coins.size() == kinds.size and coins.cents() == kinds.sum(kind => kind.cents)
+  expect coins.kinds() == kinds.sorted_by(kind => kind.cents)
+  for amount in -1..=coins.cents() + 1 { expect coins.can_make(amount) == sums.has(amount) }
+}
