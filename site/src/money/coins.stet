@@ -27,6 +27,16 @@ pub fn Coins.cents(self) -> Int {
   Int(@pennies) + 5 * Int(@nickels) + 10 * Int(@dimes) + 25 * Int(@quarters) + 50 * Int(@halves)
 }
 
+pub fn Coins.plus(self, more: Coins) -> Coins {
+  Coins {
+    pennies: @pennies + more.pennies,
+    nickels: @nickels + more.nickels,
+    dimes: @dimes + more.dimes,
+    quarters: @quarters + more.quarters,
+    halves: @halves + more.halves,
+  }
+}
+
 // Each coin in turn, from the least valuable.
 pub fn Coins.kinds(self) -> List<Kind> { Kind.all.flat_map(kind => List.filled(@of(kind), kind)) }
 

@@ -1,0 +1,149 @@
+// Where all the money is. Each coin is inside the pig, on the counter beside the price, or in the
+// shop's jar. Other modules can only move coins by these methods, so the rules here hold whatever
+// the physics does.
+import ./coins { Coins, Kind }
+
+// These come to five dollars.
+pub const savings = Coins { pennies: 20, nickels: 10, dimes: 13, quarters: 8, halves: 2 }
+
+// A pig with fewer coins than this gets the shop's jar back as pocket money.
+const fewest_coins = 28
+
+// What the shop would like for a toy, in cents.
+pub type Asking = Int where 1 <= it <= 99
+
+// How the coins on the counter compare with the price, in cents. With `short`, the pig has coins
+// that make up the difference, and with `stuck` it doesn't.
+pub type Verdict = exact | short(Int) | stuck(Int) | over(Int)
+
+pub fn Verdict.is_spoiled(self) -> Bool { self is :stuck(_) | :over(_) }
+
+pub type Bank {
+  pub readonly inside: Coins,
+  pub readonly counter: Coins = Coins {},
+  pub readonly jar: Coins = Coins {},
+  pub readonly price: Int,
+}
+  // No coin is ever made, lost or changed for another, so the money always totals five dollars.
+  claim every kind: Kind {
+    @inside.of(kind) + @counter.of(kind) + @jar.of(kind) == savings.of(kind)
+  }
+  claim @inside.cents() + @counter.cents() + @jar.cents() == 500
+  // Nothing is free, and no mistake is final: the child's own coins can always make the price.
+  claim @price > 0 and @inside.plus(@counter).can_make(@price)
+
+pub fn Bank.new(asking: Asking) -> Bank {
+  claim result.inside == savings and result.inside.can_make(result.price)
+
+  Bank { inside: savings, price: fair_price(savings, asking) }
+}
+
+// The shop rounds its price up to the first sum that these coins can make.
+fn fair_price(coins: Coins, asking: Asking) -> Int {
+  require asking <= coins.cents()
+  claim result >= asking and coins.can_make(result)
+  claim every lower in asking..result { not coins.can_make(lower) }
+
+  for price in asking..coins.cents() {
+    if coins.can_make(price) { return price }
+  }
+
+  coins.cents()
+}
+
+pub fn Bank.verdict(self) -> Verdict {
+  spec owed = @price - @counter.cents()
+  spec can_finish = any more: Coins { @inside.pays_with(more, owed) }
+  claim match result {
+    :exact => owed == 0
+    :short(cents) => cents == owed > 0 and can_finish
+    :stuck(cents) => cents == owed > 0 and not can_finish
+    :over(cents) => cents == -owed > 0
+  }
+
+  // Nobody is left shaking a pig that can't pay, or told to give up on one that can.
+  claim result.is_spoiled() == not can_finish
+
+  missing = @price - @counter.cents()
+  if missing == 0 { return :exact }
+  if missing < 0 { return :over(-missing) }
+  if @inside.can_make(missing) { :short(missing) } else { :stuck(missing) }
+}
+
+// A coin slips out of the slot.
+pub fn Bank.let_out(edit self, kind: Kind) {
+  require @inside.of(kind) > 0
+  claim @counter.of(kind) == old @counter.of(kind) + 1
+  claim @counter.cents() == old @counter.cents() + kind.cents
+  claim @jar == old @jar and @price == old @price
+
+  @inside.of(kind) -= 1
+  @counter.of(kind) += 1
+}
+
+pub fn Bank.put_back(edit self, kind: Kind) {
+  require @counter.of(kind) > 0
+  claim @inside.of(kind) == old @inside.of(kind) + 1
+  claim @inside.cents() == old @inside.cents() + kind.cents
+  claim @jar == old @jar and @price == old @price
+
+  @counter.of(kind) -= 1
+  @inside.of(kind) += 1
+}
+
+// Pays with the coins on the counter, and sets the next price.
+pub fn Bank.buy(edit self, asking: Asking) {
+  require @counter.cents() == @price
+  claim @counter.size() == 0 and @price >= asking and @inside.can_make(@price)
+
+  // The shop takes the price and not a cent more, unless it hands everything back.
+  claim @inside == savings
+    or (@inside == old @inside and @jar.cents() == old @jar.cents() + old @price)
+
+  if @inside.size() < fewest_coins or @inside.cents() < asking {
+    self = Bank.new(asking)
+  } else {
+    self = Bank { inside: @inside, jar: @jar.plus(@counter), price: fair_price(@inside, asking) }
+  }
+}
+
+// ## Looking ahead
+
+// The verdict if a coin of this kind were the next one out, or none if the pig has no such coin.
+pub fn Bank.verdict_after(self, kind: Kind) -> Verdict? {
+  if @inside.of(kind) == 0 { return none }
+  var trial = copy self
+  trial.let_out(kind)
+  trial.verdict()
+}
+
+// The next coin to put back, for as long as the sum is spoiled.
+pub fn Bank.spare_coin(self) -> Kind? {
+  claim (result is not none) == @verdict().is_spoiled()
+  claim if result is some(kind) { @counter.of(kind) > 0 }
+
+  if not @verdict().is_spoiled() { return none }
+  var spare: Kind? = none, least_owed = Int.max_value()
+  for kind in Kind.all {
+    if @counter.of(kind) == 0 { continue }
+
+    // If no single coin mends the sum, this ends with the largest.
+    owed = @owed_without(kind)
+    if owed <= least_owed { (spare, least_owed) = (kind, owed) }
+  }
+
+  spare
+}
+
+// What would be left to find if this coin went back. A sum that's still spoiled is worse than any.
+fn Bank.owed_without(self, kind: Kind) -> Int {
+  require @counter.of(kind) > 0
+
+  var trial = copy self
+  trial.put_back(kind)
+  match trial.verdict() {
+    :exact => 0
+    :short(cents) => cents
+    :stuck(_) | :over(_) => Int.max_value()
+  }
+}

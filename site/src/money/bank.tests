@@ -1,0 +1,69 @@
+fn after_letting_out(asking: Asking, kinds: [Kind]) -> Bank {
+  var bank = Bank.new(asking)
+  for kind in kinds { bank.let_out(kind) }
+  bank
+}
+
+// Three purchases of six pennies each leave two in the pig.
+fn short_of_pennies(asking: Asking) -> Bank {
+  var bank = Bank.new(6)
+  for next in [6, 6, asking] {
+    for _ in 0..6 { bank.let_out(:penny) }
+    bank.buy(next)
+  }
+
+  bank
+}
+
+test "the counter is short, exact or over" {
+  expect after_letting_out(37, []).verdict() == :short(37)
+  expect after_letting_out(37, [:quarter, :dime]).verdict() == :short(2)
+  expect after_letting_out(37, [:quarter, :dime, :penny, :penny]).verdict() == :exact
+  expect after_letting_out(37, [:quarter, :dime, :nickel]).verdict() == :over(3)
+}
+
+test "one penny too many is stuck, though the pig has plenty of money" {
+  var bank = short_of_pennies(30)
+  expect bank.verdict_after(:penny) == :stuck(29)
+  expect bank.verdict_after(:quarter) == :short(5)
+  bank.let_out(:penny)
+  expect bank.verdict() == :stuck(29)
+  expect bank.spare_coin() == :penny
+}
+
+test "a price that needs more pennies than the pig has is rounded up" {
+  expect short_of_pennies(32).price == 32
+  expect short_of_pennies(33).price == 35
+}
+
+test "the spare coin is the one that leaves least to find" {
+  expect after_letting_out(30, [:quarter, :dime, :nickel]).spare_coin() == :dime
+  expect after_letting_out(32, [:quarter, :dime]).spare_coin() == :dime
+  expect after_letting_out(4, [:quarter, :dime, :penny]).spare_coin() == :quarter
+  expect after_letting_out(35, [:quarter, :dime]).spare_coin() is none
+}
+
+test "the shop keeps what it's paid until the pig runs low" {
+  var bank = short_of_pennies(20)
+  expect bank.jar == Coins { pennies: 18 }
+  for _ in 0..4 { bank.let_out(:nickel) }
+  bank.buy(30)
+  expect bank.jar == Coins { pennies: 18, nickels: 4 }
+  for _ in 0..3 { bank.let_out(:dime) }
+  bank.buy(25)
+  expect bank.inside.size() == 28
+  bank.let_out(:quarter)
+  bank.buy(30)
+  expect bank.jar == Coins {} and bank.inside == savings
+}
+
+test "putting back the spare coins mends any spill" (asking: Asking, spill: List<Kind>) {
+  var bank = Bank.new(asking)
+  for kind in spill {
+    if bank.inside.of(kind) > 0 { bank.let_out(kind) }
+  }
+
+  while bank.spare_coin() is some(kind) { bank.put_back(kind) }
+  expect bank.inside.can_make(bank.price - bank.counter.cents())
+  expect bank.inside.plus(bank.counter) == savings
+}
