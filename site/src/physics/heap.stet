@@ -1,0 +1,108 @@
+// The coins inside the pig. They're moved in the pig's own frame, where the wall stands still, and
+// tipping or shaking is felt as a change in gravity.
+import random { Rng }
+import shading { Vec2, clamp, vec2 }
+import ../money/coins { Coins, Kind }
+import ./belly
+import ./contacts { Contact, Solver }
+import ./rod { Rod }
+
+// This is much less than the Earth's, so that the eye can follow a coin.
+pub const gravity: F32 = 1300
+
+// Steps must be no longer than this. At the top speed, a coin then moves about one contact margin.
+pub const longest_step: F32 = 1.0 / 240
+const top_speed: F32 = 560
+const top_spin: F32 = 32
+
+// A coin's width and thickness. They're thicker than real ones, to be seen and told apart.
+pub table size_of(kind: Kind) -> Vec2 {
+  :penny   => vec2(19, 4.8)
+  :nickel  => vec2(22, 5.6)
+  :dime    => vec2(17.5, 4.4)
+  :quarter => vec2(26, 5.2)
+  :half    => vec2(32, 5.8)
+}
+
+pub data Coin { kind: Kind, rod: Rod }
+
+pub fn Coin.new(kind: Kind, at: Vec2, angle: F32) -> Coin {
+  Coin { kind, rod: Rod.loose(at, angle, size_of(kind).x, size_of(kind).y) }
+}
+
+// How the pig's motion feels from inside. `pull` is gravity less the pig's own acceleration, `spin`
+// is how fast it's turning, and `twist` is how fast that changes.
+pub data Jolt { pull: Vec2 = vec2(0, gravity), spin: F32 = 0, twist: F32 = 0 }
+
+// `clatter` is the speed of the hardest knock in the last step.
+pub type Heap {
+  pub readonly coins: List<Coin> = [],
+  pub readonly clatter: F32 = 0,
+  solver: Solver = Solver(),
+}
+
+// The coins start in loose rows in midair, from the bottom of the belly up.
+pub fn Heap.scattered(coins: Coins, edit rng: Rng) -> Heap {
+  var kinds = coins.kinds(), heap = Heap {}
+  rng.shuffle(edit kinds)
+  var y = belly.radii.y - 9, x = -row_reach(y)
+  for kind in kinds {
+    width = size_of(kind).x + 2
+    if x + width > row_reach(y) {
+      y -= 8.2
+      x = -row_reach(y)
+    }
+
+    heap.coins.push(Coin.new(kind, vec2(x + width / 2, y), F32(rng.float() - 0.5) * 0.2))
+    x += width
+  }
+
+  heap
+}
+
+fn row_reach(y: F32) -> F32 {
+  belly.radii.x * max(1 - ((y.abs() + 4) / belly.radii.y).powi(2), 0).sqrt()
+}
+
+// Posts a coin in through the slot, this far from its middle. It leans a little, or it could land
+// balanced on its edge.
+pub fn Heap.post(edit self, kind: Kind, offset: F32) {
+  var coin = Coin.new(kind, belly.slot + vec2(offset, 0), F32(87).to_radians())
+  coin.rod.velocity = vec2(0, 260)
+  @coins.push(coin)
+}
+
+// Moves every coin, and returns those that have left by the slot.
+pub fn Heap.step(edit self, jolt: Jolt, blade: Rod?, seconds: F32) -> List<Coin> {
+  var rods: List<Rod> = [belly.lip(-1), belly.lip(1), far_away, blade else far_away]
+  fixed = rods.size
+  for coin in @coins { rods.push(jolted(coin.rod, jolt, seconds)) }
+
+  var found = List<Contact>()
+  for index in fixed..rods.size {
+    belly.add_wall_contacts(edit found, rods, index, 2)
+    for other in 0..index { contacts.add_between(edit found, rods, index, other) }
+  }
+
+  @clatter = @solver.solve(edit rods, found, seconds)
+  for index, edit coin in @coins {
+    coin.rod = rods[fixed + index]
+    coin.rod.move(seconds)
+  }
+
+  escaped = @coins.filter(coin => belly.is_out(coin.rod))
+  @coins.retain(coin => not belly.is_out(coin.rod))
+  escaped
+}
+
+// A rod that touches nothing. It stands for the wall, and for the knife when that isn't in.
+const far_away = Rod { at: vec2(0, 999), axis: vec2(1, 0), reach: 0, radius: 1 }
+
+fn jolted(take rod: Rod, jolt: Jolt, seconds: F32) -> Rod {
+  outward = rod.at * jolt.spin.powi(2)
+  sideways = rod.at.perpendicular() * jolt.twist + rod.velocity.perpendicular() * (2 * jolt.spin)
+  rod.velocity += (jolt.pull + outward - sideways) * seconds
+  rod.velocity *= top_speed / max(rod.velocity.length(), top_speed)
+  rod.spin = clamp((rod.spin - jolt.twist * seconds) * (1 - seconds), -top_spin, top_spin)
+  rod
+}

@@ -1,0 +1,63 @@
+import shading { direction }
+import ../money/bank
+
+fn full_heap(seed: Int) -> Heap {
+  var rng = random.new(seed)
+  Heap.scattered(bank.savings, edit rng)
+}
+
+// Runs for some seconds with the pull that `pull_at` gives for each moment, and counts the escapes.
+fn run(edit heap: Heap, seconds: Int, pull_at: fn(F32) -> Vec2) -> Int {
+  var escapes = 0
+  for tick in 0..seconds * 240 {
+    jolt = Jolt { pull: pull_at(F32(tick) * longest_step) }
+    for coin in heap.step(jolt, none, longest_step) {
+      expect coin.rod.at.x.abs() < 16 and coin.rod.at.y > belly.slot.y - 22
+      escapes += 1
+    }
+  }
+
+  escapes
+}
+
+fn is_within_wall(coin: Coin) -> Bool {
+  belly.is_in_slot(coin.rod)
+    or [F32(-1), 1].all(side => belly.ellipse_distance(coin.rod.end(side), belly.radii) < 1)
+}
+
+fn lone_coin(kind: Kind, degrees: F32) -> Heap {
+  Heap { coins: [Coin.new(kind, vec2(0, -35), degrees.to_radians())] }
+}
+
+const upside_down = vec2(0, -gravity)
+
+test "the coins come to rest in the bottom of a pig that stands still" {
+  var heap = full_heap(1)
+  expect heap.coins.all(is_within_wall)
+  expect run(edit heap, 3, _ => vec2(0, gravity)) == 0
+  for coin in heap.coins {
+    expect is_within_wall(coin) and coin.rod.at.y > -25 and coin.rod.velocity.length() < 5
+    expect heap.coins.all(other => other == coin or other.rod.distance_to(coin.rod.at) > 1.5)
+  }
+}
+
+test "a coin slips out end first, but lies across the slot if it arrives flat" {
+  for kind in Kind.all {
+    var end_first = lone_coin(kind, 85), flat = lone_coin(kind, 5)
+    expect run(edit end_first, 1, _ => upside_down) == 1 and end_first.coins.is_empty()
+    expect run(edit flat, 1, _ => upside_down) == 0
+  }
+}
+
+test "a coin that's posted falls to the bottom" {
+  var heap = Heap {}
+  heap.post(:half, 0)
+  expect run(edit heap, 2, _ => vec2(0, gravity)) == 0
+  expect heap.coins[0].rod.at.y > 45
+}
+
+test "however it's shaken, coins only leave by the slot" (seed: u8) {
+  var heap = full_heap(seed)
+  escapes = run(edit heap, 2, time => upside_down + direction(time * (9 + F32(seed % 16))) * 9000)
+  expect heap.coins.size + escapes == 53 and heap.coins.all(is_within_wall)
+}
