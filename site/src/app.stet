@@ -3,7 +3,7 @@ import browser
 import gpu
 import graphics
 import ./art/scene
-import ./layout { Layout }
+import ./game { Game, step_seconds }
 
 var has_gpu: Bool? = none
 
@@ -20,12 +20,26 @@ task find_gpu {
   }
 }
 
+// The game is all on the CPU, so it goes on from where it was if the GPU is lost and found.
 fn play(canvas: HTMLCanvasElement) {
+  var game = Game.new(Random.below(1_000_000))
+  var last_frame = await Window.next_frame(), unspent: F32 = step_seconds / 2
   loop {
     now = await Window.next_frame()
+    seconds = F32(now - last_frame) / 1000
+    last_frame = now
     if @has_gpu != true { continue }
     graphics.resize_to_display(canvas)
-    scene.draw(canvas, Layout.new(F32(canvas.width) / F32(max(canvas.height, 1))), F32(now / 1000))
+    game.resize(F32(canvas.width) / F32(max(canvas.height, 1)))
+
+    // Steps are all the same length. A hidden tab gets no frames, so the gap is limited.
+    unspent += min(seconds, 0.07)
+    while unspent >= step_seconds {
+      game.step()
+      unspent -= step_seconds
+    }
+
+    scene.draw(canvas, game)
   }
 }
 

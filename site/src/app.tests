@@ -1,5 +1,6 @@
 import shading { Vec2, vec2 }
 import test_tabs { BrowserTab, TestColor, css, open_blank_tab, open_tab, wait }
+import ./layout { Layout }
 
 with test_tabs
 
@@ -45,4 +46,33 @@ test "a browser with no GPU is told so" {
   tab = open_tab("/")
   wait(100ms)
   expect tab.is_visible("This page needs WebGPU.")
+}
+
+fn is_china(color: TestColor) -> Bool { color.r > 200 and color.r > color.g + 20 and color.b > 130 }
+
+fn is_copper(color: TestColor) -> Bool {
+  color.r > 150 and color.r > color.g + 60 and color.g > color.b + 25
+}
+
+fn is_gold(color: TestColor) -> Bool {
+  color.g > 140 and color.r > color.g and color.g > color.b + 70
+}
+
+fn is_blue(color: TestColor) -> Bool { color.b > 150 and color.b > color.r + 60 }
+
+// The colors at some evenly spaced places from one point to another.
+fn colors_along(tab: BrowserTab, from: Vec2, to: Vec2, count: Size) -> List<TestColor> {
+  List.filled_by(count, k => color_at(tab, from.mix(to, F32(k) / F32(count - 1))))
+}
+
+test "the pig stands on the counter, with coins of several metals in the bottom of its belly" {
+  tab = open_game()
+  wait(1s)
+  look(tab)
+  expect is_china(color_at(tab, vec2(105, -82))) and is_china(color_at(tab, vec2(-46, -14)))
+  heap = colors_along(tab, vec2(-30, -75), vec2(-20, -35), 16)
+    + colors_along(tab, vec2(30, -75), vec2(10, -35), 16)
+  expect heap.any(is_copper) and heap.any(is_gold) and heap.any(is_blue)
+  above = colors_along(tab, vec2(-10, -125), vec2(30, -125), 5)
+  expect above.all(color => color.r < 130 and not is_wall(color))
 }

@@ -9,7 +9,7 @@ const pale_wood = srgb(0xd9a066)
 const dark_wood = srgb(0xb0733f)
 const counter_paint = srgb(0x5c2434)
 const cream = srgb(0xfff0d4)
-const sunlight = rgb(1.9, 0.95, 0.25)
+const sunlight = rgb(2.6, 1.25, 0.2)
 
 pub const party_colors: [Rgb; 4] = [srgb(0xf2685c), srgb(0xffc94d), srgb(0x7fd1b9), srgb(0xfde9d9)]
 
@@ -25,7 +25,7 @@ pub fn color_at(at: Vec2, layout: Layout, time: F32, blur: F32) -> Rgb {
 
   from_middle = (layout.to_window(at) - vec2(0.45, 0.55)).length_squared()
   sun = sunlight * sunshine(at, layout, time)
-  paint.color.rgb() * (sun + 1.05 - from_middle * 0.95) + sun * 0.085
+  paint.color.rgb() * (sun + 1.05 - from_middle * 0.95) + sun * 0.1
 }
 
 fn add_wallpaper(edit paint: Paint, at: Vec2, foot: F32) {

@@ -1,15 +1,57 @@
 // Draws a frame, from the back of the shop to the front.
 import browser
-import graphics { Frame }
-import shading { black }
-import ../layout { Layout }
+import gpu { Buffer }
+import graphics { Frame, RenderPass }
+import shading { black, transparent, vec2 }
+import ../game { Game }
+import ./coin_art { Sprite }
+import ./pig_art
 import ./room
 
-pub fn draw(canvas: HTMLCanvasElement, layout: Layout, time: F32) {
-  frame = Frame.new(canvas)
+pub fn draw(canvas: HTMLCanvasElement, game: Game) {
+  var frame = Frame.new(canvas)
+  (layout, time) = (game.layout, F32(game.time))
   blur = layout.view.size.y / F32(frame.height)
+  pig = pig_art.Look { pose: game.pose, gaze: vec2(1, 0), squint: 0 }
+
+  // The room is drawn first by itself, so that it can be seen through the pig.
+  backdrop = frame.render_to_texture(frame.width, frame.height, transparent, (edit pass) => {
+    pass.camera = layout.view
+    pass.fill(pixel => {
+      at = pixel.position_2d()
+      room.color_at(at, layout, time, blur) * (1 - pig.shadow_at(at))
+    })
+  })
+
   frame.render_to_screen(black, (edit pass) => {
     pass.camera = layout.view
-    pass.fill(pixel => room.color_at(pixel.position_2d(), layout, time, blur))
+    pass.fill(pixel => pixel.sample(backdrop, pixel.uv).rgb())
+    pigs = Buffer.of([pig])
+    pass.draw_quads(
+      pigs,
+      :premultiplied,
+      look => look.quad(),
+      (pixel, look) => look.back_at(pixel.position_2d(), backdrop, layout, blur),
+    )
+    draw_coins(
+      edit pass,
+      game.heap.coins.map(coin => Sprite.new(coin.kind, game.pose.carrying(coin.pose()))),
+      blur,
+    )
+    pass.draw_quads(
+      pigs,
+      :premultiplied,
+      look => look.quad(),
+      (pixel, look) => look.front_at(pixel.position_2d(), blur),
+    )
   })
+}
+
+fn draw_coins(edit pass: RenderPass, coins: [Sprite], blur: F32) {
+  pass.draw_quads(
+    Buffer.of(coins),
+    :premultiplied,
+    coin => coin.quad(),
+    (pixel, coin) => coin.color_at(pixel.position_2d(), blur),
+  )
 }

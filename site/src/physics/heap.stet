@@ -3,6 +3,7 @@
 import random { Rng }
 import shading { Vec2, clamp, vec2 }
 import ../money/coins { Coins, Kind }
+import ../pose { Pose }
 import ./belly
 import ./contacts { Contact, Solver }
 import ./rod { Rod }
@@ -29,6 +30,8 @@ pub data Coin { kind: Kind, rod: Rod }
 pub fn Coin.new(kind: Kind, at: Vec2, angle: F32) -> Coin {
   Coin { kind, rod: Rod.loose(at, angle, size_of(kind).x, size_of(kind).y) }
 }
+
+pub fn Coin.pose(self) -> Pose { Pose { at: @rod.at, angle: @rod.axis.y.atan2(@rod.axis.x) } }
 
 // How the pig's motion feels from inside. `pull` is gravity less the pig's own acceleration, `spin`
 // is how fast it's turning, and `twist` is how fast that changes.
