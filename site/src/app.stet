@@ -1,51 +1,59 @@
-// The page: a canvas that the GPU draws on.
+// The page: a canvas that hears the pointer and the keys.
 import browser
-import gpu
-import graphics
-import ./art/scene
-import ./game { Game, step_seconds }
+import shading { Vec2, vec2 }
+import ./session { send }
 
-var has_gpu: Bool? = none
+// Only the first finger down counts, so that a second can't jerk the pig.
+var finger: Int? = none
 
-// A browser may take its GPU away, as after a long sleep, and then have none for a while.
-task find_gpu {
-  loop {
-    @has_gpu = await gpu.start()
-    if @has_gpu == true {
-      await gpu.lost()
-      @has_gpu = none
-    }
+fn place_of(event: PointerEvent) -> Vec2 {
+  uv = vec2(F32(event.x / max(event.width, 1.0)), F32(event.y / max(event.height, 1.0)))
+  session.stage.from_window(uv)
+}
 
-    await sleep(2s)
+fn press(event: PointerEvent) {
+  if @finger is not none or event.button != 0 { return }
+  @finger = event.id
+  send(:press(place_of(event)))
+}
+
+fn lift(event: PointerEvent) {
+  if @finger != event.id { return }
+  @finger = none
+  send(:let_go)
+}
+
+fn hold_key(event: KeyEvent, is_down: Bool) {
+  if event.repeat or (is_down and (event.alt or event.ctrl or event.meta)) { return }
+  match event.key {
+    "ArrowLeft" => send(:steer(if is_down { -1 } else { 0 }))
+    "ArrowRight" => send(:steer(if is_down { 1 } else { 0 }))
+    "ArrowUp" => send(:rattle(is_down))
+    "ArrowDown" => if is_down { send(:let_go) }
+    else => return
   }
 }
 
-// The game is all on the CPU, so it goes on from where it was if the GPU is lost and found.
-fn play(canvas: HTMLCanvasElement) {
-  var game = Game.new(Random.below(1_000_000))
-  var last_frame = await Window.next_frame(), unspent: F32 = step_seconds / 2
+// A key or a button that's let go in another window is never reported.
+task let_go_on_blur {
   loop {
-    now = await Window.next_frame()
-    seconds = F32(now - last_frame) / 1000
-    last_frame = now
-    if @has_gpu != true { continue }
-    graphics.resize_to_display(canvas)
-    game.resize(F32(canvas.width) / F32(max(canvas.height, 1)))
-
-    // Steps are all the same length. A hidden tab gets no frames, so the gap is limited.
-    unspent += min(seconds, 0.07)
-    while unspent >= step_seconds {
-      game.step()
-      unspent -= step_seconds
-    }
-
-    scene.draw(canvas, game)
+    await Window.wait_for(["blur"])
+    @finger = none
+    send(:let_go)
   }
 }
 
 view Page() {
-  <main>
-    <canvas role="img" aria-label="A toy shop's counter" on.mount={await play(element)}></canvas>
-    if @has_gpu == false { <p>"This page needs WebGPU."</p> }
+  <main on.keydown={hold_key(event, true)} on.keyup={hold_key(event, false)}>
+    <canvas
+      role="img"
+      aria-label="A see-through china pig full of coins. Drag sideways or use the left and right arrows to tip it. Drag up and down or hold the up arrow to shake it."
+      on.mount={await session.play(element)}
+      on.pointerdown={press(event)}
+      on.pointermove={if @finger == event.id { send(:drag(place_of(event))) }}
+      on.pointerup={lift(event)}
+      on.pointercancel={lift(event)}
+    ></canvas>
+    if session.has_gpu == false { <p>"This page needs WebGPU."</p> }
   </main>
 }

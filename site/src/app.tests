@@ -30,11 +30,17 @@ fn color_at(tab: BrowserTab, at: Vec2) -> TestColor {
   tab.color_at(css("canvas"), F64(pixel.x), F64(pixel.y))
 }
 
+fn point_at(tab: BrowserTab, at: Vec2) {
+  pixel = stage.to_window(at) * window
+  tab.point_at(css("canvas"), F64(pixel.x), F64(pixel.y))
+}
+
 fn is_wall(color: TestColor) -> Bool { color.b > color.r + 20 and color.g > color.r + 20 }
 
 fn is_wood(color: TestColor) -> Bool { color.r > color.g + 25 and color.g > color.b + 25 }
 
 test "the shop has a wall, a shelf and a counter" {
+  set_time_limit(3m)
   tab = open_game()
   look(tab)
   expect is_wall(color_at(tab, vec2(-150, -100)))
@@ -66,6 +72,7 @@ fn colors_along(tab: BrowserTab, from: Vec2, to: Vec2, count: Size) -> List<Test
 }
 
 test "the pig stands on the counter, with coins of several metals in the bottom of its belly" {
+  set_time_limit(3m)
   tab = open_game()
   wait(1s)
   look(tab)
@@ -75,4 +82,23 @@ test "the pig stands on the counter, with coins of several metals in the bottom 
   expect heap.any(is_copper) and heap.any(is_gold) and heap.any(is_blue)
   above = colors_along(tab, vec2(-10, -125), vec2(30, -125), 5)
   expect above.all(color => color.r < 130 and not is_wall(color))
+}
+
+test "a drag lifts the pig and tips it onto its snout, and letting go stands it up" {
+  set_time_limit(3m)
+  tab = open_game()
+  point_at(tab, vec2(0, -84))
+  tab.pointer_down()
+  point_at(tab, vec2(66, -84))
+  wait(1500ms)
+  look(tab)
+  expect is_china(color_at(tab, vec2(9, -45))) and is_wood(color_at(tab, vec2(-46, -14)))
+
+  // The coins have slid toward the snout, and left the end by the tail empty.
+  expect colors_along(tab, vec2(0, -130), vec2(20, -90), 16).any(is_copper)
+  expect not colors_along(tab, vec2(0, -210), vec2(20, -175), 8).any(is_copper)
+  tab.pointer_up()
+  wait(1500ms)
+  look(tab)
+  expect is_china(color_at(tab, vec2(-46, -14)))
 }

@@ -1,17 +1,24 @@
 // One game: the money, the pig that holds it, and what moves them.
 import random { Rng }
-import shading { vec2 }
+import shading { Vec2 }
+import ./hand { Hand }
 import ./layout { Layout }
 import ./money/bank { Bank }
-import ./physics/heap { Heap, Jolt }
-import ./pose { Pose }
+import ./physics/heap { Heap }
+import ./pig { Pig }
+
+pub const step_seconds = heap.longest_step
+
+// Everything that a player can do. Places are in the world's units.
+pub type Input = press(Vec2) | drag(Vec2) | let_go | steer(F32) | rattle(Bool)
 
 pub type Game {
   pub readonly bank: Bank,
   pub readonly heap: Heap,
-  pub readonly pose: Pose = Pose { at: vec2(0, -84) },
+  pub readonly pig: Pig = Pig(),
   pub readonly layout: Layout = Layout.new(1.6),
   pub readonly time: F64 = 0.0,
+  hand: Hand = Hand(),
   rng: Rng,
 }
 
@@ -24,9 +31,19 @@ pub fn Game.new(seed: Int) -> Game {
 // `aspect` is the window's width over its height.
 pub fn Game.resize(edit self, aspect: F32) { @layout = Layout.new(aspect) }
 
-pub const step_seconds = heap.longest_step
+pub fn Game.handle(edit self, input: Input) {
+  match input {
+    :press(at) => if @pig.is_under(at) { @hand.grab(at, @pig.pose.angle) }
+    :drag(at) => @hand.drag(at)
+    :let_go => @hand.let_go()
+    :steer(way) => @hand.steer(way)
+    :rattle(is_on) => @hand.rattle(is_on)
+  }
+}
 
 pub fn Game.step(edit self) {
   @time += step_seconds
-  _ = @heap.step(Jolt {}, none, step_seconds)
+  @hand.step(@pig.pose.angle, step_seconds)
+  @pig.step(@hand.hold(F32(@time)), step_seconds)
+  for coin in @heap.step(@pig.jolt, none, step_seconds) { @bank.let_out(coin.kind) }
 }

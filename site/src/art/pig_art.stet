@@ -25,7 +25,7 @@ pub fn Look.quad(self) -> Quad {
 }
 
 // The far side of the belly, which bends the room behind it as a lens would.
-pub fn Look.back_at(self, world: Vec2, room: Texture, layout: Layout, blur: F32) -> Rgba? {
+pub fn Look.back_at(self, world: Vec2, room: Texture, layout: Layout) -> Rgba? {
   at = @pose.to_local(world)
   hollow = belly.ellipse_distance(at, belly.radii)
   if hollow > 5 { return none }

@@ -12,7 +12,7 @@ pub fn draw(canvas: HTMLCanvasElement, game: Game) {
   var frame = Frame.new(canvas)
   (layout, time) = (game.layout, F32(game.time))
   blur = layout.view.size.y / F32(frame.height)
-  pig = pig_art.Look { pose: game.pose, gaze: vec2(1, 0), squint: 0 }
+  pig = pig_art.Look { pose: game.pig.pose, gaze: vec2(1, 0), squint: 0 }
 
   // The room is drawn first by itself, so that it can be seen through the pig.
   backdrop = frame.render_to_texture(frame.width, frame.height, transparent, (edit pass) => {
@@ -31,11 +31,11 @@ pub fn draw(canvas: HTMLCanvasElement, game: Game) {
       pigs,
       :premultiplied,
       look => look.quad(),
-      (pixel, look) => look.back_at(pixel.position_2d(), backdrop, layout, blur),
+      (pixel, look) => look.back_at(pixel.position_2d(), backdrop, layout),
     )
     draw_coins(
       edit pass,
-      game.heap.coins.map(coin => Sprite.new(coin.kind, game.pose.carrying(coin.pose()))),
+      game.heap.coins.map(coin => Sprite.new(coin.kind, game.pig.pose.carrying(coin.pose()))),
       blur,
     )
     pass.draw_quads(

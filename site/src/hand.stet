@@ -1,0 +1,47 @@
+// Turns a drag, or the keys, into a hold on the pig.
+import shading { Vec2, clamp, sin, vec2 }
+import ./pig { Hold }
+
+// A sideways drag rolls the pig as if it were a ball of this radius, wherever it was grabbed.
+pub const rolling_radius: F32 = 42
+
+// The keys tip it this many radians a second.
+const key_speed: F32 = 2.2
+
+type Grip = empty | dragging(from: Vec2, to: Vec2, first_tilt: F32) | keyed(tilt: F32)
+
+// `steering` is -1, 0 or 1, for the arrow key that's down.
+pub type Hand { grip: Grip = :empty, steering: F32 = 0, is_rattling: Bool = false }
+
+pub fn Hand.new() -> Hand { Hand {} }
+
+pub fn Hand.grab(edit self, at: Vec2, tilt: F32) { @grip = :dragging(at, at, tilt) }
+
+pub fn Hand.drag(edit self, at: Vec2) {
+  if @grip is :dragging(from, _, tilt) { @grip = :dragging(from, at, tilt) }
+}
+
+pub fn Hand.steer(edit self, way: F32) { @steering = way }
+
+pub fn Hand.rattle(edit self, is_on: Bool) { @is_rattling = is_on }
+
+pub fn Hand.let_go(edit self) { self = Hand {} }
+
+// A pig that's picked up by the keys stays as it's left, until it's let go.
+pub fn Hand.step(edit self, pig_tilt: F32, seconds: F32) {
+  if @grip is :empty and (@steering != 0 or @is_rattling) { @grip = :keyed(pig_tilt) }
+  if @grip is :keyed(tilt) { @grip = :keyed(tilt + @steering * key_speed * seconds) }
+}
+
+pub fn Hand.hold(self, time: F32) -> Hold? {
+  rattle = if @is_rattling { vec2(sin(time * 15) * 9, sin(time * 24) * 15) } else { Vec2.zero() }
+  match @grip {
+    :empty => none
+    :keyed(tilt) => Hold { tilt, shift: rattle }
+    :dragging(from, to, first_tilt) => {
+      moved = to - from
+      shift = vec2(clamp(moved.x * 0.16, -30, 30), clamp(moved.y * 0.7, -55, 55))
+      Hold { tilt: first_tilt + moved.x / rolling_radius, shift: shift + rattle }
+    }
+  }
+}
