@@ -4,17 +4,20 @@ import shading { Vec2 }
 import ./hand { Hand }
 import ./layout { Layout }
 import ./money/bank { Bank }
-import ./physics/heap { Heap }
+import ./physics/heap { Coin, Heap }
 import ./pig { Pig }
+import ./spill { Spill }
+import ./money/coins { Kind }
 
 pub const step_seconds = heap.longest_step
 
 // Everything that a player can do. Places are in the world's units.
-pub type Input = press(Vec2) | drag(Vec2) | let_go | steer(F32) | rattle(Bool)
+pub type Input = press(Vec2) | drag(Vec2) | let_go | steer(F32) | rattle(Bool) | put_back(Kind)
 
 pub type Game {
   pub readonly bank: Bank,
   pub readonly heap: Heap,
+  pub readonly spill: Spill = Spill(),
   pub readonly pig: Pig = Pig(),
   pub readonly layout: Layout = Layout.new(1.6),
   pub readonly time: F64 = 0.0,
@@ -38,12 +41,29 @@ pub fn Game.handle(edit self, input: Input) {
     :let_go => @hand.let_go()
     :steer(way) => @hand.steer(way)
     :rattle(is_on) => @hand.rattle(is_on)
+    :put_back(kind) => @put_back(kind)
   }
+}
+
+fn Game.put_back(edit self, kind: Kind) {
+  if @bank.counter.of(kind) == 0 { return }
+  @bank.put_back(kind)
+  @spill.put_back(kind)
 }
 
 pub fn Game.step(edit self) {
   @time += step_seconds
   @hand.step(@pig.pose.angle, step_seconds)
-  @pig.step(@hand.hold(F32(@time)), step_seconds)
-  for coin in @heap.step(@pig.jolt, none, step_seconds) { @bank.let_out(coin.kind) }
+
+  // The pig stands up to take the coins that are coming back to it.
+  may_lift = @spill.bound_for(:pig).size() == 0
+  @pig.step(if may_lift { @hand.hold(F32(@time)) } else { none }, step_seconds)
+  for coin in @heap.step(@pig.jolt, none, step_seconds) { @let_out(coin) }
+  for kind in @spill.step(@layout, @pig.slot(), step_seconds) { @heap.post(kind, 0) }
+}
+
+fn Game.let_out(edit self, coin: Coin) {
+  @bank.let_out(coin.kind)
+  velocity = @pig.world_velocity(coin.rod.at, coin.rod.velocity)
+  @spill.add(coin.kind, @pig.pose.carrying(coin.pose()), velocity)
 }

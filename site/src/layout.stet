@@ -1,5 +1,6 @@
 // Where things stand, in millimeters from the pig's feet, with y running down.
 import shading { Camera2d, Vec2, vec2 }
+import ./money/coins { Kind }
 
 // The child, the columns, the toy and the shelf all stand around the point `shop`. It's beside the
 // pig in a wide window, and behind it in a tall one. `view` is what the window shows.
@@ -32,3 +33,8 @@ pub fn Layout.counter_back(self) -> F32 { @shop.y - 24 }
 
 // The middle of the shelf's top.
 pub fn Layout.shelf(self) -> Vec2 { @shop + vec2(0, -212) }
+
+// These give the middle of a thing's foot.
+pub fn Layout.jar(self) -> Vec2 { @shelf() + vec2(120, 0) }
+
+pub fn Layout.column(self, kind: Kind) -> Vec2 { @shop + vec2(F32(Int(kind)) * 37 - 124, 10) }

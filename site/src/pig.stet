@@ -41,6 +41,14 @@ pub fn Pig.is_under(self, point: Vec2) -> Bool {
   belly.ellipse_distance(@pose.to_local(point), vec2(135, 105)) < 0
 }
 
+// The pose of a coin that's halfway through the slot.
+pub fn Pig.slot(self) -> Pose { @pose.carrying(Pose { at: belly.slot, angle: F32(tau) / 4 }) }
+
+// How fast something inside the pig is moving through the room.
+pub fn Pig.world_velocity(self, at: Vec2, velocity: Vec2) -> Vec2 {
+  @velocity + (velocity + at.perpendicular() * @jolt.spin).rotate(direction(@pose.angle))
+}
+
 pub fn Pig.step(edit self, hold: Hold?, seconds: F32) {
   // With nobody holding it, it turns the short way to upright, and only then comes down.
   upright = (@pose.angle / F32(tau)).round() * F32(tau)

@@ -4,6 +4,7 @@ import gpu { Buffer }
 import graphics { Frame, RenderPass }
 import shading { black, transparent, vec2 }
 import ../game { Game }
+import ../spill { Loose }
 import ./coin_art { Sprite }
 import ./pig_art
 import ./room
@@ -44,7 +45,12 @@ pub fn draw(canvas: HTMLCanvasElement, game: Game) {
       look => look.quad(),
       (pixel, look) => look.front_at(pixel.position_2d(), blur),
     )
+    draw_coins(edit pass, game.spill.coins.map(loose_sprite), blur)
   })
+}
+
+fn loose_sprite(coin: Loose) -> Sprite {
+  Sprite.new(coin.kind, coin.placing.pose, tumble: coin.placing.tumble, scale: coin.placing.scale)
 }
 
 fn draw_coins(edit pass: RenderPass, coins: [Sprite], blur: F32) {

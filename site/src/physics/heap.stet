@@ -67,6 +67,12 @@ fn row_reach(y: F32) -> F32 {
   belly.radii.x * max(1 - ((y.abs() + 4) / belly.radii.y).powi(2), 0).sqrt()
 }
 
+pub fn Heap.tally(self) -> Coins {
+  var found = Coins {}
+  for coin in @coins { found.of(coin.kind) += 1 }
+  found
+}
+
 // Posts a coin in through the slot, this far from its middle. It leans a little, or it could land
 // balanced on its edge.
 pub fn Heap.post(edit self, kind: Kind, offset: F32) {

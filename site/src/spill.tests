@@ -1,0 +1,50 @@
+const stage = Layout.new(1.6)
+const slot = Pose { at: vec2(0, -146), angle: 1.5 }
+
+// Returns the coins that reached the pig, each with the step at which it did.
+fn run(edit spill: Spill, steps: Int) -> List<(Kind, Int)> {
+  var arrivals = List<(Kind, Int)>()
+  for tick in 0..steps {
+    for kind in spill.step(stage, slot, heap.longest_step) { arrivals.push((kind, tick)) }
+  }
+
+  arrivals
+}
+
+fn settled(kinds: [Kind]) -> Spill {
+  var spill = Spill()
+  for kind in kinds {
+    spill.add(kind, Pose { at: vec2(20, -80), angle: 1 }, vec2(-300, 100))
+  }
+
+  _ = run(edit spill, 400)
+  spill
+}
+
+test "fallen coins sort themselves into columns, one on top of another" {
+  spill = settled([:dime, :penny, :dime])
+  expect spill.is_still() and spill.bound_for(:column) == Coins { pennies: 1, dimes: 2 }
+  goals = [
+    stage.column(:dime) - vec2(0, 2.2),
+    stage.column(:penny) - vec2(0, 2.4),
+    stage.column(:dime) - vec2(0, 6.6),
+  ]
+  for k, coin in spill.coins { expect (coin.placing.pose.at - goals[k]).length() < 1 }
+}
+
+test "coins that are put back reach the slot one at a time" {
+  var spill = settled([:dime, :penny, :dime])
+  spill.put_back(:dime)
+  spill.put_back(:penny)
+  arrivals = run(edit spill, 240)
+  expect arrivals.map(arrival => arrival.0) == [:dime, :penny]
+  expect arrivals[1].1 - arrivals[0].1 > 30
+  expect spill.coins.size == 1 and spill.coins[0].placing.pose.at.y > stage.column(:dime).y - 3
+}
+
+test "the columns can be emptied into the jar" {
+  var spill = settled([:dime, :quarter, :half])
+  spill.send_all(:column, :jar)
+  expect run(edit spill, 300).is_empty() and spill.bound_for(:jar).cents() == 85
+  expect spill.coins.all(coin => (coin.placing.pose.at - stage.jar()).length() < 14)
+}
