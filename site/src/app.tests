@@ -102,3 +102,22 @@ test "a drag lifts the pig and tips it onto its snout, and letting go stands it 
   look(tab)
   expect is_china(color_at(tab, vec2(-46, -14)))
 }
+
+fn is_bone(color: TestColor) -> Bool { color.g > 215 and color.r > color.b + 20 }
+
+fn is_steel(color: TestColor) -> Bool { color.r > 150 and color.b >= color.r }
+
+test "a tap takes the knife from the counter and pokes it through the slot" {
+  set_time_limit(3m)
+  tab = open_game()
+  (on_counter, over_slot, in_belly) = (vec2(17, 30), vec2(5.6, -183), vec2(5.6, -115))
+  look(tab)
+  expect is_bone(color_at(tab, on_counter)) and not is_steel(color_at(tab, in_belly))
+  point_at(tab, on_counter)
+  tab.pointer_down()
+  tab.pointer_up()
+  wait(1500ms)
+  look(tab)
+  expect is_wood(color_at(tab, on_counter)) and not is_bone(color_at(tab, on_counter))
+  expect is_bone(color_at(tab, over_slot)) and is_steel(color_at(tab, in_belly))
+}

@@ -2,6 +2,7 @@
 import random { Rng }
 import shading { Vec2 }
 import ./hand { Hand }
+import ./knife { Knife }
 import ./layout { Layout }
 import ./money/bank { Bank }
 import ./physics/heap { Coin, Heap }
@@ -12,13 +13,21 @@ import ./money/coins { Kind }
 pub const step_seconds = heap.longest_step
 
 // Everything that a player can do. Places are in the world's units.
-pub type Input = press(Vec2) | drag(Vec2) | let_go | steer(F32) | rattle(Bool) | put_back(Kind)
+pub type Input =
+  | press(Vec2)
+  | drag(Vec2)
+  | let_go
+  | steer(F32)
+  | rattle(Bool)
+  | toggle_knife
+  | put_back(Kind)
 
 pub type Game {
   pub readonly bank: Bank,
   pub readonly heap: Heap,
   pub readonly spill: Spill = Spill(),
   pub readonly pig: Pig = Pig(),
+  pub readonly knife: Knife = Knife(),
   pub readonly layout: Layout = Layout.new(1.6),
   pub readonly time: F64 = 0.0,
   hand: Hand = Hand(),
@@ -36,12 +45,27 @@ pub fn Game.resize(edit self, aspect: F32) { @layout = Layout.new(aspect) }
 
 pub fn Game.handle(edit self, input: Input) {
   match input {
-    :press(at) => if @pig.is_under(at) { @hand.grab(at, @pig.pose.angle) }
-    :drag(at) => @hand.drag(at)
-    :let_go => @hand.let_go()
+    :press(at) => @press(at)
+    :drag(at) => {
+      @hand.drag(at)
+      @knife.drag(at, @pig.pose)
+    }
+    :let_go => {
+      @hand.let_go()
+      @knife.let_go()
+    }
     :steer(way) => @hand.steer(way)
     :rattle(is_on) => @hand.rattle(is_on)
+    :toggle_knife => @knife.toggle()
     :put_back(kind) => @put_back(kind)
+  }
+}
+
+fn Game.press(edit self, at: Vec2) {
+  if @knife.is_under(at, @pig.pose) {
+    @knife.grab(at)
+  } else if @pig.is_under(at) {
+    @hand.grab(at, @pig.pose.angle)
   }
 }
 
@@ -58,8 +82,9 @@ pub fn Game.step(edit self) {
   // The pig stands up to take the coins that are coming back to it.
   may_lift = @spill.bound_for(:pig).size() == 0
   @pig.step(if may_lift { @hand.hold(F32(@time)) } else { none }, step_seconds)
-  for coin in @heap.step(@pig.jolt, none, step_seconds) { @let_out(coin) }
-  for kind in @spill.step(@layout, @pig.slot(), step_seconds) { @heap.post(kind, 0) }
+  @knife.step(@pig.pose, @heap.is_slot_empty(), step_seconds)
+  for coin in @heap.step(@pig.jolt, @knife.blade(), step_seconds) { @let_out(coin) }
+  for kind in @spill.step(@layout, @pig.slot(), step_seconds) { @heap.post(kind) }
 }
 
 fn Game.let_out(edit self, coin: Coin) {

@@ -37,7 +37,7 @@ pub fn Look.back_at(self, world: Vec2, room: Texture, layout: Layout) -> Rgba? {
   gathered = saturate((world - @pose.at).dot(vec2(0.006, 0.013))).powi(2)
   (
     glass * 0.55
-      + behind * rgb(0.5, 0.3, 0.42)
+      + behind * rgb(0.26, 0.11, 0.36)
       + blush * (from_middle.powi(7) * 0.2 + gathered * 0.12)
   ).opaque() * smoothstep(5, 0.5, hollow)
 }

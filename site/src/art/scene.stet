@@ -6,6 +6,7 @@ import shading { black, transparent, vec2 }
 import ../game { Game }
 import ../spill { Loose }
 import ./coin_art { Sprite }
+import ./knife_art
 import ./pig_art
 import ./room
 
@@ -44,6 +45,12 @@ pub fn draw(canvas: HTMLCanvasElement, game: Game) {
       :premultiplied,
       look => look.quad(),
       (pixel, look) => look.front_at(pixel.position_2d(), blur),
+    )
+    pass.draw_quads(
+      Buffer.of([knife_art.Look { pose: game.knife.pose(game.pig.pose), roll: game.knife.travel }]),
+      :premultiplied,
+      knife => knife.quad(),
+      (pixel, knife) => knife.color_at(pixel.position_2d(), blur),
     )
     draw_coins(edit pass, game.spill.coins.map(loose_sprite), blur)
   })

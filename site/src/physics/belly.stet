@@ -7,7 +7,7 @@ import ./rod { Rod }
 // The hollow is an ellipse with these two radii.
 pub const radii = vec2(76, 58)
 pub const wall: F32 = 8
-pub const slot_width: F32 = 9.4
+pub const slot_width: F32 = 10.2
 
 // The middle of the slot.
 pub const slot = vec2(0, -radii.y - wall / 2)

@@ -5,7 +5,7 @@ import ./rod { Rod }
 // A contact is made this far ahead of a touch, so that a fast coin can't jump through a thin one.
 pub const margin: F32 = 2.5
 
-const friction: F32 = 0.22
+const friction: F32 = 0.16
 const bounciness: F32 = 0.3
 
 // A slower knock than this doesn't bounce, which lets a heap come to rest.

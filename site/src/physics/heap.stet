@@ -73,10 +73,11 @@ pub fn Heap.tally(self) -> Coins {
   found
 }
 
-// Posts a coin in through the slot, this far from its middle. It leans a little, or it could land
-// balanced on its edge.
-pub fn Heap.post(edit self, kind: Kind, offset: F32) {
-  var coin = Coin.new(kind, belly.slot + vec2(offset, 0), F32(87).to_radians())
+pub fn Heap.is_slot_empty(self) -> Bool { not @coins.any(coin => belly.is_in_slot(coin.rod)) }
+
+// Posts a coin in through the slot. It leans a little, or it could land balanced on its edge.
+pub fn Heap.post(edit self, kind: Kind) {
+  var coin = Coin.new(kind, belly.slot, F32(87).to_radians())
   coin.rod.velocity = vec2(0, 260)
   @coins.push(coin)
 }
@@ -86,6 +87,10 @@ pub fn Heap.step(edit self, jolt: Jolt, blade: Rod?, seconds: F32) -> List<Coin>
   var rods: List<Rod> = [belly.lip(-1), belly.lip(1), far_away, blade else far_away]
   fixed = rods.size
   for coin in @coins { rods.push(jolted(coin.rod, jolt, seconds)) }
+
+  if blade is some(ramp) {
+    for edit rod in rods[fixed..] { lay_flat(edit rod, ramp, seconds) }
+  }
 
   var found = List<Contact>()
   for index in fixed..rods.size {
@@ -114,4 +119,14 @@ fn jolted(take rod: Rod, jolt: Jolt, seconds: F32) -> Rod {
   rod.velocity *= top_speed / max(rod.velocity.length(), top_speed)
   rod.spin = clamp((rod.spin - jolt.twist * seconds) * (1 - seconds), -top_spin, top_spin)
   rod
+}
+
+// A real blade is broad, and tips over any coin that leans on it. A line wouldn't, so this turns
+// the coins that touch it.
+fn lay_flat(edit coin: Rod, blade: Rod, seconds: F32) {
+  if min(blade.distance_to(coin.end(-1)), blade.distance_to(coin.end(1))) > coin.radius + 1 {
+    return
+  }
+
+  coin.spin += coin.axis.cross(blade.axis) * coin.axis.dot(blade.axis).sign() * 900 * seconds
 }

@@ -51,7 +51,7 @@ test "a coin slips out end first, but lies across the slot if it arrives flat" {
 
 test "a coin that's posted falls to the bottom" {
   var heap = Heap {}
-  heap.post(:half, 0)
+  heap.post(:half)
   expect run(edit heap, 2, _ => vec2(0, gravity)) == 0
   expect heap.coins[0].rod.at.y > 45
 }
