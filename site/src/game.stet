@@ -1,16 +1,20 @@
-// One game: the money, the pig that holds it, and what moves them.
+// One game. The physics decides which coins move, and tells the bank, which keeps the rules.
 import random { Rng }
-import shading { Vec2 }
+import shading { Vec2, mix }
 import ./hand { Hand }
 import ./knife { Knife }
 import ./layout { Layout }
 import ./money/bank { Bank }
+import ./money/coins { Kind }
+import ./physics/belly
 import ./physics/heap { Coin, Heap }
 import ./pig { Pig }
+import ./shop { Shop }
 import ./spill { Spill }
-import ./money/coins { Kind }
 
-pub const step_seconds = heap.longest_step
+// This is long enough for the pig to stand up, and for the last coin to reach its column.
+const cheering_seconds: F32 = 2.2
+pub const paying_seconds: F32 = 1.3
 
 // Everything that a player can do. Places are in the world's units.
 pub type Input =
@@ -21,27 +25,33 @@ pub type Input =
   | rattle(Bool)
   | toggle_knife
   | put_back(Kind)
+  | put_back_spares
 
+// `pace` is 1 at full speed, and less in slow motion.
 pub type Game {
   pub readonly bank: Bank,
   pub readonly heap: Heap,
   pub readonly spill: Spill = Spill(),
+  pub readonly shop: Shop = Shop(),
   pub readonly pig: Pig = Pig(),
   pub readonly knife: Knife = Knife(),
   pub readonly layout: Layout = Layout.new(1.6),
   pub readonly time: F64 = 0.0,
+  pace: F32 = 1,
   hand: Hand = Hand(),
   rng: Rng,
 }
 
 pub fn Game.new(seed: Int) -> Game {
   var rng = random.new(seed)
-  bank = Bank.new(16)
+  bank = Bank.new(Shop().toy().asking(edit rng))
   Game { bank, heap: Heap.scattered(bank.inside, edit rng), rng }
 }
 
 // `aspect` is the window's width over its height.
 pub fn Game.resize(edit self, aspect: F32) { @layout = Layout.new(aspect) }
+
+// ## Input
 
 pub fn Game.handle(edit self, input: Input) {
   match input {
@@ -57,7 +67,8 @@ pub fn Game.handle(edit self, input: Input) {
     :steer(way) => @hand.steer(way)
     :rattle(is_on) => @hand.rattle(is_on)
     :toggle_knife => @knife.toggle()
-    :put_back(kind) => @put_back(kind)
+    :put_back(kind) => if @shop.stage == :shaking and @bank.counter.of(kind) > 0 { @put_back(kind) }
+    :put_back_spares => while @bank.spare_coin() is some(kind) { @put_back(kind) }
   }
 }
 
@@ -70,25 +81,80 @@ fn Game.press(edit self, at: Vec2) {
 }
 
 fn Game.put_back(edit self, kind: Kind) {
-  if @bank.counter.of(kind) == 0 { return }
   @bank.put_back(kind)
   @spill.put_back(kind)
+  @shop.note_put_back()
 }
 
-pub fn Game.step(edit self) {
-  @time += step_seconds
-  @hand.step(@pig.pose.angle, step_seconds)
+// ## Moving
 
-  // The pig stands up to take the coins that are coming back to it.
-  may_lift = @spill.bound_for(:pig).size() == 0
-  @pig.step(if may_lift { @hand.hold(F32(@time)) } else { none }, step_seconds)
-  @knife.step(@pig.pose, @heap.is_slot_empty(), step_seconds)
-  for coin in @heap.step(@pig.jolt, @knife.blade(), step_seconds) { @let_out(coin) }
-  for kind in @spill.step(@layout, @pig.slot(), step_seconds) { @heap.post(kind) }
+// Moves on by one frame's time. A hidden tab gets no frames, so a long gap is cut short.
+pub fn Game.advance(edit self, frame_seconds: F32) {
+  if frame_seconds < 0.001 { return }
+  real = min(frame_seconds, 0.07)
+  @pace = if @is_tense() { mix(@pace, 0.25, min(real * 30, 1)) } else { mix(@pace, 1, real * 6) }
+  steps = (real * @pace / heap.longest_step - 0.1).ceil().to_int_clamped(1, 20)
+  for _ in 0..steps { @step(real * @pace / F32(steps)) }
+}
+
+// Time slows while a coin that would settle the matter, one way or the other, is sliding out.
+fn Game.is_tense(self) -> Bool {
+  @bank.verdict() is :short(_) and @heap.coins.any(coin => {
+    is_leaving = belly.is_in_slot(coin.rod) and coin.rod.velocity.y < -25
+    is_leaving and @bank.verdict_after(coin.kind) is not some(:short(_))
+  })
+}
+
+fn Game.step(edit self, seconds: F32) {
+  @time += seconds
+  @hand.step(@pig.pose.angle, seconds)
+
+  // The pig stands up for a sale, and to take the coins that are coming back to it.
+  may_lift = @shop.stage == :shaking and @spill.bound_for(:pig).size() == 0
+  @pig.step(if may_lift { @hand.hold(F32(@time)) } else { none }, seconds)
+  @knife.step(@pig.pose, @heap.is_slot_empty(), seconds)
+
+  // Once the coins have been handed over, nothing may slip out to change the sum.
+  if @shop.stage != :paying {
+    for coin in @heap.step(@pig.jolt, @knife.blade(), seconds) { @let_out(coin) }
+  }
+
+  for kind in @spill.step(@layout, @pig.slot(), seconds) { @heap.post(kind) }
+  @shop.wait(seconds)
+  @follow_sale()
 }
 
 fn Game.let_out(edit self, coin: Coin) {
   @bank.let_out(coin.kind)
   velocity = @pig.world_velocity(coin.rod.at, coin.rod.velocity)
   @spill.add(coin.kind, @pig.pose.carrying(coin.pose()), velocity)
+}
+
+// ## Buying
+
+fn Game.follow_sale(edit self) {
+  is_exact = @bank.counter.cents() == @bank.price
+  match @shop.stage {
+    :shaking if is_exact => @shop.begin(:cheering)
+    :cheering if not is_exact => @shop.begin(:shaking)
+    :cheering if @shop.age > cheering_seconds and @spill.is_still() => {
+      @spill.send_all(:column, :jar)
+      @shop.begin(:paying)
+    }
+    :paying if @shop.age > paying_seconds and @spill.is_still() => @close_sale()
+    :refilling if @spill.is_still() => @shop.begin(:shaking)
+    else => {}
+  }
+}
+
+fn Game.close_sale(edit self) {
+  @shop.sell()
+  @bank.buy(@shop.toy().asking(edit @rng))
+  @hand.let_go()
+  if @bank.jar.size() > 0 {
+    @shop.begin(:shaking)
+  } else {
+    @spill.send_all(:jar, :pig)
+    @shop.begin(:refilling)
+  }
 }

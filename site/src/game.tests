@@ -1,17 +1,31 @@
 import shading { vec2 }
 import ./money/bank { savings }
 
-// Takes a step, and expects the coins that can be seen to be the ones that the bank has counted.
-pub fn checked_step(edit game: Game) {
-  game.step()
+// The coins that can be seen have to be the ones that the bank has counted. While they're being
+// handed over, the bank still has them on the counter.
+pub fn expect_bank_agrees(game: Game) {
+  (columns, jar) = (game.spill.bound_for(:column), game.spill.bound_for(:jar))
   expect game.heap.tally().plus(game.spill.bound_for(:pig)) == game.bank.inside
-  expect game.spill.bound_for(:column) == game.bank.counter
-  expect game.heap.coins.size + game.spill.coins.size == savings.size()
+  expect columns.plus(jar) == game.bank.counter.plus(game.bank.jar)
+  expect game.shop.stage == :paying or columns == game.bank.counter
+}
+
+fn checked_step(edit game: Game) {
+  game.step(heap.longest_step)
+  expect_bank_agrees(game)
 }
 
 pub fn run_for(edit game: Game, seconds: F32) {
   for _ in 0..(seconds * 240).to_int_clamped() { checked_step(edit game) }
 }
+
+// Takes coins straight out of the heap, as if they'd slipped through the slot.
+pub fn spill_out(edit game: Game, kinds: [Kind]) {
+  for kind in kinds { game.let_out(heap.pluck(edit game.heap, kind)) }
+  checked_step(edit game)
+}
+
+pub fn priced(cents: bank.Asking) -> Game { Game { ..Game.new(1), bank: Bank.new(cents) } }
 
 // Where the pointer is in a steady shake, from where it took hold.
 fn shaking(tick: Int) -> Vec2 {
@@ -46,7 +60,7 @@ test "shaken coins reach the counter, and can be put back" {
   shake_until(edit game, it => it.bank.counter.cents() > it.bank.price)
   run_for(edit game, 2)
   for kind in savings.kinds() { game.handle(:put_back(kind)) }
-  run_for(edit game, 2)
+  run_for(edit game, 3)
   expect game.heap.tally() == savings
 }
 
@@ -60,10 +74,10 @@ fn coins_from_shaking(seed: Int, has_knife: Bool) -> Int {
   for tick in 0..8 * 240 {
     game.pig.step(
       pig.Hold { tilt: shaking(tick).x / 42, shift: vec2(0, shaking(tick).y * 0.7) },
-      step_seconds,
+      heap.longest_step,
     )
-    game.knife.step(game.pig.pose, game.heap.is_slot_empty(), step_seconds)
-    count += game.heap.step(game.pig.jolt, game.knife.blade(), step_seconds).size
+    game.knife.step(game.pig.pose, game.heap.is_slot_empty(), heap.longest_step)
+    count += game.heap.step(game.pig.jolt, game.knife.blade(), heap.longest_step).size
   }
 
   count
@@ -74,4 +88,45 @@ test "the same shake brings out many more coins with the knife in" {
   seeds = [1, 2, 3]
   bare = seeds.sum(seed => coins_from_shaking(seed, false))
   expect bare >= 6 and seeds.sum(seed => coins_from_shaking(seed, true)) > bare * 3 / 2
+}
+
+test "an exact sum buys the toy, and the next price can be made from what's left" {
+  var game = priced(16)
+  spill_out(edit game, [:dime, :nickel, :penny])
+  expect game.shop.stage == :cheering
+  game.handle(:put_back(:dime))
+  run_for(edit game, 4)
+  expect game.shop.stage == :shaking and game.shop.toy() == :top and game.shop.stars[0] == 3
+  expect game.bank.jar.cents() == 16 and game.heap.tally().cents() == 484
+  expect 21 <= game.bank.price <= 32
+}
+
+test "one more coin calls off the sale, and putting it back costs a star" {
+  var game = priced(15)
+  spill_out(edit game, [:dime, :nickel])
+  run_for(edit game, 1)
+  spill_out(edit game, [:penny])
+  run_for(edit game, 4)
+  expect game.shop.sales == 0 and game.bank.verdict() == :over(1)
+  game.handle(:put_back_spares)
+  run_for(edit game, 4)
+  expect game.shop.stars[0] == 2 and game.bank.jar.cents() == 15
+}
+
+test "a pig that has run low gets every coin back before the next price" {
+  var game = priced(50)
+  spill_out(edit game, List.filled(20, Kind.penny) + List.filled(6, Kind.nickel))
+  run_for(edit game, 7)
+  expect game.shop.stage == :refilling
+  run_for(edit game, 5)
+  expect game.shop.stage == :shaking and game.heap.tally() == savings
+}
+
+test "time slows for a coin that would spoil or finish the sum, and not for another" {
+  for (price, is_slow) in [(24, true), (25, true), (26, false)] {
+    var game = priced(price)
+    heap.start_leaving(edit game.heap, :quarter)
+    game.advance(1.0 / 60)
+    expect (game.time < 0.012) == is_slow
+  }
 }

@@ -3,7 +3,7 @@ import browser
 import gpu
 import graphics
 import ./art/scene
-import ./game { Game, Input, step_seconds }
+import ./game { Game, Input }
 import ./layout { Layout }
 
 pub var has_gpu: Bool? = none
@@ -28,7 +28,7 @@ task find_gpu {
 // The game is all on the CPU, so it goes on from where it was if the GPU is lost and found.
 pub fn play(canvas: HTMLCanvasElement) {
   var game = Game.new(Random.below(1_000_000))
-  var last_frame = await Window.next_frame(), unspent: F32 = step_seconds / 2
+  var last_frame = await Window.next_frame()
   loop {
     now = await Window.next_frame()
     seconds = F32(now - last_frame) / 1000
@@ -37,14 +37,7 @@ pub fn play(canvas: HTMLCanvasElement) {
     graphics.resize_to_display(canvas)
     game.resize(F32(max(canvas.width, 1)) / F32(max(canvas.height, 1)))
     for input in replace(edit @inputs, []) { game.handle(input) }
-
-    // Steps are all the same length. A hidden tab gets no frames, so the gap is limited.
-    unspent += min(seconds, 0.07)
-    while unspent >= step_seconds {
-      game.step()
-      unspent -= step_seconds
-    }
-
+    game.advance(seconds)
     if @stage != game.layout { @stage = game.layout }
     scene.draw(canvas, game)
   }

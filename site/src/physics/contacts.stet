@@ -1,5 +1,5 @@
 // Where rods touch, and the impulses that keep them apart.
-import shading { Vec2, clamp, sign }
+import shading { Vec2, clamp, sign, vec2 }
 import ./rod { Rod }
 
 // A contact is made this far ahead of a touch, so that a fast coin can't jump through a thin one.
@@ -72,9 +72,9 @@ fn way_back(rods: [Rod], tip: Int, flank: Int) -> Contact {
   Contact { tip, flank, side, at, normal, gap: (at - b.at).dot(normal) - a.radius - b.radius }
 }
 
-// Remembers each contact's impulses for the next step. Starting from those, a few rounds are enough
+// Remembers each contact's forces for the next step. Starting from those, a few rounds are enough
 // to hold up a deep heap.
-pub type Solver { last: Map<Int, (F32, F32)> = Map() }
+pub type Solver { last: Map<Int, Vec2> = Map() }
 
 pub fn Solver.new() -> Solver { Solver {} }
 
@@ -93,7 +93,8 @@ pub fn Solver.solve(
   var hardest: F32 = 0
   for edit contact in contacts { hardest = max(hardest, contact.aim(rods, seconds)) }
   for edit contact in contacts {
-    (contact.press, contact.rub) = @last.get(contact.key()) else (0, 0)
+    force = @last.get(contact.key()) else continue
+    (contact.press, contact.rub) = (force.x * seconds, force.y * seconds)
     contact.push(edit rods, contact.press, contact.rub)
   }
 
@@ -103,7 +104,9 @@ pub fn Solver.solve(
 
   @last.clear()
   for contact in contacts {
-    if contact.press > 0 { @last[contact.key()] = (contact.press, contact.rub) }
+    if contact.press > 0 {
+      @last[contact.key()] = vec2(contact.press, contact.rub) / seconds
+    }
   }
 
   hardest

@@ -61,3 +61,14 @@ test "however it's shaken, coins only leave by the slot" (seed: u8) {
   escapes = run(edit heap, 2, time => upside_down + direction(time * (9 + F32(seed % 16))) * 9000)
   expect heap.coins.size + escapes == 53 and heap.coins.all(is_within_wall)
 }
+
+// These two let other tests choose which coin comes out.
+pub fn pluck(edit heap: Heap, kind: Kind) -> Coin {
+  heap.coins.remove(heap.coins.find_where(coin => coin.kind == kind) else panic("there's no such coin"))
+}
+
+pub fn start_leaving(edit heap: Heap, kind: Kind) {
+  var coin = pluck(edit heap, kind)
+  (coin.rod.at, coin.rod.axis, coin.rod.velocity) = (belly.slot, vec2(0, 1), vec2(0, -100))
+  heap.coins.push(coin)
+}

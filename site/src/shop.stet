@@ -1,0 +1,51 @@
+// The toys that the child wants, one after another, and the stages of buying each.
+import random { Rng }
+import ./money/bank { Asking }
+
+// Each toy's price is drawn from its own range, so later ones take more coins.
+pub table Toy | title: Str     | cheapest: Asking | dearest: Asking {
+  ball        | "ball"         | 11               | 17
+  top         | "spinning top" | 21               | 32
+  duck        | "duck"         | 35               | 42
+  boat        | "sailboat"     | 45               | 62
+  rocket      | "rocket"       | 65               | 77
+  bear        | "teddy bear"   | 80               | 97
+}
+
+pub fn Toy.asking(self, edit rng: Rng) -> Asking { Asking(rng.between(@cheapest, @dearest)) }
+
+// The player only has the pig while `shaking`. An exact sum brings `cheering`, and if no more coins
+// slip out, they go to the jar in `paying`. In `refilling`, the jar comes back as pocket money.
+pub type Stage = shaking | cheering | paying | refilling
+
+// `stars` has the best score for each toy, or 0 if it's never been bought. `age` is the time that's
+// been spent in this stage.
+pub type Shop {
+  pub readonly stage: Stage = :shaking,
+  pub readonly age: F32 = 0,
+  pub readonly sales: Size = 0,
+  pub readonly stars: [Int; 6] = [0; 6],
+  put_backs: Int = 0,
+}
+
+pub fn Shop.new() -> Shop { Shop {} }
+
+pub fn Shop.toy(self) -> Toy { Toy.all[@sales % Toy.all.size] }
+
+pub fn Shop.wait(edit self, seconds: F32) { @age += seconds }
+
+pub fn Shop.begin(edit self, stage: Stage) { (@stage, @age) = (stage, 0) }
+
+pub fn Shop.note_put_back(edit self) { @put_backs += 1 }
+
+// The stars that this toy would earn now.
+pub fn Shop.score(self) -> Int {
+  if @put_backs == 0 { 3 } else if @put_backs <= 3 { 2 } else { 1 }
+}
+
+pub fn Shop.sell(edit self) {
+  sold = Int(@toy())
+  @stars[sold] = max(@stars[sold], @score())
+  @sales += 1
+  @put_backs = 0
+}

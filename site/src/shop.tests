@@ -1,0 +1,13 @@
+fn sell_after(edit shop: Shop, put_backs: Int) {
+  for _ in 0..put_backs { shop.note_put_back() }
+  shop.sell()
+}
+
+test "each toy keeps its best stars, and the toys come round again" {
+  var shop = Shop()
+  for put_backs in [0, 1, 3, 4, 9, 0] { sell_after(edit shop, put_backs) }
+  expect shop.stars == [3, 2, 2, 1, 1, 3] and shop.toy() == :ball
+  sell_after(edit shop, 5)
+  sell_after(edit shop, 0)
+  expect shop.stars == [3, 3, 2, 1, 1, 3] and shop.toy() == :duck
+}
