@@ -1,6 +1,9 @@
 // The page: a canvas that hears the pointer and the keys.
 import browser
+import icons { Icon }
 import shading { Vec2, vec2 }
+import ./labels { ShopLabels, Totals }
+import ./readout { Readout }
 import ./session { send }
 
 // Only the first finger down counts, so that a second can't jerk the pig.
@@ -44,7 +47,7 @@ task let_go_on_blur {
 }
 
 view Page() {
-  <main on.keydown={hold_key(event, true)} on.keyup={hold_key(event, false)}>
+  <main class="light" on.keydown={hold_key(event, true)} on.keyup={hold_key(event, false)}>
     <canvas
       role="img"
       aria-label="A see-through china pig full of coins. Drag sideways or use the left and right arrows to tip it. Drag up and down or hold the up arrow to shake it."
@@ -54,6 +57,24 @@ view Page() {
       on.pointerup={lift(event)}
       on.pointercancel={lift(event)}
     ></canvas>
-    if session.has_gpu == false { <p>"This page needs WebGPU."</p> }
+    if session.has_gpu == false {
+      <p class="no-gpu">"This page needs WebGPU."</p>
+    } else if session.readout is some(readout) {
+      <ShopLabels readout={readout}/>
+      <Toolbar readout={readout}/>
+    }
   </main>
+}
+
+view Toolbar(readout: Readout) {
+  <footer>
+    <h1>"Shake Out Exact Change"</h1>
+    <Totals readout={readout}/>
+    <div class="row">
+      <button aria-pressed={readout.has_knife} on.click={send(:toggle_knife)}>
+        <Icon name={icons.utensils}/>
+        "Knife"
+      </button>
+    </div>
+  </footer>
 }

@@ -1,5 +1,5 @@
 import shading { Vec2, vec2 }
-import test_tabs { BrowserTab, TestColor, css, open_blank_tab, open_tab, wait }
+import test_tabs { BrowserTab, TestColor, becomes_true, css, open_blank_tab, open_tab, role, wait }
 import ./layout { Layout }
 
 with test_tabs
@@ -120,4 +120,47 @@ test "a tap takes the knife from the counter and pokes it through the slot" {
   look(tab)
   expect is_wood(color_at(tab, on_counter)) and not is_bone(color_at(tab, on_counter))
   expect is_bone(color_at(tab, over_slot)) and is_steel(color_at(tab, in_belly))
+}
+
+fn speech(tab: BrowserTab) -> Text { tab.texts(role(:status)).join("") }
+
+fn cents_in(text: Str) -> Int {
+  text.replace("$", "").replace(".", "").replace("¢", "").to_int() else panic("{text} isn't money")
+}
+
+// The figures for the pig, the counter, the jar and the total.
+fn totals(tab: BrowserTab) -> List<Int> { tab.texts(css(".totals dd")).map(text => cents_in(text)) }
+
+fn price(tab: BrowserTab) -> Int { cents_in(tab.texts(css(".price strong"))[0]) }
+
+test "coins that the keys shake out are stacked and counted, and too many can be put back" {
+  set_time_limit(3m)
+  tab = open_game()
+  asked = price(tab)
+  expect speech(tab) == "I need exactly {asked}¢ for the ball." and totals(tab) == [500, 0, 0, 500]
+  tab.click("Knife")
+  tab.key_down("right")
+  wait(1250ms)
+  tab.key_up("right")
+  tab.key_down("up")
+  expect becomes_true(60s, () => totals(tab)[1] > 100)
+  tab.key_up("up")
+  tab.press("down")
+  wait(3s)
+  out = totals(tab)[1]
+  expect speech(tab) == "Oh no! That’s {readout.money(out - asked)} too much."
+  expect totals(tab) == [500 - out, out, 0, 500]
+
+  // The column of pennies is as high as its label says.
+  pennies = tab.texts(css(".column"))[0].cut_text("×").0.to_int() else panic("no penny came out")
+  top = stage.column(:penny) + vec2(-5, 2.4 - 4.8 * F32(pennies))
+  look(tab)
+  expect is_copper(color_at(tab, top)) and not is_copper(color_at(tab, top - vec2(0, 4.8)))
+
+  tab.click("Put back a penny")
+  wait(50ms)
+  expect totals(tab) == [501 - out, out - 1, 0, 500]
+  tab.click("Put back the spare coins")
+  wait(50ms)
+  expect totals(tab)[1] <= asked and not tab.is_visible("Put back the spare coins")
 }

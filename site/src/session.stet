@@ -5,9 +5,11 @@ import graphics
 import ./art/scene
 import ./game { Game, Input }
 import ./layout { Layout }
+import ./readout { Readout }
 
 pub var has_gpu: Bool? = none
 pub var stage = Layout.new(1.6)
+pub var readout: Readout? = none
 var inputs: List<Input> = []
 
 pub fn send(input: Input) { @inputs.push(input) }
@@ -39,6 +41,8 @@ pub fn play(canvas: HTMLCanvasElement) {
     for input in replace(edit @inputs, []) { game.handle(input) }
     game.advance(seconds)
     if @stage != game.layout { @stage = game.layout }
+    latest = Readout.of(game)
+    if @readout != latest { @readout = latest }
     scene.draw(canvas, game)
   }
 }

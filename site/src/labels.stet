@@ -1,0 +1,65 @@
+// The words and buttons that lie over the picture.
+import icons { Icon }
+import ./money/coins { Kind }
+import ./readout { Readout, money }
+import ./session { send }
+
+// Inside this, the origin is the layout's `shop`, and an em is ten of its millimeters.
+pub view ShopLabels(readout: Readout) {
+  origin = session.stage.to_window(session.stage.shop) * 100
+  <div
+    class="shop"
+    style.left="{origin.x}%"
+    style.top="{origin.y}%"
+    style.font-size="{1000 / session.stage.view.size.x}vw"
+  >
+    <Speech readout={readout}/>
+    <p class="price">
+      <small>{readout.toy.title}</small>
+      <strong>if readout.stage == :refilling { "…" } else { {money(readout.price)} }</strong>
+    </p>
+    for kind in Kind.all {
+      <ColumnButton kind={kind} count={Int(readout.columns.of(kind))} is_open={readout.stage == :shaking}/>
+    }
+  </div>
+}
+
+view Speech(readout: Readout) {
+  is_spoiled = readout.verdict.is_spoiled()
+  <div class="speech" class.spoiled={is_spoiled} class.exact={readout.verdict == :exact}>
+    <p role="status">{readout.speech()}</p>
+    if readout.verdict == :exact {
+      <p class="stars" role="img" aria-label={readout.score.with_noun("star", "stars")}>
+        {"★".repeat(readout.score)}
+      </p>
+    }
+    if is_spoiled {
+      <button class="primary" on.click={send(:put_back_spares)}>
+        <Icon name={icons.undo_2}/>
+        "Put back the spare coins"
+      </button>
+    }
+  </div>
+}
+
+// The button covers its column, so that a tap on the coins puts one back.
+view ColumnButton(kind: Kind, count: Int, is_open: Bool) {
+  <button
+    class="plain column"
+    style.left="{(session.stage.column(kind).x - session.stage.shop.x) / 10}em"
+    aria-label="Put back a {kind.name}"
+    disabled={count == 0 or not is_open}
+    on.click={send(:put_back(kind))}
+  >
+    <span>if count == 0 { "{kind.cents}¢" } else { "{count}×{kind.cents}¢" }</span>
+  </button>
+}
+
+pub view Totals(readout: Readout) {
+  <dl class="totals">
+    <div><dt>"In the pig"</dt><dd>{money(readout.in_pig)}</dd></div>
+    <div><dt>"Counter"</dt><dd>{money(readout.columns.cents())}</dd></div>
+    <div><dt>"Shop’s jar"</dt><dd>{money(readout.in_jar)}</dd></div>
+    <div><dt>"In all"</dt><dd>{money(readout.total())}</dd></div>
+  </dl>
+}

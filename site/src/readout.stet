@@ -1,0 +1,50 @@
+// The part of a game that the page puts into words.
+import ./game { Game }
+import ./money/bank { Verdict }
+import ./money/coins { Coins }
+import ./shop { Stage, Toy }
+
+// The sums are counted from the coins that are drawn, and not taken from the bank.
+pub data Readout {
+  stage: Stage,
+  toy: Toy,
+  price: Int,
+  verdict: Verdict,
+  score: Int,
+  in_pig: Int,
+  columns: Coins,
+  in_jar: Int,
+  has_knife: Bool,
+}
+
+pub fn Readout.of(game: Game) -> Readout {
+  Readout {
+    stage: game.shop.stage,
+    toy: game.shop.toy(),
+    price: game.bank.price,
+    verdict: game.bank.verdict(),
+    score: game.shop.score(),
+    in_pig: game.heap.tally().cents() + game.spill.bound_for(:pig).cents(),
+    columns: game.spill.bound_for(:column),
+    in_jar: game.spill.bound_for(:jar).cents(),
+    has_knife: game.knife.is_poked,
+  }
+}
+
+pub fn Readout.total(self) -> Int { @in_pig + @columns.cents() + @in_jar }
+
+// What the child says.
+pub fn Readout.speech(self) -> Text {
+  if @stage == :refilling { return "Pocket money! All my coins are coming home." }
+  match @verdict {
+    :exact => "Exactly {money(@price)}! The {@toy.title} is mine!"
+    :short(cents) if cents == @price => "I need exactly {money(@price)} for the {@toy.title}."
+    :short(cents) => "That’s {money(@price - cents)}. Just {money(cents)} more!"
+    :stuck(cents) => "Oh no! The coins left in the pig can’t make {money(cents)}."
+    :over(cents) => "Oh no! That’s {money(cents)} too much."
+  }
+}
+
+pub fn money(cents: Int) -> Text {
+  if cents < 100 { "{cents}¢" } else { "${cents / 100}.{(cents % 100).zero_pad(2)}" }
+}
