@@ -39,13 +39,23 @@ fn is_wall(color: TestColor) -> Bool { color.b > color.r + 20 and color.g > colo
 
 fn is_wood(color: TestColor) -> Bool { color.r > color.g + 25 and color.g > color.b + 25 }
 
-test "the shop has a wall, a shelf and a counter" {
+fn is_red(color: TestColor) -> Bool { color.r > 170 and color.g < 100 and color.b < 100 }
+
+fn is_felt(color: TestColor) -> Bool { color.g > color.r + 20 and color.g > color.b + 8 }
+
+const on_red_gore = vec2(10, -22)
+
+test "the shop has a ball for sale, a gap for it on the shelf, and an empty tray" {
   set_time_limit(3m)
   tab = open_game()
+  wait(1s)
   look(tab)
   expect is_wall(color_at(tab, vec2(-150, -100)))
   expect is_wood(color_at(tab, stage.shelf() + vec2(0, 3.5)))
   expect is_wood(color_at(tab, vec2(-140, 25)))
+  expect is_red(color_at(tab, stage.toy_stand() + on_red_gore))
+  expect color_at(tab, stage.on_shelf(:ball) + on_red_gore * 0.48).r < 40
+  expect is_felt(color_at(tab, stage.column(:dime) - vec2(0, 4)))
 }
 
 test "a browser with no GPU is told so" {

@@ -7,6 +7,7 @@ import ./session { send }
 // Inside this, the origin is the layout's `shop`, and an em is ten of its millimeters.
 pub view ShopLabels(readout: Readout) {
   origin = session.stage.to_window(session.stage.shop) * 100
+
   <div
     class="shop"
     style.left="{origin.x}%"
@@ -16,16 +17,23 @@ pub view ShopLabels(readout: Readout) {
     <Speech readout={readout}/>
     <p class="price">
       <small>{readout.toy.title}</small>
-      <strong>if readout.stage == :refilling { "…" } else { {money(readout.price)} }</strong>
+      <strong>
+        if readout.stage == :refilling { "…" } else { {money(readout.price)} }
+      </strong>
     </p>
     for kind in Kind.all {
-      <ColumnButton kind={kind} count={Int(readout.columns.of(kind))} is_open={readout.stage == :shaking}/>
+      <ColumnButton
+        kind={kind}
+        count={Int(readout.columns.of(kind))}
+        is_open={readout.stage == :shaking}
+      />
     }
   </div>
 }
 
 view Speech(readout: Readout) {
   is_spoiled = readout.verdict.is_spoiled()
+
   <div class="speech" class.spoiled={is_spoiled} class.exact={readout.verdict == :exact}>
     <p role="status">{readout.speech()}</p>
     if readout.verdict == :exact {
@@ -51,7 +59,9 @@ view ColumnButton(kind: Kind, count: Int, is_open: Bool) {
     disabled={count == 0 or not is_open}
     on.click={send(:put_back(kind))}
   >
-    <span>if count == 0 { "{kind.cents}¢" } else { "{count}×{kind.cents}¢" }</span>
+    <span>
+      if count == 0 { "{kind.cents}¢" } else { "{count}×{kind.cents}¢" }
+    </span>
   </button>
 }
 

@@ -1,6 +1,7 @@
 // Where things stand, in millimeters from the pig's feet, with y running down.
 import shading { Camera2d, Vec2, vec2 }
 import ./money/coins { Kind }
+import ./shop { Toy }
 
 // The child, the columns, the toy and the shelf all stand around the point `shop`. It's beside the
 // pig in a wide window, and behind it in a tall one. `view` is what the window shows.
@@ -38,3 +39,11 @@ pub fn Layout.shelf(self) -> Vec2 { @shop + vec2(0, -212) }
 pub fn Layout.jar(self) -> Vec2 { @shelf() + vec2(120, 0) }
 
 pub fn Layout.column(self, kind: Kind) -> Vec2 { @shop + vec2(F32(Int(kind)) * 37 - 124, 10) }
+
+pub fn Layout.toy_stand(self) -> Vec2 { @shop + vec2(103, -40) }
+
+pub const toy_spacing: F32 = 38
+
+pub fn Layout.on_shelf(self, toy: Toy) -> Vec2 {
+  @shelf() + vec2(F32(Int(toy)) * toy_spacing - 122, 0)
+}

@@ -23,6 +23,7 @@ pub type Stage = shaking | cheering | paying | refilling
 pub type Shop {
   pub readonly stage: Stage = :shaking,
   pub readonly age: F32 = 0,
+  pub readonly time_on_sale: F32 = 0,
   pub readonly sales: Size = 0,
   pub readonly stars: [Int; 6] = [0; 6],
   put_backs: Int = 0,
@@ -32,7 +33,10 @@ pub fn Shop.new() -> Shop { Shop {} }
 
 pub fn Shop.toy(self) -> Toy { Toy.all[@sales % Toy.all.size] }
 
-pub fn Shop.wait(edit self, seconds: F32) { @age += seconds }
+pub fn Shop.wait(edit self, seconds: F32) {
+  @age += seconds
+  @time_on_sale += seconds
+}
 
 pub fn Shop.begin(edit self, stage: Stage) { (@stage, @age) = (stage, 0) }
 
@@ -47,5 +51,5 @@ pub fn Shop.sell(edit self) {
   sold = Int(@toy())
   @stars[sold] = max(@stars[sold], @score())
   @sales += 1
-  @put_backs = 0
+  (@put_backs, @time_on_sale) = (0, 0)
 }

@@ -60,7 +60,7 @@ fn add_bunting(edit paint: Paint, at: Vec2, time: F32) {
 fn add_shelf(edit paint: Paint, at: Vec2) {
   if at.y.abs() > 40 { return }
   paint.shadow(slab(at, 5, 11, 148, 7, 4), 7, 0.55)
-  bracket = max(slab(vec2(at.x.abs(), at.y), 122, 10, 3.5, 14, 3), -at.y)
+  bracket = max(slab(vec2(at.x.abs(), at.y), 142, 10, 3.5, 14, 3), -at.y)
   paint.plump(bracket, dark_wood * 0.8)
   paint.plump(slab(at, 0, 3.5, 148, 3.5, 1.5), wood(at * vec2(1, 3)) * 1.15)
 }

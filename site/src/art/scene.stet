@@ -1,63 +1,81 @@
 // Draws a frame, from the back of the shop to the front.
 import browser
 import gpu { Buffer }
-import graphics { Frame, RenderPass }
-import shading { black, transparent, vec2 }
+import graphics { Frame, RenderPass, Texture }
+import shading { black, transparent }
 import ../game { Game }
-import ../spill { Loose }
+import ./cast
 import ./coin_art { Sprite }
-import ./knife_art
-import ./pig_art
+import ./fittings
+import ./paint { Paint }
 import ./room
 
 pub fn draw(canvas: HTMLCanvasElement, game: Game) {
   var frame = Frame.new(canvas)
-  (layout, time) = (game.layout, F32(game.time))
-  blur = layout.view.size.y / F32(frame.height)
-  pig = pig_art.Look { pose: game.pig.pose, gaze: vec2(1, 0), squint: 0 }
+  blur = game.layout.view.size.y / F32(frame.height)
 
-  // The room is drawn first by itself, so that it can be seen through the pig.
+  // The shop is drawn first by itself, so that it can be seen through the pig.
   backdrop = frame.render_to_texture(frame.width, frame.height, transparent, (edit pass) => {
-    pass.camera = layout.view
-    pass.fill(pixel => {
-      at = pixel.position_2d()
-      room.color_at(at, layout, time, blur) * (1 - pig.shadow_at(at))
-    })
+    pass.camera = game.layout.view
+    draw_room(edit pass, game, blur)
+    draw_toys(edit pass, game, blur)
   })
 
   frame.render_to_screen(black, (edit pass) => {
-    pass.camera = layout.view
+    pass.camera = game.layout.view
     pass.fill(pixel => pixel.sample(backdrop, pixel.uv).rgb())
-    pigs = Buffer.of([pig])
-    pass.draw_quads(
-      pigs,
-      :premultiplied,
-      look => look.quad(),
-      (pixel, look) => look.back_at(pixel.position_2d(), backdrop, layout),
-    )
-    draw_coins(
-      edit pass,
-      game.heap.coins.map(coin => Sprite.new(coin.kind, game.pig.pose.carrying(coin.pose()))),
-      blur,
-    )
-    pass.draw_quads(
-      pigs,
-      :premultiplied,
-      look => look.quad(),
-      (pixel, look) => look.front_at(pixel.position_2d(), blur),
-    )
-    pass.draw_quads(
-      Buffer.of([knife_art.Look { pose: game.knife.pose(game.pig.pose), roll: game.knife.travel }]),
-      :premultiplied,
-      knife => knife.quad(),
-      (pixel, knife) => knife.color_at(pixel.position_2d(), blur),
-    )
-    draw_coins(edit pass, game.spill.coins.map(loose_sprite), blur)
+    draw_pig(edit pass, game, backdrop, blur)
+    draw_knife(edit pass, game, blur)
+    draw_coins(edit pass, cast.coins_outside(game), blur)
   })
 }
 
-fn loose_sprite(coin: Loose) -> Sprite {
-  Sprite.new(coin.kind, coin.placing.pose, tumble: coin.placing.tumble, scale: coin.placing.scale)
+fn draw_room(edit pass: RenderPass, game: Game, blur: F32) {
+  (layout, time, pig) = (game.layout, F32(game.time), cast.pig(game))
+  var stars: [F32; 6] = [0; 6]
+  for place, count in game.shop.stars { stars[place] = F32(count) }
+  pass.fill(pixel => {
+    at = pixel.position_2d()
+    var paint = Paint { blur, color: room.color_at(at, layout, time, blur).opaque() }
+    fittings.add_all(edit paint, at, layout, stars)
+    paint.color.rgb() * (1 - pig.shadow_at(at))
+  })
+}
+
+fn draw_toys(edit pass: RenderPass, game: Game, blur: F32) {
+  time = F32(game.time)
+  pass.draw_quads(
+    Buffer.of(cast.toys(game)),
+    :premultiplied,
+    toy => toy.quad(),
+    (pixel, toy) => toy.color_at(pixel.position_2d(), time, blur),
+  )
+}
+
+fn draw_pig(edit pass: RenderPass, game: Game, backdrop: Texture, blur: F32) {
+  (pigs, layout) = (Buffer.of([cast.pig(game)]), game.layout)
+  pass.draw_quads(
+    pigs,
+    :premultiplied,
+    pig => pig.quad(),
+    (pixel, pig) => pig.back_at(pixel.position_2d(), backdrop, layout),
+  )
+  draw_coins(edit pass, cast.coins_inside(game), blur)
+  pass.draw_quads(
+    pigs,
+    :premultiplied,
+    pig => pig.quad(),
+    (pixel, pig) => pig.front_at(pixel.position_2d(), blur),
+  )
+}
+
+fn draw_knife(edit pass: RenderPass, game: Game, blur: F32) {
+  pass.draw_quads(
+    Buffer.of([cast.knife(game)]),
+    :premultiplied,
+    knife => knife.quad(),
+    (pixel, knife) => knife.color_at(pixel.position_2d(), blur),
+  )
 }
 
 fn draw_coins(edit pass: RenderPass, coins: [Sprite], blur: F32) {

@@ -64,7 +64,9 @@ test "however it's shaken, coins only leave by the slot" (seed: u8) {
 
 // These two let other tests choose which coin comes out.
 pub fn pluck(edit heap: Heap, kind: Kind) -> Coin {
-  heap.coins.remove(heap.coins.find_where(coin => coin.kind == kind) else panic("there's no such coin"))
+  heap.coins.remove(
+    heap.coins.find_where(coin => coin.kind == kind) else panic("there's no such coin")
+  )
 }
 
 pub fn start_leaving(edit heap: Heap, kind: Kind) {
