@@ -48,7 +48,7 @@ canvas:active { cursor: grabbing; }
   top: -3.5em; width: 3.6em; height: 6.9em; min-height: 0; padding: 0 0 0.3em; border-radius: 0.6em;
   display: grid; align-items: end; justify-content: center; font-size: 1em; color: var(--cream);
 }
-.column span { font-size: 0.9em; font-weight: 700; white-space: nowrap; }
+.column span { font-size: 0.8em; font-weight: 700; white-space: nowrap; }
 .column:hover:enabled { background: #fff3; cursor: pointer; }
 .column:disabled { opacity: 0.7; pointer-events: none; }
 

@@ -43,9 +43,11 @@ fn is_red(color: TestColor) -> Bool { color.r > 170 and color.g < 100 and color.
 
 fn is_felt(color: TestColor) -> Bool { color.g > color.r + 20 and color.g > color.b + 8 }
 
+fn is_skin(color: TestColor) -> Bool { color.r > 180 and 120 < color.g < 155 and color.b < 110 }
+
 const on_red_gore = vec2(10, -22)
 
-test "the shop has a ball for sale, a gap for it on the shelf, and an empty tray" {
+test "the shop has a child, a ball for sale, a gap for it on the shelf, and an empty tray" {
   set_time_limit(3m)
   tab = open_game()
   wait(1s)
@@ -56,6 +58,7 @@ test "the shop has a ball for sale, a gap for it on the shelf, and an empty tray
   expect is_red(color_at(tab, stage.toy_stand() + on_red_gore))
   expect color_at(tab, stage.on_shelf(:ball) + on_red_gore * 0.48).r < 40
   expect is_felt(color_at(tab, stage.column(:dime) - vec2(0, 4)))
+  expect is_skin(color_at(tab, stage.child() + vec2(0, -56)))
 }
 
 test "a browser with no GPU is told so" {

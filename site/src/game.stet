@@ -13,7 +13,7 @@ import ./shop { Shop }
 import ./spill { Spill }
 
 // This is long enough for the pig to stand up, and for the last coin to reach its column.
-const cheering_seconds: F32 = 2.2
+pub const cheering_seconds: F32 = 2.2
 pub const paying_seconds: F32 = 1.3
 
 // Everything that a player can do. Places are in the world's units.
@@ -98,7 +98,7 @@ pub fn Game.advance(edit self, frame_seconds: F32) {
 }
 
 // Time slows while a coin that would settle the matter, one way or the other, is sliding out.
-fn Game.is_tense(self) -> Bool {
+pub fn Game.is_tense(self) -> Bool {
   @bank.verdict() is :short(_) and @heap.coins.any(coin => {
     is_leaving = belly.is_in_slot(coin.rod) and coin.rod.velocity.y < -25
     is_leaving and @bank.verdict_after(coin.kind) is not some(:short(_))

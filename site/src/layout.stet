@@ -47,3 +47,5 @@ pub const toy_spacing: F32 = 38
 pub fn Layout.on_shelf(self, toy: Toy) -> Vec2 {
   @shelf() + vec2(F32(Int(toy)) * toy_spacing - 122, 0)
 }
+
+pub fn Layout.child(self) -> Vec2 { vec2(@shop.x - 50, @counter_back()) }

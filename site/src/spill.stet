@@ -47,6 +47,11 @@ pub fn Spill.bound_for(self, home: Home) -> Coins {
 
 pub fn Spill.is_still(self) -> Bool { @coins.all(coin => coin.motion is :resting) }
 
+// Where the latest coin to set off is, if any is on the move.
+pub fn Spill.newest_moving(self) -> Vec2? {
+  @coins.last_where(coin => coin.motion is not :resting)?.placing.pose.at
+}
+
 pub fn Spill.add(edit self, kind: Kind, pose: Pose, velocity: Vec2) {
   motion = Motion.falling(velocity, velocity.x * 0.03 + 2)
   @coins.push(Loose { kind, placing: Placing { pose }, motion })

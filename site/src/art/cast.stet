@@ -1,25 +1,83 @@
 // Works out what there is to draw, from the state of a game.
-import shading { Vec2, exp, mix, saturate, sin, smoothstep, vec2 }
-import ../game { Game, paying_seconds }
+import shading { exp, mix, modulo, rgba, sin, smoothstep, vec2 }
+import ../game { Game, cheering_seconds, paying_seconds }
+import ../money/coins { Kind }
+import ../physics/belly
+import ../physics/heap { gravity }
 import ../pose { Pose }
 import ../shop { Toy }
+import ./child_art
 import ./coin_art { Sprite }
+import ./confetti
 import ./knife_art
 import ./pig_art
 import ./toy_art
 
 const shelf_scale: F32 = 0.48
 
+// The pig's eye rolls as its coins do, and it screws it shut when it's shaken hard.
 pub fn pig(game: Game) -> pig_art.Look {
-  pig_art.Look { pose: game.pig.pose, gaze: vec2(1, 0), squint: 0 }
+  pull = game.pig.jolt.pull / gravity
+  pig_art.Look {
+    pose: game.pig.pose,
+    gaze: (pull + vec2(1.2, -0.8)).normalize_or_zero(),
+    is_squinting: pull.length() > 3.5 or game.shop.stage == :cheering or blinks(game, 5.3),
+  }
+}
+
+fn blinks(game: Game, period: F32) -> Bool { modulo(F32(game.time), period) > period - 0.13 }
+
+// The child watches a coin that's in the air, or else the slot.
+pub fn child(game: Game) -> child_art.Look {
+  at = game.layout.child()
+  watched = game.spill.newest_moving() else game.pig.slot().at
+  mood = child_mood(game)
+  child_art.Look {
+    at,
+    mood,
+    gaze: (watched - at + vec2(0, 50)).normalize_or_zero(),
+    hop: if mood == :delighted { sin(game.shop.age * 7).abs() * 11 } else { 0 },
+    is_blinking: blinks(game, 3.7),
+  }
+}
+
+fn child_mood(game: Game) -> child_art.Mood {
+  if game.shop.stage != :shaking { return :delighted }
+  if game.bank.verdict().is_spoiled() { return :dismayed }
+  if game.is_tense() or game.pig.pose.angle.cos() < -0.3 { :breathless } else { :hopeful }
+}
+
+pub fn scraps(game: Game) -> List<confetti.Scrap> {
+  from = game.layout.toy_stand() - vec2(0, 20)
+  match game.shop.stage {
+    :cheering => confetti.burst(from, game.shop.age)
+    :paying => confetti.burst(from, cheering_seconds + game.shop.age)
+    :shaking | :refilling => []
+  }
 }
 
 pub fn knife(game: Game) -> knife_art.Look {
   knife_art.Look { pose: game.knife.pose(game.pig.pose), roll: game.knife.travel }
 }
 
+// A coin that would finish the sum glows gold. One that would spoil it is dimmed, and glows red as
+// it nears the slot.
 pub fn coins_inside(game: Game) -> List<Sprite> {
-  game.heap.coins.map(coin => Sprite.new(coin.kind, game.pig.pose.carrying(coin.pose())))
+  is_seeking = game.shop.stage == :shaking and game.bank.verdict() is :short(_)
+  outcomes = Kind.all.map(kind => if is_seeking { game.bank.verdict_after(kind) } else { none })
+  game.heap.coins.map(coin => {
+    var sprite = Sprite.new(coin.kind, game.pig.pose.carrying(coin.pose()))
+    nearness = smoothstep(30, 14, (coin.rod.at - belly.slot).length())
+    match outcomes[Int(coin.kind)] {
+      some(:exact) =>
+        sprite.halo = rgba(1, 0.85, 0.35, 0.65 + sin(F32(game.time) * 5) * 0.2 + nearness * 0.15)
+      some(:stuck(_) | :over(_)) =>
+        (sprite.halo, sprite.light) = (rgba(1, 0.02, 0.02, nearness), mix(0.45, 0.9, nearness))
+      else => {}
+    }
+
+    sprite
+  })
 }
 
 pub fn coins_outside(game: Game) -> List<Sprite> {

@@ -17,8 +17,8 @@ const cobalt = srgb(0x3558b8)
 const ink = srgb(0x3a1626)
 const glass = srgb(0x5a2347)
 
-// `gaze` is the way that the eye looks, in the pig's own frame. `squint` closes it at 1.
-pub data Look { pose: Pose, gaze: Vec2, squint: F32 }
+// `gaze` is the way that the eye looks, in the pig's own frame.
+pub data Look { pose: Pose, gaze: Vec2, is_squinting: Bool }
 
 pub fn Look.quad(self) -> Quad {
   Quad.rectangle(@pose.to_world(vec2(11, 1)), vec2(246, 184), @pose.angle)
@@ -113,7 +113,7 @@ fn Look.add_face(self, edit glaze: Paint, at: Vec2) {
   glaze.flat(arc(at - vec2(96, 12), 12, 1.75, 0.65) - 0.8, ink.mix(blush, 0.12))
 
   eye = at - vec2(90, -19)
-  if @squint > 0.5 {
+  if @is_squinting {
     glaze.flat(arc(eye - vec2(0, 3), 5.5, -1.57, 1.1) - 1.1, ink)
     return
   }

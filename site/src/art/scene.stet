@@ -18,6 +18,7 @@ pub fn draw(canvas: HTMLCanvasElement, game: Game) {
   backdrop = frame.render_to_texture(frame.width, frame.height, transparent, (edit pass) => {
     pass.camera = game.layout.view
     draw_room(edit pass, game, blur)
+    draw_child(edit pass, game, blur)
     draw_toys(edit pass, game, blur)
   })
 
@@ -27,6 +28,7 @@ pub fn draw(canvas: HTMLCanvasElement, game: Game) {
     draw_pig(edit pass, game, backdrop, blur)
     draw_knife(edit pass, game, blur)
     draw_coins(edit pass, cast.coins_outside(game), blur)
+    pass.draw_quads(Buffer.of(cast.scraps(game)), :alpha, scrap => scrap.quad, (_, scrap) => scrap.color.opaque())
   })
 }
 
@@ -40,6 +42,16 @@ fn draw_room(edit pass: RenderPass, game: Game, blur: F32) {
     fittings.add_all(edit paint, at, layout, stars)
     paint.color.rgb() * (1 - pig.shadow_at(at))
   })
+}
+
+fn draw_child(edit pass: RenderPass, game: Game, blur: F32) {
+  time = F32(game.time)
+  pass.draw_quads(
+    Buffer.of([cast.child(game)]),
+    :premultiplied,
+    child => child.quad(),
+    (pixel, child) => child.color_at(pixel.position_2d(), time, blur),
+  )
 }
 
 fn draw_toys(edit pass: RenderPass, game: Game, blur: F32) {

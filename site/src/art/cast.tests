@@ -1,0 +1,19 @@
+import ../game { priced, spill_out }
+
+test "the coin that would finish glows, and those that would spoil the sum are dim" {
+  var game = priced(20)
+  spill_out(edit game, [:dime])
+  for sprite in coins_inside(game) {
+    expect (sprite.halo.g > 0.5) == (sprite.cents == 10)
+    expect (sprite.light < 1) == (sprite.cents > 10)
+  }
+}
+
+test "the child's face follows the sum, and only an exact one brings confetti" {
+  var game = priced(15)
+  expect child(game).mood == :hopeful
+  spill_out(edit game, [:dime, :nickel])
+  expect child(game).mood == :delighted and scraps(game).size > 0
+  spill_out(edit game, [:penny])
+  expect child(game).mood == :dismayed and scraps(game).is_empty()
+}
