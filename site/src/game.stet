@@ -4,7 +4,7 @@ import shading { Vec2, mix }
 import ./hand { Hand }
 import ./knife { Knife }
 import ./layout { Layout }
-import ./money/bank { Bank }
+import ./money/bank { Bank, Verdict }
 import ./money/coins { Kind }
 import ./physics/belly
 import ./physics/heap { Coin, Heap }
@@ -27,7 +27,7 @@ pub type Input =
   | put_back(Kind)
   | put_back_spares
 
-// `pace` is 1 at full speed, and less in slow motion.
+// `pace` is 1 at full speed, and less in slow motion. `gulp` fades from 1 after the pig swallows.
 pub type Game {
   pub readonly bank: Bank,
   pub readonly heap: Heap,
@@ -37,6 +37,7 @@ pub type Game {
   pub readonly knife: Knife = Knife(),
   pub readonly layout: Layout = Layout.new(1.6),
   pub readonly time: F64 = 0.0,
+  pub readonly gulp: F32 = 0,
   pace: F32 = 1,
   hand: Hand = Hand(),
   rng: Rng,
@@ -99,10 +100,15 @@ pub fn Game.advance(edit self, frame_seconds: F32) {
 
 // Time slows while a coin that would settle the matter, one way or the other, is sliding out.
 pub fn Game.is_tense(self) -> Bool {
-  @bank.verdict() is :short(_) and @heap.coins.any(coin => {
-    is_leaving = belly.is_in_slot(coin.rod) and coin.rod.velocity.y < -25
-    is_leaving and @bank.verdict_after(coin.kind) is not some(:short(_))
-  })
+  @coming_verdict() is some(verdict) and verdict is not :short(_)
+}
+
+// What the coin that's sliding out would do to a sum that's still short.
+pub fn Game.coming_verdict(self) -> Verdict? {
+  if @bank.verdict() is not :short(_) { return none }
+  leaving =
+    try @heap.coins.first_where(coin => belly.is_in_slot(coin.rod) and coin.rod.velocity.y < -25)
+  @bank.verdict_after(leaving.kind)
 }
 
 fn Game.step(edit self, seconds: F32) {
@@ -111,7 +117,11 @@ fn Game.step(edit self, seconds: F32) {
 
   // The pig stands up for a sale, and to take the coins that are coming back to it.
   may_lift = @shop.stage == :shaking and @spill.bound_for(:pig).size() == 0
-  @pig.step(if may_lift { @hand.hold(F32(@time)) } else { none }, seconds)
+  hold = if may_lift { @hand.hold(F32(@time)) } else { none }
+  @pig.step(hold, seconds)
+
+  // A pig that's let go gulps back a coin that's half out, so a quick player can save the sum.
+  @gulp = if hold is none and @heap.gulp() { 1 } else { max(@gulp - seconds * 2.5, 0) }
   @knife.step(@pig.pose, @heap.is_slot_empty(), seconds)
 
   // Once the coins have been handed over, nothing may slip out to change the sum.

@@ -125,8 +125,23 @@ test "a pig that has run low gets every coin back before the next price" {
 test "time slows for a coin that would spoil or finish the sum, and not for another" {
   for (price, is_slow) in [(24, true), (25, true), (26, false)] {
     var game = priced(price)
+    game.handle(:press(game.pig.pose.at))
     heap.start_leaving(edit game.heap, :quarter)
     game.advance(1.0 / 60)
     expect (game.time < 0.012) == is_slow
+  }
+}
+
+test "letting go saves a coin that's half out, and holding on loses it" {
+  for lets_go in [true, false] {
+    var game = priced(20)
+    game.handle(:press(vec2(0, -84)))
+    game.handle(:drag(vec2(132, -84)))
+    run_for(edit game, 1.5)
+    expect game.bank.counter.quarters == 0
+    heap.start_leaving(edit game.heap, :quarter)
+    if lets_go { game.handle(:let_go) }
+    run_for(edit game, 1.5)
+    expect (game.bank.counter.quarters == 0) == lets_go
   }
 }

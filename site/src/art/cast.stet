@@ -21,7 +21,11 @@ pub fn pig(game: Game) -> pig_art.Look {
   pig_art.Look {
     pose: game.pig.pose,
     gaze: (pull + vec2(1.2, -0.8)).normalize_or_zero(),
-    is_squinting: pull.length() > 3.5 or game.shop.stage == :cheering or blinks(game, 5.3),
+    gulp: game.gulp,
+    is_squinting: game.gulp > 0
+      or pull.length() > 3.5
+      or game.shop.stage == :cheering
+      or blinks(game, 5.3),
   }
 }
 

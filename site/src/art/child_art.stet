@@ -20,7 +20,8 @@ pub fn Look.color_at(self, world: Vec2, time: F32, blur: F32) -> Rgba {
   var paint = Paint { blur }
   at = world - @at
   body = at + vec2(0, @hop)
-  head = (body + vec2(0, 20)).rotate(direction(-@gaze.x * 0.09 + sin(time * 0.9) * 0.025)) + vec2(0, 30)
+  head =
+    (body + vec2(0, 20)).rotate(direction(-@gaze.x * 0.09 + sin(time * 0.9) * 0.025)) + vec2(0, 30)
   add_jersey(edit paint, body)
   add_head(edit paint, head, sin(time * 2.1) * 1.2 + @hop * 0.5)
   @add_face(edit paint, head - @gaze * vec2(3.5, 2))
@@ -94,7 +95,10 @@ fn Look.add_hands(self, edit paint: Paint, at: Vec2) {
   if @mood == :delighted {
     hand = vec2(55, -36 - @hop * 1.4)
     paint.plump(max(taper(at, vec2(31, -4 - @hop), hand, 8, 6), at.y), jersey)
-    paint.plump(join(circle(at, hand.x + 2, hand.y - 6, 7), circle(at, hand.x - 5, hand.y - 8, 2.6), 2), skin)
+    paint.plump(
+      join(circle(at, hand.x + 2, hand.y - 6, 7), circle(at, hand.x - 5, hand.y - 8, 2.6), 2),
+      skin,
+    )
     return
   }
 

@@ -16,7 +16,11 @@ pub fn burst(from: Vec2, age: F32) -> List<Scrap> {
     across = direction(phase + age * 4) * (3 * smoothstep(lifetime, lifetime - 0.8, age))
     flutter = sin(age * 11 + phase)
     Scrap {
-      quad: Quad { center: from + thrown + drift, across, down: across.perpendicular() * (flutter * 0.6) },
+      quad: Quad {
+        center: from + thrown + drift,
+        across,
+        down: across.perpendicular() * (flutter * 0.6),
+      },
       color: party_colors[k % 4] * (0.8 + flutter * 0.2),
     }
   })

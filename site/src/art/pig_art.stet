@@ -17,8 +17,8 @@ const cobalt = srgb(0x3558b8)
 const ink = srgb(0x3a1626)
 const glass = srgb(0x5a2347)
 
-// `gaze` is the way that the eye looks, in the pig's own frame.
-pub data Look { pose: Pose, gaze: Vec2, is_squinting: Bool }
+// `gaze` is the way that the eye looks, in the pig's own frame. `gulp` fades from 1 to 0.
+pub data Look { pose: Pose, gaze: Vec2, gulp: F32, is_squinting: Bool }
 
 pub fn Look.quad(self) -> Quad {
   Quad.rectangle(@pose.to_world(vec2(11, 1)), vec2(246, 184), @pose.angle)
@@ -49,7 +49,15 @@ pub fn Look.front_at(self, world: Vec2, blur: F32) -> Rgba {
   if hollow > -blur { @add_china(edit paint, at, hollow) }
 
   paint.wash(white, reflections(at, world - @pose.at) * paint.cover(hollow))
+  paint.wash(white, paint.cover(rush_of_air(at - belly.slot, @gulp)) * @gulp)
   paint.color
+}
+
+// Three strokes close in on the slot as the pig gulps.
+fn rush_of_air(at: Vec2, gulp: F32) -> F32 {
+  folded = vec2(at.x.abs(), at.y)
+  way = direction(if folded.x < -at.y * 0.4 { -1.57 } else { -0.8 })
+  taper(folded, way * (6 + gulp * 8), way * (12 + gulp * 14), 0.4, 1.3)
 }
 
 fn Look.add_china(self, edit paint: Paint, at: Vec2, hollow: F32) {
@@ -110,7 +118,8 @@ fn Look.add_face(self, edit glaze: Paint, at: Vec2) {
   glaze.wash(blush, smoothstep(1.5, -1.5, taper(at, vec2(71, -53), vec2(80, -67), 6.5, 1.5)))
   glaze.flat(oval(at, 121, 7, 9, 19), blush)
   glaze.flat(min(oval(at, 118, 1, 1.7, 3.2), oval(at, 118, 13, 1.7, 3.2)), ink.mix(blush, 0.12))
-  glaze.flat(arc(at - vec2(96, 12), 12, 1.75, 0.65) - 0.8, ink.mix(blush, 0.12))
+  mouth = if @gulp > 0 { oval(at, 96, 22, 3.5, 4.2) } else { arc(at - vec2(96, 12), 12, 1.75, 0.65) - 0.8 }
+  glaze.flat(mouth, ink.mix(blush, 0.12))
 
   eye = at - vec2(90, -19)
   if @is_squinting {

@@ -28,7 +28,12 @@ pub fn draw(canvas: HTMLCanvasElement, game: Game) {
     draw_pig(edit pass, game, backdrop, blur)
     draw_knife(edit pass, game, blur)
     draw_coins(edit pass, cast.coins_outside(game), blur)
-    pass.draw_quads(Buffer.of(cast.scraps(game)), :alpha, scrap => scrap.quad, (_, scrap) => scrap.color.opaque())
+    pass.draw_quads(
+      Buffer.of(cast.scraps(game)),
+      :alpha,
+      scrap => scrap.quad,
+      (_, scrap) => scrap.color.opaque(),
+    )
   })
 }
 

@@ -15,6 +15,7 @@ pub const gravity: F32 = 1300
 pub const longest_step: F32 = 1.0 / 240
 const top_speed: F32 = 560
 const top_spin: F32 = 32
+const gulping_speed: F32 = 150
 
 // A coin's width and thickness. They're thicker than real ones, to be seen and told apart.
 pub table size_of(kind: Kind) -> Vec2 {
@@ -80,6 +81,18 @@ pub fn Heap.post(edit self, kind: Kind) {
   var coin = Coin.new(kind, belly.slot, F32(87).to_radians())
   coin.rod.velocity = vec2(0, 260)
   @coins.push(coin)
+}
+
+// Draws any coin that's in the slot back inside, and returns whether one was on its way out.
+pub fn Heap.gulp(edit self) -> Bool {
+  var has_caught = false
+  for edit coin in @coins {
+    if not belly.is_in_slot(coin.rod) { continue }
+    has_caught = has_caught or coin.rod.velocity.y < 0
+    coin.rod.velocity.y = max(coin.rod.velocity.y, gulping_speed)
+  }
+
+  has_caught
 }
 
 // Moves every coin, and returns those that have left by the slot.

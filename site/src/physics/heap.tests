@@ -71,6 +71,6 @@ pub fn pluck(edit heap: Heap, kind: Kind) -> Coin {
 
 pub fn start_leaving(edit heap: Heap, kind: Kind) {
   var coin = pluck(edit heap, kind)
-  (coin.rod.at, coin.rod.axis, coin.rod.velocity) = (belly.slot, vec2(0, 1), vec2(0, -100))
+  (coin.rod.at, coin.rod.axis, coin.rod.velocity) = (belly.slot - vec2(0, 4), vec2(0, 1), vec2(0, -100))
   heap.coins.push(coin)
 }
