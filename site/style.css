@@ -52,6 +52,12 @@ canvas:active { cursor: grabbing; }
 .column:hover:enabled { background: #fff3; cursor: pointer; }
 .column:disabled { opacity: 0.7; pointer-events: none; }
 
+.hint {
+  position: fixed; translate: -50% 0; width: max-content; max-width: 19em; margin: 0; padding: 0.55em 1.1em;
+  border-radius: 1.2em; background: #2a1220d9; color: var(--cream); line-height: 1.25; text-align: center;
+  pointer-events: none;
+}
+
 footer {
   position: fixed; inset: auto 0 0; height: 9vh; min-height: 2.4rem; padding: 0 1.2rem; color: var(--cream);
   display: flex; align-items: center; justify-content: space-between; gap: 0 1rem; pointer-events: none;

@@ -2,7 +2,7 @@
 import browser
 import icons { Icon }
 import shading { Vec2, vec2 }
-import ./labels { ShopLabels, Totals }
+import ./labels { Hint, ShopLabels, Totals }
 import ./readout { Readout }
 import ./session { send }
 
@@ -37,12 +37,11 @@ fn hold_key(event: KeyEvent, is_down: Bool) {
   }
 }
 
-// A key or a button that's let go in another window is never reported.
 task let_go_on_blur {
   loop {
     await Window.wait_for(["blur"])
     @finger = none
-    send(:let_go)
+    session.lose_focus()
   }
 }
 
@@ -61,6 +60,7 @@ view Page() {
       <p class="no-gpu">"This page needs WebGPU."</p>
     } else if session.readout is some(readout) {
       <ShopLabels readout={readout}/>
+      <Hint/>
       <Toolbar readout={readout}/>
     }
   </main>
@@ -74,6 +74,10 @@ view Toolbar(readout: Readout) {
       <button aria-pressed={readout.has_knife} on.click={send(:toggle_knife)}>
         <Icon name={icons.utensils}/>
         "Knife"
+      </button>
+      <button aria-pressed={session.is_watching} on.click={session.toggle_watching()}>
+        <Icon name={icons.eye}/>
+        "Watch"
       </button>
     </div>
   </footer>

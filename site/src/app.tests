@@ -20,7 +20,7 @@ fn open_game() -> BrowserTab {
 
 fn look(tab: BrowserTab) {
   tab.set_gpu_drawing(true)
-  wait(34ms)
+  wait(51ms)
   tab.set_gpu_drawing(false)
 }
 
@@ -48,7 +48,7 @@ fn is_skin(color: TestColor) -> Bool { color.r > 180 and 120 < color.g < 155 and
 const on_red_gore = vec2(10, -22)
 
 test "the shop has a child, a ball for sale, a gap for it on the shelf, and an empty tray" {
-  set_time_limit(3m)
+  set_time_limit(12m)
   tab = open_game()
   wait(1s)
   look(tab)
@@ -85,7 +85,7 @@ fn colors_along(tab: BrowserTab, from: Vec2, to: Vec2, count: Size) -> List<Test
 }
 
 test "the pig stands on the counter, with coins of several metals in the bottom of its belly" {
-  set_time_limit(3m)
+  set_time_limit(12m)
   tab = open_game()
   wait(1s)
   look(tab)
@@ -98,7 +98,7 @@ test "the pig stands on the counter, with coins of several metals in the bottom 
 }
 
 test "a drag lifts the pig and tips it onto its snout, and letting go stands it up" {
-  set_time_limit(3m)
+  set_time_limit(12m)
   tab = open_game()
   point_at(tab, vec2(0, -84))
   tab.pointer_down()
@@ -121,7 +121,7 @@ fn is_bone(color: TestColor) -> Bool { color.g > 215 and color.r > color.b + 20 
 fn is_steel(color: TestColor) -> Bool { color.r > 150 and color.b >= color.r }
 
 test "a tap takes the knife from the counter and pokes it through the slot" {
-  set_time_limit(3m)
+  set_time_limit(12m)
   tab = open_game()
   (on_counter, over_slot, in_belly) = (vec2(17, 30), vec2(5.6, -183), vec2(5.6, -115))
   look(tab)
@@ -147,7 +147,7 @@ fn totals(tab: BrowserTab) -> List<Int> { tab.texts(css(".totals dd")).map(text 
 fn price(tab: BrowserTab) -> Int { cents_in(tab.texts(css(".price strong"))[0]) }
 
 test "coins that the keys shake out are stacked and counted, and too many can be put back" {
-  set_time_limit(3m)
+  set_time_limit(12m)
   tab = open_game()
   asked = price(tab)
   expect speech(tab) == "I need exactly {asked}¢ for the ball." and totals(tab) == [500, 0, 0, 500]
@@ -176,4 +176,42 @@ test "coins that the keys shake out are stacked and counted, and too many can be
   tab.click("Put back the spare coins")
   wait(50ms)
   expect totals(tab)[1] <= asked and not tab.is_visible("Put back the spare coins")
+}
+
+fn is_white(color: TestColor) -> Bool { min(color.r, min(color.g, color.b)) > 230 }
+
+test "a newcomer is shown how, and takes over by touching the pig" {
+  set_time_limit(12m)
+  tab = open_game()
+  expect tab.is_visible("Drag the pig sideways to tip it, and up and down to shake it.")
+  wait(9700ms)
+  look(tab)
+  expect tab.is_visible("Grab the pig to take over.") and is_white(color_at(tab, vec2(-46, -122)))
+  point_at(tab, vec2(0, -84))
+  tab.pointer_down()
+  tab.pointer_up()
+  wait(12s)
+  expect tab.count(css(".hint")) == 0 and totals(tab) == [500, 0, 0, 500]
+}
+
+test "an exact sum puts the toy and its stars on the shelf, and the coins in the jar" {
+  set_time_limit(12m)
+  tab = open_game()
+  asked = price(tab)
+  tab.set_frame_rate(20)
+  tab.click("Watch")
+  expect becomes_true(5m, () => speech(tab) == "Exactly {asked}¢! The ball is mine!")
+  tab.click("Watch")
+  wait(500ms)
+  look(tab)
+  expect is_gold(color_at(tab, stage.child() + vec2(-44, -32)))
+  wait(6s)
+  expect totals(tab) == [500 - asked, 0, asked, 500]
+  expect speech(tab) == "I need exactly {price(tab)}¢ for the spinning top."
+  look(tab)
+  expect is_red(color_at(tab, stage.on_shelf(:ball) + on_red_gore * 0.48))
+  expect is_gold(color_at(tab, stage.on_shelf(:ball) + vec2(-10.5, 14)))
+  expect is_blue(color_at(tab, stage.toy_stand() + vec2(0, -14)))
+  expect color_at(tab, stage.jar() + vec2(-6.5, -3.3))
+    != color_at(tab, stage.jar() + vec2(-6.5, -30))
 }

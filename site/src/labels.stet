@@ -1,5 +1,6 @@
 // The words and buttons that lie over the picture.
 import icons { Icon }
+import shading { vec2 }
 import ./money/coins { Kind }
 import ./readout { Readout, money }
 import ./session { send }
@@ -72,4 +73,23 @@ pub view Totals(readout: Readout) {
     <div><dt>"Shop’s jar"</dt><dd>{money(readout.in_jar)}</dd></div>
     <div><dt>"In all"</dt><dd>{money(readout.total())}</dd></div>
   </dl>
+}
+
+// This is over the pig until the player has had a go, and under it while the grown-up holds it.
+pub view Hint() {
+  if session.is_watching or not session.has_played {
+    at = session.stage.to_window(vec2(0, if session.is_watching { 8 } else { -215 })) * 100
+    <p
+      class="hint"
+      style.left="{at.x}%"
+      style.top="{at.y}%"
+      style.font-size="{1000 / session.stage.view.size.x}vw"
+    >
+      if session.is_watching {
+        "Grab the pig to take over."
+      } else {
+        "Drag the pig sideways to tip it, and up and down to shake it."
+      }
+    </p>
+  }
 }

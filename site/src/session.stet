@@ -4,6 +4,7 @@ import gpu
 import graphics
 import ./art/scene
 import ./game { Game, Input }
+import ./grown_up { GrownUp }
 import ./layout { Layout }
 import ./readout { Readout }
 
@@ -11,8 +12,32 @@ pub var has_gpu: Bool? = none
 pub var stage = Layout.new(1.6)
 pub var readout: Readout? = none
 var inputs: List<Input> = []
+pub var is_watching = false
+pub var has_played = false
 
-pub fn send(input: Input) { @inputs.push(input) }
+// Whatever the player does takes the pig from the grown-up.
+pub fn send(input: Input) {
+  if @is_watching { toggle_watching() }
+  @has_played = true
+  @inputs.push(input)
+}
+
+pub fn toggle_watching() {
+  (@is_watching, @has_played) = (not @is_watching, true)
+  @inputs.push(:let_go)
+}
+
+// A key or a button that's let go in another window is never reported.
+pub fn lose_focus() {
+  if not @is_watching { @inputs.push(:let_go) }
+}
+
+task show_a_newcomer {
+  run while @has_gpu == true and not @has_played
+
+  await sleep(9s)
+  @is_watching = true
+}
 
 // A browser may take its GPU away, as after a long sleep, and then have none for a while.
 task find_gpu {
@@ -29,7 +54,7 @@ task find_gpu {
 
 // The game is all on the CPU, so it goes on from where it was if the GPU is lost and found.
 pub fn play(canvas: HTMLCanvasElement) {
-  var game = Game.new(Random.below(1_000_000))
+  var game = Game.new(Random.below(1_000_000)), helper: GrownUp? = none
   var last_frame = await Window.next_frame()
   loop {
     now = await Window.next_frame()
@@ -39,10 +64,15 @@ pub fn play(canvas: HTMLCanvasElement) {
     graphics.resize_to_display(canvas)
     game.resize(F32(max(canvas.width, 1)) / F32(max(canvas.height, 1)))
     for input in replace(edit @inputs, []) { game.handle(input) }
+    if not @is_watching { helper = none } else if helper is none { helper = GrownUp() }
+    if edit helper is some(grown_up) {
+      for input in grown_up.play(game, seconds) { game.handle(input) }
+    }
+
     game.advance(seconds)
     if @stage != game.layout { @stage = game.layout }
     latest = Readout.of(game)
     if @readout != latest { @readout = latest }
-    scene.draw(canvas, game)
+    scene.draw(canvas, game, helper)
   }
 }

@@ -118,7 +118,12 @@ fn Look.add_face(self, edit glaze: Paint, at: Vec2) {
   glaze.wash(blush, smoothstep(1.5, -1.5, taper(at, vec2(71, -53), vec2(80, -67), 6.5, 1.5)))
   glaze.flat(oval(at, 121, 7, 9, 19), blush)
   glaze.flat(min(oval(at, 118, 1, 1.7, 3.2), oval(at, 118, 13, 1.7, 3.2)), ink.mix(blush, 0.12))
-  mouth = if @gulp > 0 { oval(at, 96, 22, 3.5, 4.2) } else { arc(at - vec2(96, 12), 12, 1.75, 0.65) - 0.8 }
+  mouth = if @gulp > 0 {
+    oval(at, 96, 22, 3.5, 4.2)
+  } else {
+    arc(at - vec2(96, 12), 12, 1.75, 0.65) - 0.8
+  }
+
   glaze.flat(mouth, ink.mix(blush, 0.12))
 
   eye = at - vec2(90, -19)

@@ -4,13 +4,15 @@ import gpu { Buffer }
 import graphics { Frame, RenderPass, Texture }
 import shading { black, transparent }
 import ../game { Game }
+import ../grown_up { GrownUp }
 import ./cast
 import ./coin_art { Sprite }
 import ./fittings
+import ./glove_art
 import ./paint { Paint }
 import ./room
 
-pub fn draw(canvas: HTMLCanvasElement, game: Game) {
+pub fn draw(canvas: HTMLCanvasElement, game: Game, helper: GrownUp?) {
   var frame = Frame.new(canvas)
   blur = game.layout.view.size.y / F32(frame.height)
 
@@ -28,12 +30,8 @@ pub fn draw(canvas: HTMLCanvasElement, game: Game) {
     draw_pig(edit pass, game, backdrop, blur)
     draw_knife(edit pass, game, blur)
     draw_coins(edit pass, cast.coins_outside(game), blur)
-    pass.draw_quads(
-      Buffer.of(cast.scraps(game)),
-      :alpha,
-      scrap => scrap.quad,
-      (_, scrap) => scrap.color.opaque(),
-    )
+    draw_confetti(edit pass, game)
+    if helper is some(grown_up) { draw_glove(edit pass, grown_up, blur) }
   })
 }
 
@@ -101,5 +99,19 @@ fn draw_coins(edit pass: RenderPass, coins: [Sprite], blur: F32) {
     :premultiplied,
     coin => coin.quad(),
     (pixel, coin) => coin.color_at(pixel.position_2d(), blur),
+  )
+}
+
+fn draw_confetti(edit pass: RenderPass, game: Game) {
+  scraps = Buffer.of(cast.scraps(game))
+  pass.draw_quads(scraps, :alpha, scrap => scrap.quad, (_, scrap) => scrap.color.opaque())
+}
+
+fn draw_glove(edit pass: RenderPass, helper: GrownUp, blur: F32) {
+  pass.draw_quads(
+    Buffer.of([glove_art.Look { at: helper.finger, is_pressing: helper.is_pressing }]),
+    :premultiplied,
+    glove => glove.quad(),
+    (pixel, glove) => glove.color_at(pixel.position_2d(), blur),
   )
 }

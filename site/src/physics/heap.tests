@@ -20,7 +20,7 @@ fn run(edit heap: Heap, seconds: Int, pull_at: fn(F32) -> Vec2) -> Int {
   escapes
 }
 
-fn is_within_wall(coin: Coin) -> Bool {
+pub fn is_within_wall(coin: Coin) -> Bool {
   belly.is_in_slot(coin.rod)
     or [F32(-1), 1].all(side => belly.ellipse_distance(coin.rod.end(side), belly.radii) < 1)
 }
@@ -71,6 +71,7 @@ pub fn pluck(edit heap: Heap, kind: Kind) -> Coin {
 
 pub fn start_leaving(edit heap: Heap, kind: Kind) {
   var coin = pluck(edit heap, kind)
-  (coin.rod.at, coin.rod.axis, coin.rod.velocity) = (belly.slot - vec2(0, 4), vec2(0, 1), vec2(0, -100))
+  (coin.rod.at, coin.rod.axis, coin.rod.velocity) =
+    (belly.slot - vec2(0, 4), vec2(0, 1), vec2(0, -100))
   heap.coins.push(coin)
 }
