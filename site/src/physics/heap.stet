@@ -5,8 +5,9 @@ import shading { Vec2, clamp, vec2 }
 import ../money/coins { Coins, Kind }
 import ../pose { Pose }
 import ./belly
-import ./contacts { Contact, Solver }
+import ./contacts { Contact }
 import ./rod { Rod }
+import ./solver { Solver }
 
 // This is much less than the Earth's, so that the eye can follow a coin.
 pub const gravity: F32 = 1300

@@ -2,8 +2,9 @@
 // blade and the lips of the slot. Lengths are in millimeters, and y runs down.
 import shading { Vec2, clamp, direction }
 
-// `reach` is half the length of the line, and `radius` is half the thickness. A rod whose
-// `lightness` is 0 can't be pushed. Otherwise that's one over its mass.
+// `reach` is half the length of the line, and `radius` is half the thickness. `lightness` is one
+// over its mass, and `turnability` is one over its moment of inertia. Both are 0 if it can't be
+// pushed.
 pub data Rod {
   at: Vec2,
   axis: Vec2,
@@ -12,15 +13,18 @@ pub data Rod {
   velocity: Vec2 = Vec2.zero(),
   spin: F32 = 0,
   lightness: F32 = 0,
+  turnability: F32 = 0,
 }
 
 pub fn Rod.loose(at: Vec2, angle: F32, length: F32, thickness: F32) -> Rod {
+  lightness = 100 / (length * thickness)
   Rod {
     at,
     axis: direction(angle),
     reach: (length - thickness) / 2,
     radius: thickness / 2,
-    lightness: 100 / (length * thickness),
+    lightness,
+    turnability: 12 * lightness / (length * length),
   }
 }
 
@@ -42,20 +46,16 @@ fn Rod.divides(self, other: Rod) -> Bool {
   @axis.cross(other.end(-1) - @at) * @axis.cross(other.end(1) - @at) < 0
 }
 
-// One over the moment of inertia.
-pub fn Rod.turnability(self) -> F32 { 3 * @lightness / (@reach + @radius).powi(2) }
+// These are about one point of the rod, and one direction. `lever` is how far the line through that
+// point in that direction passes from the rod's center.
+pub fn Rod.speed(self, way: Vec2, lever: F32) -> F32 { @velocity.dot(way) + @spin * lever }
 
-// `arm` goes from the rod's center to a point on it.
-pub fn Rod.velocity_at(self, arm: Vec2) -> Vec2 { @velocity + arm.perpendicular() * @spin }
+// How much a unit of impulse changes that speed.
+pub fn Rod.give(self, lever: F32) -> F32 { @lightness + lever * lever * @turnability }
 
-// How much a unit of impulse along `toward` changes that point's speed in the same direction.
-pub fn Rod.give(self, arm: Vec2, toward: Vec2) -> F32 {
-  @lightness + arm.cross(toward).powi(2) * @turnability()
-}
-
-pub fn Rod.push(edit self, arm: Vec2, impulse: Vec2) {
-  @velocity += impulse * @lightness
-  @spin += arm.cross(impulse) * @turnability()
+pub fn Rod.push(edit self, way: Vec2, lever: F32, impulse: F32) {
+  @velocity += way * (impulse * @lightness)
+  @spin += lever * impulse * @turnability
 }
 
 pub fn Rod.move(edit self, seconds: F32) {

@@ -1,3 +1,6 @@
+import shading { vec2 }
+import ./contacts { add_between }
+
 const floor = Rod { at: vec2(0, 5), axis: vec2(1, 0), reach: 200, radius: 5 }
 
 // Lets coins fall onto a floor whose top is at 0, and returns them with the hardest knock.
