@@ -5,6 +5,7 @@ import shading { Vec2, vec2 }
 import ./labels { Hint, ShopLabels, Totals }
 import ./readout { Readout }
 import ./session { send }
+import ./sound
 
 // Only the first finger down counts, so that a second can't jerk the pig.
 var finger: Int? = none
@@ -78,6 +79,13 @@ view Toolbar(readout: Readout) {
       <button aria-pressed={session.is_watching} on.click={session.toggle_watching()}>
         <Icon name={icons.eye}/>
         "Watch"
+      </button>
+      <button
+        class="icon"
+        aria-label={if sound.is_on { "Mute" } else { "Unmute" }}
+        on.click={sound.toggle()}
+      >
+        <Icon name={if sound.is_on { icons.volume_2 } else { icons.volume_x }}/>
       </button>
     </div>
   </footer>

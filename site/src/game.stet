@@ -27,6 +27,9 @@ pub type Input =
   | put_back(Kind)
   | put_back_spares
 
+// A clatter's force runs from 0 to 1.
+pub type Noise = clatter(F32) | clink(Kind) | gulp | groan | fanfare
+
 // `pace` is 1 at full speed, and less in slow motion. `gulp` fades from 1 after the pig swallows.
 pub type Game {
   pub readonly bank: Bank,
@@ -39,6 +42,8 @@ pub type Game {
   pub readonly time: F64 = 0.0,
   pub readonly gulp: F32 = 0,
   pace: F32 = 1,
+  noises: List<Noise> = [],
+  last_clatter: F64 = 0.0,
   hand: Hand = Hand(),
   rng: Rng,
 }
@@ -113,6 +118,22 @@ pub fn Game.coming_verdict(self) -> Verdict? {
 
 fn Game.step(edit self, seconds: F32) {
   @time += seconds
+  @move_pig(seconds)
+  @knife.step(@pig.pose, @heap.is_slot_empty(), seconds)
+
+  // Once the coins have been handed over, nothing may slip out to change the sum.
+  if @shop.stage != :paying {
+    for coin in @heap.step(@pig.jolt, @knife.blade(), seconds) { @let_out(coin) }
+    @listen_to_heap()
+  }
+
+  for kind in @spill.step(@layout, @pig.slot(), seconds) { @heap.post(kind) }
+  for kind in @spill.landings { @noises.push(:clink(kind)) }
+  @shop.wait(seconds)
+  @follow_sale()
+}
+
+fn Game.move_pig(edit self, seconds: F32) {
   @hand.step(@pig.pose.angle, seconds)
 
   // The pig stands up for a sale, and to take the coins that are coming back to it.
@@ -121,31 +142,40 @@ fn Game.step(edit self, seconds: F32) {
   @pig.step(hold, seconds)
 
   // A pig that's let go gulps back a coin that's half out, so a quick player can save the sum.
-  @gulp = if hold is none and @heap.gulp() { 1 } else { max(@gulp - seconds * 2.5, 0) }
-  @knife.step(@pig.pose, @heap.is_slot_empty(), seconds)
-
-  // Once the coins have been handed over, nothing may slip out to change the sum.
-  if @shop.stage != :paying {
-    for coin in @heap.step(@pig.jolt, @knife.blade(), seconds) { @let_out(coin) }
+  @gulp = max(@gulp - seconds * 2.5, 0)
+  if hold is none and @heap.gulp() and @gulp == 0 {
+    @gulp = 1
+    @noises.push(:gulp)
   }
-
-  for kind in @spill.step(@layout, @pig.slot(), seconds) { @heap.post(kind) }
-  @shop.wait(seconds)
-  @follow_sale()
 }
 
 fn Game.let_out(edit self, coin: Coin) {
+  was_spoiled = @bank.verdict().is_spoiled()
   @bank.let_out(coin.kind)
+  if @bank.verdict().is_spoiled() and not was_spoiled { @noises.push(:groan) }
   velocity = @pig.world_velocity(coin.rod.at, coin.rod.velocity)
   @spill.add(coin.kind, @pig.pose.carrying(coin.pose()), velocity)
 }
+
+// There can be hundreds of knocks in a second, and a few dozen sound the same.
+fn Game.listen_to_heap(edit self) {
+  if @heap.clatter == 0 or @time - @last_clatter < 0.028 { return }
+  @noises.push(:clatter(min(@heap.clatter / 400, 1)))
+  @last_clatter = @time
+}
+
+// Returns the noises that have been made since the last call.
+pub fn Game.take_noises(edit self) -> List<Noise> { replace(edit @noises, []) }
 
 // ## Buying
 
 fn Game.follow_sale(edit self) {
   is_exact = @bank.counter.cents() == @bank.price
   match @shop.stage {
-    :shaking if is_exact => @shop.begin(:cheering)
+    :shaking if is_exact => {
+      @shop.begin(:cheering)
+      @noises.push(:fanfare)
+    }
     :cheering if not is_exact => @shop.begin(:shaking)
     :cheering if @shop.age > cheering_seconds and @spill.is_still() => {
       @spill.send_all(:column, :jar)

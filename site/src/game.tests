@@ -145,3 +145,18 @@ test "letting go saves a coin that's half out, and holding on loses it" {
     expect (game.bank.counter.quarters == 0) == lets_go
   }
 }
+
+test "a pig at rest is silent, and a spoiled sum groans once" {
+  var game = priced(15)
+  run_for(edit game, 2)
+  expect game.take_noises().any(noise => noise is :clatter(_))
+  run_for(edit game, 1)
+  expect game.take_noises().is_empty()
+  spill_out(edit game, [:quarter, :dime])
+  run_for(edit game, 2)
+  noises = game.take_noises()
+  expect noises.count(noise => noise == :groan) == 1 and noises.has(:clink(:quarter))
+  game.handle(:put_back_spares)
+  spill_out(edit game, [:nickel])
+  expect game.take_noises().has(:fanfare)
+}

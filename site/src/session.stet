@@ -7,6 +7,7 @@ import ./game { Game, Input }
 import ./grown_up { GrownUp }
 import ./layout { Layout }
 import ./readout { Readout }
+import ./sound
 
 pub var has_gpu: Bool? = none
 pub var stage = Layout.new(1.6)
@@ -19,11 +20,13 @@ pub var has_played = false
 pub fn send(input: Input) {
   if @is_watching { toggle_watching() }
   @has_played = true
+  if input is not :drag(_) { sound.wake() }
   @inputs.push(input)
 }
 
 pub fn toggle_watching() {
   (@is_watching, @has_played) = (not @is_watching, true)
+  sound.wake()
   @inputs.push(:let_go)
 }
 
@@ -70,6 +73,7 @@ pub fn play(canvas: HTMLCanvasElement) {
     }
 
     game.advance(seconds)
+    for noise in game.take_noises() { sound.play(noise) }
     if @stage != game.layout { @stage = game.layout }
     latest = Readout.of(game)
     if @readout != latest { @readout = latest }
