@@ -58,7 +58,7 @@ canvas:active { cursor: grabbing; }
   pointer-events: none;
 }
 
-footer {
+main > footer {
   position: fixed; inset: auto 0 0; height: 9vh; min-height: 2.4rem; padding: 0 1.2rem; color: var(--cream);
   display: flex; align-items: center; justify-content: space-between; gap: 0 1rem; pointer-events: none;
 }
@@ -74,5 +74,14 @@ footer button[aria-pressed=true] { color: var(--ink); background: var(--gold); }
 .totals dt { font-size: 0.75em; font-weight: 400; color: inherit; opacity: 0.8; }
 .totals dd { margin: 0; font-size: 1.15em; font-weight: 700; font-variant-numeric: tabular-nums; }
 
+dialog { background: var(--cream); color: var(--ink); }
+dialog h2 { margin-top: 0; font-style: italic; }
+dialog ul { margin: 0.8rem 0; padding-left: 1.2rem; list-style: disc; }
+dialog li + li { margin-top: 0.35rem; }
+dialog > button { margin-top: 0.8rem; }
+@media (pointer: coarse) { dl.shortcuts { display: none; } }
+
+/* The bar grows with the picture on a large screen. */
+@media (min-width: 1300px) and (min-height: 800px) { html { font-size: min(1.23vw, 2vh); } }
 @media (max-width: 960px) { footer h1 { position: absolute; clip-path: inset(50%); } }
-@media (max-aspect-ratio: 19/20) { footer { height: 11.5vh; flex-direction: column; justify-content: space-evenly; } }
+@media (max-aspect-ratio: 19/20) { main > footer { height: 11.5vh; flex-direction: column; justify-content: space-evenly; } }

@@ -1,11 +1,9 @@
 // The page: a canvas that hears the pointer and the keys.
 import browser
-import icons { Icon }
 import shading { Vec2, vec2 }
-import ./labels { Hint, ShopLabels, Totals }
-import ./readout { Readout }
+import ./labels { Hint, ShopLabels }
 import ./session { send }
-import ./sound
+import ./toolbar { Toolbar }
 
 // Only the first finger down counts, so that a second can't jerk the pig.
 var finger: Int? = none
@@ -34,7 +32,7 @@ fn hold_key(event: KeyEvent, is_down: Bool) {
     "ArrowRight" => send(:steer(if is_down { 1 } else { 0 }))
     "ArrowUp" => send(:rattle(is_down))
     "ArrowDown" => if is_down { send(:let_go) }
-    else => return
+    else => if is_down { toolbar.hear_shortcut(event) }
   }
 }
 
@@ -65,28 +63,4 @@ view Page() {
       <Toolbar readout={readout}/>
     }
   </main>
-}
-
-view Toolbar(readout: Readout) {
-  <footer>
-    <h1>"Shake Out Exact Change"</h1>
-    <Totals readout={readout}/>
-    <div class="row">
-      <button aria-pressed={readout.has_knife} on.click={send(:toggle_knife)}>
-        <Icon name={icons.utensils}/>
-        "Knife"
-      </button>
-      <button aria-pressed={session.is_watching} on.click={session.toggle_watching()}>
-        <Icon name={icons.eye}/>
-        "Watch"
-      </button>
-      <button
-        class="icon"
-        aria-label={if sound.is_on { "Mute" } else { "Unmute" }}
-        on.click={sound.toggle()}
-      >
-        <Icon name={if sound.is_on { icons.volume_2 } else { icons.volume_x }}/>
-      </button>
-    </div>
-  </footer>
 }

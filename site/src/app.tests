@@ -1,6 +1,7 @@
 import shading { Vec2, vec2 }
 import test_tabs { BrowserTab, TestColor, becomes_true, css, open_blank_tab, open_tab, role, wait }
 import ./layout { Layout }
+import ./readout
 
 with test_tabs
 
@@ -151,7 +152,7 @@ test "coins that the keys shake out are stacked and counted, and too many can be
   tab = open_game()
   asked = price(tab)
   expect speech(tab) == "I need exactly {asked}¢ for the ball." and totals(tab) == [500, 0, 0, 500]
-  tab.click("Knife")
+  tab.press("k")
   tab.key_down("right")
   wait(1250ms)
   tab.key_up("right")
@@ -214,4 +215,15 @@ test "an exact sum puts the toy and its stars on the shelf, and the coins in the
   expect is_blue(color_at(tab, stage.toy_stand() + vec2(0, -14)))
   expect color_at(tab, stage.jar() + vec2(-6.5, -3.3))
     != color_at(tab, stage.jar() + vec2(-6.5, -30))
+}
+
+test "the help opens and closes, and the sound can be turned off" {
+  set_time_limit(12m)
+  tab = open_game()
+  tab.click("Help")
+  expect tab.is_visible("How to play") and tab.is_visible("Watch a grown-up play")
+  tab.click("Play")
+  expect not tab.is_visible("How to play")
+  tab.press("m")
+  expect tab.is_visible("Unmute")
 }
