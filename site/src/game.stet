@@ -30,7 +30,8 @@ pub type Input =
 // A clatter's force runs from 0 to 1.
 pub type Noise = clatter(F32) | clink(Kind) | gulp | groan | fanfare
 
-// `pace` is 1 at full speed, and less in slow motion. `gulp` fades from 1 after the pig swallows.
+// `gulp` fades from 1 after the pig swallows, and `alarm` after a wrong coin starts to slide out.
+// `pace` is 1 at full speed, and less in slow motion.
 pub type Game {
   pub readonly bank: Bank,
   pub readonly heap: Heap,
@@ -41,6 +42,7 @@ pub type Game {
   pub readonly layout: Layout = Layout.new(1.6),
   pub readonly time: F64 = 0.0,
   pub readonly gulp: F32 = 0,
+  pub readonly alarm: F32 = 0,
   pace: F32 = 1,
   noises: List<Noise> = [],
   last_clatter: F64 = 0.0,
@@ -99,6 +101,8 @@ pub fn Game.advance(edit self, frame_seconds: F32) {
   if frame_seconds < 0.001 { return }
   real = min(frame_seconds, 0.07)
   @pace = if @is_tense() { mix(@pace, 0.25, min(real * 30, 1)) } else { mix(@pace, 1, real * 6) }
+  is_wrong = @coming_verdict() is some(verdict) and verdict.is_spoiled()
+  @alarm = if is_wrong { 1 } else { max(@alarm - real * 2, 0) }
   steps = (real * @pace / heap.longest_step - 0.1).ceil().to_int_clamped(1, 20)
   for _ in 0..steps { @step(real * @pace / F32(steps)) }
 }

@@ -25,6 +25,8 @@ pub fn spill_out(edit game: Game, kinds: [Kind]) {
   checked_step(edit game)
 }
 
+pub fn start_leaving(edit game: Game, kind: Kind) { heap.start_leaving(edit game.heap, kind) }
+
 pub fn priced(cents: bank.Asking) -> Game { Game { ..Game.new(1), bank: Bank.new(cents) } }
 
 // Where the pointer is in a steady shake, from where it took hold.
@@ -126,7 +128,7 @@ test "time slows for a coin that would spoil or finish the sum, and not for anot
   for (price, is_slow) in [(24, true), (25, true), (26, false)] {
     var game = priced(price)
     game.handle(:press(game.pig.pose.at))
-    heap.start_leaving(edit game.heap, :quarter)
+    start_leaving(edit game, :quarter)
     game.advance(1.0 / 60)
     expect (game.time < 0.012) == is_slow
   }
@@ -139,7 +141,7 @@ test "letting go saves a coin that's half out, and holding on loses it" {
     game.handle(:drag(vec2(132, -84)))
     run_for(edit game, 1.5)
     expect game.bank.counter.quarters == 0
-    heap.start_leaving(edit game.heap, :quarter)
+    start_leaving(edit game, :quarter)
     if lets_go { game.handle(:let_go) }
     run_for(edit game, 1.5)
     expect (game.bank.counter.quarters == 0) == lets_go

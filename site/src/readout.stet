@@ -15,6 +15,7 @@ pub data Readout {
   columns: Coins,
   in_jar: Int,
   has_knife: Bool,
+  is_alarmed: Bool,
 }
 
 pub fn Readout.of(game: Game) -> Readout {
@@ -28,6 +29,7 @@ pub fn Readout.of(game: Game) -> Readout {
     columns: game.spill.bound_for(:column),
     in_jar: game.spill.bound_for(:jar).cents(),
     has_knife: game.knife.is_poked,
+    is_alarmed: game.alarm > 0,
   }
 }
 
@@ -38,6 +40,7 @@ pub fn Readout.speech(self) -> Text {
   if @stage == :refilling { return "Pocket money! All my coins are coming home." }
   match @verdict {
     :exact => "Exactly {money(@price)}! The {@toy.title} is mine!"
+    :short(_) if @is_alarmed => "Not that one! Let go!"
     :short(cents) if cents == @price => "I need exactly {money(@price)} for the {@toy.title}."
     :short(cents) => "That’s {money(@price - cents)}. Just {money(cents)} more!"
     :stuck(cents) => "Oh no! The coins left in the pig can’t make {money(cents)}."

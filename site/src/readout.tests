@@ -1,4 +1,4 @@
-import ./game { priced, run_for, spill_out }
+import ./game { priced, run_for, spill_out, start_leaving }
 import ./money/coins { Kind }
 
 test money {
@@ -26,18 +26,24 @@ test "the child says at once when what's left can't make the price" {
   spill_out(edit game, [:nickel])
   run_for(edit game, 6)
 
-  // Five pennies are left. Each one that comes out changes how many the price needs.
-  var speeches = List<Text>()
-  price = game.bank.price
-  for _ in 0..5 {
-    spill_out(edit game, [:penny])
-    speeches.push(Readout.of(game).speech())
-  }
-
-  expect price % 5 != 0
-  expect speeches[price % 5 - 1].starts_with("That’s")
-  expect speeches[price % 5]
-    == "Oh no! The coins left in the pig can’t make {price - price % 5 - 1}¢."
+  // The next price is 22, and it can't be made once a third penny is out, since only five were
+  // left.
+  expect game.bank.price == 22
+  spill_out(edit game, [:penny, :penny])
+  expect Readout.of(game).speech() == "That’s 2¢. Just 20¢ more!"
+  spill_out(edit game, [:penny])
+  expect Readout.of(game).speech() == "Oh no! The coins left in the pig can’t make 19¢."
   readout = Readout.of(game)
-  expect (readout.in_pig, readout.columns.cents(), readout.in_jar) == (475, 5, 20)
+  expect (readout.in_pig, readout.columns.cents(), readout.in_jar) == (477, 3, 20)
+}
+
+test "the child cries out as a wrong coin slides, and calms down once it's gulped back" {
+  var game = priced(20)
+  game.handle(:press(game.pig.pose.at))
+  start_leaving(edit game, :quarter)
+  game.advance(1.0 / 60)
+  expect Readout.of(game).speech() == "Not that one! Let go!"
+  game.handle(:let_go)
+  for _ in 0..60 { game.advance(1.0 / 60) }
+  expect Readout.of(game).speech() == "I need exactly 20¢ for the ball."
 }
