@@ -45,7 +45,7 @@ canvas:active { cursor: grabbing; }
 .price strong { font-size: 2.3em; font-weight: 700; line-height: 1; color: #b8323f; font-variant-numeric: lining-nums; }
 
 .column {
-  top: -3.5em; width: 3.6em; height: 6.9em; min-height: 0; padding: 0 0 0.3em; border-radius: 0.6em;
+  bottom: -3.4em; width: 3.6em; min-height: 0; padding: 0 0 0.3em; border-radius: 0.6em;
   display: grid; align-items: end; justify-content: center; font-size: 1em; color: var(--cream);
 }
 .column span { font-size: 0.8em; font-weight: 700; white-space: nowrap; }
@@ -83,5 +83,9 @@ dialog > button { margin-top: 0.8rem; }
 
 /* The bar grows with the picture on a large screen. */
 @media (min-width: 1300px) and (min-height: 800px) { html { font-size: min(1.23vw, 2vh); } }
+@media (max-height: 480px) {
+  main > footer { min-height: 1.9rem; font-size: 0.7rem; }
+  footer button { min-height: 0; height: 1.6rem; padding-block: 0; font-size: 0.75rem; }
+}
 @media (max-width: 960px) { footer h1 { position: absolute; clip-path: inset(50%); } }
 @media (max-aspect-ratio: 19/20) { main > footer { height: 11.5vh; flex-direction: column; justify-content: space-evenly; } }

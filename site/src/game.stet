@@ -114,7 +114,7 @@ pub fn Game.is_tense(self) -> Bool {
 
 // What the coin that's sliding out would do to a sum that's still short.
 pub fn Game.coming_verdict(self) -> Verdict? {
-  if @bank.verdict() is not :short(_) { return none }
+  if @gulp > 0 or @bank.verdict() is not :short(_) { return none }
   leaving =
     try @heap.coins.first_where(coin => belly.is_in_slot(coin.rod) and coin.rod.velocity.y < -25)
   @bank.verdict_after(leaving.kind)

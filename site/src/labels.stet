@@ -56,6 +56,7 @@ view ColumnButton(kind: Kind, count: Int, is_open: Bool) {
   <button
     class="plain column"
     style.left="{(session.stage.column(kind).x - session.stage.shop.x) / 10}em"
+    style.height="{max(6.9, 3.0 + F64(count) * 0.56)}em"
     aria-label="Put back a {kind.name}"
     disabled={count == 0 or not is_open}
     on.click={send(:put_back(kind))}

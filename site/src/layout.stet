@@ -12,7 +12,7 @@ pub fn Layout.new(aspect: F32) -> Layout {
   if aspect >= 0.95 {
     Layout { view: framing(vec2(-165, -300), vec2(445, 85), aspect), shop: vec2(285, 0) }
   } else {
-    Layout { view: framing(vec2(-160, -555), vec2(160, 135), aspect), shop: vec2(0, -275) }
+    Layout { view: framing(vec2(-160, -568), vec2(160, 135), aspect), shop: vec2(0, -275) }
   }
 }
 

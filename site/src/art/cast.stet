@@ -41,13 +41,13 @@ pub fn child(game: Game) -> child_art.Look {
     mood,
     gaze: (watched - at + vec2(0, 50)).normalize_or_zero(),
     hop: if mood == :delighted { sin(game.shop.age * 7).abs() * 11 } else { 0 },
-    is_blinking: blinks(game, 3.7),
+    is_blinking: mood == :hopeful and blinks(game, 3.7),
   }
 }
 
 fn child_mood(game: Game) -> child_art.Mood {
   if game.shop.stage != :shaking { return :delighted }
-  if game.bank.verdict().is_spoiled() { return :dismayed }
+  if game.bank.verdict().is_spoiled() or game.alarm > 0 { return :dismayed }
   if game.is_tense() or game.pig.pose.angle.cos() < -0.3 { :breathless } else { :hopeful }
 }
 
@@ -76,7 +76,7 @@ pub fn coins_inside(game: Game) -> List<Sprite> {
       some(:exact) =>
         sprite.halo = rgba(1, 0.85, 0.35, 0.65 + sin(F32(game.time) * 5) * 0.2 + nearness * 0.15)
       some(:stuck(_) | :over(_)) =>
-        (sprite.halo, sprite.light) = (rgba(1, 0.02, 0.02, nearness), mix(0.45, 0.9, nearness))
+        (sprite.halo, sprite.light) = (rgba(1, 0.02, 0.02, nearness), mix(0.55, 0.9, nearness))
       else => {}
     }
 

@@ -61,7 +61,10 @@ fn Look.add_face(self, edit paint: Paint, at: Vec2) {
 
   // The inner ends of her eyebrows go up when she's worried.
   slant: F32 = if @mood == :dismayed { 3.5 } else if @mood == :breathless { 1.5 } else { 0 }
-  paint.flat(taper(folded, vec2(8, -8 - slant), vec2(17, -7.5), 1, 0.6), hair)
+  paint.flat(
+    arc(folded - vec2(12.5 - slant * 1.2, -1.5 - slant * 0.4), 8, -1.5 + slant * 0.14, 0.55) - 0.7,
+    hair,
+  )
   match @mood {
     :hopeful => paint.flat(arc(at - vec2(0, 12), 8, 1.57, 0.8) - 0.9, ink)
     :breathless => paint.flat(oval(at, 0, 20, 3.2, 3.8), ink)

@@ -40,7 +40,7 @@ pub fn Sprite.new(kind: Kind, pose: Pose, tumble: F32 = 0, scale: F32 = 1) -> Sp
 
 pub fn Sprite.quad(self) -> Quad {
   height = @size.y + @size.x * sin(@tumble).abs()
-  Quad.rectangle(@pose.at, vec2(@size.x, height) + 3 + @halo.a * 12, @pose.angle)
+  Quad.rectangle(@pose.at, vec2(@size.x, height) + 3 + @halo.a * 9, @pose.angle)
 }
 
 pub fn Sprite.color_at(self, world: Vec2, blur: F32) -> Rgba {
@@ -56,7 +56,7 @@ pub fn Sprite.color_at(self, world: Vec2, blur: F32) -> Rgba {
     slab(at, 0, 0, half.x, half.y, half.y * 0.62)
   }
 
-  paint.wash(@halo.rgb(), @halo.a * smoothstep(6, 0, outline).powi(2))
+  paint.wash(@halo.rgb(), @halo.a * smoothstep(4.5, 0.6, outline).powi(2))
   paint.shadow(outline - 0.3, 0.8, 0.6 * (1 - @halo.a))
   edge = @edge_color(at, if shows_face { 0 } else { 1 })
   paint.flat(outline, edge * (@light * (1 - smoothstep(-0.9, 0, outline) * 0.55)))

@@ -9,7 +9,7 @@ const pale_wood = srgb(0xd9a066)
 const dark_wood = srgb(0xb0733f)
 const counter_paint = srgb(0x5c2434)
 const cream = srgb(0xfff0d4)
-const sunlight = rgb(2.6, 1.25, 0.2)
+const sunlight = rgb(3.4, 1.35, 0.25)
 
 pub const party_colors: [Rgb; 4] = [srgb(0xf2685c), srgb(0xffc94d), srgb(0x7fd1b9), srgb(0xfde9d9)]
 
@@ -81,10 +81,11 @@ fn wood(at: Vec2) -> Rgb {
   pale_wood.mix(dark_wood, rings * 0.35 + noise(at * vec2(0.04, 1.3)) * 0.4)
 }
 
-// The panes of a window that's out of sight, with leaves moving beyond it.
+// The panes of a window that's out of sight, with leaves moving beyond it. The patch creeps to and
+// fro along the wall, to the left of the shelf.
 fn sunshine(at: Vec2, layout: Layout, time: F32) -> F32 {
-  pane =
-    vec2(at.x + 20 + (at.y - layout.shop.y + 150) * -0.22, at.y - layout.shop.y + 150 - at.x * 0.16)
+  from_middle = at - layout.shop - vec2(sin(time / 40) * 25 - 310, -155)
+  pane = from_middle - vec2(from_middle.y * 0.22, from_middle.x * 0.16)
   lit = smoothstep(5, -5, slab(pane.abs(), 52, 47, 47, 42, 3))
   if lit == 0 { return 0 }
   sway = vec2(sin(time * 0.6), cos(time * 0.43)) * 0.22
