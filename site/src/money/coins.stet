@@ -24,10 +24,14 @@ pub fn Coins.of(self, kind: Kind) -> edit u8 {
 pub fn Coins.size(self) -> Int { Int(@pennies) + @nickels + @dimes + @quarters + @halves }
 
 pub fn Coins.cents(self) -> Int {
+  claim result == Kind.all.sum(kind => @of(kind) * kind.cents)
+
   Int(@pennies) + 5 * Int(@nickels) + 10 * Int(@dimes) + 25 * Int(@quarters) + 50 * Int(@halves)
 }
 
 pub fn Coins.plus(self, more: Coins) -> Coins {
+  claim every kind: Kind { result.of(kind) == @of(kind) + more.of(kind) }
+
   Coins {
     pennies: @pennies + more.pennies,
     nickels: @nickels + more.nickels,
