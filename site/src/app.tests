@@ -1,5 +1,6 @@
 import shading { Vec2, vec2 }
 import test_tabs { BrowserTab, TestColor, becomes_true, css, open_blank_tab, open_tab, role, wait }
+import ./art/confetti
 import ./layout { Layout }
 import ./readout
 
@@ -179,6 +180,8 @@ test "coins that the keys shake out are stacked and counted, and too many can be
   expect totals(tab)[1] <= asked and not tab.is_visible("Put back the spare coins")
 }
 
+fn is_bright(color: TestColor) -> Bool { max(color.r, color.g) > 140 }
+
 fn is_white(color: TestColor) -> Bool { min(color.r, min(color.g, color.b)) > 230 }
 
 test "a newcomer is shown how, and takes over by touching the pig" {
@@ -201,20 +204,36 @@ test "an exact sum puts the toy and its stars on the shelf, and the coins in the
   asked = price(tab)
   tab.set_frame_rate(20)
   tab.click("Watch")
-  expect becomes_true(5m, () => speech(tab) == "Exactly {asked}¢! The ball is mine!")
-  tab.click("Watch")
+
+  // This looks at every frame, so that it knows how old the confetti is.
+  for _ in 0..6000 {
+    if speech(tab).starts_with("Exactly") { break }
+    wait(50ms)
+  }
+
+  expect speech(tab) == "Exactly {asked}¢! The ball is mine!"
   wait(500ms)
   look(tab)
   expect is_gold(color_at(tab, stage.child() + vec2(-44, -32)))
-  wait(6s)
+
+  // Only confetti is bright on the wall above the toy. Slow motion may have held it back a little.
+  wait(1s)
+  look(tab)
+  scraps =
+    [F32(1.5), 1.55, 1.6].flat_map(age => confetti.burst(stage.toy_stand() - vec2(0, 20), age))
+  places = scraps.map(scrap => scrap.quad.center)
+  over_toy = places.filter(at => at.x > 385 and at.x < 440 and -185 < at.y < -125)
+  expect over_toy.any(at => is_bright(color_at(tab, at)))
+  tab.click("Watch")
+  wait(5s)
   expect totals(tab) == [500 - asked, 0, asked, 500]
   expect speech(tab) == "I need exactly {price(tab)}¢ for the spinning top."
   look(tab)
   expect is_red(color_at(tab, stage.on_shelf(:ball) + on_red_gore * 0.48))
   expect is_gold(color_at(tab, stage.on_shelf(:ball) + vec2(-10.5, 14)))
   expect is_blue(color_at(tab, stage.toy_stand() + vec2(0, -14)))
-  expect color_at(tab, stage.jar() + vec2(-6.5, -3.3))
-    != color_at(tab, stage.jar() + vec2(-6.5, -30))
+  expect is_bright(color_at(tab, stage.jar() + vec2(-12.5, -3.3)))
+  expect not is_bright(color_at(tab, stage.jar() + vec2(-12.5, -30)))
 }
 
 test "the help opens and closes, and the sound can be turned off" {
@@ -226,4 +245,34 @@ test "the help opens and closes, and the sound can be turned off" {
   expect not tab.is_visible("How to play")
   tab.press("m")
   expect tab.is_visible("Unmute")
+}
+
+test "the game goes on from where it was when the GPU is lost and found" {
+  set_time_limit(12m)
+  tab = open_game()
+  tab.click("Knife")
+  wait(1500ms)
+  tab.lose_gpu(missing_for: 3s)
+  wait(6s)
+  look(tab)
+  expect is_china(color_at(tab, vec2(105, -82))) and is_bone(color_at(tab, vec2(5.6, -183)))
+}
+
+test "on a phone, a finger tips the pig, and the labels and buttons fit" {
+  set_time_limit(12m)
+  tab = open_game()
+  tab.resize(390, 844)
+  wait(100ms)
+  for box in tab.bounding_boxes(css(".speech, .price, .column, .totals, footer button")) {
+    expect box.x >= 0.0 and box.x + box.width <= 390.0 and box.y + box.height <= 844.0
+  }
+
+  snout = Layout.new(390.0 / 844).to_window(vec2(105, -82)) * vec2(390, 844)
+  look(tab)
+  expect is_china(tab.color_at(css("canvas"), F64(snout.x), F64(snout.y)))
+  tab.finger_down(css("canvas"), 195.0, F64(snout.y))
+  tab.finger_move(css("canvas"), 115.0, F64(snout.y))
+  wait(1s)
+  look(tab)
+  expect not is_china(tab.color_at(css("canvas"), F64(snout.x), F64(snout.y)))
 }

@@ -162,3 +162,36 @@ test "a pig at rest is silent, and a spoiled sum groans once" {
   spill_out(edit game, [:nickel])
   expect game.take_noises().has(:fanfare)
 }
+
+// A drag can end far outside the window, and a frame can be of any length.
+type Antic = grab | grab_knife | fling(i8, i8) | let_go | knife | put_back(Kind) | mend | resize(u8)
+type Antics = List<(Antic, u8)> where it.size <= 10
+
+fn perform(edit game: Game, antic: Antic) {
+  match antic {
+    :grab => game.handle(:press(game.pig.pose.at))
+    :grab_knife => game.handle(:press(game.knife.pose(game.pig.pose).to_world(vec2(0, -85))))
+    :fling(x, y) => game.handle(:drag(vec2(F32(x), F32(y)) * 8))
+    :let_go => game.handle(:let_go)
+    :knife => game.handle(:toggle_knife)
+    :put_back(kind) => game.handle(:put_back(kind))
+    :mend => game.handle(:put_back_spares)
+    :resize(width) => game.resize(F32(width) / 64 + 0.1)
+  }
+}
+
+test "no antics lose a coin, or push one through the china" (seed: u8, antics: Antics) {
+  var game = Game.new(seed)
+  spill_out(edit game, [:penny, :quarter, :half])
+  game.handle(:press(game.pig.pose.at))
+  game.handle(:drag(vec2(125, -84)))
+  for (antic, frame_ms) in antics {
+    perform(edit game, antic)
+    for _ in 0..6 {
+      game.advance(F32(frame_ms) / 1000)
+      expect_bank_agrees(game)
+      expect game.heap.coins.all(heap.is_within_wall)
+      expect game.spill.coins.all(coin => coin.placing.pose.at.is_finite())
+    }
+  }
+}
