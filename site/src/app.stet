@@ -10,7 +10,7 @@ var finger: Int? = none
 
 fn place_of(event: PointerEvent) -> Vec2 {
   uv = vec2(F32(event.x / max(event.width, 1.0)), F32(event.y / max(event.height, 1.0)))
-  session.stage.from_window(uv)
+  session.layout.from_window(uv)
 }
 
 fn press(event: PointerEvent) {

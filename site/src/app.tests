@@ -135,6 +135,9 @@ test "a tap takes the knife from the counter and pokes it through the slot" {
   look(tab)
   expect is_wood(color_at(tab, on_counter)) and not is_bone(color_at(tab, on_counter))
   expect is_bone(color_at(tab, over_slot)) and is_steel(color_at(tab, in_belly))
+
+  // The blade has turned edge on, so it leaves room for a coin.
+  expect not is_steel(color_at(tab, in_belly - vec2(3.5, 0)))
 }
 
 fn speech(tab: BrowserTab) -> Text { tab.texts(role(:status)).join("") }

@@ -103,6 +103,8 @@ pub fn Game.advance(edit self, frame_seconds: F32) {
   @pace = if @is_tense() { mix(@pace, 0.25, min(real * 30, 1)) } else { mix(@pace, 1, real * 6) }
   is_wrong = @coming_verdict() is some(verdict) and verdict.is_spoiled()
   @alarm = if is_wrong { 1 } else { max(@alarm - real * 2, 0) }
+
+  // The slack keeps a frame that's a hair late from costing a whole extra step.
   steps = (real * @pace / heap.longest_step - 0.1).ceil().to_int_clamped(1, 20)
   for _ in 0..steps { @step(real * @pace / F32(steps)) }
 }

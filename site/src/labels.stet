@@ -7,13 +7,13 @@ import ./session { send }
 
 // Inside this, the origin is the layout's `shop`, and an em is ten of its millimeters.
 pub view ShopLabels(readout: Readout) {
-  origin = session.stage.to_window(session.stage.shop) * 100
+  origin = session.layout.to_window(session.layout.shop) * 100
 
   <div
     class="shop"
     style.left="{origin.x}%"
     style.top="{origin.y}%"
-    style.font-size="{1000 / session.stage.view.size.x}vw"
+    style.font-size="{1000 / session.layout.view.size.x}vw"
   >
     <Speech readout={readout}/>
     <p class="price">
@@ -55,7 +55,7 @@ view Speech(readout: Readout) {
 view ColumnButton(kind: Kind, count: Int, is_open: Bool) {
   <button
     class="plain column"
-    style.left="{(session.stage.column(kind).x - session.stage.shop.x) / 10}em"
+    style.left="{(session.layout.column(kind).x - session.layout.shop.x) / 10}em"
     style.height="{max(6.9, 3.0 + F64(count) * 0.56)}em"
     aria-label="Put back a {kind.name}"
     disabled={count == 0 or not is_open}
@@ -79,12 +79,12 @@ pub view Totals(readout: Readout) {
 // This is over the pig until the player has had a go, and under it while the grown-up holds it.
 pub view Hint() {
   if session.is_watching or not session.has_played {
-    at = session.stage.to_window(vec2(0, if session.is_watching { 8 } else { -215 })) * 100
+    at = session.layout.to_window(vec2(0, if session.is_watching { 8 } else { -215 })) * 100
     <p
       class="hint"
       style.left="{at.x}%"
       style.top="{at.y}%"
-      style.font-size="{1000 / session.stage.view.size.x}vw"
+      style.font-size="{1000 / session.layout.view.size.x}vw"
     >
       if session.is_watching {
         "Grab the pig to take over."

@@ -10,7 +10,7 @@ import ./readout { Readout }
 import ./sound
 
 pub var has_gpu: Bool? = none
-pub var stage = Layout.new(1.6)
+pub var layout = Layout.new(1.6)
 pub var readout: Readout? = none
 var inputs: List<Input> = []
 pub var is_watching = false
@@ -74,7 +74,7 @@ pub fn play(canvas: HTMLCanvasElement) {
 
     game.advance(seconds)
     for noise in game.take_noises() { sound.play(noise) }
-    if @stage != game.layout { @stage = game.layout }
+    if @layout != game.layout { @layout = game.layout }
     latest = Readout.of(game)
     if @readout != latest { @readout = latest }
     scene.draw(canvas, game, helper)

@@ -67,7 +67,7 @@ fn add_stars(edit paint: Paint, at: Vec2, count: F32) {
 }
 
 // A star with five points, one of which is straight up.
-pub fn star(at: Vec2, radius: F32) -> F32 {
+fn star(at: Vec2, radius: F32) -> F32 {
   angle = (modulo(at.x.atan2(-at.y) + 0.6283, 1.2566) - 0.6283).abs()
   (direction(angle) * at.length() - vec2(radius, 0)).dot(direction(1.13))
 }

@@ -12,7 +12,7 @@ import ./solver { Solver }
 // This is much less than the Earth's, so that the eye can follow a coin.
 pub const gravity: F32 = 1300
 
-// Steps must be no longer than this. At the top speed, a coin then moves about one contact margin.
+// Steps should be about this long. At the top speed, a coin then moves about one contact margin.
 pub const longest_step: F32 = 1.0 / 240
 const top_speed: F32 = 560
 const top_spin: F32 = 32
@@ -99,7 +99,7 @@ pub fn Heap.gulp(edit self) -> Bool {
 // Moves every coin, and returns those that have left by the slot.
 pub fn Heap.step(edit self, jolt: Jolt, blade: Rod?, seconds: F32) -> List<Coin> {
   var rods: List<Rod> = [belly.lip(-1), belly.lip(1), far_away, blade else far_away]
-  fixed = rods.size
+  (wall, fixed) = (2, rods.size)
   for coin in @coins { rods.push(jolted(coin.rod, jolt, seconds)) }
 
   if blade is some(ramp) {
@@ -108,7 +108,7 @@ pub fn Heap.step(edit self, jolt: Jolt, blade: Rod?, seconds: F32) -> List<Coin>
 
   var found = List<Contact>()
   for index in fixed..rods.size {
-    belly.add_wall_contacts(edit found, rods, index, 2)
+    belly.add_wall_contacts(edit found, rods, index, wall)
     for other in 0..index { contacts.add_between(edit found, rods, index, other) }
   }
 
