@@ -17,8 +17,12 @@ fn open_game() -> BrowserTab {
   tab.set_gpu_drawing(false)
   tab.visit("/")
   wait(100ms)
+  wait_for_gpu(tab)
   tab
 }
+
+// A busy machine can be slow to start the GPU. The buttons only show once it has.
+fn wait_for_gpu(tab: BrowserTab) { expect becomes_true(2m, () => tab.is_visible("Knife")) }
 
 fn look(tab: BrowserTab) {
   tab.set_gpu_drawing(true)
@@ -256,7 +260,9 @@ test "the game goes on from where it was when the GPU is lost and found" {
   tab.click("Knife")
   wait(1500ms)
   tab.lose_gpu(missing_for: 3s)
-  wait(6s)
+  wait(2500ms)
+  expect tab.is_visible("This page needs WebGPU.")
+  wait_for_gpu(tab)
   look(tab)
   expect is_china(color_at(tab, vec2(105, -82))) and is_bone(color_at(tab, vec2(5.6, -183)))
 }
