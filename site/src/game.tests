@@ -1,5 +1,6 @@
 import shading { vec2 }
 import ./money/bank { savings }
+import ./money/coins { Coins }
 
 // The coins that can be seen have to be the ones that the bank has counted. While they're being
 // handed over, the bank still has them on the counter.
@@ -113,6 +114,45 @@ test "one more coin calls off the sale, and putting it back costs a star" {
   game.handle(:put_back_spares)
   run_for(edit game, 4)
   expect game.shop.stars[0] == 2 and game.bank.jar.cents() == 15
+}
+
+// Puts back the spare coins, and returns those that set off for the pig.
+pub fn send_spares_back(edit game: Game) -> Coins {
+  game.handle(:put_back_spares)
+  game.spill.bound_for(:pig)
+}
+
+test "the spare coins are the fewest that leave the exact price, and each counts against the stars" {
+  (price, counter, spares, stars) = each(
+    (13, Coins { pennies: 6, dimes: 1 }, Coins { pennies: 3 }, 2),
+    (25, Coins { pennies: 2, quarters: 1 }, Coins { pennies: 2 }, 2),
+    (27, Coins { pennies: 4, nickels: 1, quarters: 1 }, Coins { pennies: 2, nickels: 1 }, 2),
+    (15, Coins { pennies: 4, nickels: 1, dimes: 1 }, Coins { pennies: 4 }, 1),
+    (30, Coins { nickels: 1, dimes: 3, quarters: 1 }, Coins { nickels: 1, quarters: 1 }, 2),
+  )
+  var game = priced(bank.Asking(price))
+  spill_out(edit game, counter.kinds())
+  expect send_spares_back(edit game) == spares and game.bank.verdict() == :exact
+  run_for(edit game, 4)
+  expect game.shop.stars[0] == stars and game.bank.jar.cents() == price
+}
+
+test "with every coin on the counter, the toy is bought once the spare ones have reached the pig" {
+  set_time_limit(2m)
+  var game = priced(17)
+  if each(false, true) { game.handle(:toggle_knife) }
+  spill_out(edit game, savings.kinds())
+  run_for(edit game, 2)
+  spares = Coins { ..savings, pennies: 3 }
+  expect send_spares_back(edit game) == spares and game.bank.verdict() == :exact
+  while game.spill.bound_for(:pig).size() > 0 {
+    expect game.shop.stage != :paying and game.time < 9.0
+    checked_step(edit game)
+  }
+
+  run_for(edit game, 4)
+  expect game.shop.stars[0] == 1 and game.bank.jar == Coins { pennies: 17 }
+  expect game.heap.tally() == spares
 }
 
 test "a pig that has run low gets every coin back before the next price" {

@@ -1,5 +1,5 @@
-import ./game { priced, run_for, spill_out, start_leaving }
-import ./money/coins { Kind }
+import ./game { priced, run_for, send_spares_back, spill_out, start_leaving }
+import ./money/coins { Coins, Kind }
 
 test money {
   0   => "0¢"
@@ -35,6 +35,15 @@ test "the child says at once when what's left can't make the price" {
   expect Readout.of(game).speech() == "Oh no! The coins left in the pig can’t make 19¢."
   readout = Readout.of(game)
   expect (readout.in_pig, readout.columns.cents(), readout.in_jar) == (477, 3, 20)
+  expect send_spares_back(edit game) == Coins { pennies: 1 }
+  expect Readout.of(game).speech() == "That’s 2¢. Just 20¢ more!"
+}
+
+test "when no coins on the counter make the price, the child says what the spare one leaves" {
+  var game = priced(24)
+  spill_out(edit game, Coins { pennies: 2, nickels: 3, dimes: 1 }.kinds())
+  expect send_spares_back(edit game) == Coins { nickels: 1 }
+  expect Readout.of(game).speech() == "That’s 22¢. Just 2¢ more!"
 }
 
 test "the child cries out as a wrong coin slides, and calms down once it's gulped back" {
