@@ -76,7 +76,7 @@ pub fn Game.handle(edit self, input: Input) {
     :rattle(is_on) => @hand.rattle(is_on)
     :toggle_knife => @knife.toggle()
     :put_back(kind) => if @shop.stage == :shaking and @bank.counter.of(kind) > 0 { @put_back(kind) }
-    :put_back_spares => while @bank.spare_coin() is some(kind) { @put_back(kind) }
+    :put_back_spares => for kind in @bank.put_back_spares() { @send_back(kind) }
   }
 }
 
@@ -90,6 +90,11 @@ fn Game.press(edit self, at: Vec2) {
 
 fn Game.put_back(edit self, kind: Kind) {
   @bank.put_back(kind)
+  @send_back(kind)
+}
+
+// A coin that the bank has put back sets off for the pig, and counts against the stars.
+fn Game.send_back(edit self, kind: Kind) {
   @spill.put_back(kind)
   @shop.note_put_back()
 }

@@ -91,6 +91,43 @@ pub fn Bank.put_back(edit self, kind: Kind) {
   @inside.of(kind) += 1
 }
 
+// Mends a spoiled sum, and returns the coins that went back, in order.
+pub fn Bank.put_back_spares(edit self) -> List<Kind> {
+  claim terminates
+  claim not @verdict().is_spoiled()
+  claim if not old @verdict().is_spoiled() { result.is_empty() }
+
+  // An exact price that's lying on the counter is never given up, and no other way to make it would
+  // have kept more coins there.
+  claim every part: Coins {
+    if (old @counter).pays_with(part, @price) {
+      @counter.cents() == @price and @counter.size() >= part.size()
+    }
+  }
+
+  claim every kind: Kind {
+    @counter.of(kind) + result.count(spare => spare == kind) == old @counter.of(kind)
+  }
+
+  claim @jar == old @jar and @price == old @price
+
+  var spares = List<Kind>()
+  while @spare_coin() is some(kind) {
+    decreases @counter.size()
+    invariant @jar == old @jar and @price == old @price
+    invariant if not old @verdict().is_spoiled() { spares.is_empty() and self == old self }
+    invariant every each_kind: Kind {
+      @counter.of(each_kind) + spares.count(spare => spare == each_kind)
+        == old @counter.of(each_kind)
+    }
+
+    @put_back(kind)
+    spares.push(kind)
+  }
+
+  spares
+}
+
 // Pays with the coins on the counter, and sets the next price.
 pub fn Bank.buy(edit self, asking: Asking) {
   require @counter.cents() == @price
@@ -118,7 +155,7 @@ pub fn Bank.verdict_after(self, kind: Kind) -> Verdict? {
 }
 
 // The next coin to put back, for as long as the sum is spoiled.
-pub fn Bank.spare_coin(self) -> Kind? {
+fn Bank.spare_coin(self) -> Kind? {
   claim (result is not none) == @verdict().is_spoiled()
   claim if result is some(kind) { @counter.of(kind) > 0 }
 

@@ -63,7 +63,7 @@ test "putting back the spare coins mends any spill" (asking: Asking, spill: List
     if bank.inside.of(kind) > 0 { bank.let_out(kind) }
   }
 
-  while bank.spare_coin() is some(kind) { bank.put_back(kind) }
+  _ = bank.put_back_spares()
   expect bank.inside.can_make(bank.price - bank.counter.cents())
   expect bank.inside.plus(bank.counter) == savings
 }
