@@ -85,6 +85,10 @@ pub fn Bank.put_back(edit self, kind: Kind) {
   require @counter.of(kind) > 0
   claim @inside.of(kind) == old @inside.of(kind) + 1
   claim @inside.cents() == old @inside.cents() + kind.cents
+  claim every other: Kind {
+    @counter.of(other) == old @counter.of(other) - (if other == kind { 1 } else { 0 })
+  }
+
   claim @jar == old @jar and @price == old @price
 
   @counter.of(kind) -= 1
@@ -110,6 +114,19 @@ pub fn Bank.put_back_spares(edit self) -> List<Kind> {
   }
 
   claim @jar == old @jar and @price == old @price
+
+  // To leave the price is to take away just what's over it.
+  prove every part: Coins {
+    if @counter.pays_with(part, @price) {
+      @counter.pays_with(@counter.minus(part), @counter.cents() - @price)
+        and @counter.minus(part).size() == @counter.size() - part.size()
+    }
+  }
+
+  if @counter.fewest_for(@counter.cents() - @price) is some(excess) {
+    (@counter, @inside) = (@counter.minus(excess), @inside.plus(excess))
+    return excess.kinds()
+  }
 
   var spares = List<Kind>()
   while @spare_coin() is some(kind) {
@@ -154,7 +171,8 @@ pub fn Bank.verdict_after(self, kind: Kind) -> Verdict? {
   trial.verdict()
 }
 
-// The next coin to put back, for as long as the sum is spoiled.
+// The next coin to put back from a spoiled sum. This looks only one coin ahead, so it's for when no
+// coins on the counter make the price.
 fn Bank.spare_coin(self) -> Kind? {
   claim (result is not none) == @verdict().is_spoiled()
   claim if result is some(kind) { @counter.of(kind) > 0 }

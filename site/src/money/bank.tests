@@ -67,3 +67,16 @@ test "putting back the spare coins mends any spill" (asking: Asking, spill: List
   expect bank.inside.can_make(bank.price - bank.counter.cents())
   expect bank.inside.plus(bank.counter) == savings
 }
+
+test "if the price isn't on the counter, coins go back one by one until the sum is mended" {
+  var bank = after_letting_out(4, [:penny, :dime, :quarter, :nickel])
+  expect bank.put_back_spares() == [:quarter, :dime, :nickel] and bank.verdict() == :short(3)
+  expect bank.put_back_spares().is_empty()
+}
+
+test "a quarter goes back only if that makes for fewer coins" {
+  var with_nickel = after_letting_out(30, [:nickel, :dime, :dime, :dime, :quarter])
+  expect with_nickel.put_back_spares() == [:nickel, :quarter]
+  var with_pennies = after_letting_out(30, Coins { pennies: 5, dimes: 3, quarters: 1 }.kinds())
+  expect with_pennies.put_back_spares() == [:dime, :dime, :dime]
+}

@@ -41,8 +41,24 @@ pub fn Coins.plus(self, more: Coins) -> Coins {
   }
 }
 
+pub fn Coins.minus(self, part: Coins) -> Coins {
+  claim every kind: Kind { result.of(kind) == @of(kind) - part.of(kind) }
+
+  Coins {
+    pennies: @pennies - part.pennies,
+    nickels: @nickels - part.nickels,
+    dimes: @dimes - part.dimes,
+    quarters: @quarters - part.quarters,
+    halves: @halves - part.halves,
+  }
+}
+
 // Each coin in turn, from the least valuable.
-pub fn Coins.kinds(self) -> List<Kind> { Kind.all.flat_map(kind => List.filled(@of(kind), kind)) }
+pub fn Coins.kinds(self) -> List<Kind> {
+  claim every kind: Kind { result.count(coin => coin == kind) == @of(kind) }
+
+  Kind.all.flat_map(kind => List.filled(@of(kind), kind))
+}
 
 // What it means for `part` to be some of these coins, and to add up to exactly this amount.
 pub spec fn Coins.pays_with(self, part: Coins, amount: Int) -> Bool {
@@ -80,8 +96,43 @@ fn Coins.change_for(self, amount: Int) -> Coins? {
   none
 }
 
+// The fewest of these coins that make the amount. Unlike `change_for`, it can't stop at the first
+// way that it finds.
+pub fn Coins.fewest_for(self, amount: Int) -> Coins? {
+  claim if result is some(part) { @pays_with(part, amount) }
+  claim every part: Coins {
+    if @pays_with(part, amount) { is_as_few(result, part) }
+  }
+
+  var fewest: Coins? = none
+  for halves in 0..=Int(@halves) {
+    invariant if fewest is some(part) { @pays_with(part, amount) }
+    invariant every part: Coins {
+      if @pays_with(part, amount) and part.halves < halves { is_as_few(fewest, part) }
+    }
+
+    for quarters in 0..=Int(@quarters) {
+      invariant if fewest is some(part) { @pays_with(part, amount) }
+      invariant every part: Coins {
+        is_tried = part.halves < halves or (part.halves == halves and part.quarters < quarters)
+        if @pays_with(part, amount) and is_tried { is_as_few(fewest, part) }
+      }
+
+      change = @top_up(u8(halves), u8(quarters), amount) else continue
+      if fewest is some(best) and best.size() <= change.size() { continue }
+      fewest = change
+    }
+  }
+
+  fewest
+}
+
+spec fn is_as_few(found: Coins?, part: Coins) -> Bool {
+  found is some(coins) and coins.size() <= part.size()
+}
+
 // Adds dimes, nickels and pennies to these large coins. Each of those is worth a whole number of
-// the next, so here it never hurts to take the largest first.
+// the next, so here it never hurts to take the largest first, and that takes the fewest.
 fn Coins.top_up(self, halves: u8, quarters: u8, amount: Int) -> Coins? {
   require halves <= @halves and quarters <= @quarters
   claim if result is some(part) { @pays_with(part, amount) }
