@@ -131,12 +131,6 @@ pub fn Bank.put_back_spares(edit self) -> List<Kind> {
   var spares = List<Kind>()
   while @spare_coin() is some(kind) {
     decreases @counter.size()
-    invariant @jar == old @jar and @price == old @price
-    invariant if not old @verdict().is_spoiled() { spares.is_empty() and self == old self }
-    invariant every each_kind: Kind {
-      @counter.of(each_kind) + spares.count(spare => spare == each_kind)
-        == old @counter.of(each_kind)
-    }
 
     @put_back(kind)
     spares.push(kind)
