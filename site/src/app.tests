@@ -155,20 +155,25 @@ fn totals(tab: BrowserTab) -> List<Int> { tab.texts(css(".totals dd")).map(text 
 
 fn price(tab: BrowserTab) -> Int { cents_in(tab.texts(css(".price strong"))[0]) }
 
-test "coins that the keys shake out are stacked and counted, and too many can be put back" {
-  set_time_limit(12m)
-  tab = open_game()
-  asked = price(tab)
-  expect speech(tab) == "I need exactly {asked}¢ for the ball." and totals(tab) == [500, 0, 0, 500]
+// Shakes the pig by the keys until the counter has more than this many cents.
+fn shake_out(tab: BrowserTab, cents: Int) {
   tab.press("k")
   tab.key_down("right")
   wait(1250ms)
   tab.key_up("right")
   tab.key_down("up")
-  expect becomes_true(60s, () => totals(tab)[1] > 100)
+  expect becomes_true(60s, () => totals(tab)[1] > cents)
   tab.key_up("up")
   tab.press("down")
   wait(3s)
+}
+
+test "coins that the keys shake out are stacked and counted, and too many can be put back" {
+  set_time_limit(12m)
+  tab = open_game()
+  asked = price(tab)
+  expect speech(tab) == "I need exactly {asked}¢ for the ball." and totals(tab) == [500, 0, 0, 500]
+  shake_out(tab, 100)
   out = totals(tab)[1]
   expect speech(tab) == "Oh no! That’s {readout.money(out - asked)} too much."
   expect totals(tab) == [500 - out, out, 0, 500]
@@ -185,6 +190,20 @@ test "coins that the keys shake out are stacked and counted, and too many can be
   tab.click("Put back the spare coins")
   wait(50ms)
   expect totals(tab)[1] <= asked and not tab.is_visible("Put back the spare coins")
+}
+
+test "the button and the B key both leave the exact price, and it buys the toy" {
+  set_time_limit(12m)
+  tab = open_game()
+  shake_out(tab, 100)
+  expect price(tab) == 17
+  expect tab.texts(css(".column")) == ["6×1¢", "4×5¢", "2×10¢", "1×25¢", "1×50¢"]
+  if each(true, false) { tab.click("Put back the spare coins") } else { tab.press("b") }
+  wait(50ms)
+  expect tab.texts(css(".column")) == ["2×1¢", "3×5¢", "10¢", "25¢", "50¢"]
+  expect speech(tab) == "Exactly 17¢! The ball is mine!" and tab.texts(css(".stars")) == ["★"]
+  wait(5s)
+  expect totals(tab) == [483, 0, 17, 500]
 }
 
 fn is_bright(color: TestColor) -> Bool { max(color.r, color.g) > 140 }
