@@ -1,4 +1,5 @@
-import ../game { priced, spill_out }
+import ../game { priced, run_for, spill_out }
+import ../money/bank { savings }
 
 test "the coin that would finish glows, and those that would spoil the sum are dim" {
   var game = priced(20)
@@ -16,4 +17,13 @@ test "the child's face follows the sum, and only an exact one brings confetti" {
   expect child(game).mood == :delighted and scraps(game).size > 0
   spill_out(edit game, [:penny])
   expect child(game).mood == :dismayed and scraps(game).is_empty()
+}
+
+test "confetti that has faded stays gone, though the sale waits for many spare coins" {
+  var game = priced(17)
+  spill_out(edit game, savings.kinds())
+  game.handle(:put_back_spares)
+  run_for(edit game, 6)
+  expect game.shop.stage == :paying
+  expect scraps(game).all(scrap => scrap.quad.across.length() == 0)
 }
