@@ -11,7 +11,7 @@ pub fn expect_bank_agrees(game: Game) {
   expect game.shop.stage == :paying or columns == game.bank.counter
 }
 
-fn checked_step(edit game: Game) {
+pub fn checked_step(edit game: Game) {
   game.step(heap.longest_step)
   expect_bank_agrees(game)
 }

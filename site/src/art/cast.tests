@@ -1,4 +1,4 @@
-import ../game { priced, run_for, spill_out }
+import ../game { checked_step, priced, run_for, spill_out }
 import ../money/bank { savings }
 
 test "the coin that would finish glows, and those that would spoil the sum are dim" {
@@ -26,4 +26,20 @@ test "confetti that has faded stays gone, though the sale waits for many spare c
   run_for(edit game, 6)
   expect game.shop.stage == :paying
   expect scraps(game).all(scrap => scrap.quad.across.length() == 0)
+}
+
+type SpareCount = Int where 1 <= it <= 36
+
+test "the confetti is as old as the exact sum, however long the sale takes" (spares: SpareCount) {
+  var game = priced(17)
+  spill_out(edit game, savings.kinds()[..17 + spares])
+  game.handle(:put_back_spares)
+  checked_step(edit game)
+  start = game.time
+  while game.shop.sales == 0 {
+    expect game.time < 10.0
+    expected = confetti.burst(game.layout.toy_stand() - vec2(0, 20), F32(game.time - start))
+    expect (scraps(game)[0].quad.center - expected[0].quad.center).length() < 1
+    run_for(edit game, 0.1)
+  }
 }
