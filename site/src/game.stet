@@ -13,7 +13,7 @@ import ./shop { Shop }
 import ./spill { Spill }
 
 // This is long enough for the pig to stand up, and for the last coin to reach its column.
-pub const cheering_seconds: F32 = 2.2
+const cheering_seconds: F32 = 2.2
 pub const paying_seconds: F32 = 1.3
 
 // Everything that a player can do. Places are in the world's units.

@@ -19,11 +19,12 @@ pub fn Toy.asking(self, edit rng: Rng) -> Asking { Asking(rng.between(@cheapest,
 pub type Stage = shaking | cheering | paying | refilling
 
 // `stars` has the best score for each toy, or 0 if it's never been bought. `age` is the time that's
-// been spent in this stage.
+// been spent in this stage, and `time_since_cheer` runs on from cheering into paying.
 pub type Shop {
   pub readonly stage: Stage = :shaking,
   pub readonly age: F32 = 0,
   pub readonly time_on_sale: F32 = 0,
+  pub readonly time_since_cheer: F32 = 0,
   pub readonly sales: Size = 0,
   pub readonly stars: [Int; 6] = [0; 6],
   put_backs: Int = 0,
@@ -36,9 +37,13 @@ pub fn Shop.toy(self) -> Toy { Toy.all[@sales % Toy.all.size] }
 pub fn Shop.wait(edit self, seconds: F32) {
   @age += seconds
   @time_on_sale += seconds
+  @time_since_cheer += seconds
 }
 
-pub fn Shop.begin(edit self, stage: Stage) { (@stage, @age) = (stage, 0) }
+pub fn Shop.begin(edit self, stage: Stage) {
+  (@stage, @age) = (stage, 0)
+  if stage == :cheering { @time_since_cheer = 0 }
+}
 
 pub fn Shop.note_put_back(edit self) { @put_backs += 1 }
 

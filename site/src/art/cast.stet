@@ -1,6 +1,6 @@
 // Works out what there is to draw, from the state of a game.
 import shading { exp, mix, modulo, rgba, sin, smoothstep, vec2 }
-import ../game { Game, cheering_seconds, paying_seconds }
+import ../game { Game, paying_seconds }
 import ../money/coins { Kind }
 import ../physics/belly
 import ../physics/heap { gravity }
@@ -54,8 +54,7 @@ fn child_mood(game: Game) -> child_art.Mood {
 pub fn scraps(game: Game) -> List<confetti.Scrap> {
   from = game.layout.toy_stand() - vec2(0, 20)
   match game.shop.stage {
-    :cheering => confetti.burst(from, game.shop.age)
-    :paying => confetti.burst(from, cheering_seconds + game.shop.age)
+    :cheering | :paying => confetti.burst(from, game.shop.time_since_cheer)
     :shaking | :refilling => []
   }
 }
