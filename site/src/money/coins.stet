@@ -21,7 +21,11 @@ pub fn Coins.of(self, kind: Kind) -> edit u8 {
   }
 }
 
-pub fn Coins.size(self) -> Int { Int(@pennies) + @nickels + @dimes + @quarters + @halves }
+pub fn Coins.size(self) -> Int {
+  claim result == Kind.all.sum(kind => Int(@of(kind)))
+
+  Int(@pennies) + @nickels + @dimes + @quarters + @halves
+}
 
 pub fn Coins.cents(self) -> Int {
   claim result == Kind.all.sum(kind => @of(kind) * kind.cents)
