@@ -155,6 +155,14 @@ test "with every coin on the counter, the toy is bought once the spare ones have
   expect game.heap.tally() == spares
 }
 
+test "the last spare coin drops from the slot while the shop is being paid" {
+  var game = priced(17)
+  spill_out(edit game, savings.kinds())
+  game.handle(:put_back_spares)
+  run_for(edit game, 7)
+  expect game.shop.stage == :paying and game.heap.is_slot_empty()
+}
+
 test "a pig that has run low gets every coin back before the next price" {
   var game = priced(50)
   spill_out(edit game, List.filled(20, Kind.penny) + List.filled(6, Kind.nickel))
