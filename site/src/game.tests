@@ -163,6 +163,21 @@ test "the last spare coin drops from the slot while the shop is being paid" {
   expect game.shop.stage == :paying and game.heap.is_slot_empty()
 }
 
+// This many more coins than the seventeen pennies that make a price of 17.
+pub type SpareCount = Int where 1 <= it <= 36
+
+test "no falling coin hangs still, at any stage of a sale" (spares: SpareCount) {
+  var game = priced(17)
+  spill_out(edit game, savings.kinds()[..17 + spares])
+  game.handle(:put_back_spares)
+  while game.shop.sales == 0 {
+    expect game.time < 10.0
+    falling = game.heap.coins.filter(coin => coin.rod.velocity.y > 25)
+    run_for(edit game, 0.1)
+    expect falling.all(coin => game.heap.coins.all(later => later.rod.at != coin.rod.at))
+  }
+}
+
 test "a pig that has run low gets every coin back before the next price" {
   var game = priced(50)
   spill_out(edit game, List.filled(20, Kind.penny) + List.filled(6, Kind.nickel))

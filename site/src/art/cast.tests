@@ -1,4 +1,4 @@
-import ../game { checked_step, priced, run_for, spill_out }
+import ../game { SpareCount, checked_step, priced, run_for, spill_out }
 import ../money/bank { savings }
 
 test "the coin that would finish glows, and those that would spoil the sum are dim" {
@@ -27,8 +27,6 @@ test "confetti that has faded stays gone, though the sale waits for many spare c
   expect game.shop.stage == :paying
   expect scraps(game).all(scrap => scrap.quad.across.length() == 0)
 }
-
-type SpareCount = Int where 1 <= it <= 36
 
 test "the confetti is as old as the exact sum, however long the sale takes" (spares: SpareCount) {
   var game = priced(17)
