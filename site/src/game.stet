@@ -133,11 +133,11 @@ fn Game.step(edit self, seconds: F32) {
   @knife.step(@pig.pose, @heap.is_slot_empty(), seconds)
 
   // Once the coins have been handed over, nothing may slip out to change the sum.
-  if @shop.stage != :paying {
-    for coin in @heap.step(@pig.jolt, @knife.blade(), seconds) { @let_out(coin) }
-    @listen_to_heap()
+  for coin in @heap.step(@pig.jolt, @knife.blade(), seconds) {
+    if @shop.stage == :paying { @heap.post(coin.kind) } else { @let_out(coin) }
   }
 
+  @listen_to_heap()
   for kind in @spill.step(@layout, @pig.slot(), seconds) { @heap.post(kind) }
   for kind in @spill.landings { @noises.push(:clink(kind)) }
   @shop.wait(seconds)

@@ -163,6 +163,17 @@ test "the last spare coin drops from the slot while the shop is being paid" {
   expect game.shop.stage == :paying and game.heap.is_slot_empty()
 }
 
+test "a coin that gets out while the shop is being paid goes straight back in" {
+  var game = priced(10)
+  spill_out(edit game, [:dime])
+  run_for(edit game, 2.5)
+  expect game.shop.stage == :paying
+  heap.throw_clear(edit game.heap, :half)
+  run_for(edit game, 2)
+  expect game.shop.stars[0] == 3 and game.heap.tally().cents() == 490
+  expect game.heap.coins.all(heap.is_within_wall)
+}
+
 // This many more coins than the seventeen pennies that make a price of 17.
 pub type SpareCount = Int where 1 <= it <= 36
 

@@ -62,11 +62,17 @@ test "however it's shaken, coins only leave by the slot" (seed: u8) {
   expect heap.coins.size + escapes == 53 and heap.coins.all(is_within_wall)
 }
 
-// These two let other tests choose which coin comes out.
+// These let other tests choose which coin comes out.
 pub fn pluck(edit heap: Heap, kind: Kind) -> Coin {
   heap.coins.remove(
     heap.coins.find_where(coin => coin.kind == kind) else panic("there's no such coin")
   )
+}
+
+pub fn throw_clear(edit heap: Heap, kind: Kind) {
+  var coin = pluck(edit heap, kind)
+  coin.rod.at = belly.slot - vec2(0, 60)
+  heap.coins.push(coin)
 }
 
 pub fn start_leaving(edit heap: Heap, kind: Kind) {
