@@ -33,7 +33,8 @@ pub type Bank {
   claim @price > 0 and @inside.plus(@counter).can_make(@price)
 
 pub fn Bank.new(asking: Asking) -> Bank {
-  claim result.inside == savings and result.inside.can_make(result.price)
+  claim never panics
+  claim result.inside == savings and result.price == asking and result.inside.can_make(asking)
 
   Bank { inside: savings, price: fair_price(savings, asking) }
 }
@@ -142,17 +143,62 @@ pub fn Bank.put_back_spares(edit self) -> List<Kind> {
 // Pays with the coins on the counter, and sets the next price.
 pub fn Bank.buy(edit self, asking: Asking) {
   require @counter.cents() == @price
-  claim @counter.size() == 0 and @price >= asking and @inside.can_make(@price)
+  claim never panics
+  claim @counter.size() == 0
 
-  // The shop takes the price and not a cent more, unless it hands everything back.
-  claim @inside == savings
-    or (@inside == old @inside and @jar.cents() == old @jar.cents() + old @price)
+  // The shop takes the price and not a cent more. It hands everything back only to a pig that has
+  // run low. The limit is written out, so that a slip in the constant would be caught.
+  spec has_run_low = old @inside.size() < 28 or old @inside.cents() < asking
+  claim if has_run_low {
+    @inside == savings
+  } else {
+    @inside == old @inside and @jar.cents() == old @jar.cents() + old @price
+  }
 
+  // The next price is the lowest that the pig can make, from what the shop asks upward.
+  claim @price >= asking and @inside.can_make(@price)
+  claim every lower in asking..@price { not @inside.can_make(lower) }
+
+  // However the pig has been emptied, that rounding never costs the child more than six cents.
+  claim @price <= asking + 6
+
+  proof has_a_sum_near(@inside, asking)
   if @inside.size() < fewest_coins or @inside.cents() < asking {
     self = Bank.new(asking)
   } else {
     self = Bank { inside: @inside, jar: @jar.plus(@counter), price: fair_price(@inside, asking) }
   }
+}
+
+// Takes the large coins that fit, and then small ones. If those fall short, one more quarter is
+// near enough, since a pig that hasn't run low has at least 18 small coins.
+proof fn has_a_sum_near(coins: Coins, asking: Asking) {
+  require every kind: Kind { coins.of(kind) <= savings.of(kind) }
+  claim if coins.size() >= fewest_coins and coins.cents() >= asking {
+    any part: Coins {
+      asking <= part.cents() <= asking + 6 and coins.pays_with(part, part.cents())
+    }
+  }
+
+  if coins.size() < fewest_coins or coins.cents() < asking { return }
+  halves = min(asking / 50, Int(coins.halves))
+  quarters = min((asking - 50 * halves) / 25, Int(coins.quarters))
+  rest = asking - 50 * halves - 25 * quarters
+  dimes = min(rest / 10, Int(coins.dimes))
+  nickels = min((rest - 10 * dimes) / 5, Int(coins.nickels))
+  pennies = rest - 10 * dimes - 5 * nickels
+  large = Coins { quarters: u8(quarters), halves: u8(halves) }
+  part = if pennies <= coins.pennies {
+    Coins { ..large, pennies: u8(pennies), nickels: u8(nickels), dimes: u8(dimes) }
+  } else if nickels < coins.nickels {
+    Coins { ..large, nickels: u8(nickels + 1), dimes: u8(dimes) }
+  } else if dimes < coins.dimes {
+    Coins { ..large, dimes: u8(dimes + 1) }
+  } else {
+    Coins { ..large, quarters: u8(quarters + 1) }
+  }
+
+  prove asking <= part.cents() <= asking + 6 and coins.pays_with(part, part.cents())
 }
 
 // ## Looking ahead

@@ -80,3 +80,21 @@ test "a quarter goes back only if that makes for fewer coins" {
   var with_pennies = after_letting_out(30, Coins { pennies: 5, dimes: 3, quarters: 1 }.kinds())
   expect with_pennies.put_back_spares() == [:dime, :dime, :dime]
 }
+
+// The pig has these coins, the counter has the price, and the jar has the rest.
+fn about_to_buy(inside: Coins, counter: Coins) -> Bank {
+  Bank { inside, counter, jar: savings.minus(inside).minus(counter), price: counter.cents() }
+}
+
+test "the most that a price is ever rounded up is six cents" {
+  var bank = about_to_buy(Coins { pennies: 18, quarters: 8, halves: 2 }, Coins { dimes: 1 })
+  bank.buy(69)
+  expect bank.price == 75
+}
+
+test "a pig with many coins but too little money for the next toy gets them all back" {
+  (asking, is_refilled) = each((60, false), (61, true))
+  var bank = about_to_buy(Coins { pennies: 20, nickels: 8 }, Coins { dimes: 1 })
+  bank.buy(Asking(asking))
+  expect (bank.inside == savings) == is_refilled and bank.price == asking
+}
