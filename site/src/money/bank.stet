@@ -96,9 +96,30 @@ pub fn Bank.put_back(edit self, kind: Kind) {
   @inside.of(kind) += 1
 }
 
+// Whether the sum could be finished if one coin of this kind went back.
+spec fn Bank.is_mended_by(self, spare: Kind) -> Bool {
+  @counter.of(spare) > 0 and any more: Coins {
+    more.cents() == @price - @counter.cents() + spare.cents
+      and every kind: Kind { more.of(kind) <= @inside.of(kind) + Int(kind == spare) }
+  }
+}
+
+// The coin to put back is the smallest that mends the sum, since that leaves least to find. If no
+// one coin does, it's the largest.
+spec fn Bank.is_next_spare(self, spare: Kind) -> Bool {
+  @counter.of(spare) > 0 and every other: Kind {
+    if @is_mended_by(other) {
+      @is_mended_by(spare) and spare.cents <= other.cents
+    } else {
+      @is_mended_by(spare) or @counter.of(other) == 0 or spare.cents >= other.cents
+    }
+  }
+}
+
 // Mends a spoiled sum, and returns the coins that went back, in order.
 pub fn Bank.put_back_spares(edit self) -> List<Kind> {
   claim terminates
+  claim never panics
   claim not @verdict().is_spoiled()
   claim if not old @verdict().is_spoiled() { result.is_empty() }
 
@@ -109,6 +130,13 @@ pub fn Bank.put_back_spares(edit self) -> List<Kind> {
       @counter.cents() == @price and @counter.size() >= part.size()
     }
   }
+
+  // Otherwise they go one at a time, and none leaves a sum that could already be finished.
+  claim before Bank.put_back(bank, kind) {
+    bank.verdict().is_spoiled() and bank.is_next_spare(kind)
+  }
+
+  claim if not (old @counter).can_make(@price) { result.size == Bank.put_back.calls.size }
 
   claim every kind: Kind {
     @counter.of(kind) + result.count(spare => spare == kind) == old @counter.of(kind)
@@ -205,6 +233,16 @@ proof fn has_a_sum_near(coins: Coins, asking: Asking) {
 
 // The verdict if a coin of this kind were the next one out, or none if the pig has no such coin.
 pub fn Bank.verdict_after(self, kind: Kind) -> Verdict? {
+  claim (result is none) == (@inside.of(kind) == 0)
+  spec owed = @price - @counter.cents() - kind.cents
+  spec can_finish = any more: Coins {
+    @inside.pays_with(more, owed) and more.of(kind) < @inside.of(kind)
+  }
+
+  claim if result is some(verdict) {
+    (verdict == :exact) == (owed == 0) and verdict.is_spoiled() == not can_finish
+  }
+
   if @inside.of(kind) == 0 { return none }
   var trial = copy self
   trial.let_out(kind)
@@ -215,7 +253,7 @@ pub fn Bank.verdict_after(self, kind: Kind) -> Verdict? {
 // coins on the counter make the price.
 fn Bank.spare_coin(self) -> Kind? {
   claim (result is not none) == @verdict().is_spoiled()
-  claim if result is some(kind) { @counter.of(kind) > 0 }
+  claim if result is some(kind) { @is_next_spare(kind) }
 
   if not @verdict().is_spoiled() { return none }
   var spare: Kind? = none, least_owed = Int.max_value()
@@ -233,12 +271,11 @@ fn Bank.spare_coin(self) -> Kind? {
 // What would be left to find if this coin went back. A sum that's still spoiled is worse than any.
 fn Bank.owed_without(self, kind: Kind) -> Int {
   require @counter.of(kind) > 0
+  claim result
+    == if @is_mended_by(kind) { @price - @counter.cents() + kind.cents } else { Int.max_value() }
 
-  var trial = copy self
-  trial.put_back(kind)
-  match trial.verdict() {
-    :exact => 0
-    :short(cents) => cents
-    :stuck(_) | :over(_) => Int.max_value()
-  }
+  var inside = copy @inside
+  inside.of(kind) += 1
+  owed = @price - @counter.cents() + kind.cents
+  if inside.can_make(owed) { owed } else { Int.max_value() }
 }

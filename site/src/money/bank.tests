@@ -98,3 +98,14 @@ test "a pig with many coins but too little money for the next toy gets them all 
   bank.buy(Asking(asking))
   expect (bank.inside == savings) == is_refilled and bank.price == asking
 }
+
+test "only one coin goes back if one is enough, and it's the smallest that is" {
+  var bank = after_letting_out(44, [:penny, :nickel, :dime, :dime, :quarter])
+  expect bank.put_back_spares() == [:dime] and bank.verdict() == :short(3)
+}
+
+test "the largest coin goes first when no one coin mends the sum, even if it could have stayed" {
+  var bank = about_to_buy(Coins { dimes: 12, quarters: 8 }, Coins { dimes: 1, pennies: 2 })
+  bank = Bank { ..bank, price: 20 }
+  expect bank.put_back_spares() == [:dime, :penny, :penny]
+}
