@@ -33,10 +33,18 @@ pub type Loose {
 
 // `landings` lists the coins that struck something in the last step.
 pub type Spill { pub readonly coins: List<Loose> = [], pub readonly landings: List<Kind> = [] }
+  // A coin that has reached the pig is never kept here.
+  claim every coin in @coins { not has_reached_pig(coin) }
 
 pub fn Spill.new() -> Spill { Spill {} }
 
+pub spec fn Spill.count(self, home: Home, kind: Kind) -> Int {
+  @coins.count(coin => coin.home == home and coin.kind == kind)
+}
+
 pub fn Spill.bound_for(self, home: Home) -> Coins {
+  claim every kind: Kind { result.of(kind) == @count(home, kind) }
+
   var found = Coins {}
   for coin in @coins {
     if coin.home == home { found.of(coin.kind) += 1 }
@@ -45,7 +53,13 @@ pub fn Spill.bound_for(self, home: Home) -> Coins {
   found
 }
 
-pub fn Spill.is_still(self) -> Bool { @coins.all(coin => coin.motion is :resting) }
+pub fn Spill.is_still(self) -> Bool {
+  claim if result {
+    every kind: Kind { @count(:pig, kind) == 0 }
+  }
+
+  @coins.all(coin => coin.motion is :resting)
+}
 
 // Where the latest coin to set off is, if any is on the move.
 pub fn Spill.newest_moving(self) -> Vec2? {
@@ -53,12 +67,22 @@ pub fn Spill.newest_moving(self) -> Vec2? {
 }
 
 pub fn Spill.add(edit self, kind: Kind, pose: Pose, velocity: Vec2) {
+  claim every home: Home, other: Kind {
+    @count(home, other) == old @count(home, other) + Int(home == :column and other == kind)
+  }
+
   motion = Motion.falling(velocity, velocity.x * 0.03 + 2)
   @coins.push(Loose { kind, placing: Placing { pose }, motion })
 }
 
 // Sends the top coin of a column back to the pig, after any that are already going.
 pub fn Spill.put_back(edit self, kind: Kind) {
+  claim every other: Kind {
+    @count(:column, other) == old @count(:column, other) - Int(other == kind)
+      and @count(:pig, other) == old @count(:pig, other) + Int(other == kind)
+      and @count(:jar, other) == old @count(:jar, other)
+  }
+
   top = @coins.find_last_where(coin => coin.kind == kind and coin.home == :column)
     else panic("the bank has a coin on the counter that isn't in a column")
   @send(top, :pig)
@@ -66,6 +90,15 @@ pub fn Spill.put_back(edit self, kind: Kind) {
 
 // Sends every coin in one place to another, from the top down.
 pub fn Spill.send_all(edit self, from: Home, to: Home) {
+  proved require from != to
+  claim every kind: Kind {
+    @count(from, kind) == 0 and @count(to, kind) == old @count(to, kind) + old @count(from, kind)
+  }
+
+  claim every home: Home, kind: Kind {
+    home == from or home == to or @count(home, kind) == old @count(home, kind)
+  }
+
   while @coins.find_last_where(coin => coin.home == from) is some(top) and from != to {
     @send(top, to)
   }
@@ -73,6 +106,13 @@ pub fn Spill.send_all(edit self, from: Home, to: Home) {
 
 // Coins that go to the same place set off a moment apart, so that they don't meet in the slot.
 fn Spill.send(edit self, index: Int, home: Home) {
+  spec sent = old @coins[index]
+  claim every place: Home, kind: Kind {
+    @count(place, kind)
+      == old @count(place, kind)
+        + (if kind == sent.kind { Int(place == home) - Int(place == sent.home) } else { 0 })
+  }
+
   var coin = @coins.remove(index)
   coin.age = 0
   for other in @coins {
@@ -87,6 +127,12 @@ fn Spill.send(edit self, index: Int, home: Home) {
 
 // Moves the coins, and gives up those that have reached the pig. `slot` is where a coin enters it.
 pub fn Spill.step(edit self, layout: Layout, slot: Pose, seconds: F32) -> List<Kind> {
+  claim every kind: Kind {
+    @count(:column, kind) == old @count(:column, kind)
+      and @count(:jar, kind) == old @count(:jar, kind)
+      and @count(:pig, kind) + result.count(coin => coin == kind) == old @count(:pig, kind)
+  }
+
   @landings.clear()
   var stacks = Stacks {}
   for edit coin in @coins {
@@ -108,6 +154,8 @@ fn has_reached_pig(coin: Loose) -> Bool { coin.home == :pig and coin.motion is :
 
 // Returns true if the coin struck something.
 fn Loose.step(edit self, goal: Placing, layout: Layout, seconds: F32) -> Bool {
+  claim @kind == old @kind and @home == old @home
+
   @age += seconds
   match @motion {
     :falling(velocity, spin) => return @fall(velocity, spin, layout, seconds)

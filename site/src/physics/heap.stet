@@ -46,12 +46,21 @@ pub type Heap {
   solver: Solver = Solver(),
 }
 
+pub spec fn Heap.count(self, kind: Kind) -> Int { @coins.count(coin => coin.kind == kind) }
+
 // The coins start in loose rows in midair, from the bottom of the belly up.
 pub fn Heap.scattered(coins: Coins, edit rng: Rng) -> Heap {
+  claim every kind: Kind { result.count(kind) == coins.of(kind) }
+
   var kinds = coins.kinds(), heap = Heap {}
   rng.shuffle(edit kinds)
   var y = belly.radii.y - 9, x = -row_reach(y)
-  for kind in kinds {
+  prove every kind: Kind { kinds.count(coin => coin == kind) == coins.of(kind) }
+  for at, kind in kinds {
+    invariant every other: Kind {
+      heap.count(other) == kinds[..at].count(coin => coin == other)
+    }
+
     width = size_of(kind).x + 2
     if x + width > row_reach(y) {
       y -= 8.2
@@ -70,6 +79,8 @@ fn row_reach(y: F32) -> F32 {
 }
 
 pub fn Heap.tally(self) -> Coins {
+  claim every kind: Kind { result.of(kind) == @count(kind) }
+
   var found = Coins {}
   for coin in @coins { found.of(coin.kind) += 1 }
   found
@@ -79,6 +90,8 @@ pub fn Heap.is_slot_empty(self) -> Bool { not @coins.any(coin => belly.is_in_slo
 
 // Posts a coin in through the slot. It leans a little, or it could land balanced on its edge.
 pub fn Heap.post(edit self, kind: Kind) {
+  claim every other: Kind { @count(other) == old @count(other) + Int(other == kind) }
+
   var coin = Coin.new(kind, belly.slot, F32(87).to_radians())
   coin.rod.velocity = vec2(0, 260)
   @coins.push(coin)
@@ -86,6 +99,8 @@ pub fn Heap.post(edit self, kind: Kind) {
 
 // Draws any coin that's in the slot back inside, and returns whether one was on its way out.
 pub fn Heap.gulp(edit self) -> Bool {
+  claim every kind: Kind { @count(kind) == old @count(kind) }
+
   var has_caught = false
   for edit coin in @coins {
     if not belly.is_in_slot(coin.rod) { continue }
@@ -98,6 +113,10 @@ pub fn Heap.gulp(edit self) -> Bool {
 
 // Moves every coin, and returns those that have left by the slot.
 pub fn Heap.step(edit self, jolt: Jolt, blade: Rod?, seconds: F32) -> List<Coin> {
+  claim every kind: Kind {
+    @count(kind) + result.count(coin => coin.kind == kind) == old @count(kind)
+  }
+
   var rods: List<Rod> = [belly.lip(-1), belly.lip(1), far_away, blade else far_away]
   (wall, fixed) = (2, rods.size)
   for coin in @coins { rods.push(jolted(coin.rod, jolt, seconds)) }
