@@ -93,6 +93,40 @@ test "the same shake brings out many more coins with the knife in" {
   expect bare >= 6 and seeds.sum(seed => coins_from_shaking(seed, true)) > bare * 3 / 2
 }
 
+// Turns the pig over its snout if `way` is 1, or over its tail if it's -1, and shakes it for ten
+// seconds. It leans to each side in turn, since coins gather behind the blade, and ends by letting
+// go, which clears a jam.
+fn shake_both_sides(edit game: Game, way: F32) {
+  from = game.pig.pose.at
+  game.handle(:press(from))
+  for tick in 0..10 * 240 {
+    lean = vec2(if tick < 5 * 240 { -10 } else { 34 }, 0)
+    game.handle(:drag(from + (shaking(tick) + lean) * vec2(way, 1)))
+    checked_step(edit game)
+  }
+
+  game.handle(:let_go)
+  run_for(edit game, 1.5)
+}
+
+// A price is only makeable in play if any coin that it needs can be had.
+test "every coin can be shaken out, half dollars too, with the knife in or without it" {
+  set_time_limit(2m)
+  (seed, has_knife, way) = (each(1, 2, 3), each(false, true), each(1, -1))
+
+  // The dime spoils the sum, so that no sale stops the shake.
+  var game = Game { ..Game.new(seed), bank: Bank.new(1) }
+  spill_out(edit game, [:dime])
+  if has_knife { game.handle(:toggle_knife) }
+  run_for(edit game, 1)
+  while game.bank.counter != savings {
+    expect game.time < 420.0 and (game.knife.blade() is not none) == has_knife
+    shake_both_sides(edit game, F32(way))
+  }
+
+  expect game.spill.bound_for(:column) == savings
+}
+
 test "an exact sum buys the toy, and the next price can be made from what's left" {
   var game = priced(16)
   spill_out(edit game, [:dime, :nickel, :penny])
