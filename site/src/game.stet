@@ -132,9 +132,9 @@ fn Game.step(edit self, seconds: F32) {
   @move_pig(seconds)
   @knife.step(@pig.pose, @heap.is_slot_empty(), seconds)
 
-  // Once the coins have been handed over, nothing may slip out to change the sum.
+  // Once the coins have been handed over, nothing may slip out until the next price is shown.
   for coin in @heap.step(@pig.jolt, @knife.blade(), seconds) {
-    if @shop.stage == :paying { @heap.post(coin.kind) } else { @let_out(coin) }
+    if @shop.stage is :paying | :refilling { @heap.post(coin.kind) } else { @let_out(coin) }
   }
 
   @listen_to_heap()

@@ -1,6 +1,8 @@
 import shading { vec2 }
 import ./money/bank { savings }
 import ./money/coins { Coins }
+import ./readout { Readout }
+import ./shop { Stage }
 
 // The coins that can be seen have to be the ones that the bank has counted. While they're being
 // handed over, the bank still has them on the counter.
@@ -202,7 +204,7 @@ test "a coin that gets out while the shop is being paid goes straight back in" {
   spill_out(edit game, [:dime])
   run_for(edit game, 2.5)
   expect game.shop.stage == :paying
-  heap.throw_clear(edit game.heap, :half)
+  slip_out(edit game, :half)
   run_for(edit game, 2)
   expect game.shop.stars[0] == 3 and game.heap.tally().cents() == 490
   expect game.heap.coins.all(heap.is_within_wall)
@@ -230,6 +232,29 @@ test "a pig that has run low gets every coin back before the next price" {
   expect game.shop.stage == :refilling
   run_for(edit game, 5)
   expect game.shop.stage == :shaking and game.heap.tally() == savings
+}
+
+test "a coin that gets out before the next price is shown goes straight back in" {
+  var game = at_stage(0, :refilling, 0)
+  slip_out(edit game, :half)
+  run_for(edit game, 7)
+  expect game.shop.stage == :shaking and game.heap.tally() == savings
+}
+
+test "the pig can't be lifted until a coin that's put back has reached it" {
+  var game = priced(20)
+  spill_out(edit game, [:quarter])
+  run_for(edit game, 2)
+  game.handle(:put_back(:quarter))
+  game.handle(:press(vec2(0, -84)))
+  game.handle(:drag(vec2(66, -84)))
+  while game.heap.tally() != savings {
+    expect game.time < 3.0 and game.pig.pose.angle == 0 and game.pig.pose.at.y > -85
+    checked_step(edit game)
+  }
+
+  run_for(edit game, 1)
+  expect game.pig.pose.angle > 1.5
 }
 
 test "time slows for a coin that would spoil or finish the sum, and not for another" {
@@ -271,8 +296,21 @@ test "a pig at rest is silent, and a spoiled sum groans once" {
   expect game.take_noises().has(:fanfare)
 }
 
-// A drag can end far outside the window, and a frame can be of any length.
-type Antic = grab | grab_knife | fling(i8, i8) | let_go | knife | put_back(Kind) | mend | resize(u8)
+// A drag can end far outside the window, and a frame can be of any length. `slip` stands for any
+// freak of the physics that gets a coin out, however the pig is standing.
+type Antic =
+  | grab
+  | grab_knife
+  | fling(i8, i8)
+  | let_go
+  | steer(Bool)
+  | rattle(Bool)
+  | knife
+  | put_back(Kind)
+  | mend
+  | resize(u8)
+  | slip(Kind)
+
 type Antics = List<(Antic, u8)> where it.size <= 10
 
 fn perform(edit game: Game, antic: Antic) {
@@ -281,11 +319,27 @@ fn perform(edit game: Game, antic: Antic) {
     :grab_knife => game.handle(:press(game.knife.pose(game.pig.pose).to_world(vec2(0, -85))))
     :fling(x, y) => game.handle(:drag(vec2(F32(x), F32(y)) * 8))
     :let_go => game.handle(:let_go)
+    :steer(is_left) => game.handle(:steer(if is_left { -1 } else { 1 }))
+    :rattle(is_on) => game.handle(:rattle(is_on))
     :knife => game.handle(:toggle_knife)
     :put_back(kind) => game.handle(:put_back(kind))
     :mend => game.handle(:put_back_spares)
     :resize(width) => game.resize(F32(width) / 64 + 0.1)
+    :slip(kind) => if game.heap.tally().of(kind) > 0 { slip_out(edit game, kind) }
   }
+}
+
+pub fn slip_out(edit game: Game, kind: Kind) {
+  heap.throw_clear(edit game.heap, kind)
+  checked_step(edit game)
+}
+
+fn checked_frame(edit game: Game, seconds: F32) {
+  game.advance(seconds)
+  expect_bank_agrees(game)
+  expect game.heap.coins.all(heap.is_within_wall)
+  expect game.spill.coins.all(coin => coin.placing.pose.at.is_finite())
+  expect Readout.of(game).speech().starts_with("Oh no!") == game.bank.verdict().is_spoiled()
 }
 
 test "no antics lose a coin, or push one through the china" (seed: u8, antics: Antics) {
@@ -295,11 +349,69 @@ test "no antics lose a coin, or push one through the china" (seed: u8, antics: A
   game.handle(:drag(vec2(125, -84)))
   for (antic, frame_ms) in antics {
     perform(edit game, antic)
-    for _ in 0..6 {
-      game.advance(F32(frame_ms) / 1000)
-      expect_bank_agrees(game)
-      expect game.heap.coins.all(heap.is_within_wall)
-      expect game.spill.coins.all(coin => coin.placing.pose.at.is_finite())
+    for _ in 0..6 { checked_frame(edit game, F32(frame_ms) / 1000) }
+  }
+}
+
+// The start of a stage, in a sale that leaves the pig low. The pig was upside down with the knife
+// in when the sum came right, and the spare coins had just set off.
+pub fn at_stage(seed: Int, stage: Stage, spares: Size) -> Game {
+  var game = Game { ..Game.new(seed), bank: Bank.new(50) }
+  spill_out(edit game, [:half, :half])
+  for antic in [Antic.knife, :grab, :fling(16, -10)] { perform(edit game, antic) }
+  run_for(edit game, 1)
+  wanted = Coins { pennies: 20, nickels: 6, dimes: u8(spares) }
+  for kind in wanted.kinds() {
+    if game.bank.counter.of(kind) < wanted.of(kind) { spill_out(edit game, [kind]) }
+  }
+
+  if stage != :shaking { game.handle(:put_back_spares) }
+  while game.shop.stage != stage {
+    expect game.time < 20.0
+    checked_step(edit game)
+  }
+
+  game
+}
+
+table Frame | seconds: F32 {
+  quick     | 0.007
+  usual     | 0.017
+  slow      | 0.05
+  hidden    | 30
+}
+
+type Dimes = Size where it <= 13
+
+// The antics take about ten seconds, so they run on through the stages that follow.
+test "long antics, begun at any stage of a sale, lose no coin and never hang the game" (
+  seed: u8,
+  spares: Dimes,
+  antics: [(Antic, Frame); 48],
+) {
+  set_time_limit(2m)
+  for stage in Stage.all {
+    var game = at_stage(seed, stage, spares)
+    score = game.shop.score()
+    for (antic, frame) in antics {
+      perform(edit game, antic)
+      for _ in 0..6 { checked_frame(edit game, frame.seconds) }
     }
+
+    // Left alone but for the B key, it comes back to a sum that the coins in the heap can finish.
+    game.handle(:let_go)
+    deadline = game.time + 30.0
+    while game.shop.stage != :shaking
+        or game.bank.verdict() is not :short(_)
+        or not game.spill.is_still() {
+      expect game.time < deadline
+      game.handle(:put_back_spares)
+      checked_frame(edit game, 0.05)
+    }
+
+    expect game.heap.tally().can_make(game.bank.price - game.spill.bound_for(:column).cents())
+
+    // Nothing calls off a sale once the coins have been handed over, or changes its stars.
+    if stage == :paying { expect game.shop.stars[0] == score }
   }
 }
