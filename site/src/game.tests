@@ -281,6 +281,18 @@ test "letting go saves a coin that's half out, and holding on loses it" {
   }
 }
 
+test "letting go clears a jam that a real shake has made" {
+  set_time_limit(2m)
+  (seed, has_knife) = each((44, true), (61, true), (83, false), (89, false))
+  var game = Game { ..Game.new(seed), bank: Bank.new(1) }
+  spill_out(edit game, [:dime])
+  if has_knife { game.handle(:toggle_knife) }
+  run_for(edit game, 1)
+  shake_until(edit game, it => heap.is_jammed(it.heap))
+  run_for(edit game, 0.4)
+  expect game.heap.is_slot_empty()
+}
+
 test "a pig at rest is silent, and a spoiled sum groans once" {
   var game = priced(15)
   run_for(edit game, 2)
@@ -383,35 +395,55 @@ table Frame | seconds: F32 {
 
 type Dimes = Size where it <= 13
 
+fn survive(take game: Game, antics: [(Antic, Frame)]) {
+  (stage, score) = (game.shop.stage, game.shop.score())
+  for (antic, frame) in antics {
+    perform(edit game, antic)
+    for _ in 0..6 { checked_frame(edit game, frame.seconds) }
+  }
+
+  // Left alone but for the B key, it comes back to a sum that the coins in the heap can finish.
+  game.handle(:let_go)
+  deadline = game.time + 30.0
+  while game.shop.stage != :shaking
+      or game.bank.verdict() is not :short(_)
+      or not game.spill.is_still() {
+    expect game.time < deadline
+    game.handle(:put_back_spares)
+    checked_frame(edit game, 0.05)
+  }
+
+  expect game.heap.tally().can_make(game.bank.price - game.spill.bound_for(:column).cents())
+
+  // Nothing calls off a sale once the coins have been handed over, or changes its stars.
+  if stage == :paying { expect game.shop.stars[0] == score }
+}
+
 // The antics take about ten seconds, so they run on through the stages that follow.
 test "long antics, begun at any stage of a sale, lose no coin and never hang the game" (
   seed: u8,
+  stage: Stage,
   spares: Dimes,
   antics: [(Antic, Frame); 48],
 ) {
   set_time_limit(2m)
-  for stage in Stage.all {
-    var game = at_stage(seed, stage, spares)
-    score = game.shop.score()
-    for (antic, frame) in antics {
-      perform(edit game, antic)
-      for _ in 0..6 { checked_frame(edit game, frame.seconds) }
-    }
+  survive(at_stage(seed, stage, spares), antics)
+}
 
-    // Left alone but for the B key, it comes back to a sum that the coins in the heap can finish.
-    game.handle(:let_go)
-    deadline = game.time + 30.0
-    while game.shop.stage != :shaking
-        or game.bank.verdict() is not :short(_)
-        or not game.spill.is_still() {
-      expect game.time < deadline
-      game.handle(:put_back_spares)
-      checked_frame(edit game, 0.05)
-    }
-
-    expect game.heap.tally().can_make(game.bank.price - game.spill.bound_for(:column).cents())
-
-    // Nothing calls off a sale once the coins have been handed over, or changes its stars.
-    if stage == :paying { expect game.shop.stars[0] == score }
-  }
+// These end with a penny and a nickel wedged in the slot, and two spare coins on their way to it.
+test "the antics that once drove a wedged coin into the china" {
+  antics: List<(Antic, Frame)> = [
+    (:grab, :hidden), (:grab, :hidden), (:slip(:half), :hidden), (:knife, :slow), (:grab, :slow),
+    (:grab, :slow), (:grab, :hidden), (:grab, :slow), (:grab, :quick), (:grab, :usual),
+    (:mend, :slow), (:let_go, :hidden), (:slip(:dime), :quick), (:knife, :slow), (:grab, :quick),
+    (:grab, :slow), (:slip(:dime), :hidden), (:knife, :usual), (:grab, :quick), (:grab, :quick),
+    (:grab, :quick), (:grab, :quick), (:grab, :quick), (:grab, :quick), (:grab, :hidden),
+    (:grab, :hidden), (:fling(20, 0), :slow), (:grab_knife, :quick), (:steer(false), :usual),
+    (:let_go, :usual), (:rattle(false), :quick), (:fling(0, 0), :slow), (:let_go, :slow),
+    (:let_go, :hidden), (:resize(0), :slow), (:slip(:half), :usual), (:grab_knife, :usual),
+    (:slip(:quarter), :slow), (:steer(false), :hidden), (:knife, :hidden), (:grab_knife, :hidden),
+    (:grab, :usual), (:grab, :quick), (:grab, :quick), (:grab, :quick), (:grab, :quick),
+    (:fling(0, 0), :slow), (:grab, :hidden),
+  ]
+  survive(at_stage(88, :refilling, 13), antics)
 }

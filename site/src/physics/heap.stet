@@ -101,6 +101,10 @@ pub fn Heap.post(edit self, kind: Kind) {
 pub fn Heap.gulp(edit self) -> Bool {
   claim every kind: Kind { @count(kind) == old @count(kind) }
 
+  // Coins that are wedged together press harder with every step, until no pull can beat their
+  // friction. A new solver has forgotten those forces.
+  if @coins.count(coin => belly.is_in_slot(coin.rod)) > 1 { @solver = Solver() }
+
   var has_caught = false
   for edit coin in @coins {
     if not belly.is_in_slot(coin.rod) { continue }

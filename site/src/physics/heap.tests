@@ -49,6 +49,29 @@ test "a coin slips out end first, but lies across the slot if it arrives flat" {
   }
 }
 
+// Two coins are in the slot, and neither is moving.
+pub fn is_jammed(heap: Heap) -> Bool {
+  heap.coins.count(coin => belly.is_in_slot(coin.rod) and coin.rod.velocity.length() < 0.1) > 1
+}
+
+test "a gulp clears any two coins that are wedged in the slot" {
+  kinds = [Kind.all[each(0..5)], Kind.all[each(0..5)]]
+  if size_of(kinds[0]).y + size_of(kinds[1]).y < belly.slot_width + 0.1 { return }
+  var heap = Heap {}
+  for side, kind in kinds {
+    at = belly.slot + vec2(F32(side) * 5.2 - 2.6, 5)
+    heap.coins.push(Coin.new(kind, at, F32(90).to_radians()))
+  }
+
+  expect run(edit heap, 1, _ => upside_down) == 0 and not heap.is_slot_empty()
+  for _ in 0..60 {
+    _ = heap.gulp()
+    expect heap.step(Jolt {}, none, longest_step).is_empty()
+  }
+
+  expect heap.is_slot_empty()
+}
+
 test "a coin that's posted falls to the bottom" {
   var heap = Heap {}
   heap.post(:half)
