@@ -4,7 +4,7 @@ import shading { Vec2, mix }
 import ./hand { Hand }
 import ./knife { Knife }
 import ./layout { Layout }
-import ./money/bank { Bank, Verdict }
+import ./money/bank { Bank, Verdict, savings }
 import ./money/coins { Kind }
 import ./physics/belly
 import ./physics/heap { Coin, Heap }
@@ -49,6 +49,20 @@ pub type Game {
   hand: Hand = Hand(),
   rng: Rng,
 }
+  // The coins in the heap, and those on their way to it, are the ones that the bank has inside.
+  claim every kind: Kind {
+    @heap.count(kind) + @spill.count(:pig, kind) == @bank.inside.of(kind)
+  }
+  // So it is with the columns and the jar, except that the bank has the price on the counter until
+  // the shop has been paid.
+  claim every kind: Kind {
+    handed_over = if @shop.stage == :paying { Int(@bank.counter.of(kind)) } else { 0 }
+    @spill.count(:column, kind) == @bank.counter.of(kind) - handed_over
+      and @spill.count(:jar, kind) == @bank.jar.of(kind) + handed_over
+  }
+  // Only an exact sum is handed over, and none is begun until its price is shown.
+  claim if @shop.stage == :paying { @bank.counter.cents() == @bank.price }
+  claim if @shop.stage == :refilling { @bank.inside == savings }
 
 pub fn Game.new(seed: Int) -> Game {
   var rng = random.new(seed)
@@ -76,7 +90,7 @@ pub fn Game.handle(edit self, input: Input) {
     :rattle(is_on) => @hand.rattle(is_on)
     :toggle_knife => @knife.toggle()
     :put_back(kind) => if @shop.stage == :shaking and @bank.counter.of(kind) > 0 { @put_back(kind) }
-    :put_back_spares => for kind in @bank.put_back_spares() { @send_back(kind) }
+    :put_back_spares => @put_back_spares()
   }
 }
 
@@ -89,14 +103,33 @@ fn Game.press(edit self, at: Vec2) {
 }
 
 fn Game.put_back(edit self, kind: Kind) {
+  proved require @shop.stage == :shaking and @bank.counter.of(kind) > 0
+
   @bank.put_back(kind)
-  @send_back(kind)
+  send_back(kind, edit @spill, edit @shop)
+}
+
+fn Game.put_back_spares(edit self) {
+  spares = @bank.put_back_spares()
+  for at, spare in spares {
+    invariant @shop.stage == old @shop.stage
+    invariant every kind: Kind {
+      sent = spares[..at].count(coin => coin == kind)
+      @spill.count(:column, kind) == old @spill.count(:column, kind) - sent
+        and @spill.count(:pig, kind) == old @spill.count(:pig, kind) + sent
+        and @spill.count(:jar, kind) == old @spill.count(:jar, kind)
+    }
+
+    send_back(spare, edit @spill, edit @shop)
+  }
 }
 
 // A coin that the bank has put back sets off for the pig, and counts against the stars.
-fn Game.send_back(edit self, kind: Kind) {
-  @spill.put_back(kind)
-  @shop.note_put_back()
+fn send_back(kind: Kind, edit spill: Spill, edit shop: Shop) {
+  proved require spill.count(:column, kind) > 0
+
+  spill.put_back(kind)
+  shop.note_put_back()
 }
 
 // ## Moving
@@ -131,15 +164,9 @@ fn Game.step(edit self, seconds: F32) {
   @time += seconds
   @move_pig(seconds)
   @knife.step(@pig.pose, @heap.is_slot_empty(), seconds)
-
-  // Once the coins have been handed over, nothing may slip out until the next price is shown.
-  for coin in @heap.step(@pig.jolt, @knife.blade(), seconds) {
-    if @shop.stage is :paying | :refilling { @heap.post(coin.kind) } else { @let_out(coin) }
-  }
-
+  @move_heap(seconds)
   @listen_to_heap()
-  for kind in @spill.step(@layout, @pig.slot(), seconds) { @heap.post(kind) }
-  for kind in @spill.landings { @noises.push(:clink(kind)) }
+  @move_spill(seconds)
   @shop.wait(seconds)
   @follow_sale()
 }
@@ -160,12 +187,54 @@ fn Game.move_pig(edit self, seconds: F32) {
   }
 }
 
-fn Game.let_out(edit self, coin: Coin) {
-  was_spoiled = @bank.verdict().is_spoiled()
-  @bank.let_out(coin.kind)
-  if @bank.verdict().is_spoiled() and not was_spoiled { @noises.push(:groan) }
-  velocity = @pig.world_velocity(coin.rod.at, coin.rod.velocity)
-  @spill.add(coin.kind, @pig.pose.carrying(coin.pose()), velocity)
+fn Game.move_heap(edit self, seconds: F32) {
+  escaped = @heap.step(@pig.jolt, @knife.blade(), seconds)
+  for at, coin in escaped {
+    invariant every kind: Kind {
+      waiting = escaped[at..].count(other => other.kind == kind)
+      @heap.count(kind) + waiting + @spill.count(:pig, kind) == @bank.inside.of(kind)
+    }
+
+    invariant every kind: Kind {
+      @spill.count(:column, kind) - @bank.counter.of(kind)
+          == old @spill.count(:column, kind) - old @bank.counter.of(kind)
+        and @spill.count(:jar, kind) == old @spill.count(:jar, kind)
+    }
+
+    invariant @bank.jar == old @bank.jar and @bank.price == old @bank.price
+    invariant if @shop.stage is :paying | :refilling { @bank == old @bank }
+
+    // Once the coins have been handed over, nothing may slip out until the next price is shown.
+    if @shop.stage is :paying | :refilling {
+      @heap.post(coin.kind)
+    } else {
+      let_out(coin, @pig, edit @bank, edit @spill, edit @noises)
+    }
+  }
+}
+
+// A coin that has left the heap is in no place until this is done, so it can't take a whole Game.
+fn let_out(coin: Coin, pig: Pig, edit bank: Bank, edit spill: Spill, edit noises: List<Noise>) {
+  proved require bank.inside.of(coin.kind) > 0
+
+  was_spoiled = bank.verdict().is_spoiled()
+  bank.let_out(coin.kind)
+  if bank.verdict().is_spoiled() and not was_spoiled { noises.push(:groan) }
+  velocity = pig.world_velocity(coin.rod.at, coin.rod.velocity)
+  spill.add(coin.kind, pig.pose.carrying(coin.pose()), velocity)
+}
+
+fn Game.move_spill(edit self, seconds: F32) {
+  arrived = @spill.step(@layout, @pig.slot(), seconds)
+  for at, coin in arrived {
+    invariant every kind: Kind {
+      @heap.count(kind) == old @heap.count(kind) + arrived[..at].count(other => other == kind)
+    }
+
+    @heap.post(coin)
+  }
+
+  for kind in @spill.landings { @noises.push(:clink(kind)) }
 }
 
 // There can be hundreds of knocks in a second, and a few dozen sound the same.
@@ -199,6 +268,8 @@ fn Game.follow_sale(edit self) {
 }
 
 fn Game.close_sale(edit self) {
+  proved require @shop.stage == :paying
+
   @shop.sell()
   @bank.buy(@shop.toy().asking(edit @rng))
   @hand.let_go()

@@ -24,7 +24,11 @@ pub fn run_for(edit game: Game, seconds: F32) {
 
 // Takes coins straight out of the heap, as if they'd slipped through the slot.
 pub fn spill_out(edit game: Game, kinds: [Kind]) {
-  for kind in kinds { game.let_out(heap.pluck(edit game.heap, kind)) }
+  for kind in kinds {
+    coin = heap.pluck(edit game.heap, kind)
+    let_out(coin, game.pig, edit game.bank, edit game.spill, edit game.noises)
+  }
+
   checked_step(edit game)
 }
 

@@ -77,6 +77,7 @@ pub fn Spill.add(edit self, kind: Kind, pose: Pose, velocity: Vec2) {
 
 // Sends the top coin of a column back to the pig, after any that are already going.
 pub fn Spill.put_back(edit self, kind: Kind) {
+  proved require @count(:column, kind) > 0
   claim every other: Kind {
     @count(:column, other) == old @count(:column, other) - Int(other == kind)
       and @count(:pig, other) == old @count(:pig, other) + Int(other == kind)

@@ -74,7 +74,11 @@ pub fn Bank.verdict(self) -> Verdict {
 // A coin slips out of the slot.
 pub fn Bank.let_out(edit self, kind: Kind) {
   require @inside.of(kind) > 0
-  claim @counter.of(kind) == old @counter.of(kind) + 1
+  proved require @inside.of(kind) > 0
+  claim every other: Kind {
+    @counter.of(other) == old @counter.of(other) + Int(other == kind)
+  }
+
   claim @counter.cents() == old @counter.cents() + kind.cents
   claim @jar == old @jar and @price == old @price
 
@@ -171,6 +175,7 @@ pub fn Bank.put_back_spares(edit self) -> List<Kind> {
 // Pays with the coins on the counter, and sets the next price.
 pub fn Bank.buy(edit self, asking: Asking) {
   require @counter.cents() == @price
+  proved require @counter.cents() == @price
   claim never panics
   claim @counter.size() == 0
 
