@@ -9,7 +9,7 @@ import ./money/coins { Kind }
 import ./physics/belly
 import ./physics/heap { Coin, Heap }
 import ./pig { Pig }
-import ./shop { Shop }
+import ./shop { Shop, Stage }
 import ./spill { Spill }
 
 // This is long enough for the pig to stand up, and for the last coin to reach its column.
@@ -49,20 +49,24 @@ pub type Game {
   hand: Hand = Hand(),
   rng: Rng,
 }
-  // The coins in the heap, and those on their way to it, are the ones that the bank has inside.
-  claim every kind: Kind {
-    @heap.count(kind) + @spill.count(:pig, kind) == @bank.inside.of(kind)
-  }
-  // So it is with the columns and the jar, except that the bank has the price on the counter until
-  // the shop has been paid.
-  claim every kind: Kind {
-    handed_over = if @shop.stage == :paying { Int(@bank.counter.of(kind)) } else { 0 }
-    @spill.count(:column, kind) == @bank.counter.of(kind) - handed_over
-      and @spill.count(:jar, kind) == @bank.jar.of(kind) + handed_over
-  }
+  // The coins that can be seen are always the ones that the bank counts.
+  claim agrees_with_bank(@heap, @spill, @bank, @shop.stage)
   // Only an exact sum is handed over, and none is begun until its price is shown.
   claim if @shop.stage == :paying { @bank.counter.cents() == @bank.price }
   claim if @shop.stage == :refilling { @bank.inside == savings }
+
+// A coin that's on its way to the pig counts as inside. The bank has the price on the counter until
+// the shop has been paid, though those coins are already bound for the jar.
+pub spec fn agrees_with_bank(heap: Heap, spill: Spill, bank: Bank, stage: Stage) -> Bool {
+  opaque
+
+  every kind: Kind {
+    handed_over = if stage == :paying { Int(bank.counter.of(kind)) } else { 0 }
+    heap.count(kind) + spill.count(:pig, kind) == bank.inside.of(kind)
+      and spill.count(:column, kind) == bank.counter.of(kind) - handed_over
+      and spill.count(:jar, kind) == bank.jar.of(kind) + handed_over
+  }
+}
 
 pub fn Game.new(seed: Int) -> Game {
   var rng = random.new(seed)
@@ -76,6 +80,12 @@ pub fn Game.resize(edit self, aspect: F32) { @layout = Layout.new(aspect) }
 // ## Input
 
 pub fn Game.handle(edit self, input: Input) {
+  // No input buys a toy or changes its price, and each coin that goes back counts against the
+  // stars.
+  claim @shop.sales == old @shop.sales and @shop.stars == old @shop.stars
+  claim @bank.price == old @bank.price and @bank.jar == old @bank.jar
+  claim @shop.put_backs - old @shop.put_backs == old @bank.counter.size() - @bank.counter.size()
+
   match input {
     :press(at) => @press(at)
     :drag(at) => {
@@ -112,7 +122,8 @@ fn Game.put_back(edit self, kind: Kind) {
 fn Game.put_back_spares(edit self) {
   spares = @bank.put_back_spares()
   for at, spare in spares {
-    invariant @shop.stage == old @shop.stage
+    invariant @shop.stage == old @shop.stage and @shop.put_backs == old @shop.put_backs + at
+    invariant @shop.sales == old @shop.sales and @shop.stars == old @shop.stars
     invariant every kind: Kind {
       sent = spares[..at].count(coin => coin == kind)
       @spill.count(:column, kind) == old @spill.count(:column, kind) - sent
@@ -161,6 +172,25 @@ pub fn Game.coming_verdict(self) -> Verdict? {
 }
 
 fn Game.step(edit self, seconds: F32) {
+  // A toy is only had for its exact price, and nothing else changes a price, the jar or the stars.
+  claim if @shop.sales == old @shop.sales {
+    @bank.price == old @bank.price
+      and @bank.jar == old @bank.jar
+      and @shop.stars == old @shop.stars
+      and @shop.put_backs == old @shop.put_backs
+  } else {
+    @shop.sales == old @shop.sales + 1 and old @bank.counter.cents() == old @bank.price
+  }
+
+  // An exact sum is noticed at once.
+  claim @shop.stage != :shaking or @bank.counter.cents() != @bank.price
+
+  // When the child gets the pig back after a sale, coins that are really in it can make the price.
+  claim if old @shop.stage is :paying | :refilling and @shop.stage == :shaking {
+    @bank.inside.can_make(@bank.price)
+      and every kind: Kind { @heap.count(kind) == @bank.inside.of(kind) }
+  }
+
   @time += seconds
   @move_pig(seconds)
   @knife.step(@pig.pose, @heap.is_slot_empty(), seconds)
@@ -188,6 +218,11 @@ fn Game.move_pig(edit self, seconds: F32) {
 }
 
 fn Game.move_heap(edit self, seconds: F32) {
+  claim identical(@shop, old @shop)
+    and @bank.price == old @bank.price
+    and @bank.jar == old @bank.jar
+  claim if @shop.stage is :paying | :refilling { @bank == old @bank }
+
   escaped = @heap.step(@pig.jolt, @knife.blade(), seconds)
   for at, coin in escaped {
     invariant every kind: Kind {
@@ -225,6 +260,8 @@ fn let_out(coin: Coin, pig: Pig, edit bank: Bank, edit spill: Spill, edit noises
 }
 
 fn Game.move_spill(edit self, seconds: F32) {
+  claim identical(@shop, old @shop) and @bank == old @bank
+
   arrived = @spill.step(@layout, @pig.slot(), seconds)
   for at, coin in arrived {
     invariant every kind: Kind {
@@ -270,8 +307,21 @@ fn Game.follow_sale(edit self) {
 fn Game.close_sale(edit self) {
   proved require @shop.stage == :paying
 
+  prove every kind: Kind {
+    @heap.count(kind) + @spill.count(:pig, kind) == @bank.inside.of(kind)
+      and @spill.count(:column, kind) == 0
+      and @spill.count(:jar, kind) == savings.of(kind) - @bank.inside.of(kind)
+  }
+
   @shop.sell()
   @bank.buy(@shop.toy().asking(edit @rng))
+  prove if @bank.jar.size() > 0 {
+    @bank.inside == old @bank.inside
+  } else {
+    @bank.inside == savings
+  }
+
+  prove every kind: Kind { @bank.counter.of(kind) == 0 }
   @hand.let_go()
   if @bank.jar.size() > 0 {
     @shop.begin(:shaking)

@@ -2,7 +2,6 @@ import shading { vec2 }
 import ./money/bank { savings }
 import ./money/coins { Coins }
 import ./readout { Readout }
-import ./shop { Stage }
 
 // The coins that can be seen have to be the ones that the bank has counted. While they're being
 // handed over, the bank still has them on the counter.

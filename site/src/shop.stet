@@ -27,7 +27,7 @@ pub type Shop {
   pub readonly time_since_cheer: F32 = 0,
   pub readonly sales: Size = 0,
   pub readonly stars: [Int; 6] = [0; 6],
-  put_backs: Int = 0,
+  pub readonly put_backs: Int = 0,
 }
 
 pub fn Shop.new() -> Shop { Shop {} }
@@ -49,10 +49,22 @@ pub fn Shop.note_put_back(edit self) { @put_backs += 1 }
 
 // The stars that this toy would earn now.
 pub fn Shop.score(self) -> Int {
+  claim (result == 3) == (@put_backs == 0)
+    and (result == 1) == (@put_backs > 3)
+    and 1 <= result <= 3
+
   if @put_backs == 0 { 3 } else if @put_backs <= 3 { 2 } else { 1 }
 }
 
 pub fn Shop.sell(edit self) {
+  claim @sales == old @sales + 1 and @put_backs == 0
+
+  // A toy keeps its best stars, and no other toy's change.
+  claim every toy: Toy {
+    best = old @stars[Int(toy)]
+    @stars[Int(toy)] == if toy == old @toy() { max(best, old @score()) } else { best }
+  }
+
   sold = Int(@toy())
   @stars[sold] = max(@stars[sold], @score())
   @sales += 1
