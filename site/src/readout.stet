@@ -19,6 +19,15 @@ pub data Readout {
 }
 
 pub fn Readout.of(game: Game) -> Readout {
+  claim result.total() == 500 and result.in_pig == game.bank.inside.cents()
+  claim game.shop.stage == :paying or result.columns == game.bank.counter
+  claim result.price == game.bank.price and result.verdict == game.bank.verdict()
+
+  // At every stage, the child says "Oh no!" just when no coins in the pig can finish the sum.
+  spec owed = game.bank.price - game.bank.counter.cents()
+  claim result.speech().starts_with("Oh no!")
+    == not any more: Coins { game.bank.inside.pays_with(more, owed) }
+
   Readout {
     stage: game.shop.stage,
     toy: game.shop.toy(),
@@ -37,6 +46,8 @@ pub fn Readout.total(self) -> Int { @in_pig + @columns.cents() + @in_jar }
 
 // What the child says.
 pub fn Readout.speech(self) -> Text {
+  claim result.starts_with("Oh no!") == (@verdict.is_spoiled() and @stage != :refilling)
+
   if @stage == :refilling { return "Pocket money! All my coins are coming home." }
   match @verdict {
     :exact => "Exactly {money(@price)}! The {@toy.title} is mine!"

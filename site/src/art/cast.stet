@@ -66,6 +66,8 @@ pub fn knife(game: Game) -> knife_art.Look {
 // A coin that would finish the sum glows gold. One that would spoil it is dimmed, and glows red as
 // it nears the slot.
 pub fn coins_inside(game: Game) -> List<Sprite> {
+  claim result.map(sprite => sprite.cents) == game.heap.coins.map(coin => F32(coin.kind.cents))
+
   is_seeking = game.shop.stage == :shaking and game.bank.verdict() is :short(_)
   outcomes = Kind.all.map(kind => if is_seeking { game.bank.verdict_after(kind) } else { none })
   game.heap.coins.map(coin => {
@@ -84,6 +86,8 @@ pub fn coins_inside(game: Game) -> List<Sprite> {
 }
 
 pub fn coins_outside(game: Game) -> List<Sprite> {
+  claim result.map(sprite => sprite.cents) == game.spill.coins.map(coin => F32(coin.kind.cents))
+
   game.spill.coins.map(coin => {
     Sprite.new(coin.kind, coin.placing.pose, tumble: coin.placing.tumble, scale: coin.placing.scale)
   })
