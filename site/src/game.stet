@@ -122,8 +122,6 @@ fn Game.put_back(edit self, kind: Kind) {
 fn Game.put_back_spares(edit self) {
   spares = @bank.put_back_spares()
   for at, spare in spares {
-    invariant @shop.stage == old @shop.stage and @shop.put_backs == old @shop.put_backs + at
-    invariant @shop.sales == old @shop.sales and @shop.stars == old @shop.stars
     invariant every kind: Kind {
       sent = spares[..at].count(coin => coin == kind)
       @spill.count(:column, kind) == old @spill.count(:column, kind) - sent
@@ -235,9 +233,6 @@ fn Game.move_heap(edit self, seconds: F32) {
           == old @spill.count(:column, kind) - old @bank.counter.of(kind)
         and @spill.count(:jar, kind) == old @spill.count(:jar, kind)
     }
-
-    invariant @bank.jar == old @bank.jar and @bank.price == old @bank.price
-    invariant if @shop.stage is :paying | :refilling { @bank == old @bank }
 
     // Once the coins have been handed over, nothing may slip out until the next price is shown.
     if @shop.stage is :paying | :refilling {

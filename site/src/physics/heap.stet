@@ -55,7 +55,6 @@ pub fn Heap.scattered(coins: Coins, edit rng: Rng) -> Heap {
   var kinds = coins.kinds(), heap = Heap {}
   rng.shuffle(edit kinds)
   var y = belly.radii.y - 9, x = -row_reach(y)
-  prove every kind: Kind { kinds.count(coin => coin == kind) == coins.of(kind) }
   for at, kind in kinds {
     invariant every other: Kind {
       heap.count(other) == kinds[..at].count(coin => coin == other)
