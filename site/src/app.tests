@@ -2,6 +2,7 @@ import shading { Vec2, vec2 }
 import test_tabs { BrowserTab, TestColor, becomes_true, css, open_blank_tab, open_tab, role, wait }
 import ./art/confetti
 import ./layout { Layout }
+import ./money/coins { Coins, Kind }
 import ./readout
 
 with test_tabs
@@ -204,6 +205,75 @@ test "the button and the B key both leave the exact price, and it buys the toy" 
   expect speech(tab) == "Exactly 17¢! The ball is mine!" and tab.texts(css(".stars")) == ["★"]
   wait(5s)
   expect totals(tab) == [483, 0, 17, 500]
+}
+
+// The coins on the counter, by the columns' labels.
+fn columns(tab: BrowserTab) -> Coins {
+  var found = Coins {}
+  for place, label in tab.texts(css(".column")) {
+    if label.cut_text("×") is (count, some(_)) { found.of(Kind.all[place]) = u8(cents_in(count)) }
+  }
+
+  found
+}
+
+// Taps the columns until only these coins are left.
+fn leave_on_counter(tab: BrowserTab, kept: Coins) {
+  for kind in columns(tab).minus(kept).kinds() {
+    tab.click("Put back a {kind.name}")
+    wait(50ms)
+  }
+
+  expect columns(tab) == kept
+}
+
+// Most coins lie flat, so this looks down through them.
+fn colors_of_heap(tab: BrowserTab) -> List<TestColor> {
+  [F32(-45), -30, -15, 0, 15, 30, 45].flat_map(
+    x => colors_along(tab, vec2(x, -84), vec2(x, -36), 40)
+  )
+}
+
+fn is_gap(color: TestColor) -> Bool { color.r < 110 and color.g < 65 and color.b > color.g + 20 }
+
+fn is_halo(color: TestColor) -> Bool { color.r > color.g > 170 and color.g > color.b + 40 }
+
+fn is_red_under_slot(tab: BrowserTab) -> Bool {
+  colors_along(tab, vec2(-8, -132), vec2(8, -132), 17).any(is_red)
+}
+
+// A coin that's put back changes the sum at once, and takes a while to reach the pig. So the same
+// heap can be seen before and after.
+test "with 5¢ to find, nickels glow, quarters dim, and one in the slot turns red" {
+  set_time_limit(12m)
+  tab = open_game()
+  shake_out(tab, 100)
+  leave_on_counter(tab, Coins { pennies: 2, dimes: 1, quarters: 1 })
+  tab.press("k")
+  wait(5s)
+  look(tab)
+  before = colors_of_heap(tab)
+  expect not is_red_under_slot(tab)
+  tab.click("Put back a quarter")
+  look(tab)
+  expect speech(tab) == "That’s 12¢. Just 5¢ more!"
+  after = colors_of_heap(tab)
+  places = List.filled_by(before.size, place => place)
+
+  dimmed = places.filter(place => after[place].g < before[place].g - 25)
+  expect dimmed.count(place => is_gold(before[place])) >= 5
+  expect not dimmed.any(place => is_copper(before[place]) or is_blue(before[place]))
+
+  // The glow fills the gaps beside the nickels, which are blue.
+  lit = places.filter(place => is_gap(before[place]) and is_halo(after[place]))
+  by_nickels =
+    lit.count(place => before[max(place - 3, 0)..min(place + 4, before.size)].any(is_blue))
+  expect by_nickels >= 5 and by_nickels * 2 > lit.size
+  expect places.any(place => is_gap(before[place]) and is_gap(after[place]))
+
+  wait(510ms)
+  look(tab)
+  expect is_red_under_slot(tab)
 }
 
 fn is_bright(color: TestColor) -> Bool { max(color.r, color.g) > 140 }
