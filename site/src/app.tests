@@ -2,8 +2,10 @@ import shading { Vec2, vec2 }
 import test_tabs { BrowserTab, TestColor, becomes_true, css, open_blank_tab, open_tab, role, wait }
 import ./art/confetti
 import ./layout { Layout }
+import ./money/bank { savings }
 import ./money/coins { Coins, Kind }
 import ./readout
+import ./shop { Toy }
 
 with test_tabs
 
@@ -330,6 +332,143 @@ test "an exact sum puts the toy and its stars on the shelf, and the coins in the
   expect is_blue(color_at(tab, stage.toy_stand() + vec2(0, -14)))
   expect is_bright(color_at(tab, stage.jar() + vec2(-12.5, -3.3)))
   expect not is_bright(color_at(tab, stage.jar() + vec2(-12.5, -30)))
+}
+
+// Every sum that some of these coins make, worked out without the bank's help.
+fn sums_of(coins: Coins) -> Set<Int> {
+  var sums = Set.of([0])
+  for kind in coins.kinds() {
+    for sum in copy sums { _ = sums.add(sum + kind.cents) }
+  }
+
+  sums
+}
+
+// Checks the child's words against the columns in the same frame, and returns them. `jar` has the
+// coins that the test has seen go to the shop.
+fn checked_speech(tab: BrowserTab, toy: Toy, asked: Int, jar: Coins) -> Text {
+  (counter, words) = (columns(tab), speech(tab))
+  owed = asked - counter.cents()
+  if owed == 0 {
+    expect words == "Exactly {asked}¢! The {toy.title} is mine!"
+  } else if owed < 0 {
+    expect words == "Oh no! That’s {readout.money(-owed)} too much."
+  } else if sums_of(savings.minus(jar).minus(counter)).has(owed) {
+    hopes = [
+      "I need exactly {owed}¢ for the {toy.title}.",
+      "That’s {counter.cents()}¢. Just {owed}¢ more!",
+    ]
+    expect hopes.has(words) or words == "Not that one! Let go!"
+  } else {
+    expect words == "Oh no! The coins left in the pig can’t make {owed}¢."
+    expect tab.is_visible("Put back the spare coins")
+  }
+
+  words
+}
+
+// Holds the pig upside down and shakes it, leaning to one side or the other by turns.
+fn start_shaking(tab: BrowserTab, round: Int) {
+  point_at(tab, vec2(-40, -84))
+  tab.pointer_down()
+  point_at(tab, vec2(if round % 2 == 0 { 76 } else { 110 }, -84))
+  tab.key_down("up")
+}
+
+fn stop_shaking(tab: BrowserTab) {
+  tab.key_up("up")
+  tab.pointer_up()
+  wait(1s)
+}
+
+// Shakes until the counter has enough, puts back the spare coins, and waits for the next price.
+fn buy_toy(tab: BrowserTab, has_enough: fn(Coins) -> Bool) {
+  for round in 0..40 {
+    if has_enough(columns(tab)) { break }
+    start_shaking(tab, round)
+    wait(4s)
+    stop_shaking(tab)
+  }
+
+  tab.press("b")
+  wait(100ms)
+  expect speech(tab).starts_with("Exactly")
+  expect becomes_true(30s, () => speech(tab).starts_with("I need"))
+}
+
+test "the page says that the price can't be made in the frame that counts one penny too many" {
+  set_time_limit(20m)
+  tab = open_game()
+  tab.set_frame_rate(20)
+  tab.press("k")
+  buy_toy(tab, counter => counter.pennies >= 17)
+  expect totals(tab) == [483, 0, 17, 500] and price(tab) == 22
+
+  // Three pennies are left, and the third spoils the sum. Other coins go back until it comes out.
+  jar = Coins { pennies: 17 }
+  for round in 0..60 {
+    // A chance 22¢ would buy the toy, and then this needs another shake.
+    expect totals(tab)[2] == 17
+    start_shaking(tab, round)
+    for _ in 0..100 {
+      wait(50ms)
+      words = checked_speech(tab, :top, 22, jar)
+      if words.contains("can’t make") {
+        expect columns(tab).pennies == 3 and tab.count(css(".speech.spoiled")) == 1
+        return
+      }
+
+      if columns(tab).cents() > 22 { break }
+    }
+
+    stop_shaking(tab)
+    leave_on_counter(tab, Coins { pennies: min(columns(tab).pennies, 2) })
+    wait(2s)
+  }
+
+  panic("the third penny never came out")
+}
+
+fn is_fur(color: TestColor) -> Bool { is_wood(color) and 150 < color.r < 220 }
+
+// Whether a toy's own colors are where they should be, when it stands at `foot`.
+fn shows_toy(tab: BrowserTab, toy: Toy, foot: Vec2, scale: F32) -> Bool {
+  (one, other) = marks_of(toy)
+  (a, b) = (color_at(tab, foot + one * scale), color_at(tab, foot + other * scale))
+  match toy {
+    :ball | :top | :rocket => is_red(a) and is_blue(b)
+    :duck => is_gold(a) and is_copper(b)
+    :boat => is_red(a) and is_gold(b)
+    :bear => is_fur(a) and is_fur(b)
+  }
+}
+
+// Two places on each toy: gores, a knob and a point, a head and a beak, a hull and a jib, a nose
+// and a window, and a brow and a foot.
+table marks_of(toy: Toy) -> (Vec2, Vec2) {
+  :ball   => (on_red_gore, vec2(-20, -38))
+  :top    => (vec2(0, -67), vec2(0, -14))
+  :duck   => (vec2(-4, -52), vec2(-33, -47))
+  :boat   => (vec2(6.5, -7), vec2(-14, -31))
+  :rocket => (vec2(0, -66), vec2(1, -41))
+  :bear   => (vec2(0, -66), vec2(26, -27))
+}
+
+test "each of the six toys is seen on the box, and then in its place on the shelf" {
+  set_time_limit(20m)
+  tab = open_game()
+  tab.set_frame_rate(20)
+  tab.press("k")
+  for sales in 0..=6 {
+    (toy, asked) = (Toy.all[sales % 6], price(tab))
+    wait(1s)
+    expect speech(tab) == "I need exactly {asked}¢ for the {toy.title}."
+    look(tab)
+    expect Toy.all.filter(any_toy => shows_toy(tab, any_toy, stage.toy_stand(), 1)) == [toy]
+    shelved = Toy.all.filter(any_toy => shows_toy(tab, any_toy, stage.on_shelf(any_toy), 0.48))
+    expect shelved == Toy.all[..sales]
+    if sales < 6 { buy_toy(tab, counter => sums_of(counter).has(asked)) }
+  }
 }
 
 test "the help opens and closes, and the sound can be turned off" {
