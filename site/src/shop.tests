@@ -11,3 +11,13 @@ test "each toy keeps its best stars, and the toys come round again" {
   sell_after(edit shop, 0)
   expect shop.stars == [3, 3, 2, 1, 1, 3] and shop.toy() == :duck
 }
+
+test "the shop asks every price in a toy's range, and no other" {
+  var rng = random.new(1)
+  for toy in Toy.all {
+    asked = Set.of(List.filled_by(500, _ => Int(toy.asking(edit rng))))
+    for cents in 0..=100 {
+      expect asked.has(cents) == (toy.cheapest <= cents <= toy.dearest)
+    }
+  }
+}

@@ -10,6 +10,22 @@ test "the coin that would finish glows, and those that would spoil the sum are d
   }
 }
 
+test "a coin that would leave the pig unable to finish is dim too, and none is once the sum is spoiled" {
+  var game = priced(17)
+  spill_out(edit game, List.filled(17, Kind.penny))
+  run_for(edit game, 7)
+  expect game.bank.price == 22
+
+  // Three pennies were left, so a third one out couldn't be made up.
+  spill_out(edit game, [:penny, :penny])
+  for sprite in coins_inside(game) {
+    expect (sprite.light < 1) == (sprite.cents == 1 or sprite.cents > 20) and sprite.halo.g < 0.5
+  }
+
+  spill_out(edit game, [:penny])
+  expect coins_inside(game).all(sprite => sprite.light == 1 and sprite.halo.a == 0)
+}
+
 test "the child's face follows the sum, and only an exact one brings confetti" {
   var game = priced(15)
   expect child(game).mood == :hopeful
