@@ -145,6 +145,11 @@ fn send_back(kind: Kind, edit spill: Spill, edit shop: Shop) {
 
 // Moves on by one frame's time. A hidden tab gets no frames, so a long gap is cut short.
 pub fn Game.advance(edit self, frame_seconds: F32) {
+  // Toys are only sold in steps, so what `step` claims of a sale covers whole frames.
+  claim never uses Shop.sell except [Game.step]
+  claim never uses Bank.buy except [Game.step]
+  claim never uses Shop.note_put_back
+
   if frame_seconds < 0.001 { return }
   real = min(frame_seconds, 0.07)
   @pace = if @is_tense() { mix(@pace, 0.25, min(real * 30, 1)) } else { mix(@pace, 1, real * 6) }
@@ -177,7 +182,9 @@ fn Game.step(edit self, seconds: F32) {
       and @shop.stars == old @shop.stars
       and @shop.put_backs == old @shop.put_backs
   } else {
-    @shop.sales == old @shop.sales + 1 and old @bank.counter.cents() == old @bank.price
+    @shop.sales == old @shop.sales + 1
+      and old @bank.counter.cents() == old @bank.price
+      and @shop.put_backs == 0
   }
 
   // An exact sum is noticed at once.
