@@ -433,7 +433,7 @@ test "long antics, begun at any stage of a sale, lose no coin and never hang the
   survive(at_stage(seed, stage, spares), antics)
 }
 
-// These end with a penny and a nickel wedged in the slot, and two spare coins on their way to it.
+// These left a penny and a nickel wedged in the slot, with two spare coins on their way to it.
 test "the antics that once drove a wedged coin into the china" {
   antics: List<(Antic, Frame)> = [
     (:grab, :hidden), (:grab, :hidden), (:slip(:half), :hidden), (:knife, :slow), (:grab, :slow),
@@ -449,4 +449,40 @@ test "the antics that once drove a wedged coin into the china" {
     (:fling(0, 0), :slow), (:grab, :hidden),
   ]
   survive(at_stage(88, :refilling, 13), antics)
+}
+
+test "a knife that's poked in as a coin slides out doesn't ram it through the china" {
+  antics = List.filled(14, (Antic.knife, Frame.hidden)) + List.filled(34, (Antic.grab, Frame.quick))
+  survive(at_stage(0, :shaking, 2), antics)
+}
+
+test "poking the knife in and out of a pig that's being shaken never puts a coin in the china" (
+  seed: u8,
+) {
+  set_time_limit(2m)
+  var game = Game { ..Game.new(seed), bank: Bank.new(1) }
+  spill_out(edit game, [:dime])
+  from = game.pig.pose.at
+  game.handle(:press(from))
+  for tick in 0..15 * 240 {
+    if tick % 180 == 0 { game.handle(:toggle_knife) }
+    game.handle(:drag(from + shaking(tick)))
+    checked_step(edit game)
+    expect game.heap.coins.all(heap.is_within_wall)
+  }
+}
+
+test "a dime that's slammed against a lip of the slot stays out of the china" {
+  var game = Game.new(8)
+  spill_out(edit game, [:penny, :quarter, :half])
+  game.handle(:press(game.pig.pose.at))
+  game.handle(:drag(vec2(125, -84)))
+  antics: List<(Antic, F32)> = [
+    (:let_go, 3), (:grab, 12), (:grab_knife, 11), (:grab_knife, 12), (:put_back(:penny), 5),
+    (:grab, 3),
+  ]
+  for (antic, frame_ms) in antics {
+    perform(edit game, antic)
+    for _ in 0..6 { checked_frame(edit game, frame_ms / 1000) }
+  }
 }

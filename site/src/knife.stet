@@ -106,7 +106,10 @@ pub fn Knife.step(edit self, pig: Pose, is_slot_empty: Bool, seconds: F32) {
   depth = if @is_poked and @travel == 1 { @wanted_depth } else { clear - 1 }
   goal = vec2(@resting_side(pig, is_slot_empty) * against_lip, depth)
   wanted = (goal - @tip) * 25
-  @velocity = vec2(clamp(wanted.x, -45, 45), clamp(wanted.y, -190, 130))
+
+  // The tip waits for a coin that's in the slot, or it would ram that through the china.
+  fastest_in: F32 = if is_slot_empty or @tip.y > belly.wall / 2 { 130 } else { 0 }
+  @velocity = vec2(clamp(wanted.x, -45, 45), clamp(wanted.y, -190, fastest_in))
   @tip += @velocity * seconds
 }
 

@@ -20,9 +20,17 @@ fn run(edit heap: Heap, seconds: Int, pull_at: fn(F32) -> Vec2) -> Int {
   escapes
 }
 
+// A coin's center line is never as much as a millimeter into the china. At the mouth of the slot,
+// that's the two round lips, and not the ellipse.
 pub fn is_within_wall(coin: Coin) -> Bool {
-  belly.is_in_slot(coin.rod)
-    or [F32(-1), 1].all(side => belly.ellipse_distance(coin.rod.end(side), belly.radii) < 1)
+  [F32(-1), 1].all(side => {
+    (end, lip) = (coin.rod.end(side), belly.lip(side))
+    is_in_mouth = end.x.abs() < lip.at.x.abs() and lip.at.y < end.y < 0
+    lip.distance_to(coin.rod.nearest(lip.at)) > -1
+      and (belly.is_in_slot(coin.rod)
+        or is_in_mouth
+        or belly.ellipse_distance(end, belly.radii) < 1)
+  })
 }
 
 fn lone_coin(kind: Kind, degrees: F32) -> Heap {
