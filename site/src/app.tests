@@ -406,9 +406,7 @@ test "the page says that the price can't be made in the frame that counts one pe
 
   // Three pennies are left, and the third spoils the sum. Other coins go back until it comes out.
   jar = Coins { pennies: 17 }
-  for round in 0..60 {
-    // A chance 22¢ would buy the toy, and then this needs another shake.
-    expect totals(tab)[2] == 17
+  for round in 0..100 {
     start_shaking(tab, round)
     for _ in 0..100 {
       wait(50ms)
@@ -418,12 +416,13 @@ test "the page says that the price can't be made in the frame that counts one pe
         return
       }
 
-      if columns(tab).cents() > 22 { break }
+      // From here one more coin could buy the toy.
+      if columns(tab).cents() >= 11 { break }
     }
 
     stop_shaking(tab)
     leave_on_counter(tab, Coins { pennies: min(columns(tab).pennies, 2) })
-    wait(2s)
+    wait(1s)
   }
 
   panic("the third penny never came out")

@@ -357,7 +357,7 @@ fn checked_frame(edit game: Game, seconds: F32) {
   expect Readout.of(game).speech().starts_with("Oh no!") == game.bank.verdict().is_spoiled()
 }
 
-test "no antics lose a coin, or push one through the china" (seed: u8, antics: Antics) {
+fn survive_a_fling(seed: Int, antics: [(Antic, u8)]) {
   var game = Game.new(seed)
   spill_out(edit game, [:penny, :quarter, :half])
   game.handle(:press(game.pig.pose.at))
@@ -366,6 +366,23 @@ test "no antics lose a coin, or push one through the china" (seed: u8, antics: A
     perform(edit game, antic)
     for _ in 0..6 { checked_frame(edit game, F32(frame_ms) / 1000) }
   }
+}
+
+test "no antics lose a coin, or push one through the china" (seed: u8, antics: Antics) {
+  survive_a_fling(seed, antics)
+}
+
+test "a dime that's slammed against a lip of the slot stays out of the china" {
+  survive_a_fling(8, [
+    (:let_go, 3), (:grab, 12), (:grab_knife, 11), (:grab_knife, 12), (:put_back(:penny), 5),
+    (:grab, 3),
+  ])
+}
+
+test "a penny that has the whole heap flung on it stays out of the china" {
+  survive_a_fling(10, [
+    (:put_back(:dime), 29), (:fling(25, 0), 30), (:slip(:nickel), 27), (:put_back(:nickel), 15),
+  ])
 }
 
 // The start of a stage, in a sale that leaves the pig low. The pig was upside down with the knife
@@ -469,20 +486,5 @@ test "poking the knife in and out of a pig that's being shaken never puts a coin
     game.handle(:drag(from + shaking(tick)))
     checked_step(edit game)
     expect game.heap.coins.all(heap.is_within_wall)
-  }
-}
-
-test "a dime that's slammed against a lip of the slot stays out of the china" {
-  var game = Game.new(8)
-  spill_out(edit game, [:penny, :quarter, :half])
-  game.handle(:press(game.pig.pose.at))
-  game.handle(:drag(vec2(125, -84)))
-  antics: List<(Antic, F32)> = [
-    (:let_go, 3), (:grab, 12), (:grab_knife, 11), (:grab_knife, 12), (:put_back(:penny), 5),
-    (:grab, 3),
-  ]
-  for (antic, frame_ms) in antics {
-    perform(edit game, antic)
-    for _ in 0..6 { checked_frame(edit game, frame_ms / 1000) }
   }
 }

@@ -46,6 +46,19 @@ pub fn add_wall_contacts(edit found: List<Contact>, rods: [Rod], tip: Int, china
   }
 }
 
+// Contacts give a little, and a hard fling can press the whole heap on one coin. This moves back a
+// coin whose center line has sunk into the wall.
+pub fn keep_within_wall(edit coin: Rod) {
+  for side in [F32(-1), 1] {
+    end = coin.end(side)
+    if (end / radii).length_squared() <= 1 or leads_into_slot(coin, end) or is_out(coin) {
+      continue
+    }
+
+    coin.at -= (end / (radii * radii)).normalize_or_zero() * ellipse_distance(end, radii)
+  }
+}
+
 fn leads_into_slot(coin: Rod, end: Vec2) -> Bool {
   (end.y < 0 and end.x.abs() < lip_x) or (end.y < gate.at.y and coin.crosses(gate))
 }

@@ -138,6 +138,7 @@ pub fn Heap.step(edit self, jolt: Jolt, blade: Rod?, seconds: F32) -> List<Coin>
   for index, edit coin in @coins {
     coin.rod = rods[fixed + index]
     coin.rod.move(seconds)
+    belly.keep_within_wall(edit coin.rod)
   }
 
   escaped = @coins.filter(coin => belly.is_out(coin.rod))
