@@ -270,6 +270,27 @@ test "time slows for a coin that would spoil or finish the sum, and not for anot
   }
 }
 
+test "time slows for a wrong dime that slides out beside a harmless penny" {
+  var game = priced(5)
+  game.handle(:press(game.pig.pose.at))
+  heap.start_leaving(edit game.heap, :penny, across: -2.5)
+  heap.start_leaving(edit game.heap, :dime, across: 2.5)
+  game.advance(1.0 / 60)
+  expect game.time < 0.012 and Readout.of(game).speech() == "Not that one! Let go!"
+}
+
+test "time slows for a wrong coin when the pig is snatched up again just after a gulp" {
+  var game = priced(20)
+  start_leaving(edit game, :quarter)
+  run_for(edit game, 0.2)
+  expect game.take_noises().has(:gulp)
+  game.handle(:press(game.pig.pose.at))
+  start_leaving(edit game, :half)
+  before = game.time
+  game.advance(1.0 / 60)
+  expect game.time - before < 0.012 and Readout.of(game).speech() == "Not that one! Let go!"
+}
+
 test "letting go saves a coin that's half out, and holding on loses it" {
   for lets_go in [true, false] {
     var game = priced(20)

@@ -106,9 +106,9 @@ pub fn throw_clear(edit heap: Heap, kind: Kind) {
   heap.coins.push(coin)
 }
 
-pub fn start_leaving(edit heap: Heap, kind: Kind) {
+pub fn start_leaving(edit heap: Heap, kind: Kind, across: F32 = 0) {
   var coin = pluck(edit heap, kind)
   (coin.rod.at, coin.rod.axis, coin.rod.velocity) =
-    (belly.slot - vec2(0, 4), vec2(0, 1), vec2(0, -100))
+    (belly.slot + vec2(across, -4), vec2(0, 1), vec2(0, -100))
   heap.coins.push(coin)
 }
