@@ -6,7 +6,6 @@ import ./knife { Knife }
 import ./layout { Layout }
 import ./money/bank { Bank, Verdict, savings }
 import ./money/coins { Kind }
-import ./physics/belly
 import ./physics/heap { Coin, Heap }
 import ./pig { Pig }
 import ./shop { Shop, Stage }
@@ -168,9 +167,26 @@ pub fn Game.is_tense(self) -> Bool {
 
 // What the coin that's sliding out would do to a sum that's still short.
 pub fn Game.coming_verdict(self) -> Verdict? {
+  // No coin that would spoil or finish the sum goes unnoticed, whatever else is in the slot.
+  claim every coin in @heap.coins {
+    if @bank.verdict() is :short(_) and coin.is_leaving() {
+      match @bank.verdict_after(coin.kind) {
+        some(:stuck(_) | :over(_)) => result is some(:stuck(_) | :over(_))
+        some(:exact) => result is some(:stuck(_) | :over(_) | :exact)
+        else => true
+      }
+    }
+  }
+
+  // And there are no false alarms.
+  claim if result is not none {
+    @bank.verdict() is :short(_) and any coin in @heap.coins {
+      coin.is_leaving() and @bank.verdict_after(coin.kind) == result
+    }
+  }
+
   if @gulp > 0 or @bank.verdict() is not :short(_) { return none }
-  leaving =
-    try @heap.coins.first_where(coin => belly.is_in_slot(coin.rod) and coin.rod.velocity.y < -25)
+  leaving = try @heap.coins.first_where(coin => coin.is_leaving())
   @bank.verdict_after(leaving.kind)
 }
 

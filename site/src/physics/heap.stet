@@ -35,6 +35,9 @@ pub fn Coin.new(kind: Kind, at: Vec2, angle: F32) -> Coin {
 
 pub fn Coin.pose(self) -> Pose { Pose { at: @rod.at, angle: @rod.axis.y.atan2(@rod.axis.x) } }
 
+// Whether it's sliding out, and not just wedged in the slot or on its way in.
+pub fn Coin.is_leaving(self) -> Bool { belly.is_in_slot(@rod) and @rod.velocity.y < -25 }
+
 // How the pig's motion feels from inside. `pull` is gravity less the pig's own acceleration, `spin`
 // is how fast it's turning, and `twist` is how fast that changes.
 pub data Jolt { pull: Vec2 = vec2(0, gravity), spin: F32 = 0, twist: F32 = 0 }
