@@ -381,18 +381,24 @@ fn stop_shaking(tab: BrowserTab) {
   wait(1s)
 }
 
-// Shakes until the counter has enough, puts back the spare coins, and waits for the next price.
+fn is_exact(tab: BrowserTab) -> Bool { speech(tab).starts_with("Exactly") }
+
+// Shakes until the counter has enough, puts back the spare coins, and waits for the next price. It
+// stops early if the exact sum falls out by itself, or it would go on to spoil the next toy's.
 fn buy_toy(tab: BrowserTab, has_enough: fn(Coins) -> Bool) {
   for round in 0..40 {
-    if has_enough(columns(tab)) { break }
+    if is_exact(tab) or has_enough(columns(tab)) { break }
     start_shaking(tab, round)
-    wait(4s)
+    for _ in 0..4 {
+      if not is_exact(tab) { wait(1s) }
+    }
+
     stop_shaking(tab)
   }
 
   tab.press("b")
   wait(100ms)
-  expect speech(tab).starts_with("Exactly")
+  expect is_exact(tab)
   expect becomes_true(30s, () => speech(tab).starts_with("I need"))
 }
 
@@ -416,8 +422,8 @@ test "the page says that the price can't be made in the frame that counts one pe
         return
       }
 
-      // From here one more coin could buy the toy.
-      if columns(tab).cents() >= 11 { break }
+      // From here a nickel and a dime, which can slide out side by side, could buy the toy.
+      if columns(tab).cents() >= 7 { break }
     }
 
     stop_shaking(tab)

@@ -165,7 +165,8 @@ pub fn Game.is_tense(self) -> Bool {
   @coming_verdict() is some(verdict) and verdict is not :short(_)
 }
 
-// What the coin that's sliding out would do to a sum that's still short.
+// What the coin that's sliding out would do to a sum that's still short. Two thin coins can slide
+// out side by side, and then one that spoils the sum matters most, and next one that finishes it.
 pub fn Game.coming_verdict(self) -> Verdict? {
   // No coin that would spoil or finish the sum goes unnoticed, whatever else is in the slot.
   claim every coin in @heap.coins {
@@ -185,9 +186,22 @@ pub fn Game.coming_verdict(self) -> Verdict? {
     }
   }
 
-  if @gulp > 0 or @bank.verdict() is not :short(_) { return none }
-  leaving = try @heap.coins.first_where(coin => coin.is_leaving())
-  @bank.verdict_after(leaving.kind)
+  if @bank.verdict() is not :short(_) { return none }
+  var coming: Verdict? = none
+  for at, coin in @heap.coins {
+    invariant every earlier in @heap.coins[..at] {
+      if earlier.is_leaving() and @bank.verdict_after(earlier.kind) is some(verdict) {
+        not verdict.is_spoiled() and (verdict != :exact or coming == :exact)
+      }
+    }
+
+    if not coin.is_leaving() { continue }
+    verdict = @bank.verdict_after(coin.kind) else panic("the bank counts every coin in the heap")
+    if verdict.is_spoiled() { return verdict }
+    if coming != :exact { coming = verdict }
+  }
+
+  coming
 }
 
 fn Game.step(edit self, seconds: F32) {
