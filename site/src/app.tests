@@ -296,6 +296,16 @@ test "a newcomer is shown how, and takes over by touching the pig" {
   expect tab.count(css(".hint")) == 0 and totals(tab) == [500, 0, 0, 500]
 }
 
+test "the grown-up plays on after a double click on Watch" {
+  set_time_limit(12m)
+  tab = open_game()
+  tab.click("Watch")
+  wait(3s)
+  tab.double_click("Watch")
+  before = totals(tab)
+  expect becomes_true(8s, () => totals(tab) != before)
+}
+
 test "an exact sum puts the toy and its stars on the shelf, and the coins in the jar" {
   set_time_limit(12m)
   tab = open_game()

@@ -17,3 +17,14 @@ test "a player's inputs are enough to buy toy after toy" {
     }
   }
 }
+
+test "the grown-up doesn't shake for minutes at coins that have gathered behind the blade" {
+  set_time_limit(5m)
+  var game = Game.new(355), player = GrownUp(), last_coin = 0.0
+  while game.time < 140.0 {
+    for input in player.play(game, 0.05) { game.handle(input) }
+    game.advance(0.05)
+    if not game.heap.is_slot_empty() { last_coin = game.time }
+    expect game.time - last_coin < 45.0
+  }
+}
