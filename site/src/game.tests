@@ -334,7 +334,7 @@ test "a pig at rest is silent, and a spoiled sum groans once" {
 
 // A drag can end far outside the window, and a frame can be of any length. `slip` stands for any
 // freak of the physics that gets a coin out, however the pig is standing.
-type Antic =
+pub type Antic =
   | grab
   | grab_knife
   | fling(i8, i8)
@@ -349,7 +349,7 @@ type Antic =
 
 type Antics = List<(Antic, u8)> where it.size <= 10
 
-fn perform(edit game: Game, antic: Antic) {
+pub fn perform(edit game: Game, antic: Antic) {
   match antic {
     :grab => game.handle(:press(game.pig.pose.at))
     :grab_knife => game.handle(:press(game.knife.pose(game.pig.pose).to_world(vec2(0, -85))))

@@ -1,4 +1,5 @@
-import ./game { expect_bank_agrees }
+import ./game { Antic, expect_bank_agrees, perform, priced, spill_out }
+import ./money/coins { Coins }
 import ./physics/heap { is_within_wall }
 
 // This plays whole sales with the real physics, so it also checks the money at every frame.
@@ -18,13 +19,38 @@ test "a player's inputs are enough to buy toy after toy" {
   }
 }
 
-test "the grown-up doesn't shake for minutes at coins that have gathered behind the blade" {
-  set_time_limit(5m)
-  var game = Game.new(355), player = GrownUp(), last_coin = 0.0
-  while game.time < 140.0 {
+// The grown-up never goes half a minute without bringing a coin to the slot.
+fn expect_steady_play(edit game: Game, edit player: GrownUp, seconds: Int) {
+  var last_coin = game.time
+  for _ in 0..seconds * 20 {
     for input in player.play(game, 0.05) { game.handle(input) }
     game.advance(0.05)
     if not game.heap.is_slot_empty() { last_coin = game.time }
-    expect game.time - last_coin < 45.0
+    expect game.time - last_coin < 30.0
   }
+}
+
+test "the grown-up doesn't shake for minutes at coins that have gathered behind the blade" {
+  set_time_limit(5m)
+  var game = Game.new(355), player = GrownUp()
+  expect_steady_play(edit game, edit player, 140)
+}
+
+type Pennies = u8 where it <= 16
+type Nickels = u8 where it <= 10
+
+test "the grown-up keeps coins coming, however low the pig is and whatever interrupts them" (
+  pennies: Pennies,
+  nickels: Nickels,
+  antics: [Antic; 3],
+) {
+  set_time_limit(5m)
+  var game = priced(99), player = GrownUp()
+  spill_out(edit game, Coins { pennies, nickels }.kinds())
+  for antic in antics {
+    expect_steady_play(edit game, edit player, 2)
+    perform(edit game, antic)
+  }
+
+  expect_steady_play(edit game, edit player, 35)
 }
