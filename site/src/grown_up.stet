@@ -12,9 +12,12 @@ const reaction_seconds: F32 = 0.3
 // Two coins can wedge in the slot, and then the only thing to do is to let go.
 const patience_seconds: F32 = 2.5
 
+// Coins can gather behind the blade, where no shake reaches them. Standing the pig up frees them.
+const longest_lull: F32 = 6
+
 // `finger` is where their hand is, and `reach` is how far they've dragged it, apart from shaking.
-// `alarm` is how long they've watched a wrong coin slide out, and `jam` how long the slot has been
-// full.
+// `alarm` is how long they've watched a wrong coin slide out, `jam` how long the slot has been
+// full, and `lull` how long it's been empty.
 pub type GrownUp {
   pub readonly finger: Vec2 = vec2(-130, 20),
   pub readonly is_pressing: Bool = false,
@@ -22,6 +25,7 @@ pub type GrownUp {
   rest: F32 = 0,
   alarm: F32 = 0,
   jam: F32 = 0,
+  lull: F32 = 0,
 }
 
 pub fn GrownUp.new() -> GrownUp { GrownUp {} }
@@ -46,8 +50,9 @@ fn GrownUp.wait(edit self, game: Game, seconds: F32) -> List<Input> {
 fn GrownUp.shake(edit self, game: Game, seconds: F32) -> List<Input> {
   sees_spoiler = game.coming_verdict() is some(verdict) and verdict.is_spoiled()
   @alarm = if sees_spoiler { @alarm + seconds } else { 0 }
-  @jam = if game.heap.is_slot_empty() { 0 } else { @jam + seconds }
-  if @alarm > reaction_seconds or @jam > patience_seconds or game.bank.verdict() is not :short(_) {
+  (@jam, @lull) = if game.heap.is_slot_empty() { (0, @lull + seconds) } else { (@jam + seconds, 0) }
+  is_futile = @jam > patience_seconds or @lull > longest_lull
+  if @alarm > reaction_seconds or is_futile or game.bank.verdict() is not :short(_) {
     @is_pressing = false
     return [:let_go]
   }

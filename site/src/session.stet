@@ -66,8 +66,11 @@ pub fn play(canvas: HTMLCanvasElement) {
     if @has_gpu != true { continue }
     graphics.resize_to_display(canvas)
     game.resize(F32(max(canvas.width, 1)) / F32(max(canvas.height, 1)))
+
+    // Any other input may have taken the pig out of the grown-up's hand, so they start afresh.
+    if not @is_watching or not @inputs.is_empty() { helper = none }
+    if @is_watching and helper is none { helper = GrownUp() }
     for input in replace(edit @inputs, []) { game.handle(input) }
-    if not @is_watching { helper = none } else if helper is none { helper = GrownUp() }
     if edit helper is some(grown_up) {
       for input in grown_up.play(game, seconds) { game.handle(input) }
     }
