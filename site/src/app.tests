@@ -125,6 +125,19 @@ test "a drag lifts the pig and tips it onto its snout, and letting go stands it 
   expect is_china(color_at(tab, vec2(-46, -14)))
 }
 
+test "a finger that rolls from ← to → tips the pig onto its snout" {
+  set_time_limit(12m)
+  tab = open_game()
+  tab.key_down("left")
+  tab.key_down("right")
+  tab.key_up("left")
+  wait(714ms)
+  tab.key_up("right")
+  wait(1s)
+  look(tab)
+  expect is_china(color_at(tab, vec2(9, -45))) and is_wood(color_at(tab, vec2(-46, -14)))
+}
+
 fn is_bone(color: TestColor) -> Bool { color.g > 215 and color.r > color.b + 20 }
 
 fn is_steel(color: TestColor) -> Bool { color.r > 150 and color.b >= color.r }
