@@ -28,8 +28,8 @@ fn lift(event: PointerEvent) {
 fn hold_key(event: KeyEvent, is_down: Bool) {
   if event.repeat or (is_down and (event.alt or event.ctrl or event.meta)) { return }
   match event.key {
-    "ArrowLeft" => send(:steer(if is_down { -1 } else { 0 }))
-    "ArrowRight" => send(:steer(if is_down { 1 } else { 0 }))
+    "ArrowLeft" => send(:steer(-1, is_down))
+    "ArrowRight" => send(:steer(1, is_down))
     "ArrowUp" => send(:rattle(is_down))
     "ArrowDown" => if is_down { send(:let_go) }
     else => if is_down { toolbar.hear_shortcut(event) }

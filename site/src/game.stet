@@ -20,7 +20,7 @@ pub type Input =
   | press(Vec2)
   | drag(Vec2)
   | let_go
-  | steer(F32)
+  | steer(way: F32, is_on: Bool)
   | rattle(Bool)
   | toggle_knife
   | put_back(Kind)
@@ -95,7 +95,7 @@ pub fn Game.handle(edit self, input: Input) {
       @hand.let_go()
       @knife.let_go()
     }
-    :steer(way) => @hand.steer(way)
+    :steer(way, is_on) => @hand.steer(way, is_on)
     :rattle(is_on) => @hand.rattle(is_on)
     :toggle_knife => @knife.toggle()
     :put_back(kind) => if @shop.stage == :shaking and @bank.counter.of(kind) > 0 { @put_back(kind) }

@@ -355,7 +355,7 @@ pub fn perform(edit game: Game, antic: Antic) {
     :grab_knife => game.handle(:press(game.knife.pose(game.pig.pose).to_world(vec2(0, -85))))
     :fling(x, y) => game.handle(:drag(vec2(F32(x), F32(y)) * 8))
     :let_go => game.handle(:let_go)
-    :steer(is_left) => game.handle(:steer(if is_left { -1 } else { 1 }))
+    :steer(is_left) => game.handle(:steer(if is_left { -1 } else { 1 }, true))
     :rattle(is_on) => game.handle(:rattle(is_on))
     :knife => game.handle(:toggle_knife)
     :put_back(kind) => game.handle(:put_back(kind))

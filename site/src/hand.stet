@@ -21,7 +21,10 @@ pub fn Hand.drag(edit self, at: Vec2) {
   if @grip is :dragging(from, _, tilt) { @grip = :dragging(from, at, tilt) }
 }
 
-pub fn Hand.steer(edit self, way: F32) { @steering = way }
+// `way` is -1 for the left arrow and 1 for the right.
+pub fn Hand.steer(edit self, way: F32, is_on: Bool) {
+  @steering = if is_on { way } else { 0 }
+}
 
 pub fn Hand.rattle(edit self, is_on: Bool) { @is_rattling = is_on }
 

@@ -11,11 +11,28 @@ test "dragging right tips the pig clockwise from where it was, and dragging up o
 
 test "the keys keep the pig tipped until it's let go" {
   var hand = Hand()
-  hand.steer(-1)
+  hand.steer(-1, true)
   hand.step(0, 0.5)
-  hand.steer(0)
+  hand.steer(-1, false)
   hand.step(0, 0.5)
   expect hand.hold(0) == Hold { tilt: -1.1 }
   hand.let_go()
   expect hand.hold(0) is none
+}
+
+// Each move presses the left or the right arrow if it's up, and lifts it if it's down.
+test "the pig turns just while an arrow is down, the way of the one pressed last" (
+  moves: List<Bool>,
+) {
+  var hand = Hand(), left_since: Int? = none, right_since: Int? = none
+  for now, is_left in moves {
+    edit since = if is_left { left_since } else { right_since }
+    since = if since is none { now } else { none }
+    hand.steer(if is_left { -1 } else { 1 }, since is not none)
+    before = hand.hold(0)?.tilt else 0
+    hand.step(0, 0.1)
+    turn = (hand.hold(0)?.tilt else 0) - before
+    (left, right) = (left_since else -1, right_since else -1)
+    expect (turn < 0) == (left > right) and (turn > 0) == (right > left)
+  }
 }
