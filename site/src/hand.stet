@@ -10,8 +10,8 @@ const key_speed: F32 = 2.2
 
 type Grip = empty | dragging(from: Vec2, to: Vec2, first_tilt: F32) | keyed(tilt: F32)
 
-// `steering` is -1, 0 or 1, for the arrow key that's down.
-pub type Hand { grip: Grip = :empty, steering: F32 = 0, is_rattling: Bool = false }
+// `arrows` has the way of each arrow key that's down, and the last to be pressed counts.
+pub type Hand { grip: Grip = :empty, arrows: List<F32> = [], is_rattling: Bool = false }
 
 pub fn Hand.new() -> Hand { Hand {} }
 
@@ -23,7 +23,8 @@ pub fn Hand.drag(edit self, at: Vec2) {
 
 // `way` is -1 for the left arrow and 1 for the right.
 pub fn Hand.steer(edit self, way: F32, is_on: Bool) {
-  @steering = if is_on { way } else { 0 }
+  @arrows.retain(other => other != way)
+  if is_on { @arrows.push(way) }
 }
 
 pub fn Hand.rattle(edit self, is_on: Bool) { @is_rattling = is_on }
@@ -32,8 +33,9 @@ pub fn Hand.let_go(edit self) { self = Hand {} }
 
 // A pig that's picked up by the keys stays as it's left, until it's let go.
 pub fn Hand.step(edit self, pig_tilt: F32, seconds: F32) {
-  if @grip is :empty and (@steering != 0 or @is_rattling) { @grip = :keyed(pig_tilt) }
-  if @grip is :keyed(tilt) { @grip = :keyed(tilt + @steering * key_speed * seconds) }
+  steering = @arrows.last() else 0
+  if @grip is :empty and (steering != 0 or @is_rattling) { @grip = :keyed(pig_tilt) }
+  if @grip is :keyed(tilt) { @grip = :keyed(tilt + steering * key_speed * seconds) }
 }
 
 pub fn Hand.hold(self, time: F32) -> Hold? {
