@@ -260,6 +260,19 @@ test "the pig can't be lifted until a coin that's put back has reached it" {
   expect game.pig.pose.angle > 1.5
 }
 
+test "an arrow that was held during the pocket money doesn't whirl the pig afterwards" {
+  var game = at_stage(0, :refilling, 0)
+  game.handle(:steer(1, true))
+  run_for(edit game, 3)
+  game.handle(:steer(1, false))
+  while game.time < 20.0 {
+    checked_step(edit game)
+    expect game.pig.pose.angle.cos() > 0.99
+  }
+
+  expect game.shop.stage == :shaking
+}
+
 test "time slows for a coin that would spoil or finish the sum, and not for another" {
   for (price, is_slow) in [(24, true), (25, true), (26, false)] {
     var game = priced(price)
