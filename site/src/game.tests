@@ -273,6 +273,25 @@ test "an arrow that was held during the pocket money doesn't whirl the pig after
   expect game.shop.stage == :shaking
 }
 
+test "the pig stops turning when an arrow is lifted, whenever it was pressed" {
+  set_time_limit(2m)
+  (stage, delay, way) = (each(Stage.all), each(0..4), F32(each(-1, 1)))
+  var game = at_stage(0, stage, 13)
+  game.handle(:let_go)
+  for _ in 0..15 { game.handle(:put_back(:penny)) }
+  run_for(edit game, 1.5 + F32(delay) * 2)
+  game.handle(:steer(way, true))
+  run_for(edit game, 1)
+  game.handle(:steer(way, false))
+  angle = game.pig.pose.angle
+  for _ in 0..8 * 240 {
+    checked_step(edit game)
+
+    // It follows the hand on a spring, so it has a little way still to go.
+    expect (game.pig.pose.angle - angle) * way < 0.3
+  }
+}
+
 test "time slows for a coin that would spoil or finish the sum, and not for another" {
   for (price, is_slow) in [(24, true), (25, true), (26, false)] {
     var game = priced(price)
