@@ -237,10 +237,10 @@ fn Game.step(edit self, seconds: F32) {
 }
 
 fn Game.move_pig(edit self, seconds: F32) {
-  @hand.step(@pig.pose.angle, seconds)
-
-  // The pig stands up for a sale, and to take the coins that are coming back to it.
+  // The pig stands up for a sale, and to take the coins that are coming back to it. The keys wait
+  // meanwhile, or they'd wind up a turn that the player can't see.
   may_lift = @shop.stage == :shaking and @spill.bound_for(:pig).size() == 0
+  if may_lift { @hand.step(@pig.pose.angle, seconds) }
   hold = if may_lift { @hand.hold(F32(@time)) } else { none }
   @pig.step(hold, seconds)
 
