@@ -48,3 +48,13 @@ test "the columns can be emptied into the jar" {
   expect run(edit spill, 300).is_empty() and spill.bound_for(:jar).cents() == 85
   expect spill.coins.all(coin => (coin.placing.pose.at - stage.jar()).length() < 14)
 }
+
+test "a quarter that's put back as it falls doesn't hang in the air behind three pennies" {
+  var spill = settled([:penny, :penny, :penny])
+  spill.add(:quarter, Pose { at: vec2(20, -80) }, vec2(0, 100))
+  _ = run(edit spill, 24)
+  for kind in [Kind.penny, :penny, :penny, :quarter] { spill.put_back(kind) }
+  before = spill.coins[3].placing.pose.at
+  _ = run(edit spill, 48)
+  expect spill.coins[3].kind == :quarter and spill.coins[3].placing.pose.at != before
+}
