@@ -58,3 +58,27 @@ test "a quarter that's put back as it falls doesn't hang in the air behind three
   _ = run(edit spill, 48)
   expect spill.coins[3].kind == :quarter and spill.coins[3].placing.pose.at != before
 }
+
+fn is_supported(coin: Loose) -> Bool {
+  at = coin.placing.pose.at
+  (at.x - stage.column(coin.kind).x).abs() < 1 or (at.y - landing_y).abs() < 1
+}
+
+// In each move a coin falls from a place of its own, and then all those that are out may be put
+// back.
+test "a coin is only ever still on its column or on the counter" (moves: [(Kind, u8, Bool); 8]) {
+  var spill = Spill()
+  for index, (kind, pause, sends_back) in moves {
+    spill.add(kind, Pose { at: vec2(F32(index) * 5, -80) }, vec2(0, 100))
+    for frame in 0..Int(pause) / 4 {
+      if sends_back and frame == Int(pause) / 8 {
+        for spare in spill.bound_for(:column).kinds() { spill.put_back(spare) }
+      }
+
+      places = spill.coins.map(coin => coin.placing.pose.at)
+      _ = run(edit spill, 8)
+      expect spill.coins.all(coin => is_supported(coin) or not places.has(coin.placing.pose.at))
+      expect spill.coins.all(coin => coin.placing.pose.at.y < landing_y + 3)
+    }
+  }
+}
