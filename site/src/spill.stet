@@ -20,7 +20,7 @@ pub type Home = column | jar | pig
 // `tumble` is 0 for a coin that's edge on, and a right angle for one that shows its face.
 pub data Placing { pose: Pose, tumble: F32 = 0, scale: F32 = 1 }
 
-// A hop's `age` starts below 0 if it has to wait its turn.
+// A coin's `age` is below 0 until it hops. If it's in the air meanwhile, it's falling.
 type Motion = falling(velocity: Vec2, spin: F32) | hopping(from: Placing) | resting
 
 pub type Loose {
@@ -71,9 +71,11 @@ pub fn Spill.add(edit self, kind: Kind, pose: Pose, velocity: Vec2) {
     @count(home, other) == old @count(home, other) + Int(home == :column and other == kind)
   }
 
-  motion = Motion.falling(velocity, velocity.x * 0.03 + 2)
-  @coins.push(Loose { kind, placing: Placing { pose }, motion })
+  motion = falling_at(velocity)
+  @coins.push(Loose { kind, placing: Placing { pose }, motion, age: -falling_seconds })
 }
+
+fn falling_at(velocity: Vec2) -> Motion { :falling(velocity, velocity.x * 0.03 + 2) }
 
 // Sends the top coin of a column back to the pig, after any that are already going.
 pub fn Spill.put_back(edit self, kind: Kind) {
@@ -117,12 +119,18 @@ fn Spill.send(edit self, index: Int, home: Home) {
   var coin = @coins.remove(index)
   coin.age = 0
   for other in @coins {
-    if other.home == home and other.motion is :hopping(_) {
+    if other.home == home and other.motion is not :resting {
       coin.age = min(coin.age, other.age - 0.15)
     }
   }
 
-  (coin.home, coin.motion) = (home, :hopping(coin.placing))
+  coin.home = home
+  match coin.motion {
+    :resting => coin.motion = :hopping(coin.placing)
+    :hopping(_) => coin.motion = falling_at(Vec2.zero())
+    :falling(_, _) => {}
+  }
+
   @coins.push(coin)
 }
 
@@ -181,10 +189,12 @@ fn Loose.fall(edit self, take velocity: Vec2, spin: F32, layout: Layout, seconds
   if (across < 0.02 and velocity.x < 0) or (across > 0.98 and velocity.x > 0) { velocity.x *= -0.5 }
 
   bounces = pose.at.y > landing_y and velocity.y > 0
-  if bounces { velocity *= vec2(0.6, -0.42) }
-  @placing.tumble += 9 * smoothstep(0.03, 0.2, @age) * seconds
-  @motion = :falling(velocity, spin)
-  if @age > falling_seconds { (@motion, @age) = (:hopping(@placing), 0) }
+  if bounces {
+    (pose.at.y, velocity) = (landing_y, velocity * vec2(0.6, -0.42))
+  }
+
+  @placing.tumble += 9 * smoothstep(0.03, 0.2, @age + falling_seconds) * seconds
+  @motion = if @age < 0 { :falling(velocity, spin) } else { :hopping(@placing) }
   bounces and velocity.y < -30
 }
 
