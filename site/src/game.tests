@@ -438,6 +438,17 @@ test "a penny that has the whole heap flung on it stays out of the china" {
   ])
 }
 
+test "a coin that has the whole heap flung on it at a lip stays out of the china" {
+  var game = Game.new(15343)
+  from = game.pig.pose.at
+  game.handle(:press(from))
+  for tick in 0..2 * 240 {
+    time = F32(tick) / 240
+    game.handle(:drag(from + vec2(-113 + (time * 7).sin() * 98, (time * 16).sin() * 77)))
+    checked_frame(edit game, 1.0 / 240)
+  }
+}
+
 // The start of a stage, in a sale that leaves the pig low. The pig was upside down with the knife
 // in when the sum came right, and the spare coins had just set off.
 pub fn at_stage(seed: Int, stage: Stage, spares: Size) -> Game {
