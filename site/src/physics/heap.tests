@@ -93,6 +93,26 @@ test "however it's shaken, coins only leave by the slot" (seed: u8) {
   expect heap.coins.size + escapes == 53 and heap.coins.all(is_within_wall)
 }
 
+// The coin's center line is 2 mm deep, in the wall or in a lip. `place` says where along it.
+test "a coin that's been pressed into the china is out of it a step later" (kind: Kind, place: u8) {
+  (side, is_at_lip) = (F32(each(-1, 1)), each(false, true))
+  share = F32(place) / 255
+  var coin = Coin.new(kind, Vec2.zero(), 0)
+  if is_at_lip {
+    away = direction(share * 1.5) * vec2(-side, 1)
+    coin.rod.axis = away.perpendicular() * -side
+    coin.rod.at = belly.lip(side).at + away * 2 + coin.rod.axis * (coin.rod.reach - 2)
+  } else {
+    spot = direction(share * 2.8 - 1.2) * belly.radii * vec2(side, 1)
+    coin.rod.axis = (spot / (belly.radii * belly.radii)).normalize_or_zero()
+    coin.rod.at = spot + coin.rod.axis * (2 - coin.rod.reach)
+  }
+
+  expect not is_within_wall(coin)
+  var heap = Heap { coins: [coin] }
+  expect heap.step(Jolt {}, none, longest_step).is_empty() and is_within_wall(heap.coins[0])
+}
+
 // These let other tests choose which coin comes out.
 pub fn pluck(edit heap: Heap, kind: Kind) -> Coin {
   heap.coins.remove(
