@@ -47,8 +47,16 @@ pub fn add_wall_contacts(edit found: List<Contact>, rods: [Rod], tip: Int, china
 }
 
 // Contacts give a little, and a hard fling can press the whole heap on one coin. This moves back a
-// coin whose center line has sunk into the wall.
+// coin whose center line has sunk into a lip or the wall.
 pub fn keep_within_wall(edit coin: Rod) {
+  for side in [F32(-1), 1] {
+    edge = lip(side)
+    away = coin.nearest(edge.at) - edge.at
+    if away.length() < edge.radius {
+      coin.at += away.normalize_or_zero() * (edge.radius - away.length())
+    }
+  }
+
   for side in [F32(-1), 1] {
     end = coin.end(side)
     if (end / radii).length_squared() <= 1 or leads_into_slot(coin, end) or is_out(coin) {
