@@ -319,6 +319,17 @@ test "the grown-up plays on after a double click on Watch" {
   expect becomes_true(8s, () => totals(tab) != before)
 }
 
+fn is_on(tab: BrowserTab, button: Str) -> Bool { tab.attribute(button, "aria-pressed") == "true" }
+
+test "Watch stays on when it's pressed in mid shake, and ↑ is then lifted" {
+  set_time_limit(12m)
+  tab = open_game()
+  tab.key_down("up")
+  tab.press("w")
+  tab.key_up("up")
+  expect is_on(tab, "Watch")
+}
+
 test "an exact sum puts the toy and its stars on the shelf, and the coins in the jar" {
   set_time_limit(12m)
   tab = open_game()
