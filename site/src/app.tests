@@ -330,6 +330,45 @@ test "Watch stays on when it's pressed in mid shake, and ↑ is then lifted" {
   expect is_on(tab, "Watch")
 }
 
+type Gesture = arrow(Literal) | mouse | touch
+
+fn begin(tab: BrowserTab, gesture: Gesture) {
+  match gesture {
+    :arrow(key) => tab.key_down(key)
+    :mouse => {
+      point_at(tab, vec2(0, -84))
+      tab.pointer_down()
+    }
+    :touch => tab.finger_down(css("canvas"), 220.0, 280.0)
+  }
+}
+
+fn finish(tab: BrowserTab, gesture: Gesture) {
+  match gesture {
+    :arrow(key) => tab.key_up(key)
+    :mouse => {
+      point_at(tab, vec2(20, -84))
+      tab.pointer_up()
+    }
+    :touch => tab.cancel_touch()
+  }
+}
+
+const gestures: List<Gesture> = [:arrow("left"), :arrow("right"), :arrow("up"), :mouse, :touch]
+
+test "the start of any gesture takes over from the grown-up, and the end of none does" {
+  set_time_limit(12m)
+  tab = open_game()
+  tab.press("w")
+  for gesture in gestures {
+    begin(tab, gesture)
+    expect not is_on(tab, "Watch")
+    tab.press("w")
+    finish(tab, gesture)
+    expect is_on(tab, "Watch")
+  }
+}
+
 test "an exact sum puts the toy and its stars on the shelf, and the coins in the jar" {
   set_time_limit(12m)
   tab = open_game()
