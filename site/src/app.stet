@@ -1,8 +1,10 @@
 // The page: a canvas that hears the pointer and the keys.
 import browser
 import shading { Vec2, vec2 }
+import ./game { Input }
 import ./labels { Hint, ShopLabels }
-import ./session { send }
+import ./session { carry_on, send }
+import ./sound
 import ./toolbar { Toolbar }
 
 // Only the first finger down counts, so that a second can't jerk the pig.
@@ -22,36 +24,52 @@ fn press(event: PointerEvent) {
 fn lift(event: PointerEvent) {
   if @finger != event.id { return }
   @finger = none
-  send(:let_go)
+  sound.wake()
+  carry_on(:let_go)
 }
 
-fn hold_key(event: KeyEvent, is_down: Bool) {
-  if event.repeat or (is_down and (event.alt or event.ctrl or event.meta)) { return }
-  match event.key {
-    "ArrowLeft" => send(:steer(-1, is_down))
-    "ArrowRight" => send(:steer(1, is_down))
-    "ArrowUp" => send(:rattle(is_down))
-    "ArrowDown" => if is_down { send(:let_go) }
-    else => if is_down { toolbar.hear_shortcut(event) }
+fn press_key(event: KeyEvent) {
+  if event.repeat or event.alt or event.ctrl or event.meta { return }
+  if held_input(event.key, true) is some(input) {
+    send(input)
+  } else if event.key == "ArrowDown" {
+    send(:let_go)
+  } else {
+    toolbar.hear_shortcut(event)
   }
 }
 
+fn lift_key(event: KeyEvent) {
+  if held_input(event.key, false) is some(input) { carry_on(input) }
+}
+
+// These keys work for as long as they're down.
+fn held_input(name: Str, is_down: Bool) -> Input? {
+  match name {
+    "ArrowLeft" => :steer(-1, is_down)
+    "ArrowRight" => :steer(1, is_down)
+    "ArrowUp" => :rattle(is_down)
+    else => none
+  }
+}
+
+// A key or a button that's let go in another window is never reported.
 task let_go_on_blur {
   loop {
     await Window.wait_for(["blur"])
     @finger = none
-    session.lose_focus()
+    carry_on(:let_go)
   }
 }
 
 view Page() {
-  <main class="light" on.keydown={hold_key(event, true)} on.keyup={hold_key(event, false)}>
+  <main class="light" on.keydown={press_key(event)} on.keyup={lift_key(event)}>
     <canvas
       role="img"
       aria-label="A see-through china pig full of coins. Drag sideways or use the left and right arrows to tip it. Drag up and down or hold the up arrow to shake it."
       on.mount={await session.play(element)}
       on.pointerdown={press(event)}
-      on.pointermove={if @finger == event.id { send(:drag(place_of(event))) }}
+      on.pointermove={if @finger == event.id { carry_on(:drag(place_of(event))) }}
       on.pointerup={lift(event)}
       on.pointercancel={lift(event)}
     ></canvas>

@@ -16,23 +16,23 @@ var inputs: List<Input> = []
 pub var is_watching = false
 pub var has_played = false
 
-// Whatever the player does takes the pig from the grown-up.
+// Whatever the player begins takes the pig from the grown-up.
 pub fn send(input: Input) {
   if @is_watching { toggle_watching() }
   @has_played = true
-  if input is not :drag(_) { sound.wake() }
+  sound.wake()
   @inputs.push(input)
+}
+
+// The rest of a gesture means nothing once the grown-up has been given the pig.
+pub fn carry_on(input: Input) {
+  if not @is_watching { @inputs.push(input) }
 }
 
 pub fn toggle_watching() {
   (@is_watching, @has_played) = (not @is_watching, true)
   sound.wake()
   @inputs.push(:let_go)
-}
-
-// A key or a button that's let go in another window is never reported.
-pub fn lose_focus() {
-  if not @is_watching { @inputs.push(:let_go) }
 }
 
 task show_a_newcomer {
