@@ -573,6 +573,35 @@ test "the game goes on from where it was when the GPU is lost and found" {
   expect is_china(color_at(tab, vec2(105, -82))) and is_bone(color_at(tab, vec2(5.6, -183)))
 }
 
+// The grown-up shakes out a coin or two, and then the player takes over.
+fn open_with_coins_out() -> BrowserTab {
+  tab = open_game()
+  tab.click("Watch")
+  expect becomes_true(30s, () => columns(tab).size() > 0)
+  tab.press("down")
+  wait(2s)
+  tab
+}
+
+fn wait_out_gpu_loss(tab: BrowserTab) {
+  wait(2500ms)
+  wait_for_gpu(tab)
+  wait(1s)
+}
+
+test "a tap on a column that does nothing while the GPU is lost doesn't cost a star later" {
+  set_time_limit(12m)
+  tab = open_with_coins_out()
+  before = columns(tab)
+  tab.lose_gpu(missing_for: 3s)
+  wait(100ms)
+  tab.click("Put back a {before.kinds()[0].name}")
+  wait(100ms)
+  expect columns(tab) == before
+  wait_out_gpu_loss(tab)
+  expect columns(tab) == before
+}
+
 test "on a phone, a finger tips the pig, and the labels and buttons fit" {
   set_time_limit(12m)
   tab = open_game()
