@@ -602,6 +602,25 @@ test "a tap on a column that does nothing while the GPU is lost doesn't cost a s
   expect columns(tab) == before
 }
 
+test "nothing that's done while the GPU is lost is played when it's found" {
+  set_time_limit(12m)
+  tab = open_with_coins_out()
+  before = tab.screen()
+  tab.lose_gpu(missing_for: 3s)
+  wait(100ms)
+  for key in ["k", "b"] { tab.press(key) }
+  for gesture in gestures {
+    begin(tab, gesture)
+    finish(tab, gesture)
+  }
+
+  // This would have the pig over, and shake it.
+  start_shaking(tab, 0)
+  wait_out_gpu_loss(tab)
+  wait(5s)
+  expect tab.screen() == before
+}
+
 test "on a phone, a finger tips the pig, and the labels and buttons fit" {
   set_time_limit(12m)
   tab = open_game()
