@@ -63,7 +63,13 @@ pub fn play(canvas: HTMLCanvasElement) {
     now = await Window.next_frame()
     seconds = F32(now - last_frame) / 1000
     last_frame = now
-    if @has_gpu != true { continue }
+
+    // The player can't see what they'd do without a GPU, so they only lose their hold on the pig.
+    if @has_gpu != true {
+      @inputs = [:let_go]
+      continue
+    }
+
     graphics.resize_to_display(canvas)
     game.resize(F32(max(canvas.width, 1)) / F32(max(canvas.height, 1)))
 
