@@ -639,3 +639,28 @@ test "on a phone, a finger tips the pig, and the labels and buttons fit" {
   look(tab)
   expect not is_china(tab.color_at(css("canvas"), F64(snout.x), F64(snout.y)))
 }
+
+fn fits(tab: BrowserTab, target: Str, width: Int, height: Int) -> Bool {
+  tab.bounding_boxes(target).all(box => {
+    box.x >= 0.0
+      and box.y >= 0.0
+      and box.x + box.width <= F64(width)
+      and box.y + box.height <= F64(height)
+  })
+}
+
+test "in a small square window, Mute and Help can be reached" {
+  set_time_limit(12m)
+  tab = open_game()
+  tab.resize(500, 520)
+  wait(100ms)
+  expect fits(tab, "Mute", 500, 520) and fits(tab, "Help", 500, 520)
+}
+
+test "on a phone that's held sideways, the help opens at its first line" {
+  set_time_limit(12m)
+  tab = open_game()
+  tab.resize(667, 320)
+  tab.click("Help")
+  expect fits(tab, css("dialog li:first-child"), 667, 320)
+}
