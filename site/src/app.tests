@@ -664,3 +664,19 @@ test "on a phone that's held sideways, the help opens at its first line" {
   tab.click("Help")
   expect fits(tab, css("dialog li:first-child"), 667, 320)
 }
+
+test "in a window of any shape, the labels and buttons fit, and the help opens at its top" {
+  set_time_limit(12m)
+  tab = open_game()
+  tab.press("down")
+  for width in [320, 400, 480, 560, 650, 970, 1400] {
+    for height in [280, 330, 420, 490, 580, 680, 1400] {
+      tab.resize(width, height)
+      wait(40ms)
+      expect fits(tab, css(".speech, .price, .column, .totals, footer button"), width, height)
+      tab.press("?")
+      expect fits(tab, css("dialog h2"), width, height)
+      tab.press("escape")
+    }
+  }
+}
