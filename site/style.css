@@ -75,7 +75,7 @@ footer button[aria-pressed=true] { color: var(--ink); background: var(--gold); }
 .totals dd { margin: 0; font-size: 1.15em; font-weight: 700; font-variant-numeric: tabular-nums; }
 
 dialog { background: var(--cream); color: var(--ink); }
-dialog h2 { margin-top: 0; font-style: italic; }
+dialog h2 { margin-top: 0; font-style: italic; outline: none; }
 dialog ul { margin: 0.8rem 0; padding-left: 1.2rem; list-style: disc; }
 dialog li + li { margin-top: 0.35rem; }
 dialog > button { margin-top: 0.8rem; }
@@ -83,9 +83,14 @@ dialog > button { margin-top: 0.8rem; }
 
 /* The bar grows with the picture on a large screen. */
 @media (min-width: 1300px) and (min-height: 800px) { html { font-size: min(1.23vw, 2vh); } }
-@media (max-height: 480px) {
+@media (max-height: 480px), (max-width: 640px) and (min-aspect-ratio: 19/20) {
   main > footer { min-height: 1.9rem; font-size: 0.7rem; }
   footer button { min-height: 0; height: 1.6rem; padding-block: 0; font-size: 0.75rem; }
 }
+@media (max-width: 540px) and (min-aspect-ratio: 19/20) {
+  main > footer { height: auto; min-height: max(9vh, 1.9rem); padding: 0.15rem 0.3rem; flex-wrap: wrap; justify-content: space-around; gap: 0; }
+  footer button { padding-inline: 0.3rem; }
+  .totals div { padding: 0 0.6em; }
+}
 @media (max-width: 960px) { footer h1 { position: absolute; clip-path: inset(50%); } }
-@media (max-aspect-ratio: 19/20) { main > footer { height: 11.5vh; flex-direction: column; justify-content: space-evenly; } }
+@media (max-aspect-ratio: 19/20) { main > footer { height: auto; min-height: 11.5vh; flex-direction: column; justify-content: space-evenly; } }

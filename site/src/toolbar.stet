@@ -67,7 +67,8 @@ pub view Toolbar(readout: Readout) {
 
 view Help(on.close) {
   <dialog.Dialog aria-label="How to play" class="light" on.close={on.close()}>
-    <h2>"How to play"</h2>
+    // The focus would otherwise start on the button at the end, and scroll there.
+    <h2 tabindex="-1" autofocus>"How to play"</h2>
     <ul>
       <li>
         "Drag the pig sideways to tip it, and up and down to shake it. Or use ← and → to tip, ↑ to shake and ↓ to let go."
