@@ -560,6 +560,15 @@ test "the help opens and closes, and the sound can be turned off" {
   expect tab.is_visible("Unmute")
 }
 
+// A test can't listen, so it's the claim in sound.stet that checks this.
+test "a newcomer who only presses Mute and Unmute can hear the grown-up" {
+  set_time_limit(12m)
+  tab = open_game()
+  tab.click("Mute")
+  tab.click("Unmute")
+  expect tab.is_visible("Mute")
+}
+
 test "the game goes on from where it was when the GPU is lost and found" {
   set_time_limit(12m)
   tab = open_game()

@@ -8,6 +8,9 @@ pub var is_on = true
 // A browser allows sound only after a click or a key press, so this is made at the first of those.
 var audio: AudioContext? = none
 
+// Mute may be the only thing that's ever pressed, and Unmute then has to bring sound.
+tested claim @is_on or @audio is not none
+
 // A finger only counts once it's lifted, so the first try may leave the sound suspended.
 pub action wake() {
   overlap if running
