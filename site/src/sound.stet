@@ -22,7 +22,10 @@ pub action wake() {
   }
 }
 
-pub fn toggle() { @is_on = not @is_on }
+pub fn toggle() {
+  @is_on = not @is_on
+  wake()
+}
 
 pub fn play(noise: Noise) {
   context = @audio else return
