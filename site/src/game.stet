@@ -8,7 +8,7 @@ import ./money/bank { Bank, Verdict, savings }
 import ./money/coins { Kind }
 import ./physics/heap { Coin, Heap }
 import ./pig { Pig }
-import ./shop { Shop, Stage }
+import ./shop { Shop, Stage, Toy }
 import ./spill { Spill }
 
 // This is long enough for the pig to stand up, and for the last coin to reach its column.
@@ -74,7 +74,11 @@ pub fn Game.new(seed: Int) -> Game {
 }
 
 // `aspect` is the window's width over its height.
-pub fn Game.resize(edit self, aspect: F32) { @layout = Layout.new(aspect) }
+pub fn Game.resize(edit self, aspect: F32) {
+  claim @bank == old @bank and identical(@shop, old @shop)
+
+  @layout = Layout.new(aspect)
+}
 
 // ## Input
 
@@ -84,6 +88,20 @@ pub fn Game.handle(edit self, input: Input) {
   claim @shop.sales == old @shop.sales and @shop.stars == old @shop.stars
   claim @bank.price == old @bank.price and @bank.jar == old @bank.jar
   claim @shop.put_backs - old @shop.put_backs == old @bank.counter.size() - @bank.counter.size()
+
+  // A tap on a column puts back just that coin, the button mends the sum without giving up the
+  // price, and no other input moves a coin.
+  spec was = old @bank
+  claim match input {
+    :put_back(tapped) => every kind: Kind {
+      goes_back = kind == tapped and was.counter.of(kind) > 0 and old @shop.stage == :shaking
+      @bank.counter.of(kind) == was.counter.of(kind) - Int(goes_back)
+    }
+    :put_back_spares => not @bank.verdict().is_spoiled()
+      and (was.verdict().is_spoiled() or @bank == was)
+      and (not was.counter.can_make(was.price) or @bank.counter.cents() == was.price)
+    else => @bank == was
+  }
 
   match input {
     :press(at) => @press(at)
@@ -149,6 +167,11 @@ pub fn Game.advance(edit self, frame_seconds: F32) {
   claim never uses Bank.buy except [Game.step]
   claim never uses Shop.note_put_back
 
+  // No frame takes a toy or a star off the shelf, or changes anything else without a sale.
+  claim @shop.sales >= old @shop.sales
+  claim every toy: Toy { @shop.stars[Int(toy)] >= old @shop.stars[Int(toy)] }
+  claim if @shop.sales == old @shop.sales { goes_on_from(@bank, @shop, old @bank, old @shop) }
+
   if frame_seconds < 0.001 { return }
   real = min(frame_seconds, 0.07)
   @pace = if @is_tense() { mix(@pace, 0.25, min(real * 30, 1)) } else { mix(@pace, 1, real * 6) }
@@ -204,17 +227,29 @@ pub fn Game.coming_verdict(self) -> Verdict? {
   coming
 }
 
+// Between sales, time alone only brings coins out. It puts none back, and changes no price, jar or
+// star.
+spec fn goes_on_from(bank: Bank, shop: Shop, old_bank: Bank, old_shop: Shop) -> Bool {
+  bank.price == old_bank.price
+    and bank.jar == old_bank.jar
+    and shop.stars == old_shop.stars
+    and shop.put_backs == old_shop.put_backs
+    and every kind: Kind { bank.counter.of(kind) >= old_bank.counter.of(kind) }
+}
+
 fn Game.step(edit self, seconds: F32) {
-  // A toy is only had for its exact price, and nothing else changes a price, the jar or the stars.
+  // A toy is only had for its exact price, and it gets the stars that the player has earned.
   claim if @shop.sales == old @shop.sales {
-    @bank.price == old @bank.price
-      and @bank.jar == old @bank.jar
-      and @shop.stars == old @shop.stars
-      and @shop.put_backs == old @shop.put_backs
+    goes_on_from(@bank, @shop, old @bank, old @shop)
   } else {
     @shop.sales == old @shop.sales + 1
       and old @bank.counter.cents() == old @bank.price
       and @shop.put_backs == 0
+      and every toy: Toy {
+        best = old @shop.stars[Int(toy)]
+        @shop.stars[Int(toy)]
+          == if toy == old @shop.toy() { max(best, old @shop.score()) } else { best }
+      }
   }
 
   // An exact sum is noticed at once.
@@ -257,6 +292,7 @@ fn Game.move_heap(edit self, seconds: F32) {
     and @bank.price == old @bank.price
     and @bank.jar == old @bank.jar
   claim if @shop.stage is :paying | :refilling { @bank == old @bank }
+  claim every kind: Kind { @bank.counter.of(kind) >= old @bank.counter.of(kind) }
 
   escaped = @heap.step(@pig.jolt, @knife.blade(), seconds)
   for at, coin in escaped {
@@ -314,7 +350,11 @@ fn Game.listen_to_heap(edit self) {
 }
 
 // Returns the noises that have been made since the last call.
-pub fn Game.take_noises(edit self) -> List<Noise> { replace(edit @noises, []) }
+pub fn Game.take_noises(edit self) -> List<Noise> {
+  claim @bank == old @bank and identical(@shop, old @shop)
+
+  replace(edit @noises, [])
+}
 
 // ## Buying
 

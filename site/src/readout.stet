@@ -22,6 +22,7 @@ pub fn Readout.of(game: Game) -> Readout {
   claim result.total() == 500 and result.in_pig == game.bank.inside.cents()
   claim game.shop.stage == :paying or result.columns == game.bank.counter
   claim result.price == game.bank.price and result.verdict == game.bank.verdict()
+  claim result.toy == game.shop.toy() and result.score == game.shop.score()
 
   // At every stage, the child says "Oh no!" just when no coins in the pig can finish the sum.
   spec owed = game.bank.price - game.bank.counter.cents()
