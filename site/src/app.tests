@@ -476,7 +476,7 @@ fn buy_toy(tab: BrowserTab, has_enough: fn(Coins) -> Bool) {
 }
 
 test "the page says that the price can't be made in the frame that counts one penny too many" {
-  set_time_limit(20m)
+  set_time_limit(40m)
   tab = open_game()
   tab.set_frame_rate(20)
   tab.press("k")

@@ -167,7 +167,7 @@ pub fn Game.advance(edit self, frame_seconds: F32) {
   claim never uses Bank.buy except [Game.step]
   claim never uses Shop.note_put_back
 
-  // No frame takes a toy or a star off the shelf, or changes anything else without a sale.
+  // No frame takes a toy or a star off the shelf, or puts a coin back.
   claim @shop.sales >= old @shop.sales
   claim every toy: Toy { @shop.stars[Int(toy)] >= old @shop.stars[Int(toy)] }
   claim if @shop.sales == old @shop.sales { goes_on_from(@bank, @shop, old @bank, old @shop) }
