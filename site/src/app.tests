@@ -330,6 +330,24 @@ test "Watch stays on when it's pressed in mid shake, and ↑ is then lifted" {
   expect is_on(tab, "Watch")
 }
 
+fn touch_at(tab: BrowserTab, at: Vec2) {
+  pixel = stage.to_window(at) * window
+  tab.finger_down(css("canvas"), F64(pixel.x), F64(pixel.y))
+}
+
+// The knife's handle, when it's on the counter and when it's in a pig that's standing.
+const lying_handle = vec2(17, 30)
+const poked_handle = vec2(5.6, -183)
+
+test "a touch on the knife that's canceled leaves it out" {
+  set_time_limit(12m)
+  tab = open_game()
+  touch_at(tab, lying_handle)
+  tab.cancel_touch()
+  wait(100ms)
+  expect not is_on(tab, "Knife")
+}
+
 type Gesture = arrow(Literal) | mouse | touch
 
 fn begin(tab: BrowserTab, gesture: Gesture) {
