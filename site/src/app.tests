@@ -348,6 +348,57 @@ test "a touch on the knife that's canceled leaves it out" {
   expect not is_on(tab, "Knife")
 }
 
+// Every way that a hold can end. Only a finger's can be canceled.
+type Ending = lifted | canceled | blurred | gpu_lost | down_key | help_key | watch_key
+
+fn lift_pointer(tab: BrowserTab, is_touch: Bool) {
+  if is_touch { tab.finger_up() } else { tab.pointer_up() }
+}
+
+fn end_hold(tab: BrowserTab, ending: Ending, is_touch: Bool) {
+  match ending {
+    :lifted => {}
+    :canceled => return tab.cancel_touch()
+    :blurred => {
+      tab.hide()
+      tab.show()
+    }
+    :gpu_lost => {
+      tab.lose_gpu(missing_for: 3s)
+      wait_out_gpu_loss(tab)
+    }
+    :down_key => tab.press("down")
+    :help_key => for key in ["?", "escape"] { tab.press(key) }
+    :watch_key => for key in ["w", "w"] { tab.press(key) }
+  }
+
+  wait(100ms)
+  lift_pointer(tab, is_touch)
+}
+
+test "a hold on the knife is a tap if it's lifted, and not if it ends in any other way" {
+  set_time_limit(12m)
+  tab = open_game()
+  (is_touch, was_in) = (each(false, true), each(false, true))
+  for ending in Ending.all {
+    if ending == :canceled and not is_touch { continue }
+    if is_on(tab, "Knife") != was_in { tab.press("k") }
+    wait(1500ms)
+    handle = if was_in { poked_handle } else { lying_handle }
+    if is_touch {
+      touch_at(tab, handle)
+    } else {
+      point_at(tab, handle)
+      tab.pointer_down()
+    }
+
+    wait(100ms)
+    end_hold(tab, ending, is_touch)
+    wait(100ms)
+    expect (ending, is_on(tab, "Knife") != was_in) == (ending, ending == :lifted)
+  }
+}
+
 type Gesture = arrow(Literal) | mouse | touch
 
 fn begin(tab: BrowserTab, gesture: Gesture) {
