@@ -21,11 +21,11 @@ fn press(event: PointerEvent) {
   send(:press(place_of(event)))
 }
 
-fn lift(event: PointerEvent) {
+fn release(event: PointerEvent, ending: Input) {
   if @finger != event.id { return }
   @finger = none
   sound.wake()
-  carry_on(:let_go)
+  carry_on(ending)
 }
 
 fn press_key(event: KeyEvent) {
@@ -70,8 +70,8 @@ view Page() {
       on.mount={await session.play(element)}
       on.pointerdown={press(event)}
       on.pointermove={if @finger == event.id { carry_on(:drag(place_of(event))) }}
-      on.pointerup={lift(event)}
-      on.pointercancel={lift(event)}
+      on.pointerup={release(event, :lift)}
+      on.pointercancel={release(event, :let_go)}
     ></canvas>
     if session.has_gpu == false {
       <p class="no-gpu">"This page needs WebGPU."</p>

@@ -15,10 +15,12 @@ import ./spill { Spill }
 const cheering_seconds: F32 = 2.2
 pub const paying_seconds: F32 = 1.3
 
-// Everything that a player can do. Places are in the world's units.
+// Everything that a player can do. Places are in the world's units. `lift` is the finger or the
+// mouse button coming up, and `let_go` is a hold that ends in any other way.
 pub type Input =
   | press(Vec2)
   | drag(Vec2)
+  | lift
   | let_go
   | steer(way: F32, is_on: Bool)
   | rattle(Bool)
@@ -103,11 +105,18 @@ pub fn Game.handle(edit self, input: Input) {
     else => @bank == was
   }
 
+  // A hold that's cut short is no tap.
+  claim input is :lift | :drag(_) | :toggle_knife or @knife.is_poked == old @knife.is_poked
+
   match input {
     :press(at) => @press(at)
     :drag(at) => {
       @hand.drag(at)
       @knife.drag(at, @pig.pose)
+    }
+    :lift => {
+      @hand.let_go()
+      @knife.lift()
     }
     :let_go => {
       @hand.let_go()

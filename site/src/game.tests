@@ -370,6 +370,7 @@ pub type Antic =
   | grab
   | grab_knife
   | fling(i8, i8)
+  | lift
   | let_go
   | steer(Bool)
   | rattle(Bool)
@@ -386,6 +387,7 @@ pub fn perform(edit game: Game, antic: Antic) {
     :grab => game.handle(:press(game.pig.pose.at))
     :grab_knife => game.handle(:press(game.knife.pose(game.pig.pose).to_world(vec2(0, -85))))
     :fling(x, y) => game.handle(:drag(vec2(F32(x), F32(y)) * 8))
+    :lift => game.handle(:lift)
     :let_go => game.handle(:let_go)
     :steer(is_left) => game.handle(:steer(if is_left { -1 } else { 1 }, true))
     :rattle(is_on) => game.handle(:rattle(is_on))
@@ -519,12 +521,12 @@ test "the antics that once drove a wedged coin into the china" {
   antics: List<(Antic, Frame)> = [
     (:grab, :hidden), (:grab, :hidden), (:slip(:half), :hidden), (:knife, :slow), (:grab, :slow),
     (:grab, :slow), (:grab, :hidden), (:grab, :slow), (:grab, :quick), (:grab, :usual),
-    (:mend, :slow), (:let_go, :hidden), (:slip(:dime), :quick), (:knife, :slow), (:grab, :quick),
+    (:mend, :slow), (:lift, :hidden), (:slip(:dime), :quick), (:knife, :slow), (:grab, :quick),
     (:grab, :slow), (:slip(:dime), :hidden), (:knife, :usual), (:grab, :quick), (:grab, :quick),
     (:grab, :quick), (:grab, :quick), (:grab, :quick), (:grab, :quick), (:grab, :hidden),
     (:grab, :hidden), (:fling(20, 0), :slow), (:grab_knife, :quick), (:steer(false), :usual),
-    (:let_go, :usual), (:rattle(false), :quick), (:fling(0, 0), :slow), (:let_go, :slow),
-    (:let_go, :hidden), (:resize(0), :slow), (:slip(:half), :usual), (:grab_knife, :usual),
+    (:lift, :usual), (:rattle(false), :quick), (:fling(0, 0), :slow), (:lift, :slow),
+    (:lift, :hidden), (:resize(0), :slow), (:slip(:half), :usual), (:grab_knife, :usual),
     (:slip(:quarter), :slow), (:steer(false), :hidden), (:knife, :hidden), (:grab_knife, :hidden),
     (:grab, :usual), (:grab, :quick), (:grab, :quick), (:grab, :quick), (:grab, :quick),
     (:fling(0, 0), :slow), (:grab, :hidden),

@@ -22,7 +22,7 @@ const lying = Pose { at: vec2(-72, 33), angle: F32(pi) / 2 - 0.04 }
 // The blade lies just proud of a lip, so that coins slide off it and don't catch on the china.
 const against_lip = belly.slot_width / 2 + blade_radius - 0.3
 
-// A grip that ends without having moved is a tap.
+// A grip that's lifted without having moved is a tap.
 data Grip { from: Vec2, to: Vec2, has_moved: Bool = false }
 
 // `free` is where the knife is when it's not in the pig, and `travel` goes from 0 there to 1 at the
@@ -84,9 +84,11 @@ pub fn Knife.drag(edit self, at: Vec2, pig: Pose) {
   @wanted_depth = clamp(tip.y, shallowest, deepest)
 }
 
-pub fn Knife.let_go(edit self) {
+pub fn Knife.lift(edit self) {
   if @grip.take() is some(grip) and not grip.has_moved { @toggle() }
 }
+
+pub fn Knife.let_go(edit self) { @grip = none }
 
 // ## Moving
 

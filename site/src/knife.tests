@@ -8,7 +8,7 @@ fn tap(edit knife: Knife) {
   handle = knife.pose(upright).to_world(vec2(0, -handle_middle))
   expect knife.is_under(handle, upright)
   knife.grab(handle)
-  knife.let_go()
+  knife.lift()
   run(edit knife, upright)
 }
 
@@ -30,7 +30,7 @@ test "it can be carried to the slot and pushed in part of the way" {
   run(edit knife, upright)
   expect knife.blade() is none and (knife.pose(upright).at - vec2(-120, -115)).length() < 0.1
   knife.drag(vec2(5, -201), upright)
-  knife.let_go()
+  knife.lift()
   run(edit knife, upright)
   expect knife.is_poked and knife.tip.y.is_near(30, 0.1)
 }
@@ -43,4 +43,14 @@ test "the blade rests on the lower lip, but waits for a coin to leave the slot" 
   expect knife.tip.x > 3
   run(edit knife, leaning_left)
   expect knife.tip.x < -3
+}
+
+test "a carry that's cut short leaves the knife where it had got to, in or out" {
+  var knife = Knife()
+  (to, is_at_slot) = each((vec2(5, -201), true), (vec2(-120, -200), false))
+  knife.grab(vec2(10, 30))
+  knife.drag(to, upright)
+  knife.let_go()
+  run(edit knife, upright)
+  expect knife.is_poked == is_at_slot and (knife.travel == 1) == is_at_slot
 }
