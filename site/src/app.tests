@@ -321,6 +321,21 @@ test "the grown-up plays on after a double click on Watch" {
 
 fn is_on(tab: BrowserTab, button: Str) -> Bool { tab.attribute(button, "aria-pressed") == "true" }
 
+test "a newcomer who watches for 40 seconds still has a new game" {
+  set_time_limit(12m)
+  tab = open_game()
+  asked = price(tab)
+  tab.set_frame_rate(20)
+  wait(40s)
+  expect totals(tab)[0] < 500 and is_on(tab, "Knife")
+  tab.press("down")
+  wait(100ms)
+  expect speech(tab) == "I need exactly {asked}¢ for the ball."
+  expect totals(tab) == [500, 0, 0, 500] and not is_on(tab, "Knife")
+  look(tab)
+  expect not Toy.all.any(toy => shows_toy(tab, toy, stage.on_shelf(toy), 0.48))
+}
+
 test "Watch stays on when it's pressed in mid shake, and ↑ is then lifted" {
   set_time_limit(12m)
   tab = open_game()
