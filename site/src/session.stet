@@ -4,42 +4,49 @@ import gpu
 import graphics
 import ./art/scene
 import ./game { Game, Input }
-import ./grown_up { GrownUp }
 import ./layout { Layout }
+import ./playroom { Playroom }
 import ./readout { Readout }
 import ./sound
+
+type Cue = input(Input) | start_show
 
 pub var has_gpu: Bool? = none
 pub var layout = Layout.new(1.6)
 pub var readout: Readout? = none
-var inputs: List<Input> = []
+var cues: List<Cue> = []
 pub var is_watching = false
 pub var has_played = false
 
-// Whatever the player begins takes the pig from the grown-up.
+// Whatever the player begins ends a show.
 pub fn send(input: Input) {
-  if @is_watching { toggle_watching() }
-  @has_played = true
+  (@is_watching, @has_played) = (false, true)
   sound.wake()
-  @inputs.push(input)
+  @cues.push(:input(input))
 }
 
 // The rest of a gesture means nothing once the grown-up has been given the pig.
 pub fn carry_on(input: Input) {
-  if not @is_watching { @inputs.push(input) }
+  if not @is_watching { @cues.push(:input(input)) }
 }
 
 pub fn toggle_watching() {
-  (@is_watching, @has_played) = (not @is_watching, true)
+  if @is_watching { return send(:let_go) }
+  @has_played = true
   sound.wake()
-  @inputs.push(:let_go)
+  start_show()
+}
+
+fn start_show() {
+  @is_watching = true
+  @cues.push(:start_show)
 }
 
 task show_a_newcomer {
   run while @has_gpu == true and not @has_played
 
   await sleep(9s)
-  @is_watching = true
+  start_show()
 }
 
 // A browser may take its GPU away, as after a long sleep, and then have none for a while.
@@ -57,7 +64,7 @@ task find_gpu {
 
 // The game is all on the CPU, so it goes on from where it was if the GPU is lost and found.
 pub fn play(canvas: HTMLCanvasElement) {
-  var game = Game.new(Random.below(1_000_000)), helper: GrownUp? = none
+  var room = Playroom(Game.new(Random.below(1_000_000)))
   var last_frame = await Window.next_frame()
   loop {
     now = await Window.next_frame()
@@ -65,27 +72,27 @@ pub fn play(canvas: HTMLCanvasElement) {
     last_frame = now
 
     // The player can't see what they'd do without a GPU, so they only lose their hold on the pig.
+    // A show that they leave alone goes on afterwards.
     if @has_gpu != true {
-      @inputs = [:let_go]
+      if not @is_watching { @cues = [:input(:let_go)] }
+      if @is_watching and not @cues.is_empty() { @cues = [:start_show] }
       continue
     }
 
     graphics.resize_to_display(canvas)
-    game.resize(F32(max(canvas.width, 1)) / F32(max(canvas.height, 1)))
-
-    // Any other input may have taken the pig out of the grown-up's hand, so they start afresh.
-    if not @is_watching or not @inputs.is_empty() { helper = none }
-    if @is_watching and helper is none { helper = GrownUp() }
-    for input in replace(edit @inputs, []) { game.handle(input) }
-    if edit helper is some(grown_up) {
-      for input in grown_up.play(game, seconds) { game.handle(input) }
+    room.resize(F32(max(canvas.width, 1)) / F32(max(canvas.height, 1)))
+    for cue in replace(edit @cues, []) {
+      match cue {
+        :input(input) => room.handle(input)
+        :start_show => room.start_show()
+      }
     }
 
-    game.advance(seconds)
-    for noise in game.take_noises() { sound.play(noise) }
+    for noise in room.advance(seconds) { sound.play(noise) }
+    game = room.shown()
     if @layout != game.layout { @layout = game.layout }
     latest = Readout.of(game)
     if @readout != latest { @readout = latest }
-    scene.draw(canvas, game, helper)
+    scene.draw(canvas, game, room.grown_up)
   }
 }
