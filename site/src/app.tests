@@ -479,8 +479,8 @@ test "an exact sum puts the toy and its stars on the shelf, and the coins in the
   places = scraps.map(scrap => scrap.quad.center)
   over_toy = places.filter(at => at.x > 385 and at.x < 440 and -185 < at.y < -125)
   expect over_toy.any(at => is_bright(color_at(tab, at)))
-  tab.click("Watch")
-  wait(5s)
+  expect becomes_true(5s, () => speech(tab).starts_with("I need"))
+  wait(600ms)
   expect totals(tab) == [500 - asked, 0, asked, 500]
   expect speech(tab) == "I need exactly {price(tab)}¢ for the spinning top."
   look(tab)
@@ -666,14 +666,53 @@ test "the game goes on from where it was when the GPU is lost and found" {
   expect is_china(color_at(tab, vec2(105, -82))) and is_bone(color_at(tab, vec2(5.6, -183)))
 }
 
-// The grown-up shakes out a coin or two, and then the player takes over.
+// The player has shaken out more than the price, so a tap on a column or B would put coins back.
 fn open_with_coins_out() -> BrowserTab {
   tab = open_game()
-  tab.click("Watch")
-  expect becomes_true(30s, () => columns(tab).size() > 0)
-  tab.press("down")
-  wait(2s)
+  shake_out(tab, price(tab))
   tab
+}
+
+// All that the page says of the coins.
+fn figures(tab: BrowserTab) -> List<Text> { tab.texts(css(".speech, .price, .column, .totals")) }
+
+test "B, the spare-coins button and a column only end a show, and then work as usual" {
+  set_time_limit(12m)
+  tab = open_with_coins_out()
+  (before, tapped) = (figures(tab), columns(tab).kinds()[0])
+  for target in ["Put back the spare coins", "Put back a {tapped.name}"] {
+    tab.click("Watch")
+    wait(50ms)
+    tab.click(target)
+    wait(50ms)
+    expect not is_on(tab, "Watch") and figures(tab) == before
+  }
+
+  tab.click("Watch")
+  expect becomes_true(3m, () => totals(tab)[2] > 0)
+  tab.press("b")
+  wait(50ms)
+  expect not is_on(tab, "Watch") and figures(tab) == before
+  tab.press("b")
+  wait(50ms)
+  expect totals(tab)[1] <= price(tab) and totals(tab)[2] == 0
+}
+
+test "a cheer waits while Watch is on, and then buys the toy once" {
+  set_time_limit(12m)
+  tab = open_game()
+  shake_out(tab, 100)
+  tab.press("b")
+  wait(1s)
+  tab.set_frame_rate(20)
+  tab.click("Watch")
+  wait(60s)
+  expect not speech(tab).contains("ball")
+  tab.click("Watch")
+  wait(100ms)
+  expect speech(tab) == "Exactly 17¢! The ball is mine!"
+  wait(6s)
+  expect totals(tab) == [483, 0, 17, 500] and speech(tab).ends_with("for the spinning top.")
 }
 
 fn wait_out_gpu_loss(tab: BrowserTab) {
@@ -712,6 +751,16 @@ test "nothing that's done while the GPU is lost is played when it's found" {
   wait_out_gpu_loss(tab)
   wait(5s)
   expect tab.screen() == before
+}
+
+test "a show goes on from where it was when the GPU is lost and found" {
+  set_time_limit(12m)
+  tab = open_game()
+  tab.click("Watch")
+  expect becomes_true(30s, () => columns(tab).size() > 1)
+  tab.lose_gpu(missing_for: 3s)
+  wait_out_gpu_loss(tab)
+  expect is_on(tab, "Watch") and totals(tab)[0] < 500
 }
 
 test "on a phone, a finger tips the pig, and the labels and buttons fit" {

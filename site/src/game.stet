@@ -28,6 +28,9 @@ pub type Input =
   | put_back(Kind)
   | put_back_spares
 
+// What a press can take hold of.
+pub type Part = knife | pig
+
 // A clatter's force runs from 0 to 1.
 pub type Noise = clatter(F32) | clink(Kind) | gulp | groan | fanfare
 
@@ -109,7 +112,7 @@ pub fn Game.handle(edit self, input: Input) {
   claim input is :lift | :drag(_) | :toggle_knife or @knife.is_poked == old @knife.is_poked
 
   match input {
-    :press(at) => @press(at)
+    :press(at) => if @part_at(at) is some(part) { @grab(part, at) }
     :drag(at) => {
       @hand.drag(at)
       @knife.drag(at, @pig.pose)
@@ -130,11 +133,14 @@ pub fn Game.handle(edit self, input: Input) {
   }
 }
 
-fn Game.press(edit self, at: Vec2) {
-  if @knife.is_under(at, @pig.pose) {
-    @knife.grab(at)
-  } else if @pig.is_under(at) {
-    @hand.grab(at, @pig.pose.angle)
+pub fn Game.part_at(self, at: Vec2) -> Part? {
+  if @knife.is_under(at, @pig.pose) { :knife } else if @pig.is_under(at) { :pig } else { none }
+}
+
+pub fn Game.grab(edit self, part: Part, at: Vec2) {
+  match part {
+    :knife => @knife.grab(at)
+    :pig => @hand.grab(at, @pig.pose.angle)
   }
 }
 

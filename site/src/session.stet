@@ -93,6 +93,6 @@ pub fn play(canvas: HTMLCanvasElement) {
     if @layout != game.layout { @layout = game.layout }
     latest = Readout.of(game)
     if @readout != latest { @readout = latest }
-    scene.draw(canvas, game, room.grown_up)
+    scene.draw(canvas, game, room.grown_up())
   }
 }

@@ -1,0 +1,138 @@
+import shading { Vec2, vec2 }
+import ./game { at_stage, priced, run_for, spill_out }
+import ./money/coins { Coins }
+import ./readout { Readout }
+import ./shop { Stage }
+
+fn run(edit room: Playroom, seconds: Int) {
+  for _ in 0..seconds * 20 {
+    _ = room.advance(0.05)
+    expect Readout.of(room.shown()).total() == 500
+  }
+}
+
+fn speech(room: Playroom) -> Text { Readout.of(room.shown()).speech() }
+
+test "after 40 seconds of a show, a new game is still new" {
+  set_time_limit(2m)
+  var room = Playroom(priced(13))
+  run(edit room, 9)
+  room.start_show()
+  run(edit room, 31)
+  expect room.shown().heap.tally().cents() < 500 and room.shown().knife.is_poked
+  room.handle(:let_go)
+  run(edit room, 1)
+  readout = Readout.of(room.shown())
+  expect readout.speech() == "I need exactly 13¢ for the ball." and readout.in_pig == 500
+  expect readout.score == 3 and not readout.has_knife and room.shown().shop.stars == [0; 6]
+}
+
+test "the first B or tap on a column only ends the show, and the next puts back a coin" {
+  set_time_limit(5m)
+  input = each(Input.put_back_spares, Input.put_back(:quarter))
+  var game = priced(17)
+  spill_out(edit game, [:quarter, :penny])
+  var room = Playroom(game)
+  room.start_show()
+  while room.shown().shop.sales == 0 {
+    expect room.shown().time < 200.0
+    run(edit room, 1)
+  }
+
+  room.handle(input)
+  expect room.grown_up() is none and speech(room) == "Oh no! That’s 9¢ too much."
+  expect Readout.of(room.shown()).columns == Coins { pennies: 1, quarters: 1 }
+  expect room.shown().shop.stars == [0; 6] and room.shown().shop.put_backs == 0
+  room.handle(input)
+  expect speech(room) == "That’s 1¢. Just 16¢ more!" and room.shown().shop.put_backs == 1
+}
+
+test "a cheer waits for a show to end, and then buys the toy once" {
+  set_time_limit(2m)
+  var game = priced(13)
+  spill_out(edit game, [:dime, :penny, :penny, :penny])
+  var room = Playroom(game)
+  run(edit room, 1)
+  room.start_show()
+  run(edit room, 60)
+  expect room.shown().shop.sales > 0
+  room.handle(:let_go)
+  expect speech(room) == "Exactly 13¢! The ball is mine!"
+  run(edit room, 5)
+  readout = Readout.of(room.shown())
+  expect (readout.in_pig, readout.in_jar) == (487, 13) and room.shown().shop.sales == 1
+  expect room.shown().shop.stars == [3, 0, 0, 0, 0, 0]
+}
+
+test "a game goes on after a show just as if the pig had only been let go, at any stage" {
+  set_time_limit(2m)
+  var game = at_stage(0, each(Stage.all), 3)
+  var room = Playroom(game)
+  room.start_show()
+  run(edit room, 5)
+  room.handle(:let_go)
+  game.handle(:let_go)
+  for _ in 0..100 {
+    game.advance(0.05)
+    expect room.advance(0.05) == game.take_noises()
+  }
+
+  expect room.shown().heap.coins == game.heap.coins and room.shown().shop == game.shop
+  expect Readout.of(room.shown()) == Readout.of(game)
+}
+
+// The grown-up has the knife in and the pig upside down. The player's are both on the counter.
+fn in_mid_show() -> Playroom {
+  var room = Playroom(priced(99))
+  room.start_show()
+  run(edit room, 3)
+  expect room.shown().pig.pose.angle > 2 and room.shown().knife.travel == 1
+  room
+}
+
+test "a second show starts from the player's game, and not from where the first left off" {
+  var room = in_mid_show()
+  room.handle(:let_go)
+  room.start_show()
+  expect room.shown().pig.pose.angle == 0 and not room.shown().knife.is_poked
+  expect room.grown_up() == GrownUp()
+}
+
+test "a grab of the grown-up's pig picks up the player's, even where that isn't" {
+  var room = in_mid_show()
+  at = room.shown().pig.pose.at - vec2(0, 70)
+  expect room.own.part_at(at) is none
+  room.handle(:press(at))
+  room.handle(:drag(at + vec2(42, 0)))
+  run(edit room, 1)
+  expect room.grown_up() is none and room.shown().pig.pose.angle.is_near(1, 0.01)
+}
+
+test "a tap on the grown-up's knife works the player's, and one on the bare counter doesn't" {
+  var room = in_mid_show()
+  is_on_knife = each(true, false)
+  handle_in = if is_on_knife { room.shown() } else { room.own }
+  at: Vec2 = handle_in.knife.pose(handle_in.pig.pose).to_world(vec2(0, -85))
+  room.handle(:press(at))
+  room.handle(:lift)
+  expect room.grown_up() is none and room.shown().knife.is_poked == is_on_knife
+}
+
+test "an arrow or K ends a show, and works in the player's game" {
+  var room = in_mid_show()
+  input = each(Input.steer(-1, true), Input.rattle(true), Input.toggle_knife)
+  room.handle(input)
+  run(edit room, 1)
+  game = room.shown()
+  expect room.grown_up() is none and game.knife.is_poked == (input == :toggle_knife)
+  expect (game.pig.pose.at.y < -120) == (input != :toggle_knife)
+  expect (game.pig.pose.angle < -1) == (input is :steer(_, _))
+}
+
+test "a window that's resized during a show fits both games" {
+  var room = in_mid_show()
+  room.resize(0.5)
+  expect room.shown().layout.shop.x == 0
+  room.handle(:let_go)
+  expect room.shown().layout.shop.x == 0
+}
