@@ -698,6 +698,21 @@ test "B, the spare-coins button and a column only end a show, and then work as u
   expect totals(tab)[1] <= price(tab) and totals(tab)[2] == 0
 }
 
+test "a tap that ends a show doesn't press a button that comes back under the finger" {
+  set_time_limit(12m)
+  tab = open_with_coins_out()
+  before = figures(tab)
+  target = each("Put back the spare coins", "Put back a {columns(tab).kinds()[0].name}")
+  box = tab.bounding_box(target)
+  tab.click("Watch")
+  expect becomes_true(60s, () => columns(tab).size() == 0)
+  tab.finger_down(css("canvas"), box.x + box.width / 2.0, box.y + box.height / 2.0)
+  wait(100ms)
+  tab.finger_up()
+  wait(500ms)
+  expect not is_on(tab, "Watch") and figures(tab) == before
+}
+
 test "a cheer waits while Watch is on, and then buys the toy once" {
   set_time_limit(12m)
   tab = open_game()
