@@ -72,6 +72,8 @@ view Page() {
       on.pointermove={if @finger == event.id { carry_on(:drag(place_of(event))) }}
       on.pointerup={release(event, :lift)}
       on.pointercancel={release(event, :let_go)}
+      // A touch that ends a show mustn't go on to click a button that has come back under it.
+      on.touchend={event.prevent_default()}
     ></canvas>
     if session.has_gpu == false {
       <p class="no-gpu">"This page needs WebGPU."</p>
