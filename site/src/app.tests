@@ -1,5 +1,7 @@
 import shading { Vec2, vec2 }
-import test_tabs { BrowserTab, TestColor, becomes_true, css, open_blank_tab, open_tab, role, wait }
+import test_tabs {
+  BoundingBox, BrowserTab, TestColor, becomes_true, css, open_blank_tab, open_tab, role, wait,
+}
 import ./art/confetti
 import ./layout { Layout }
 import ./money/bank { savings }
@@ -834,6 +836,40 @@ test "in a window of any shape, the labels and buttons fit, and the help opens a
       tab.press("?")
       expect fits(tab, css("dialog h2"), width, height)
       tab.press("escape")
+    }
+  }
+}
+
+// Where a rectangle of the world is in a window of this size.
+fn box_of(top_left: Vec2, bottom_right: Vec2, size: Vec2) -> BoundingBox {
+  layout = Layout.new(size.x / size.y)
+  (from, to) = (layout.to_window(top_left) * size, layout.to_window(bottom_right) * size)
+  BoundingBox {
+    x: F64(from.x),
+    y: F64(from.y),
+    width: F64(to.x - from.x),
+    height: F64(to.y - from.y),
+  }
+}
+
+test "in a window of any shape, a show's words are clear of where coins land" {
+  set_time_limit(12m)
+  tab = open_game()
+  tab.press("w")
+  for width in [320, 400, 480, 560, 650, 970, 1400] {
+    for height in [280, 330, 420, 490, 580, 680, 1400] {
+      tab.resize(width, height)
+      wait(40ms)
+      size = vec2(F32(width), F32(height))
+      jar = Layout.new(size.x / size.y).jar()
+
+      // A coin can bounce anywhere along the counter, and goes on to a column and then the jar.
+      counter = box_of(vec2(-9999, -30), vec2(9999, 35), size)
+      others = tab.bounding_boxes(css(".speech, .price, .column, .totals, footer button"))
+      words = tab.bounding_box(css(".hint"))
+      expect not words.overlaps(counter) and not others.any(box => words.overlaps(box))
+      expect not words.overlaps(box_of(jar - vec2(23, 51), jar + vec2(23, 0), size))
+      expect fits(tab, css(".hint"), width, height)
     }
   }
 }
