@@ -303,7 +303,8 @@ test "a newcomer is shown how, and takes over by touching the pig" {
   expect tab.is_visible("Drag the pig sideways to tip it, and up and down to shake it.")
   wait(9700ms)
   look(tab)
-  expect tab.is_visible("Grab the pig to take over.") and is_white(color_at(tab, vec2(-46, -122)))
+  expect tab.is_visible("This is only a show. Grab the pig to get your own game back.")
+  expect is_white(color_at(tab, vec2(-46, -122)))
   point_at(tab, vec2(0, -84))
   tab.pointer_down()
   tab.pointer_up()

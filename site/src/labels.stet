@@ -76,10 +76,12 @@ pub view Totals(readout: Readout) {
   </dl>
 }
 
-// This is over the pig until the player has had a go, and under it while the grown-up holds it.
+// This is over the pig until the player has had a go. In a show it's above the shelf, where it
+// hides no coin.
 pub view Hint() {
   if session.is_watching or not session.has_played {
-    at = session.layout.to_window(vec2(0, if session.is_watching { 8 } else { -215 })) * 100
+    place = if session.is_watching { session.layout.shelf() - vec2(20, 80) } else { vec2(0, -215) }
+    at = session.layout.to_window(place) * 100
     <p
       class="hint"
       style.left="{at.x}%"
@@ -87,7 +89,7 @@ pub view Hint() {
       style.font-size="{1000 / session.layout.view.size.x}vw"
     >
       if session.is_watching {
-        "Grab the pig to take over."
+        "This is only a show. Grab the pig to get your own game back."
       } else {
         "Drag the pig sideways to tip it, and up and down to shake it."
       }
