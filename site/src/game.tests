@@ -35,6 +35,24 @@ pub fn start_leaving(edit game: Game, kind: Kind) { heap.start_leaving(edit game
 
 pub fn priced(cents: bank.Asking) -> Game { Game { ..Game.new(1), bank: Bank.new(cents) } }
 
+pub fn with_jar(price: Int, jar: Coins) -> Game {
+  var game = Game.new(1)
+  for kind in jar.kinds() {
+    game.spill.add(kind, heap.pluck(edit game.heap, kind).pose(), Vec2.zero())
+  }
+
+  game.spill.send_all(:column, :jar)
+  game.bank = bank.with_jar(price, jar)
+  game
+}
+
+// The pig is held, and two coins are sliding out side by side.
+pub fn slide_pair(edit game: Game, left: Kind, right: Kind) {
+  game.handle(:press(game.pig.pose.at))
+  heap.start_leaving(edit game.heap, left, across: -2.5)
+  heap.start_leaving(edit game.heap, right, across: 2.5)
+}
+
 // Where the pointer is in a steady shake, from where it took hold.
 fn shaking(tick: Int) -> Vec2 {
   time = F32(tick) / 240
@@ -307,6 +325,23 @@ test "time slows for a wrong dime that slides out beside a harmless penny" {
   game.handle(:press(game.pig.pose.at))
   heap.start_leaving(edit game.heap, :penny, across: -2.5)
   heap.start_leaving(edit game.heap, :dime, across: 2.5)
+  game.advance(1.0 / 60)
+  expect game.time < 0.012 and Readout.of(game).speech() == "Not that one! Let go!"
+}
+
+test "a nickel and a dime that slide out side by side are judged together" {
+  (price, is_slow, cries) = each((12, true, true), (15, true, false), (17, false, false))
+  var game = priced(bank.Asking(price))
+  slide_pair(edit game, :nickel, :dime)
+  game.advance(1.0 / 60)
+  expect (game.time < 0.012) == is_slow
+  expect (Readout.of(game).speech() == "Not that one! Let go!") == cries
+}
+
+test "the child cries out at the last two pennies, if the pig can spare only one" {
+  var game = with_jar(31, Coins { pennies: 18 })
+  expect game.bank.verdict_after(:penny) == :short(30)
+  slide_pair(edit game, :penny, :penny)
   game.advance(1.0 / 60)
   expect game.time < 0.012 and Readout.of(game).speech() == "Not that one! Let go!"
 }

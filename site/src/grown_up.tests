@@ -1,4 +1,5 @@
-import ./game { Antic, expect_bank_agrees, perform, priced, spill_out }
+import ./game { Antic, expect_bank_agrees, perform, priced, slide_pair, spill_out }
+import ./money/bank
 import ./money/coins { Coins }
 import ./physics/heap { is_within_wall }
 
@@ -53,4 +54,12 @@ test "the grown-up keeps coins coming, however low the pig is and whatever inter
   }
 
   expect_steady_play(edit game, edit player, 35)
+}
+
+test "the grown-up lets go for two coins that would only spoil the sum together" {
+  (price, lets_go) = each((12, true), (15, false), (17, false))
+  var game = priced(bank.Asking(price)), player = GrownUp { is_pressing: true }
+  slide_pair(edit game, :nickel, :dime)
+  for _ in 0..7 { _ = player.play(game, 0.05) }
+  expect player.is_pressing != lets_go
 }

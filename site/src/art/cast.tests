@@ -1,4 +1,4 @@
-import ../game { SpareCount, checked_step, priced, run_for, spill_out }
+import ../game { SpareCount, checked_step, priced, run_for, slide_pair, spill_out }
 import ../money/bank { savings }
 
 test "the coin that would finish glows, and those that would spoil the sum are dim" {
@@ -24,6 +24,20 @@ test "a coin that would leave the pig unable to finish is dim too, and none is o
 
   spill_out(edit game, [:penny])
   expect coins_inside(game).all(sprite => sprite.light == 1 and sprite.halo.a == 0)
+}
+
+fn is_red(sprite: Sprite) -> Bool { sprite.halo.a > 0.9 and sprite.halo.g < 0.1 }
+
+test "coins that are sliding out turn red or glow together, and the others one by one" {
+  price = each(12, 15, 17)
+  var game = priced(bank.Asking(price))
+  slide_pair(edit game, :nickel, :dime)
+  for at, sprite in coins_inside(game) {
+    is_sliding = game.heap.coins[at].is_leaving()
+    expect is_red(sprite) == (is_sliding and price == 12)
+    expect (sprite.halo.g > 0.5) == (is_sliding and price == 15)
+    expect is_sliding or (sprite.light < 1) == (sprite.cents > 10)
+  }
 }
 
 test "the child's face follows the sum, and only an exact one brings confetti" {

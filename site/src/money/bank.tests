@@ -109,3 +109,6 @@ test "the largest coin goes first when no one coin mends the sum, even if it cou
   bank = Bank { ..bank, price: 20 }
   expect bank.put_back_spares() == [:dime, :penny, :penny]
 }
+
+// The shop has these coins from earlier sales, and the pig has the rest.
+pub fn with_jar(price: Int, jar: Coins) -> Bank { Bank { inside: savings.minus(jar), jar, price } }
