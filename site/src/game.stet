@@ -5,7 +5,7 @@ import ./hand { Hand }
 import ./knife { Knife }
 import ./layout { Layout }
 import ./money/bank { Bank, Verdict, savings }
-import ./money/coins { Kind }
+import ./money/coins { Coins, Kind }
 import ./physics/heap { Coin, Heap }
 import ./pig { Pig }
 import ./shop { Shop, Stage, Toy }
@@ -206,6 +206,19 @@ pub fn Game.is_tense(self) -> Bool {
 // What the coin that's sliding out would do to a sum that's still short. Two thin coins can slide
 // out side by side, and then one that spoils the sum matters most, and next one that finishes it.
 pub fn Game.coming_verdict(self) -> Verdict? {
+  // It warns exactly when the coins that would be left in the pig couldn't finish the sum.
+  spec is_short = @bank.verdict() is :short(_)
+  spec sliding = Kind.all.sum(kind => @heap.count_leaving(kind) * kind.cents)
+  spec owed = @bank.price - @bank.counter.cents() - sliding
+  spec can_finish = any more: Coins {
+    more.cents() == owed and every kind: Kind {
+      more.of(kind) + @heap.count_leaving(kind) <= @bank.inside.of(kind)
+    }
+  }
+
+  claim (result is some(:stuck(_) | :over(_))) == (is_short and not can_finish)
+  claim (result == :exact) == (is_short and owed == 0)
+
   // No coin that would spoil or finish the sum goes unnoticed, whatever else is in the slot.
   claim every coin in @heap.coins {
     if @bank.verdict() is :short(_) and coin.is_leaving() {

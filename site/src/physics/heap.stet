@@ -51,6 +51,10 @@ pub type Heap {
 
 pub spec fn Heap.count(self, kind: Kind) -> Int { @coins.count(coin => coin.kind == kind) }
 
+pub spec fn Heap.count_leaving(self, kind: Kind) -> Int {
+  @coins.count(coin => coin.kind == kind and coin.is_leaving())
+}
+
 // The coins start in loose rows in midair, from the bottom of the belly up.
 pub fn Heap.scattered(coins: Coins, edit rng: Rng) -> Heap {
   claim every kind: Kind { result.count(kind) == coins.of(kind) }
