@@ -187,6 +187,11 @@ pub fn Game.advance(edit self, frame_seconds: F32) {
   claim every toy: Toy { @shop.stars[Int(toy)] >= old @shop.stars[Int(toy)] }
   claim if @shop.sales == old @shop.sales { goes_on_from(@bank, @shop, old @bank, old @shop) }
 
+  // The child cries out for coins that would spoil the sum, and for nothing else.
+  spec would_spoil = old @coming_verdict() is some(:stuck(_) | :over(_))
+  claim if would_spoil and frame_seconds >= 0.001 { @alarm == 1 }
+  claim if not would_spoil and old @alarm == 0 and frame_seconds >= 0.001 { @alarm == 0 }
+
   if frame_seconds < 0.001 { return }
   real = min(frame_seconds, 0.07)
   @pace = if @is_tense() { mix(@pace, 0.25, min(real * 30, 1)) } else { mix(@pace, 1, real * 6) }
@@ -198,13 +203,13 @@ pub fn Game.advance(edit self, frame_seconds: F32) {
   for _ in 0..steps { @step(real * @pace / F32(steps)) }
 }
 
-// Time slows while a coin that would settle the matter, one way or the other, is sliding out.
+// Time slows while coins that would settle the matter, one way or the other, are sliding out.
 pub fn Game.is_tense(self) -> Bool {
   @coming_verdict() is some(verdict) and verdict is not :short(_)
 }
 
-// What the coin that's sliding out would do to a sum that's still short. Two thin coins can slide
-// out side by side, and then one that spoils the sum matters most, and next one that finishes it.
+// What the coins that are sliding out would together do to a sum that's still short. Two thin ones
+// fit in the slot side by side.
 pub fn Game.coming_verdict(self) -> Verdict? {
   // It warns exactly when the coins that would be left in the pig couldn't finish the sum.
   spec is_short = @bank.verdict() is :short(_)
@@ -218,41 +223,11 @@ pub fn Game.coming_verdict(self) -> Verdict? {
 
   claim (result is some(:stuck(_) | :over(_))) == (is_short and not can_finish)
   claim (result == :exact) == (is_short and owed == 0)
-
-  // No coin that would spoil or finish the sum goes unnoticed, whatever else is in the slot.
-  claim every coin in @heap.coins {
-    if @bank.verdict() is :short(_) and coin.is_leaving() {
-      match @bank.verdict_after(coin.kind) {
-        some(:stuck(_) | :over(_)) => result is some(:stuck(_) | :over(_))
-        some(:exact) => result is some(:stuck(_) | :over(_) | :exact)
-        else => true
-      }
-    }
-  }
-
-  // And there are no false alarms.
-  claim if result is not none {
-    @bank.verdict() is :short(_) and any coin in @heap.coins {
-      coin.is_leaving() and @bank.verdict_after(coin.kind) == result
-    }
-  }
+  claim (result is not none) == (is_short and sliding > 0)
 
   if @bank.verdict() is not :short(_) { return none }
-  var coming: Verdict? = none
-  for at, coin in @heap.coins {
-    invariant every earlier in @heap.coins[..at] {
-      if earlier.is_leaving() and @bank.verdict_after(earlier.kind) is some(verdict) {
-        not verdict.is_spoiled() and (verdict != :exact or coming == :exact)
-      }
-    }
-
-    if not coin.is_leaving() { continue }
-    verdict = @bank.verdict_after(coin.kind) else panic("the bank counts every coin in the heap")
-    if verdict.is_spoiled() { return verdict }
-    if coming != :exact { coming = verdict }
-  }
-
-  coming
+  leaving = @heap.leaving()
+  if leaving.size() == 0 { none } else { @bank.verdict_after_all(leaving) }
 }
 
 // Between sales, time alone only brings coins out. It puts none back, and changes no price, jar or

@@ -64,16 +64,18 @@ pub fn knife(game: Game) -> knife_art.Look {
 }
 
 // A coin that would finish the sum glows gold. One that would spoil it is dimmed, and glows red as
-// it nears the slot.
+// it nears the slot. Those that are sliding out are judged together.
 pub fn coins_inside(game: Game) -> List<Sprite> {
   claim result.map(sprite => sprite.cents) == game.heap.coins.map(coin => F32(coin.kind.cents))
 
   is_seeking = game.shop.stage == :shaking and game.bank.verdict() is :short(_)
   outcomes = Kind.all.map(kind => if is_seeking { game.bank.verdict_after(kind) } else { none })
+  together = if is_seeking { game.coming_verdict() } else { none }
   game.heap.coins.map(coin => {
     var sprite = Sprite.new(coin.kind, game.pig.pose.carrying(coin.pose()))
     nearness = smoothstep(30, 14, (coin.rod.at - belly.slot).length())
-    match outcomes[Int(coin.kind)] {
+    outcome = if coin.is_leaving() { together } else { outcomes[Int(coin.kind)] }
+    match outcome {
       some(:exact) =>
         sprite.halo = rgba(1, 0.85, 0.35, 0.65 + sin(F32(game.time) * 5) * 0.2 + nearness * 0.15)
       some(:stuck(_) | :over(_)) =>

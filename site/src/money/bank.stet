@@ -254,6 +254,13 @@ pub fn Bank.verdict_after(self, kind: Kind) -> Verdict? {
   trial.verdict()
 }
 
+// The verdict if all of these coins came out.
+pub fn Bank.verdict_after_all(self, coins: Coins) -> Verdict {
+  proved require every kind: Kind { coins.of(kind) <= @inside.of(kind) }
+
+  Bank { ..self, inside: @inside.minus(coins), counter: @counter.plus(coins) }.verdict()
+}
+
 // The next coin to put back from a spoiled sum. This looks only one coin ahead, so it's for when no
 // coins on the counter make the price.
 fn Bank.spare_coin(self) -> Kind? {

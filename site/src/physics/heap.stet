@@ -92,6 +92,18 @@ pub fn Heap.tally(self) -> Coins {
   found
 }
 
+// The coins that are sliding out.
+pub fn Heap.leaving(self) -> Coins {
+  claim every kind: Kind { result.of(kind) == @count_leaving(kind) <= @count(kind) }
+
+  var found = Coins {}
+  for coin in @coins {
+    if coin.is_leaving() { found.of(coin.kind) += 1 }
+  }
+
+  found
+}
+
 pub fn Heap.is_slot_empty(self) -> Bool { not @coins.any(coin => belly.is_in_slot(coin.rod)) }
 
 // Posts a coin in through the slot. It leans a little, or it could land balanced on its edge.
