@@ -1,4 +1,4 @@
-import ./game { priced, run_for, send_spares_back, spill_out, start_leaving }
+import ./game { priced, run_for, send_spares_back, spill_out, start_leaving, with_jar }
 import ./money/coins { Coins, Kind }
 
 test money {
@@ -44,6 +44,20 @@ test "when no coins on the counter make the price, the child says what the spare
   spill_out(edit game, Coins { pennies: 2, nickels: 3, dimes: 1 }.kinds())
   expect send_spares_back(edit game) == Coins { nickels: 1 }
   expect Readout.of(game).speech() == "That’s 22¢. Just 2¢ more!"
+}
+
+test "two pennies go back in place of all four coins, for two stars" {
+  var game = with_jar(35, Coins { pennies: 18 })
+  spill_out(edit game, Coins { pennies: 2, dimes: 2 }.kinds())
+  expect send_spares_back(edit game) == Coins { pennies: 2 }
+  expect Readout.of(game).speech() == "That’s 20¢. Just 15¢ more!" and Readout.of(game).score == 2
+}
+
+test "of two ways to put back as few coins, the one that leaves least to find is taken" {
+  var game = with_jar(26, Coins { pennies: 15, nickels: 8 })
+  spill_out(edit game, Coins { nickels: 2, quarters: 1 }.kinds())
+  expect send_spares_back(edit game) == Coins { nickels: 2 }
+  expect Readout.of(game).speech() == "That’s 25¢. Just 1¢ more!"
 }
 
 test "the child cries out as a wrong coin slides, and calms down once it's gulped back" {
