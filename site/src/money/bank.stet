@@ -120,6 +120,14 @@ spec fn Bank.is_next_spare(self, spare: Kind) -> Bool {
   }
 }
 
+// Whether `more` could come out and finish the sum, if all but `kept` went back from the counter.
+spec fn Bank.could_finish(self, kept: Coins, more: Coins) -> Bool {
+  kept.cents() + more.cents() == @price and every kind: Kind {
+    kept.of(kind) <= @counter.of(kind)
+      and kept.of(kind) + more.of(kind) <= @inside.of(kind) + @counter.of(kind)
+  }
+}
+
 // Mends a spoiled sum, and returns the coins that went back, in order.
 pub fn Bank.put_back_spares(edit self) -> List<Kind> {
   claim terminates
@@ -135,7 +143,15 @@ pub fn Bank.put_back_spares(edit self) -> List<Kind> {
     }
   }
 
-  // Otherwise they go one at a time, and none leaves a sum that could already be finished.
+  // Otherwise no fewer coins would have mended the sum, and no way with as few leaves less to find.
+  claim every kept: Coins, more: Coins {
+    if not (old @counter).can_make(@price) and (old self).could_finish(kept, more) {
+      kept.size() < @counter.size()
+        or (kept.size() == @counter.size() and kept.cents() <= @counter.cents())
+    }
+  }
+
+  // They go one at a time, and none leaves a sum that could already be finished.
   claim before Bank.put_back(bank, kind) {
     bank.verdict().is_spoiled() and bank.is_next_spare(kind)
   }

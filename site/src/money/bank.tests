@@ -112,3 +112,56 @@ test "the largest coin goes first when no one coin mends the sum, even if it cou
 
 // The shop has these coins from earlier sales, and the pig has the rest.
 pub fn with_jar(price: Int, jar: Coins) -> Bank { Bank { inside: savings.minus(jar), jar, price } }
+
+// Every sum that some of these coins make, worked out without the bank's help.
+fn sums_of(kinds: [Kind]) -> Set<Int> {
+  var sums = Set.of([0])
+  for kind in kinds {
+    for sum in copy sums { _ = sums.add(sum + kind.cents) }
+  }
+
+  sums
+}
+
+// Tries every choice of coins to put back, and gives the best one's count and what it leaves to
+// find.
+fn best_mend(bank: Bank) -> (Int, Int)? {
+  var mends = List<(Int, Int)>()
+  counter = bank.counter.kinds()
+  for choice in 0..Int(2).pow(counter.size) {
+    var spares = List<Kind>()
+    for at, kind in counter {
+      if (choice >> at) % 2 == 1 { spares.push(kind) }
+    }
+
+    owed = bank.price - bank.counter.cents() + spares.sum(kind => kind.cents)
+    if sums_of(bank.inside.kinds() + spares).has(owed) { mends.push((spares.size, owed)) }
+  }
+
+  // A way that leaves the exact price beats any other.
+  mends.min_by(((count, owed)) => (owed > 0, count, owed))
+}
+
+// A pig with few small coins is the kind that gets stuck.
+test "in every small game, the spare coins are as few as can be, and leave least to find" {
+  set_time_limit(2m)
+  (pennies, nickels) = (u8(each(0, 2, 5)), u8(each(0..3)))
+  own = Coins { pennies, nickels, dimes: 3, quarters: 1, halves: 1 }
+  counters = [
+    Coins { pennies, nickels },
+    Coins { pennies },
+    Coins { pennies, dimes: 2 },
+    Coins { pennies: pennies / 2, nickels, dimes: 1, halves: 1 },
+    Coins { nickels, quarters: 1 },
+    Coins { nickels, dimes: 3, quarters: 1 },
+  ]
+  for counter in counters {
+    for price in sums_of(own.kinds()) {
+      if price == 0 { continue }
+      var bank = Bank { inside: own.minus(counter), counter, jar: savings.minus(own), price }
+      best = best_mend(bank)
+      spares = bank.put_back_spares()
+      expect best == (spares.size, price - bank.counter.cents())
+    }
+  }
+}
