@@ -100,26 +100,6 @@ pub fn Bank.put_back(edit self, kind: Kind) {
   @inside.of(kind) += 1
 }
 
-// Whether the sum could be finished if one coin of this kind went back.
-spec fn Bank.is_mended_by(self, spare: Kind) -> Bool {
-  @counter.of(spare) > 0 and any more: Coins {
-    more.cents() == @price - @counter.cents() + spare.cents
-      and every kind: Kind { more.of(kind) <= @inside.of(kind) + Int(kind == spare) }
-  }
-}
-
-// The coin to put back is the smallest that mends the sum, since that leaves least to find. If no
-// one coin does, it's the largest.
-spec fn Bank.is_next_spare(self, spare: Kind) -> Bool {
-  @counter.of(spare) > 0 and every other: Kind {
-    if @is_mended_by(other) {
-      @is_mended_by(spare) and spare.cents <= other.cents
-    } else {
-      @is_mended_by(spare) or @counter.of(other) == 0 or spare.cents >= other.cents
-    }
-  }
-}
-
 // Whether `more` could come out and finish the sum, if all but `kept` went back from the counter.
 spec fn Bank.could_finish(self, kept: Coins, more: Coins) -> Bool {
   kept.cents() + more.cents() == @price and every kind: Kind {
@@ -128,7 +108,7 @@ spec fn Bank.could_finish(self, kept: Coins, more: Coins) -> Bool {
   }
 }
 
-// Mends a spoiled sum, and returns the coins that went back, in order.
+// Mends a spoiled sum, and returns the coins that went back.
 pub fn Bank.put_back_spares(edit self) -> List<Kind> {
   claim terminates
   claim never panics
@@ -151,18 +131,13 @@ pub fn Bank.put_back_spares(edit self) -> List<Kind> {
     }
   }
 
-  // They go one at a time, and none leaves a sum that could already be finished.
-  claim before Bank.put_back(bank, kind) {
-    bank.verdict().is_spoiled() and bank.is_next_spare(kind)
-  }
-
-  claim if not (old @counter).can_make(@price) { result.size == Bank.put_back.calls.size }
-
   claim every kind: Kind {
     @counter.of(kind) + result.count(spare => spare == kind) == old @counter.of(kind)
   }
 
   claim @jar == old @jar and @price == old @price
+
+  if not @verdict().is_spoiled() { return [] }
 
   // To leave the price is to take away just what's over it.
   prove every part: Coins {
@@ -172,20 +147,17 @@ pub fn Bank.put_back_spares(edit self) -> List<Kind> {
     }
   }
 
-  if @counter.fewest_for(@counter.cents() - @price) is some(excess) {
-    (@counter, @inside) = (@counter.minus(excess), @inside.plus(excess))
-    return excess.kinds()
-  }
+  spares = @counter.fewest_for(@counter.cents() - @price) else @counter.minus(@most_to_keep())
+  (@counter, @inside) = (@counter.minus(spares), @inside.plus(spares))
+  spares.kinds()
+}
 
-  var spares = List<Kind>()
-  while @spare_coin() is some(kind) {
-    decreases @counter.size()
-
-    @put_back(kind)
-    spares.push(kind)
-  }
-
-  spares
+// The most coins that can stay on the counter in a sum that can be finished, and of those ways, the
+// one that's worth most.
+fn Bank.most_to_keep(self) -> Coins {
+  own = @inside.plus(@counter)
+  ways = @counter.parts().filter(kept => own.minus(kept).can_make(@price - kept.cents()))
+  ways.max_by(kept => (kept.size(), kept.cents())) else panic("the child's coins make the price")
 }
 
 // Pays with the coins on the counter, and sets the next price.
@@ -275,35 +247,4 @@ pub fn Bank.verdict_after_all(self, coins: Coins) -> Verdict {
   proved require every kind: Kind { coins.of(kind) <= @inside.of(kind) }
 
   Bank { ..self, inside: @inside.minus(coins), counter: @counter.plus(coins) }.verdict()
-}
-
-// The next coin to put back from a spoiled sum. This looks only one coin ahead, so it's for when no
-// coins on the counter make the price.
-fn Bank.spare_coin(self) -> Kind? {
-  claim (result is not none) == @verdict().is_spoiled()
-  claim if result is some(kind) { @is_next_spare(kind) }
-
-  if not @verdict().is_spoiled() { return none }
-  var spare: Kind? = none, least_owed = Int.max_value()
-  for kind in Kind.all {
-    if @counter.of(kind) == 0 { continue }
-
-    // If no single coin mends the sum, this ends with the largest.
-    owed = @owed_without(kind)
-    if owed <= least_owed { (spare, least_owed) = (kind, owed) }
-  }
-
-  spare
-}
-
-// What would be left to find if this coin went back. A sum that's still spoiled is worse than any.
-fn Bank.owed_without(self, kind: Kind) -> Int {
-  require @counter.of(kind) > 0
-  claim result
-    == if @is_mended_by(kind) { @price - @counter.cents() + kind.cents } else { Int.max_value() }
-
-  var inside = copy @inside
-  inside.of(kind) += 1
-  owed = @price - @counter.cents() + kind.cents
-  if inside.can_make(owed) { owed } else { Int.max_value() }
 }

@@ -28,7 +28,7 @@ test "one penny too many is stuck, though the pig has plenty of money" {
   expect bank.verdict_after(:quarter) == :short(5)
   bank.let_out(:penny)
   expect bank.verdict() == :stuck(29)
-  expect bank.spare_coin() == :penny
+  expect bank.put_back_spares() == [:penny]
 }
 
 test "a price that needs more pennies than the pig has is rounded up" {
@@ -36,11 +36,13 @@ test "a price that needs more pennies than the pig has is rounded up" {
   expect short_of_pennies(33).price == 35
 }
 
-test "the spare coin is the one that leaves least to find" {
-  expect after_letting_out(30, [:quarter, :dime, :nickel]).spare_coin() == :dime
-  expect after_letting_out(32, [:quarter, :dime]).spare_coin() == :dime
-  expect after_letting_out(4, [:quarter, :dime, :penny]).spare_coin() == :quarter
-  expect after_letting_out(35, [:quarter, :dime]).spare_coin() is none
+fn spares_of(take bank: Bank) -> List<Kind> { bank.put_back_spares() }
+
+test "the spare coins are the fewest that mend the sum" {
+  expect spares_of(after_letting_out(30, [:quarter, :dime, :nickel])) == [:dime]
+  expect spares_of(after_letting_out(32, [:quarter, :dime])) == [:dime]
+  expect spares_of(after_letting_out(4, [:quarter, :dime, :penny])) == [:dime, :quarter]
+  expect spares_of(after_letting_out(35, [:quarter, :dime])).is_empty()
 }
 
 test "the shop keeps what it's paid until the pig runs low" {
@@ -68,10 +70,17 @@ test "putting back the spare coins mends any spill" (asking: Asking, spill: List
   expect bank.inside.plus(bank.counter) == savings
 }
 
-test "if the price isn't on the counter, coins go back one by one until the sum is mended" {
+test "if the price isn't on the counter, enough coins go back to mend the sum" {
   var bank = after_letting_out(4, [:penny, :dime, :quarter, :nickel])
-  expect bank.put_back_spares() == [:quarter, :dime, :nickel] and bank.verdict() == :short(3)
+  expect bank.put_back_spares() == [:nickel, :dime, :quarter] and bank.verdict() == :short(3)
   expect bank.put_back_spares().is_empty()
+}
+
+// This is the largest search, with 16,632 ways to choose from.
+test "with every coin out but 17 pennies, the 99¢ that's asked is left one short" {
+  var bank = after_letting_out(99, Coins { ..savings, pennies: 3 }.kinds())
+  _ = bank.put_back_spares()
+  expect bank.counter == Coins { pennies: 3, nickels: 9, dimes: 5 } and bank.verdict() == :short(1)
 }
 
 test "a quarter goes back only if that makes for fewer coins" {
@@ -104,10 +113,10 @@ test "only one coin goes back if one is enough, and it's the smallest that is" {
   expect bank.put_back_spares() == [:dime] and bank.verdict() == :short(3)
 }
 
-test "the largest coin goes first when no one coin mends the sum, even if it could have stayed" {
+test "the largest coin stays if it can, when no one coin mends the sum" {
   var bank = about_to_buy(Coins { dimes: 12, quarters: 8 }, Coins { dimes: 1, pennies: 2 })
   bank = Bank { ..bank, price: 20 }
-  expect bank.put_back_spares() == [:dime, :penny, :penny]
+  expect bank.put_back_spares() == [:penny, :penny]
 }
 
 // The shop has these coins from earlier sales, and the pig has the rest.

@@ -64,6 +64,41 @@ pub fn Coins.kinds(self) -> List<Kind> {
   Kind.all.flat_map(kind => List.filled(@of(kind), kind))
 }
 
+// Every handful that can be taken from these coins.
+pub fn Coins.parts(self) -> List<Coins> {
+  claim every part: Coins {
+    result.has(part) == every kind: Kind { part.of(kind) <= @of(kind) }
+  }
+
+  var parts: List<Coins> = [Coins {}]
+  for kind in Kind.all { parts = with_up_to(parts, kind, @of(kind)) }
+  parts
+}
+
+// Each of these handfuls with every number of one kind of coin, from none to `most`.
+fn with_up_to(handfuls: [Coins], kind: Kind, most: u8) -> List<Coins> {
+  proved require every handful in handfuls { handful.of(kind) == 0 }
+  claim every part: Coins {
+    result.has(part) == (part.of(kind) <= most and handfuls.has(part.having(kind, 0)))
+  }
+
+  var found = List<Coins>()
+  for count in 0..=Int(most) {
+    invariant every part: Coins {
+      found.has(part) == (part.of(kind) < count and handfuls.has(part.having(kind, 0)))
+    }
+
+    found.append(handfuls.map(handful => handful.having(kind, u8(count))))
+  }
+
+  found
+}
+
+fn Coins.having(take self, kind: Kind, count: u8) -> Coins {
+  @of(kind) = count
+  self
+}
+
 // What it means for `part` to be some of these coins, and to add up to exactly this amount.
 pub spec fn Coins.pays_with(self, part: Coins, amount: Int) -> Bool {
   part.cents() == amount and every kind: Kind { part.of(kind) <= @of(kind) }
