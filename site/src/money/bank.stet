@@ -155,9 +155,17 @@ pub fn Bank.put_back_spares(edit self) -> List<Kind> {
 // The most coins that can stay on the counter in a sum that can be finished, and of those ways, the
 // one that's worth most.
 fn Bank.most_to_keep(self) -> Coins {
-  own = @inside.plus(@counter)
-  ways = @counter.parts().filter(kept => own.minus(kept).can_make(@price - kept.cents()))
-  ways.max_by(kept => (kept.size(), kept.cents())) else panic("the child's coins make the price")
+  (own, parts) = (@inside.plus(@counter), @counter.parts())
+  prove every kept in parts {
+    every kind: Kind { kept.of(kind) <= own.of(kind) }
+  }
+
+  ways = parts.filter(kept => own.minus(kept).can_make(@price - kept.cents()))
+
+  // Keeping none always works, since the child's own coins make the price.
+  prove parts.has(Coins {}) and own.minus(Coins {}) == own
+  prove ways.has(Coins {})
+  ways.max_by(kept => (kept.size(), kept.cents())) else panic("there's always a way")
 }
 
 // Pays with the coins on the counter, and sets the next price.
