@@ -27,6 +27,7 @@ spec fn is_as_left(game: Game, left: Game) -> Bool {
 
 pub fn Playroom.resize(edit self, aspect: F32) {
   claim is_as_left(@own, old @own) and identical(@own.knife, old @own.knife)
+  claim (@show is none) == (old @show is none)
 
   @own.resize(aspect)
   if edit @show is some(show) { show.game.resize(aspect) }
