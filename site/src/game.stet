@@ -1,10 +1,11 @@
-// One game. The physics decides which coins move, and tells the bank, which keeps the rules.
+// One pig's game. The physics decides which coins move, and tells the bank, which keeps the rules.
 import random { Rng }
 import shading { Vec2, mix }
 import ./hand { Hand }
 import ./knife { Knife }
 import ./layout { Layout }
-import ./money/bank { Bank, Verdict, savings }
+import ./money/bank { Bank, Verdict }
+import ./money/breed { Breed }
 import ./money/coins { Coins, Kind }
 import ./physics/heap { Coin, Heap }
 import ./pig { Pig }
@@ -57,7 +58,7 @@ pub type Game {
   claim agrees_with_bank(@heap, @spill, @bank, @shop.stage)
   // Only an exact sum is handed over, and none is begun until its price is shown.
   claim if @shop.stage == :paying { @bank.counter.cents() == @bank.price }
-  claim if @shop.stage == :refilling { @bank.inside == savings }
+  claim if @shop.stage == :refilling { @bank.inside == @bank.breed.savings }
 
 // A coin that's on its way to the pig counts as inside. The bank has the price on the counter until
 // the shop has been paid, though those coins are already bound for the jar.
@@ -72,9 +73,9 @@ pub spec fn agrees_with_bank(heap: Heap, spill: Spill, bank: Bank, stage: Stage)
   }
 }
 
-pub fn Game.new(seed: Int) -> Game {
+pub fn Game.new(seed: Int, breed: Breed = :pink) -> Game {
   var rng = random.new(seed)
-  bank = Bank.new(Shop().toy().asking(edit rng))
+  bank = Bank.new(Shop().toy().asking(edit rng), breed: breed)
   Game { bank, heap: Heap.scattered(bank.inside, edit rng), rng }
 }
 
@@ -385,7 +386,7 @@ fn Game.close_sale(edit self) {
   prove every kind: Kind {
     @heap.count(kind) + @spill.count(:pig, kind) == @bank.inside.of(kind)
       and @spill.count(:column, kind) == 0
-      and @spill.count(:jar, kind) == savings.of(kind) - @bank.inside.of(kind)
+      and @spill.count(:jar, kind) == @bank.breed.savings.of(kind) - @bank.inside.of(kind)
   }
 
   @shop.sell()
@@ -393,7 +394,7 @@ fn Game.close_sale(edit self) {
   prove if @bank.jar.size() > 0 {
     @bank.inside == old @bank.inside
   } else {
-    @bank.inside == savings
+    @bank.inside == @bank.breed.savings
   }
 
   prove every kind: Kind { @bank.counter.of(kind) == 0 }

@@ -33,7 +33,9 @@ pub fn spill_out(edit game: Game, kinds: [Kind]) {
 
 pub fn start_leaving(edit game: Game, kind: Kind) { heap.start_leaving(edit game.heap, kind) }
 
-pub fn priced(cents: bank.Asking) -> Game { Game { ..Game.new(1), bank: Bank.new(cents) } }
+pub fn priced(cents: bank.Asking, breed: Breed = :pink) -> Game {
+  Game { ..Game.new(1, breed: breed), bank: Bank.new(cents, breed: breed) }
+}
 
 pub fn with_jar(price: Int, jar: Coins) -> Game {
   var game = Game.new(1)
@@ -253,6 +255,17 @@ test "a pig that has run low gets every coin back before the next price" {
   expect game.shop.stage == :refilling
   run_for(edit game, 5)
   expect game.shop.stage == :shaking and game.heap.tally() == savings
+}
+
+test "a sale that leaves Blue 18 coins brings no pocket money, and one that leaves 17 does" {
+  dimes = each(12, 13)
+  var game = priced(10, breed: :blue)
+  game.bank = bank.with_jar(dimes * 10, Coins {}, breed: :blue)
+  spill_out(edit game, List.filled(dimes, Kind.dime))
+  run_for(edit game, 10)
+  expect game.shop.stage == :shaking and game.shop.sales == 1
+  expect game.heap.tally()
+    == Coins { dimes: if dimes == 12 { 8 } else { 20 }, quarters: 8, halves: 2 }
 }
 
 test "a coin that gets out before the next price is shown goes straight back in" {

@@ -70,3 +70,11 @@ test "the child cries out as a wrong coin slides, and calms down once it's gulpe
   for _ in 0..60 { game.advance(1.0 / 60) }
   expect Readout.of(game).speech() == "I need exactly 20¢ for the ball."
 }
+
+test "a quarter spoils 30¢ in Blue, which has no nickels, and B puts it back" {
+  var game = priced(27, breed: :blue)
+  spill_out(edit game, [:quarter])
+  expect Readout.of(game).speech() == "Oh no! The coins left in the pig can’t make 5¢."
+  expect send_spares_back(edit game) == Coins { quarters: 1 }
+  expect Readout.of(game).speech() == "I need exactly 30¢ for the ball."
+}

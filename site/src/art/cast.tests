@@ -71,3 +71,8 @@ test "the confetti is as old as the exact sum, however long the sale takes" (spa
     run_for(edit game, 0.1)
   }
 }
+
+test "with 30¢ to find in Blue, the quarters and half dollars are dim" {
+  sprites = coins_inside(priced(27, breed: :blue))
+  expect sprites.size == 30 and sprites.all(sprite => (sprite.light < 1) == (sprite.cents > 10))
+}

@@ -1,13 +1,8 @@
-// Where all the money is. Each coin is inside the pig, on the counter beside the price, or in the
+// Where one pig's money is. Each coin is inside the pig, on the counter beside the price, or in the
 // shop's jar. Other modules can only move coins by these methods, so the rules here hold whatever
 // the physics does.
+import ./breed { Breed }
 import ./coins { Coins, Kind }
-
-// These come to five dollars.
-pub const savings = Coins { pennies: 20, nickels: 10, dimes: 13, quarters: 8, halves: 2 }
-
-// A pig with fewer coins than this gets the shop's jar back as pocket money.
-const fewest_coins = 28
 
 // What the shop would like for a toy, in cents.
 pub type Asking = Int where 1 <= it <= 99
@@ -19,6 +14,7 @@ pub type Verdict = exact | short(Int) | stuck(Int) | over(Int)
 pub fn Verdict.is_spoiled(self) -> Bool { self is :stuck(_) | :over(_) }
 
 pub type Bank {
+  pub readonly breed: Breed,
   pub readonly inside: Coins,
   pub readonly counter: Coins = Coins {},
   pub readonly jar: Coins = Coins {},
@@ -26,17 +22,36 @@ pub type Bank {
 }
   // No coin is ever made, lost or changed for another, so the money always totals five dollars.
   claim every kind: Kind {
-    @inside.of(kind) + @counter.of(kind) + @jar.of(kind) == savings.of(kind)
+    @inside.of(kind) + @counter.of(kind) + @jar.of(kind) == @breed.savings.of(kind)
   }
   claim @inside.cents() + @counter.cents() + @jar.cents() == 500
   // Nothing is free, and no mistake is final: the child's own coins can always make the price.
   claim @price > 0 and @inside.plus(@counter).can_make(@price)
 
-pub fn Bank.new(asking: Asking) -> Bank {
+pub fn Bank.new(asking: Asking, breed: Breed = :pink) -> Bank {
   claim never panics
-  claim result.inside == savings and result.price == asking and result.inside.can_make(asking)
+  claim result.breed == breed and result.inside == breed.savings
+  claim result.is_priced_from(asking)
+  claim if breed is :pink | :gold { result.price == asking }
 
-  Bank { inside: savings, price: fair_price(savings, asking) }
+  proof has_a_sum_near(breed, breed.savings, asking)
+  prove if breed is :pink | :gold {
+    breed.savings.pays_with(Coins { pennies: u8(asking % 10), dimes: u8(asking / 10) }, asking)
+  }
+
+  Bank { breed, inside: breed.savings, price: fair_price(breed.savings, asking) }
+}
+
+// The price is the lowest that the pig can make, from what the shop asks upward, and that rounding
+// never costs the child much.
+spec fn Bank.is_priced_from(self, asking: Asking) -> Bool {
+  asking <= @price <= asking + most_rounding(@breed)
+    and @inside.can_make(@price)
+    and every lower in asking..@price { not @inside.can_make(lower) }
+}
+
+spec fn most_rounding(breed: Breed) -> Int {
+  if breed is :blue | :green { 9 } else { 6 }
 }
 
 // The shop rounds its price up to the first sum that these coins can make.
@@ -80,7 +95,7 @@ pub fn Bank.let_out(edit self, kind: Kind) {
   }
 
   claim @counter.cents() == old @counter.cents() + kind.cents
-  claim @jar == old @jar and @price == old @price
+  claim @breed == old @breed and @jar == old @jar and @price == old @price
 
   @inside.of(kind) -= 1
   @counter.of(kind) += 1
@@ -94,7 +109,7 @@ pub fn Bank.put_back(edit self, kind: Kind) {
     @counter.of(other) == old @counter.of(other) - (if other == kind { 1 } else { 0 })
   }
 
-  claim @jar == old @jar and @price == old @price
+  claim @breed == old @breed and @jar == old @jar and @price == old @price
 
   @counter.of(kind) -= 1
   @inside.of(kind) += 1
@@ -135,7 +150,7 @@ pub fn Bank.put_back_spares(edit self) -> List<Kind> {
     @counter.of(kind) + result.count(spare => spare == kind) == old @counter.of(kind)
   }
 
-  claim @jar == old @jar and @price == old @price
+  claim @breed == old @breed and @jar == old @jar and @price == old @price
 
   if not @verdict().is_spoiled() { return [] }
 
@@ -173,43 +188,47 @@ pub fn Bank.buy(edit self, asking: Asking) {
   require @counter.cents() == @price
   proved require @counter.cents() == @price
   claim never panics
-  claim @counter.size() == 0
+  claim @breed == old @breed and @counter.size() == 0
 
   // The shop takes the price and not a cent more. It hands everything back only to a pig that has
-  // run low. The limit is written out, so that a slip in the constant would be caught.
-  spec has_run_low = old @inside.size() < 28 or old @inside.cents() < asking
+  // run low. The limits are written out, so that a slip in the table would be caught.
+  spec fewest = match old @breed {
+    :pink | :gold => 28
+    :blue => 18
+    :green => 20
+  }
+
+  spec has_run_low = old @inside.size() < fewest or old @inside.cents() < asking
   claim if has_run_low {
-    @inside == savings
+    @inside == @breed.savings
   } else {
     @inside == old @inside and @jar.cents() == old @jar.cents() + old @price
   }
 
-  // The next price is the lowest that the pig can make, from what the shop asks upward.
-  claim @price >= asking and @inside.can_make(@price)
-  claim every lower in asking..@price { not @inside.can_make(lower) }
+  // This holds however the pig has been emptied.
+  claim @is_priced_from(asking)
 
-  // However the pig has been emptied, that rounding never costs the child more than six cents.
-  claim @price <= asking + 6
-
-  proof has_a_sum_near(@inside, asking)
-  if @inside.size() < fewest_coins or @inside.cents() < asking {
-    self = Bank.new(asking)
+  proof has_a_sum_near(@breed, @inside, asking)
+  if @inside.size() < @breed.fewest_coins or @inside.cents() < asking {
+    self = Bank.new(asking, breed: @breed)
   } else {
-    self = Bank { inside: @inside, jar: @jar.plus(@counter), price: fair_price(@inside, asking) }
+    price = fair_price(@inside, asking)
+    self = Bank { breed: @breed, inside: @inside, jar: @jar.plus(@counter), price }
   }
 }
 
 // Takes the large coins that fit, and then small ones. If those fall short, one more quarter is
-// near enough, since a pig that hasn't run low has at least 18 small coins.
-proof fn has_a_sum_near(coins: Coins, asking: Asking) {
-  require every kind: Kind { coins.of(kind) <= savings.of(kind) }
-  claim if coins.size() >= fewest_coins and coins.cents() >= asking {
+// near enough, since a pig that hasn't run low has plenty of small coins.
+proof fn has_a_sum_near(breed: Breed, coins: Coins, asking: Asking) {
+  require every kind: Kind { coins.of(kind) <= breed.savings.of(kind) }
+  claim if coins.size() >= breed.fewest_coins and coins.cents() >= asking {
     any part: Coins {
-      asking <= part.cents() <= asking + 6 and coins.pays_with(part, part.cents())
+      asking <= part.cents() <= asking + most_rounding(breed)
+        and coins.pays_with(part, part.cents())
     }
   }
 
-  if coins.size() < fewest_coins or coins.cents() < asking { return }
+  if coins.size() < breed.fewest_coins or coins.cents() < asking { return }
   halves = min(asking / 50, Int(coins.halves))
   quarters = min((asking - 50 * halves) / 25, Int(coins.quarters))
   rest = asking - 50 * halves - 25 * quarters
@@ -227,7 +246,8 @@ proof fn has_a_sum_near(coins: Coins, asking: Asking) {
     Coins { ..large, quarters: u8(quarters + 1) }
   }
 
-  prove asking <= part.cents() <= asking + 6 and coins.pays_with(part, part.cents())
+  prove asking <= part.cents() <= asking + most_rounding(breed)
+    and coins.pays_with(part, part.cents())
 }
 
 // ## Looking ahead

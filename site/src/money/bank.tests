@@ -1,3 +1,6 @@
+// Most tests play Pink.
+pub const savings = Breed.pink.savings
+
 fn after_letting_out(asking: Asking, kinds: [Kind]) -> Bank {
   var bank = Bank.new(asking)
   for kind in kinds { bank.let_out(kind) }
@@ -91,8 +94,9 @@ test "a quarter goes back only if that makes for fewer coins" {
 }
 
 // The pig has these coins, the counter has the price, and the jar has the rest.
-fn about_to_buy(inside: Coins, counter: Coins) -> Bank {
-  Bank { inside, counter, jar: savings.minus(inside).minus(counter), price: counter.cents() }
+fn about_to_buy(inside: Coins, counter: Coins, breed: Breed = :pink) -> Bank {
+  jar = breed.savings.minus(inside).minus(counter)
+  Bank { breed, inside, counter, jar, price: counter.cents() }
 }
 
 test "the most that a price is ever rounded up is six cents" {
@@ -120,7 +124,9 @@ test "the largest coin stays if it can, when no one coin mends the sum" {
 }
 
 // The shop has these coins from earlier sales, and the pig has the rest.
-pub fn with_jar(price: Int, jar: Coins) -> Bank { Bank { inside: savings.minus(jar), jar, price } }
+pub fn with_jar(price: Int, jar: Coins, breed: Breed = :pink) -> Bank {
+  Bank { breed, inside: breed.savings.minus(jar), jar, price }
+}
 
 // Every sum that some of these coins make, worked out without the bank's help.
 fn sums_of(kinds: [Kind]) -> Set<Int> {
@@ -167,10 +173,50 @@ test "in every small game, the spare coins are as few as can be, and leave least
   for counter in counters {
     for price in sums_of(own.kinds()) {
       if price == 0 { continue }
-      var bank = Bank { inside: own.minus(counter), counter, jar: savings.minus(own), price }
+      var bank = Bank {
+        breed: :pink,
+        inside: own.minus(counter),
+        counter,
+        jar: savings.minus(own),
+        price,
+      }
+
       best = best_mend(bank)
       spares = bank.put_back_spares()
       expect best == (spares.size, price - bank.counter.cents())
     }
   }
+}
+
+test "each pig starts with its own coins" {
+  counts =
+    Breed.all.map(breed => Kind.all.map(kind => Int(Bank.new(1, breed: breed).inside.of(kind))))
+  expect counts == [[20, 10, 13, 8, 2], [0, 0, 20, 8, 2], [0, 12, 14, 8, 2], [20, 10, 13, 8, 2]]
+}
+
+test "Blue's ball costs 20¢ whatever the shop asks, and a top at 27¢ then costs 30¢" {
+  var bank = Bank.new(Asking(each(11..=17)), breed: :blue)
+  expect bank.price == 20
+  for _ in 0..2 { bank.let_out(:dime) }
+  bank.buy(27)
+  expect bank.price == 30 and bank.verdict_after(:quarter) == :stuck(5)
+}
+
+test "each pig gets its own coins back when a sale leaves it one below its limit" {
+  (breed, limit) = each((Breed.pink, 28), (Breed.blue, 18), (Breed.green, 20), (Breed.gold, 28))
+  for left in [limit, limit - 1] {
+    var inside = Coins {}
+    for kind in breed.savings.kinds()[..left] { inside.of(kind) += 1 }
+    var bank = about_to_buy(inside, Coins { halves: 1 }, breed: breed)
+    bank.buy(30)
+    expect bank.inside == if left == limit { inside } else { breed.savings }
+    expect bank.breed == breed and bank.jar == breed.savings.minus(bank.inside)
+  }
+}
+
+test "Blue and Green may round a price up by nine cents" {
+  inside = Coins { dimes: 14, quarters: 6 }
+  var bank = about_to_buy(inside, Coins { halves: 1 }, breed: each(Breed.blue, Breed.green))
+  bank.buy(11)
+  expect bank.price == 20
 }

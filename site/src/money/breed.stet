@@ -1,0 +1,15 @@
+// The four pigs, in the order that they open.
+import ./coins { Coins }
+
+const mixed = Coins { pennies: 20, nickels: 10, dimes: 13, quarters: 8, halves: 2 }
+const from_nickels = Coins { nickels: 12, dimes: 14, quarters: 8, halves: 2 }
+const from_dimes = Coins { dimes: 20, quarters: 8, halves: 2 }
+
+// Each pig's savings come to five dollars. With fewer than `fewest_coins`, it gets the shop's jar
+// back as pocket money.
+pub table Breed | title: Str | savings: Coins | fewest_coins: Int {
+  pink          | "Pink"     | mixed          | 28
+  blue          | "Blue"     | from_dimes     | 18
+  green         | "Green"    | from_nickels   | 20
+  gold          | "Gold"     | mixed          | 28
+}
