@@ -59,6 +59,8 @@ pub type Game {
   // Only an exact sum is handed over, and none is begun until its price is shown.
   claim if @shop.stage == :paying { @bank.counter.cents() == @bank.price }
   claim if @shop.stage == :refilling { @bank.inside == @bank.breed.savings }
+  // Without hints, the child never cries out.
+  claim @bank.breed.has_hints or @alarm == 0
 
 // A coin that's on its way to the pig counts as inside. The bank has the price on the counter until
 // the shop has been paid, though those coins are already bound for the jar.
@@ -188,15 +190,17 @@ pub fn Game.advance(edit self, frame_seconds: F32) {
   claim every toy: Toy { @shop.stars[Int(toy)] >= old @shop.stars[Int(toy)] }
   claim if @shop.sales == old @shop.sales { goes_on_from(@bank, @shop, old @bank, old @shop) }
 
-  // The child cries out for coins that would spoil the sum, and for nothing else.
+  // With hints, the child cries out for coins that would spoil the sum, and for nothing else.
   spec would_spoil = old @coming_verdict() is some(:stuck(_) | :over(_))
-  claim if would_spoil and frame_seconds >= 0.001 { @alarm == 1 }
+  claim if would_spoil and @bank.breed.has_hints and frame_seconds >= 0.001 { @alarm == 1 }
   claim if not would_spoil and old @alarm == 0 and frame_seconds >= 0.001 { @alarm == 0 }
 
   if frame_seconds < 0.001 { return }
   real = min(frame_seconds, 0.07)
-  @pace = if @is_tense() { mix(@pace, 0.25, min(real * 30, 1)) } else { mix(@pace, 1, real * 6) }
-  is_wrong = @coming_verdict() is some(verdict) and verdict.is_spoiled()
+  has_hints = @bank.breed.has_hints
+  slow: F32 = if has_hints { 0.25 } else { 0.1 }
+  @pace = if @is_tense() { mix(@pace, slow, min(real * 30, 1)) } else { mix(@pace, 1, real * 6) }
+  is_wrong = has_hints and @coming_verdict() is some(verdict) and verdict.is_spoiled()
   @alarm = if is_wrong { 1 } else { max(@alarm - real * 2, 0) }
 
   // The slack keeps a frame that's a hair late from costing a whole extra step.
@@ -205,8 +209,13 @@ pub fn Game.advance(edit self, frame_seconds: F32) {
 }
 
 // Time slows while coins that would settle the matter, one way or the other, are sliding out.
+// Without hints it slows for any coin, or that would give away which ones matter.
 pub fn Game.is_tense(self) -> Bool {
-  @coming_verdict() is some(verdict) and verdict is not :short(_)
+  claim if not @bank.breed.has_hints {
+    result == (@bank.verdict() is :short(_) and any kind: Kind { @heap.count_leaving(kind) > 0 })
+  }
+
+  @coming_verdict() is some(verdict) and (verdict is not :short(_) or not @bank.breed.has_hints)
 }
 
 // What the coins that are sliding out would together do to a sum that's still short. Two thin ones

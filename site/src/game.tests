@@ -37,14 +37,14 @@ pub fn priced(cents: bank.Asking, breed: Breed = :pink) -> Game {
   Game { ..Game.new(1, breed: breed), bank: Bank.new(cents, breed: breed) }
 }
 
-pub fn with_jar(price: Int, jar: Coins) -> Game {
-  var game = Game.new(1)
+pub fn with_jar(price: Int, jar: Coins, breed: Breed = :pink) -> Game {
+  var game = Game.new(1, breed: breed)
   for kind in jar.kinds() {
     game.spill.add(kind, heap.pluck(edit game.heap, kind).pose(), Vec2.zero())
   }
 
   game.spill.send_all(:column, :jar)
-  game.bank = bank.with_jar(price, jar)
+  game.bank = bank.with_jar(price, jar, breed: breed)
   game
 }
 
@@ -259,8 +259,7 @@ test "a pig that has run low gets every coin back before the next price" {
 
 test "a sale that leaves Blue 18 coins brings no pocket money, and one that leaves 17 does" {
   dimes = each(12, 13)
-  var game = priced(10, breed: :blue)
-  game.bank = bank.with_jar(dimes * 10, Coins {}, breed: :blue)
+  var game = with_jar(dimes * 10, Coins {}, breed: :blue)
   spill_out(edit game, List.filled(dimes, Kind.dime))
   run_for(edit game, 10)
   expect game.shop.stage == :shaking and game.shop.sales == 1
@@ -369,6 +368,32 @@ test "time slows for a wrong coin when the pig is snatched up again just after a
   before = game.time
   game.advance(1.0 / 60)
   expect game.time - before < 0.012 and Readout.of(game).speech() == "Not that one! Let go!"
+}
+
+// The price is 35¢, a quarter is out, and the pig is held just past level, with this coin sliding
+// out. The heap is then clear of the slot.
+pub fn without_hints(breed: Breed, sliding: Kind) -> Game {
+  var game = priced(35, breed: breed)
+  spill_out(edit game, [:quarter])
+  run_for(edit game, 2)
+  game.handle(:press(vec2(0, -84)))
+  game.handle(:drag(vec2(72, -84)))
+  run_for(edit game, 1.5)
+  expect game.bank.counter == Coins { quarters: 1 } and game.heap.is_slot_empty()
+  start_leaving(edit game, sliding)
+  game
+}
+
+test "without hints, time slows to a tenth for any coin, and letting go still gulps it back" {
+  (kind, lets_go) = (each(Kind.nickel, Kind.dime, Kind.quarter), each(true, false))
+  var game = without_hints(each(Breed.green, Breed.gold), kind)
+  for _ in 0..12 { game.advance(1.0 / 60) }
+  before = game.time
+  game.advance(1.0 / 60)
+  expect (game.time - before).is_near(0.1 / 60, 0.00001)
+  if lets_go { game.handle(:let_go) }
+  for _ in 0..120 { checked_frame(edit game, 1.0 / 60) }
+  expect (game.bank.counter == Coins { quarters: 1 }) == lets_go
 }
 
 test "letting go saves a coin that's half out, and holding on loses it" {

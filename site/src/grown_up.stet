@@ -50,7 +50,10 @@ fn GrownUp.wait(edit self, game: Game, seconds: F32) -> List<Input> {
 fn GrownUp.shake(edit self, game: Game, seconds: F32) -> List<Input> {
   sees_spoiler = game.coming_verdict() is some(verdict) and verdict.is_spoiled()
   @alarm = if sees_spoiler { @alarm + seconds } else { 0 }
-  (@jam, @lull) = if game.heap.is_slot_empty() { (0, @lull + seconds) } else { (@jam + seconds, 0) }
+
+  // Without hints, time slows so much that a coin that's only sliding out would seem stuck.
+  stuck = if game.bank.breed.has_hints or not game.is_tense() { seconds } else { 0 }
+  (@jam, @lull) = if game.heap.is_slot_empty() { (0, @lull + seconds) } else { (@jam + stuck, 0) }
   is_futile = @jam > patience_seconds or @lull > longest_lull
   if @alarm > reaction_seconds or is_futile or game.bank.verdict() is not :short(_) {
     @is_pressing = false

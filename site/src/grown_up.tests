@@ -1,5 +1,6 @@
-import ./game { Antic, expect_bank_agrees, perform, priced, slide_pair, spill_out }
+import ./game { Antic, expect_bank_agrees, perform, priced, slide_pair, spill_out, without_hints }
 import ./money/bank
+import ./money/breed { Breed }
 import ./money/coins { Coins }
 import ./physics/heap { is_within_wall }
 
@@ -62,4 +63,25 @@ test "the grown-up lets go for two coins that would only spoil the sum together"
   slide_pair(edit game, :nickel, :dime)
   for _ in 0..7 { _ = player.play(game, 0.05) }
   expect player.is_pressing != lets_go
+}
+
+test "the grown-up buys toys with the other pigs too, however slowly their coins slide" {
+  set_time_limit(5m)
+  var game = Game.new(5, breed: each(Breed.blue, Breed.green, Breed.gold)), player = GrownUp()
+  for _ in 0..400 * 60 {
+    if game.shop.sales == 3 { break }
+    for input in player.play(game, 1.0 / 60) { game.handle(input) }
+    game.advance(1.0 / 60)
+    expect_bank_agrees(game)
+    expect game.heap.coins.all(is_within_wall)
+  }
+
+  expect game.shop.sales == 3
+}
+
+test "the grown-up doesn't take a coin in slow motion for a jam" {
+  game = without_hints(:green, :dime)
+  var player = GrownUp { is_pressing: true }
+  for _ in 0..100 { _ = player.play(game, 0.05) }
+  expect player.is_pressing
 }

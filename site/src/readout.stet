@@ -1,11 +1,13 @@
 // The part of a game that the page puts into words.
 import ./game { Game }
 import ./money/bank { Verdict }
+import ./money/breed { Breed }
 import ./money/coins { Coins }
 import ./shop { Stage, Toy }
 
 // The sums are counted from the coins that are drawn, and not taken from the bank.
 pub data Readout {
+  breed: Breed,
   stage: Stage,
   toy: Toy,
   price: Int,
@@ -24,12 +26,25 @@ pub fn Readout.of(game: Game) -> Readout {
   claim result.price == game.bank.price and result.verdict == game.bank.verdict()
   claim result.toy == game.shop.toy() and result.score == game.shop.score()
 
+  // Without hints, her words about a short sum give only the price, or what's on the counter.
+  claim if not game.bank.breed.has_hints and game.bank.verdict() is :short(_) {
+    paid = game.bank.counter.cents()
+    game.shop.stage == :refilling
+      or result.speech()
+        == if paid == 0 {
+          "I need exactly {money(game.bank.price)} for the {game.shop.toy().title}."
+        } else {
+          "That’s {money(paid)}."
+        }
+  }
+
   // At every stage, the child says "Oh no!" just when no coins in the pig can finish the sum.
   spec owed = game.bank.price - game.bank.counter.cents()
   claim result.speech().starts_with("Oh no!")
     == not any more: Coins { game.bank.inside.pays_with(more, owed) }
 
   Readout {
+    breed: game.bank.breed,
     stage: game.shop.stage,
     toy: game.shop.toy(),
     price: game.bank.price,
@@ -54,6 +69,7 @@ pub fn Readout.speech(self) -> Text {
     :exact => "Exactly {money(@price)}! The {@toy.title} is mine!"
     :short(_) if @is_alarmed => "Not that one! Let go!"
     :short(cents) if cents == @price => "I need exactly {money(@price)} for the {@toy.title}."
+    :short(cents) if not @breed.has_hints => "That’s {money(@price - cents)}."
     :short(cents) => "That’s {money(@price - cents)}. Just {money(cents)} more!"
     :stuck(cents) => "Oh no! The coins left in the pig can’t make {money(cents)}."
     :over(cents) => "Oh no! That’s {money(cents)} too much."

@@ -78,3 +78,18 @@ test "a quarter spoils 30¢ in Blue, which has no nickels, and B puts it back" {
   expect send_spares_back(edit game) == Coins { quarters: 1 }
   expect Readout.of(game).speech() == "I need exactly 30¢ for the ball."
 }
+
+test "without hints, the child says what's on the counter but not what's missing, until it's spoiled" {
+  var game = priced(35, breed: each(Breed.green, Breed.gold))
+  expect Readout.of(game).speech() == "I need exactly 35¢ for the ball."
+  spill_out(edit game, [:quarter])
+  expect Readout.of(game).speech() == "That’s 25¢."
+  spill_out(edit game, [:quarter])
+  expect Readout.of(game).speech() == "Oh no! That’s 15¢ too much."
+}
+
+test "without hints, the child still says at once when what's left can't make the price" {
+  var game = with_jar(30, Coins { nickels: 12 }, breed: :green)
+  spill_out(edit game, [:quarter])
+  expect Readout.of(game).speech() == "Oh no! The coins left in the pig can’t make 5¢."
+}

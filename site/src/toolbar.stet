@@ -74,9 +74,14 @@ view Help(on.close) {
         "Drag the pig sideways to tip it, and up and down to shake it. Or use ← and → to tip, ↑ to shake and ↓ to let go."
       </li>
       <li>"Tap the knife, or carry it to the slot. Coins slide out along its blade."</li>
-      <li>"A dim coin would spoil the sum, and a glowing one would finish it."</li>
+      <li>
+        "In Pink and Blue, a dim coin would spoil the sum, and a glowing one would finish it."
+      </li>
       <li>
         "If a coin turns red in the slot, let go! The pig gulps it back. That clears a jam, too."
+      </li>
+      <li>
+        "In Green and Gold, you do the sums. Time slows for every coin, so let go if it’s wrong."
       </li>
       <li>"Tap a column to put a coin back. Put none back for three stars."</li>
     </ul>

@@ -67,10 +67,12 @@ pub fn knife(game: Game) -> knife_art.Look {
 // it nears the slot. Those that are sliding out are judged together.
 pub fn coins_inside(game: Game) -> List<Sprite> {
   claim result.map(sprite => sprite.cents) == game.heap.coins.map(coin => F32(coin.kind.cents))
+  claim game.bank.breed.has_hints or result.all(sprite => sprite.light == 1 and sprite.halo.a == 0)
 
   is_seeking = game.shop.stage == :shaking and game.bank.verdict() is :short(_)
-  outcomes = Kind.all.map(kind => if is_seeking { game.bank.verdict_after(kind) } else { none })
-  together = if is_seeking { game.coming_verdict() } else { none }
+  shows_hints = is_seeking and game.bank.breed.has_hints
+  outcomes = Kind.all.map(kind => if shows_hints { game.bank.verdict_after(kind) } else { none })
+  together = if shows_hints { game.coming_verdict() } else { none }
   game.heap.coins.map(coin => {
     var sprite = Sprite.new(coin.kind, game.pig.pose.carrying(coin.pose()))
     nearness = smoothstep(30, 14, (coin.rod.at - belly.slot).length())

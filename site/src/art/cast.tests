@@ -1,5 +1,7 @@
-import ../game { SpareCount, checked_step, priced, run_for, slide_pair, spill_out }
+import ../game { SpareCount, checked_step, priced, run_for, slide_pair, spill_out, without_hints }
 import ../money/bank { savings }
+import ../money/breed { Breed }
+import ../readout { Readout }
 
 test "the coin that would finish glows, and those that would spoil the sum are dim" {
   var game = priced(20)
@@ -75,4 +77,17 @@ test "the confetti is as old as the exact sum, however long the sale takes" (spa
 test "with 30¢ to find in Blue, the quarters and half dollars are dim" {
   sprites = coins_inside(priced(27, breed: :blue))
   expect sprites.size == 30 and sprites.all(sprite => (sprite.light < 1) == (sprite.cents > 10))
+}
+
+test "without hints, a harmless, a right and a wrong coin look the same, and so does the child" {
+  breed = each(Breed.green, Breed.gold)
+  var games = [Kind.nickel, :dime, :quarter].map(kind => without_hints(breed, kind))
+  for _ in 0..12 {
+    for edit game in games { game.advance(1.0 / 60) }
+    for game in games {
+      expect game.time == games[0].time and child(game).mood == :breathless
+      expect Readout.of(game).speech() == "That’s 25¢."
+      expect coins_inside(game).all(sprite => sprite.light == 1 and sprite.halo.a == 0)
+    }
+  }
 }

@@ -6,10 +6,10 @@ const from_nickels = Coins { nickels: 12, dimes: 14, quarters: 8, halves: 2 }
 const from_dimes = Coins { dimes: 20, quarters: 8, halves: 2 }
 
 // Each pig's savings come to five dollars. With fewer than `fewest_coins`, it gets the shop's jar
-// back as pocket money.
-pub table Breed | title: Str | savings: Coins | fewest_coins: Int {
-  pink          | "Pink"     | mixed          | 28
-  blue          | "Blue"     | from_dimes     | 18
-  green         | "Green"    | from_nickels   | 20
-  gold          | "Gold"     | mixed          | 28
+// back as pocket money. Without hints, the player does the sums.
+pub table Breed | title: Str | savings: Coins | fewest_coins: Int | has_hints: Bool {
+  pink          | "Pink"     | mixed          | 28                | true
+  blue          | "Blue"     | from_dimes     | 18                | true
+  green         | "Green"    | from_nickels   | 20                | false
+  gold          | "Gold"     | mixed          | 28                | false
 }
