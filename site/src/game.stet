@@ -9,6 +9,7 @@ import ./money/breed { Breed }
 import ./money/coins { Coins, Kind }
 import ./physics/heap { Coin, Heap }
 import ./pig { Pig }
+import ./progress { Standing }
 import ./shop { Shop, Stage, Toy }
 import ./spill { Spill }
 
@@ -79,6 +80,29 @@ pub fn Game.new(seed: Int, breed: Breed = :pink) -> Game {
   var rng = random.new(seed)
   bank = Bank.new(Shop().toy().asking(edit rng), breed: breed)
   Game { bank, heap: Heap.scattered(bank.inside, edit rng), rng }
+}
+
+pub fn Game.standing(self) -> Standing {
+  Standing { bank: @bank, toy: @shop.toy(), stars: @shop.stars, put_backs: @shop.put_backs }
+}
+
+// Goes on from an earlier visit, with every coin where it was bound for. If the sum was exact, the
+// coins have been handed over, so that nothing calls off the sale, and the first step completes it.
+pub fn Game.resumed(standing: Standing, seed: Int) -> Game {
+  claim result.standing() == standing and not result.knife.is_poked
+  claim (result.shop.stage == :paying) == (standing.bank.verdict() == :exact)
+
+  var rng = random.new(seed), shop = Shop.resumed(standing.toy, standing.stars, standing.put_backs)
+  bank = standing.bank
+  spill = if bank.verdict() == :exact {
+    shop.begin(:paying)
+    shop.wait(paying_seconds)
+    Spill.at_rest(Coins {}, bank.jar.plus(bank.counter))
+  } else {
+    Spill.at_rest(bank.counter, bank.jar)
+  }
+
+  Game { bank, heap: Heap.scattered(bank.inside, edit rng), spill, shop, rng }
 }
 
 // `aspect` is the window's width over its height.

@@ -627,3 +627,44 @@ test "poking the knife in and out of a pig that's being shaken never puts a coin
     expect game.heap.coins.all(heap.is_within_wall)
   }
 }
+
+// ## Resuming
+
+test "a resumed game has its coins where they were, with the knife out, and keeps its put-backs" {
+  var game = with_jar(17, Coins { dimes: 2 })
+  game.handle(:toggle_knife)
+  spill_out(edit game, [:quarter, :penny, :nickel])
+  game.handle(:put_back(:nickel))
+  var later = Game.resumed(game.standing(), 2)
+  run_for(edit later, 3)
+  expect later.standing() == game.standing() and not later.knife.is_poked
+  expect Readout.of(later).speech() == "Oh no! That’s 9¢ too much."
+  places = [
+    later.layout.column(:penny), later.layout.column(:quarter), later.layout.jar(),
+    later.layout.jar(),
+  ]
+  for at, coin in later.spill.coins { expect (coin.placing.pose.at - places[at]).length() < 12 }
+  expect send_spares_back(edit later) == Coins { quarters: 1 } and later.shop.put_backs == 2
+}
+
+test "a sale that's cut short by reloads, at any moment, buys the ball once" {
+  var game = priced(13)
+  spill_out(edit game, [:dime, :penny, :penny, :penny])
+  run_for(edit game, F32(each(0..10)) / 2)
+  for seed in 0..3 {
+    game = Game.resumed(game.standing(), seed)
+    checked_step(edit game)
+    expect game.shop.stars == [3, 0, 0, 0, 0, 0] and game.shop.toy() == :top
+    run_for(edit game, 1)
+    expect (game.bank.jar.cents(), game.heap.tally().cents()) == (13, 487)
+  }
+}
+
+test "a sale that brings pocket money is completed once, whichever stage it's resumed from" {
+  before = at_stage(0, each(Stage.cheering, Stage.paying, Stage.refilling), 3)
+  var game = Game.resumed(before.standing(), 1)
+  run_for(edit game, 8)
+  expect game.shop.stage == :shaking and game.shop.toy() == :top and game.heap.tally() == savings
+  expect game.shop.stars == [1, 0, 0, 0, 0, 0]
+  expect before.shop.stage != :refilling or game.bank.price == before.bank.price
+}

@@ -18,19 +18,31 @@ pub fn Toy.asking(self, edit rng: Rng) -> Asking { Asking(rng.between(@cheapest,
 // slip out, they go to the jar in `paying`. In `refilling`, the jar comes back as pocket money.
 pub type Stage = shaking | cheering | paying | refilling
 
-// `stars` has the best score for each toy, or 0 if it's never been bought. `age` is the time that's
-// been spent in this stage, and `time_since_cheer` runs on from cheering into paying.
+// A toy's best score, or 0 if it's never been bought.
+pub type Stars = Int where 0 <= it <= 3
+
+// `age` is the time that's been spent in this stage, and `time_since_cheer` runs on from cheering
+// into paying.
 pub type Shop {
   pub readonly stage: Stage = :shaking,
   pub readonly age: F32 = 0,
   pub readonly time_on_sale: F32 = 0,
   pub readonly time_since_cheer: F32 = 0,
   pub readonly sales: Size = 0,
-  pub readonly stars: [Int; 6] = [0; 6],
+  pub readonly stars: [Stars; 6] = [0; 6],
   pub readonly put_backs: Int = 0,
 }
+  claim @put_backs >= 0
 
 pub fn Shop.new() -> Shop { Shop {} }
+
+// A shop that goes on from an earlier visit. Its sales are counted from the start of this round.
+pub fn Shop.resumed(toy: Toy, stars: [Stars; 6], put_backs: Int) -> Shop {
+  proved require put_backs >= 0
+  claim result.toy() == toy and result.stars == stars and result.put_backs == put_backs
+
+  Shop { sales: Int(toy), stars, put_backs }
+}
 
 pub fn Shop.toy(self) -> Toy { Toy.all[@sales % Toy.all.size] }
 

@@ -38,6 +38,22 @@ pub type Spill { pub readonly coins: List<Loose> = [], pub readonly landings: Li
 
 pub fn Spill.new() -> Spill { Spill {} }
 
+// Coins that are already in their columns and in the jar. The first step stacks them.
+pub fn Spill.at_rest(columns: Coins, jar: Coins) -> Spill {
+  claim every kind: Kind {
+    result.count(:column, kind) == columns.of(kind)
+      and result.count(:jar, kind) == jar.of(kind)
+      and result.count(:pig, kind) == 0
+  }
+
+  Spill { coins: resting(columns, :column) + resting(jar, :jar) }
+}
+
+fn resting(coins: Coins, home: Home) -> List<Loose> {
+  placing = Placing { pose: Pose { at: Vec2.zero() } }
+  coins.kinds().map(kind => Loose { kind, placing, home, motion: :resting })
+}
+
 pub spec fn Spill.count(self, home: Home, kind: Kind) -> Int {
   @coins.count(coin => coin.home == home and coin.kind == kind)
 }

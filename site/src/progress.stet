@@ -1,0 +1,37 @@
+// How far the player has got with each pig, and which pigs that opens. It's all that a save keeps
+// of the four games.
+import ./money/bank { Bank }
+import ./money/breed { Breed }
+import ./shop { Stars, Toy }
+
+pub const stars_to_open = 12
+pub const stars_on_a_shelf = 18
+
+// One pig's money, the toy that's for sale, its shelf, and the put-backs in this sale.
+pub data Standing { bank: Bank, toy: Toy, stars: [Stars; 6], put_backs: Int } where put_backs >= 0
+
+pub fn Standing.star_count(self) -> Int { @stars.sum(stars => Int(stars)) }
+
+pub fn Standing.is_full(self) -> Bool { @stars.all(stars => stars > 0) }
+
+pub fn Standing.has_met_goal(self) -> Bool {
+  claim result
+    == (@stars.sum(stars => Int(stars)) >= 12 and every toy: Toy { @stars[Int(toy)] >= 1 })
+
+  @is_full() and @star_count() >= stars_to_open
+}
+
+pub data Progress { current: Breed, pigs: [Standing; 4] }
+  where Breed.all.all(breed => pigs[Int(breed)].bank.breed == breed) and opens(pigs, current)
+
+pub fn Progress.of(self, breed: Breed) -> read Standing { @pigs[Int(breed)] }
+
+pub fn Progress.is_open(self, breed: Breed) -> Bool { opens(@pigs, breed) }
+
+fn opens(pigs: [Standing; 4], breed: Breed) -> Bool {
+  claim result == every earlier: Breed {
+    Int(earlier) >= Int(breed) or pigs[Int(earlier)].has_met_goal()
+  }
+
+  pigs[..Int(breed)].all(pig => pig.has_met_goal())
+}

@@ -1,0 +1,25 @@
+// A pig that has all its coins, and these stars on its shelf.
+pub fn standing(breed: Breed, stars: [Stars; 6] = [0; 6], toy: Toy = :ball) -> Standing {
+  Standing { bank: Bank.new(toy.cheapest, breed: breed), toy, stars, put_backs: 0 }
+}
+
+// The first pigs have these shelves, and the rest are new.
+pub fn with_shelves(shelves: [[Stars; 6]], current: Breed = :pink) -> Progress {
+  pigs = Breed.all.map(breed => standing(breed, stars: shelves.get(Int(breed)) else [0; 6]))
+  Progress { current, pigs: [pigs[0], pigs[1], pigs[2], pigs[3]] }
+}
+
+fn open_pigs(progress: Progress) -> List<Breed> {
+  Breed.all.filter(breed => progress.is_open(breed))
+}
+
+test "a pig opens once the one before has a full shelf with 12 stars, and not for either alone" {
+  expect open_pigs(with_shelves([])) == [:pink]
+  expect open_pigs(with_shelves([[3, 3, 3, 3, 0, 0]])) == [:pink]
+  expect open_pigs(with_shelves([[3, 3, 3, 3, 3, 0]])) == [:pink]
+  expect open_pigs(with_shelves([[2, 2, 2, 2, 2, 1]])) == [:pink]
+  expect open_pigs(with_shelves([[3, 2, 2, 2, 2, 1]])) == [:pink, :blue]
+  expect open_pigs(with_shelves([[3; 6], [1; 6]])) == [:pink, :blue]
+  expect open_pigs(with_shelves([[2; 6], [2; 6]])) == [:pink, :blue, :green]
+  expect open_pigs(with_shelves([[2; 6], [2; 6], [2; 6]])) == Breed.all
+}
