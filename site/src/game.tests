@@ -48,6 +48,10 @@ pub fn with_jar(price: Int, jar: Coins, breed: Breed = :pink) -> Game {
   game
 }
 
+pub fn with_stars(game: Game, stars: [shop.Stars; 6]) -> Game {
+  Game { ..game, shop: shop.with_stars(game.shop, stars) }
+}
+
 // The pig is held, and two coins are sliding out side by side.
 pub fn slide_pair(edit game: Game, left: Kind, right: Kind) {
   game.handle(:press(game.pig.pose.at))

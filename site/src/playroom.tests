@@ -1,8 +1,16 @@
 import shading { Vec2, vec2 }
-import ./game { at_stage, priced, run_for, spill_out }
+import ./game { at_stage, priced, run_for, spill_out, with_stars }
 import ./money/coins { Coins }
+import ./progress { with_shelves }
 import ./readout { Readout }
 import ./shop { Stage }
+
+// Pink is in play, with this game.
+fn playing(game: Game) -> Playroom {
+  var room = Playroom(1)
+  room.games[0] = game
+  room
+}
 
 fn run(edit room: Playroom, seconds: Int) {
   for _ in 0..seconds * 20 {
@@ -15,7 +23,7 @@ fn speech(room: Playroom) -> Text { Readout.of(room.shown()).speech() }
 
 test "after 40 seconds of a show, a new game is still new" {
   set_time_limit(2m)
-  var room = Playroom(priced(13))
+  var room = playing(priced(13))
   run(edit room, 9)
   room.start_show()
   run(edit room, 31)
@@ -32,7 +40,7 @@ test "the first B or tap on a column only ends the show, and the next puts back 
   input = each(Input.put_back_spares, Input.put_back(:quarter))
   var game = priced(17)
   spill_out(edit game, [:quarter, :penny])
-  var room = Playroom(game)
+  var room = playing(game)
   room.start_show()
   while room.shown().shop.sales == 0 {
     expect room.shown().time < 200.0
@@ -51,7 +59,7 @@ test "a cheer waits for a show to end, and then buys the toy once" {
   set_time_limit(2m)
   var game = priced(13)
   spill_out(edit game, [:dime, :penny, :penny, :penny])
-  var room = Playroom(game)
+  var room = playing(game)
   run(edit room, 1)
   room.start_show()
   run(edit room, 60)
@@ -67,7 +75,7 @@ test "a cheer waits for a show to end, and then buys the toy once" {
 test "a game goes on after a show just as if the pig had only been let go, at any stage" {
   set_time_limit(2m)
   var game = at_stage(0, each(Stage.all), 3)
-  var room = Playroom(game)
+  var room = playing(game)
   room.start_show()
   run(edit room, 5)
   room.handle(:let_go)
@@ -83,7 +91,7 @@ test "a game goes on after a show just as if the pig had only been let go, at an
 
 // The grown-up has the knife in and the pig upside down. The player's are both on the counter.
 fn in_mid_show() -> Playroom {
-  var room = Playroom(priced(99))
+  var room = playing(priced(99))
   room.start_show()
   run(edit room, 3)
   expect room.shown().pig.pose.angle > 2 and room.shown().knife.travel == 1
@@ -101,7 +109,7 @@ test "a second show starts from the player's game, and not from where the first 
 test "a grab of the grown-up's pig picks up the player's, even where that isn't" {
   var room = in_mid_show()
   at = room.shown().pig.pose.at - vec2(0, 70)
-  expect room.own.part_at(at) is none
+  expect room.own().part_at(at) is none
   room.handle(:press(at))
   room.handle(:drag(at + vec2(42, 0)))
   run(edit room, 1)
@@ -111,7 +119,7 @@ test "a grab of the grown-up's pig picks up the player's, even where that isn't"
 test "a tap on the grown-up's knife works the player's, and one on the bare counter doesn't" {
   var room = in_mid_show()
   is_on_knife = each(true, false)
-  handle_in = if is_on_knife { room.shown() } else { room.own }
+  handle_in = if is_on_knife { room.shown() } else { room.own() }
   at: Vec2 = handle_in.knife.pose(handle_in.pig.pose).to_world(vec2(0, -85))
   room.handle(:press(at))
   room.handle(:lift)
@@ -135,4 +143,64 @@ test "a window that's resized during a show fits both games" {
   expect room.shown().layout.shop.x == 0
   room.handle(:let_go)
   expect room.shown().layout.shop.x == 0
+}
+
+// ## Several pigs
+
+// Shakes out these coins, and waits for any sale and pocket money that they bring.
+fn pay(edit room: Playroom, coins: Coins) {
+  spill_out(edit room.own(), coins.kinds())
+  run(edit room, 8)
+}
+
+test "choosing a locked pig changes nothing" {
+  var room = Playroom.resumed(with_shelves([[3, 3, 3, 3, 0, 0]]), 1)
+  before = room.progress()
+  room.choose(each(Breed.blue, Breed.green, Breed.gold))
+  expect room.progress() == before and room.shown().bank.breed == :pink
+}
+
+test "Blue starts with its own coins and an empty shelf, and a sale there leaves Pink alone" {
+  var room = Playroom.resumed(with_shelves([[2; 6]]), 1)
+  room.games[1] = Game.new(each(0..5), breed: :blue)
+  pay(edit room, Coins { dimes: 1, pennies: 1 })
+  pink = room.progress().of(:pink)
+  room.choose(:blue)
+  expect room.shown().heap.tally() == Coins { dimes: 20, quarters: 8, halves: 2 }
+  expect room.shown().shop.stars == [0; 6] and speech(room) == "I need exactly 20¢ for the ball."
+  pay(edit room, Coins { dimes: 2 })
+  expect room.shown().shop.stars == [3, 0, 0, 0, 0, 0] and room.progress().of(:pink) == pink
+  expect pink.bank.jar.cents() == 11
+}
+
+test "a pig that's left waits at any stage of a sale, and goes on as if it had only been let go" {
+  set_time_limit(2m)
+  var room = Playroom.resumed(with_shelves([[2; 6], [2; 6], [2; 6]]), 1)
+  var game = with_stars(at_stage(0, each(Stage.all), 3), [2; 6])
+  room.games[0] = game
+  room.choose(:green)
+  run(edit room, 5)
+  room.choose(:pink)
+  game.handle(:let_go)
+  for _ in 0..100 {
+    game.advance(0.05)
+    expect room.advance(0.05) == game.take_noises()
+  }
+
+  expect room.shown().heap.coins == game.heap.coins and room.shown().shop == game.shop
+}
+
+test "a show is of the current pig, and a shelf that it fills opens nothing" {
+  set_time_limit(5m)
+  var room = Playroom.resumed(with_shelves([[2; 6], [0, 3, 3, 3, 3, 3]], current: :blue), 1)
+  before = room.progress()
+  room.start_show()
+  while room.shown().shop.sales == 0 {
+    expect room.shown().time < 200.0 and room.shown().bank.breed == :blue
+    run(edit room, 1)
+  }
+
+  expect room.shown().standing().has_met_goal() and room.progress() == before
+  room.choose(:green)
+  expect room.grown_up() is none and room.progress() == before
 }

@@ -1,3 +1,5 @@
+import ./money/breed { one_for_each }
+
 // A pig that has all its coins, and these stars on its shelf.
 pub fn standing(breed: Breed, stars: [Stars; 6] = [0; 6], toy: Toy = :ball) -> Standing {
   Standing { bank: Bank.new(toy.cheapest, breed: breed), toy, stars, put_backs: 0 }
@@ -5,8 +7,8 @@ pub fn standing(breed: Breed, stars: [Stars; 6] = [0; 6], toy: Toy = :ball) -> S
 
 // The first pigs have these shelves, and the rest are new.
 pub fn with_shelves(shelves: [[Stars; 6]], current: Breed = :pink) -> Progress {
-  pigs = Breed.all.map(breed => standing(breed, stars: shelves.get(Int(breed)) else [0; 6]))
-  Progress { current, pigs: [pigs[0], pigs[1], pigs[2], pigs[3]] }
+  pigs = one_for_each(breed => standing(breed, stars: shelves.get(Int(breed)) else [0; 6]))
+  Progress { current, pigs }
 }
 
 fn open_pigs(progress: Progress) -> List<Breed> {

@@ -3,7 +3,7 @@ import browser
 import gpu
 import graphics
 import ./art/scene
-import ./game { Game, Input }
+import ./game { Input }
 import ./layout { Layout }
 import ./playroom { Playroom }
 import ./readout { Readout }
@@ -64,7 +64,7 @@ task find_gpu {
 
 // The game is all on the CPU, so it goes on from where it was if the GPU is lost and found.
 pub fn play(canvas: HTMLCanvasElement) {
-  var room = Playroom(Game.new(Random.below(1_000_000)))
+  var room = Playroom(Random.below(1_000_000))
   var last_frame = await Window.next_frame()
   loop {
     now = await Window.next_frame()

@@ -1,3 +1,5 @@
+pub fn with_stars(shop: Shop, stars: [Stars; 6]) -> Shop { Shop { ..shop, stars } }
+
 fn sell_after(edit shop: Shop, put_backs: Int) {
   for _ in 0..put_backs { shop.note_put_back() }
   shop.sell()

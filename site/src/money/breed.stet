@@ -13,3 +13,8 @@ pub table Breed | title: Str | savings: Coins | fewest_coins: Int | has_hints: B
   green         | "Green"    | from_nickels   | 20                | false
   gold          | "Gold"     | mixed          | 28                | false
 }
+
+// One value for each pig, in order.
+pub fn one_for_each<T>(make: fn(Breed) -> T) -> [T; 4] {
+  [make(:pink), make(:blue), make(:green), make(:gold)]
+}
