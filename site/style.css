@@ -58,6 +58,12 @@ canvas:active { cursor: grabbing; }
   pointer-events: none;
 }
 
+/* The bunting is all that's up here. */
+.unsaved {
+  position: fixed; top: 0; left: 0; margin: 0; padding: 0.15em 0.6em; border-radius: 0 0 0.6em;
+  background: #ffdcd4; color: var(--ink); font-size: clamp(0.6rem, 2.6vmin, 1rem); line-height: 1.2; pointer-events: none;
+}
+
 main > footer {
   position: fixed; inset: auto 0 0; height: 9vh; min-height: 2.4rem; padding: 0 1.2rem; color: var(--cream);
   display: flex; align-items: center; justify-content: space-between; gap: 0 1rem; pointer-events: none;

@@ -80,6 +80,9 @@ view Page() {
     } else if session.readout is some(readout) {
       <ShopLabels readout={readout}/>
       <Hint/>
+      if session.cannot_save {
+        <p class="unsaved" role="alert">"This browser won’t save your game."</p>
+      }
       <Toolbar readout={readout}/>
     }
   </main>

@@ -15,8 +15,9 @@ const window = vec2(800, 500)
 const stage = Layout.new(1.6)
 
 // Drawing is slow without a real GPU, so it's off until a test calls `look`.
-fn open_game() -> BrowserTab {
-  tab = open_blank_tab()
+pub fn open_game() -> BrowserTab { visit(open_blank_tab()) }
+
+pub fn visit(tab: BrowserTab) -> BrowserTab {
   tab.add_gpu()
   tab.resize(800, 500)
   tab.set_gpu_drawing(false)
@@ -27,21 +28,21 @@ fn open_game() -> BrowserTab {
 }
 
 // A busy machine can be slow to start the GPU. The buttons only show once it has.
-fn wait_for_gpu(tab: BrowserTab) { expect becomes_true(2m, () => tab.is_visible("Knife")) }
+pub fn wait_for_gpu(tab: BrowserTab) { expect becomes_true(2m, () => tab.is_visible("Knife")) }
 
-fn look(tab: BrowserTab) {
+pub fn look(tab: BrowserTab) {
   tab.set_gpu_drawing(true)
   wait(51ms)
   tab.set_gpu_drawing(false)
 }
 
 // The color at a place in the world.
-fn color_at(tab: BrowserTab, at: Vec2) -> TestColor {
+pub fn color_at(tab: BrowserTab, at: Vec2) -> TestColor {
   pixel = stage.to_window(at) * window
   tab.color_at(css("canvas"), F64(pixel.x), F64(pixel.y))
 }
 
-fn point_at(tab: BrowserTab, at: Vec2) {
+pub fn point_at(tab: BrowserTab, at: Vec2) {
   pixel = stage.to_window(at) * window
   tab.point_at(css("canvas"), F64(pixel.x), F64(pixel.y))
 }
@@ -162,16 +163,16 @@ test "a tap takes the knife from the counter and pokes it through the slot" {
   expect not is_steel(color_at(tab, in_belly - vec2(3.5, 0)))
 }
 
-fn speech(tab: BrowserTab) -> Text { tab.texts(role(:status)).join("") }
+pub fn speech(tab: BrowserTab) -> Text { tab.texts(role(:status)).join("") }
 
 fn cents_in(text: Str) -> Int {
   text.replace("$", "").replace(".", "").replace("¢", "").to_int() else panic("{text} isn't money")
 }
 
 // The figures for the pig, the counter, the jar and the total.
-fn totals(tab: BrowserTab) -> List<Int> { tab.texts(css(".totals dd")).map(text => cents_in(text)) }
+pub fn totals(tab: BrowserTab) -> List<Int> { tab.texts(css(".totals dd")).map(text => cents_in(text)) }
 
-fn price(tab: BrowserTab) -> Int { cents_in(tab.texts(css(".price strong"))[0]) }
+pub fn price(tab: BrowserTab) -> Int { cents_in(tab.texts(css(".price strong"))[0]) }
 
 // Shakes the pig by the keys until the counter has more than this many cents.
 fn shake_out(tab: BrowserTab, cents: Int) {
@@ -225,7 +226,7 @@ test "the button and the B key both leave the exact price, and it buys the toy" 
 }
 
 // The coins on the counter, by the columns' labels.
-fn columns(tab: BrowserTab) -> Coins {
+pub fn columns(tab: BrowserTab) -> Coins {
   var found = Coins {}
   for place, label in tab.texts(css(".column")) {
     if label.cut_text("×") is (count, some(_)) { found.of(Kind.all[place]) = u8(cents_in(count)) }
@@ -322,7 +323,7 @@ test "the grown-up plays on after a double click on Watch" {
   expect becomes_true(8s, () => totals(tab) != before)
 }
 
-fn is_on(tab: BrowserTab, button: Str) -> Bool { tab.attribute(button, "aria-pressed") == "true" }
+pub fn is_on(tab: BrowserTab, button: Str) -> Bool { tab.attribute(button, "aria-pressed") == "true" }
 
 test "a newcomer who watches for 40 seconds still has a new game" {
   set_time_limit(12m)
@@ -677,7 +678,7 @@ fn open_with_coins_out() -> BrowserTab {
 }
 
 // All that the page says of the coins.
-fn figures(tab: BrowserTab) -> List<Text> { tab.texts(css(".speech, .price, .column, .totals")) }
+pub fn figures(tab: BrowserTab) -> List<Text> { tab.texts(css(".speech, .price, .column, .totals")) }
 
 test "B, the spare-coins button and a column only end a show, and then work as usual" {
   set_time_limit(12m)
@@ -800,7 +801,7 @@ test "on a phone, a finger tips the pig, and the labels and buttons fit" {
   expect not is_china(tab.color_at(css("canvas"), F64(snout.x), F64(snout.y)))
 }
 
-fn fits(tab: BrowserTab, target: Str, width: Int, height: Int) -> Bool {
+pub fn fits(tab: BrowserTab, target: Str, width: Int, height: Int) -> Bool {
   tab.bounding_boxes(target).all(box => {
     box.x >= 0.0
       and box.y >= 0.0

@@ -79,7 +79,7 @@ pub view Totals(readout: Readout) {
 // This is over the pig until the player has had a go. In a show it's above the shelf, where it
 // hides no coin.
 pub view Hint() {
-  if session.is_watching or not session.has_played {
+  if session.is_watching or session.is_newcomer {
     place = if session.is_watching { session.layout.shelf() - vec2(20, 80) } else { vec2(0, -215) }
     at = session.layout.to_window(place) * 100
     <p

@@ -204,3 +204,21 @@ test "a show is of the current pig, and a shelf that it fills opens nothing" {
   room.choose(:green)
   expect room.grown_up() is none and room.progress() == before
 }
+
+test "after a reload in a show that has filled the shelf, I have only my ball, and Blue is locked" {
+  set_time_limit(5m)
+  var room = playing(priced(13))
+  spill_out(edit room.own(), [:dime, :penny, :penny, :penny])
+  run(edit room, 1)
+  room = Playroom.resumed(room.progress(), 2)
+  run(edit room, 1)
+  room.start_show()
+  while not room.shown().standing().is_full() {
+    expect room.shown().time < 900.0
+    run(edit room, 1)
+  }
+
+  room = Playroom.resumed(room.progress(), 3)
+  expect room.shown().shop.stars == [3, 0, 0, 0, 0, 0] and not room.progress().is_open(:blue)
+  expect (Readout.of(room.shown()).in_pig, Readout.of(room.shown()).in_jar) == (487, 13)
+}

@@ -1,5 +1,6 @@
 // How far the player has got with each pig, and which pigs that opens. It's all that a save keeps
 // of the four games.
+import json { Json }
 import ./money/bank { Bank }
 import ./money/breed { Breed }
 import ./shop { Stars, Toy }
@@ -9,6 +10,8 @@ pub const stars_on_a_shelf = 18
 
 // One pig's money, the toy that's for sale, its shelf, and the put-backs in this sale.
 pub data Standing { bank: Bank, toy: Toy, stars: [Stars; 6], put_backs: Int } where put_backs >= 0
+
+pub Standing is Json
 
 pub fn Standing.star_count(self) -> Int { @stars.sum(stars => Int(stars)) }
 
@@ -23,6 +26,8 @@ pub fn Standing.has_met_goal(self) -> Bool {
 
 pub data Progress { current: Breed, pigs: [Standing; 4] }
   where Breed.all.all(breed => pigs[Int(breed)].bank.breed == breed) and opens(pigs, current)
+
+pub Progress is Json
 
 pub fn Progress.of(self, breed: Breed) -> read Standing { @pigs[Int(breed)] }
 

@@ -11,6 +11,13 @@ pub fn with_shelves(shelves: [[Stars; 6]], current: Breed = :pink) -> Progress {
   Progress { current, pigs }
 }
 
+// The game with one pig has got this far.
+pub fn having(progress: Progress, standing: Standing) -> Progress {
+  var pigs = progress.pigs
+  pigs[Int(standing.bank.breed)] = standing
+  Progress { current: progress.current, pigs }
+}
+
 fn open_pigs(progress: Progress) -> List<Breed> {
   Breed.all.filter(breed => progress.is_open(breed))
 }

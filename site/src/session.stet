@@ -2,11 +2,13 @@
 import browser
 import gpu
 import graphics
+import storage
 import ./art/scene
 import ./game { Input }
 import ./layout { Layout }
 import ./playroom { Playroom }
 import ./readout { Readout }
+import ./save { Save }
 import ./sound
 
 type Cue = input(Input) | start_show
@@ -16,7 +18,15 @@ pub var layout = Layout.new(1.6)
 pub var readout: Readout? = none
 var cues: List<Cue> = []
 pub var is_watching = false
-pub var has_played = false
+var has_played = false
+var has_pressed_watch = false
+pub live is_newcomer = not @has_played and not @has_pressed_watch
+
+live stored = storage.slot<Save?>("game", none, shows_notice: false)
+pub live cannot_save = @stored.has_failed
+
+// This tab's own game, as it was loaded or last saved. Another tab's saves aren't taken in.
+var kept: Save? = none
 
 // Whatever the player begins ends a show.
 pub fn send(input: Input) {
@@ -30,11 +40,13 @@ pub fn carry_on(input: Input) {
   if not @is_watching { @cues.push(:input(input)) }
 }
 
+// To watch isn't to play, so this leaves nothing to save.
 pub fn toggle_watching() {
-  if @is_watching { return send(:let_go) }
-  @has_played = true
+  @has_pressed_watch = true
   sound.wake()
-  start_show()
+  if not @is_watching { return start_show() }
+  @is_watching = false
+  @cues.push(:input(:let_go))
 }
 
 fn start_show() {
@@ -43,7 +55,7 @@ fn start_show() {
 }
 
 task show_a_newcomer {
-  run while @has_gpu == true and not @has_played
+  run while @has_gpu == true and @is_newcomer
 
   await sleep(9s)
   start_show()
@@ -62,9 +74,25 @@ task find_gpu {
   }
 }
 
+fn load() -> Playroom {
+  seed = Random.below(1_000_000)
+  @kept = @stored.value
+  save = @kept else return Playroom(seed)
+  @has_played = @has_played or save.has_played
+  Playroom.resumed(save.progress, seed)
+}
+
+// Each frame's game is saved before it's shown. A tab in which nothing changes saves nothing.
+fn keep(room: Playroom) {
+  latest = Save { progress: room.progress(), has_played: @has_played }
+  if @kept == latest { return }
+  @kept = latest
+  @stored.set(latest)
+}
+
 // The game is all on the CPU, so it goes on from where it was if the GPU is lost and found.
 pub fn play(canvas: HTMLCanvasElement) {
-  var room = Playroom(Random.below(1_000_000))
+  var room = load()
   var last_frame = await Window.next_frame()
   loop {
     now = await Window.next_frame()
@@ -89,6 +117,7 @@ pub fn play(canvas: HTMLCanvasElement) {
     }
 
     for noise in room.advance(seconds) { sound.play(noise) }
+    keep(room)
     game = room.shown()
     if @layout != game.layout { @layout = game.layout }
     latest = Readout.of(game)

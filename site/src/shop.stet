@@ -1,4 +1,5 @@
 // The toys that the child wants, one after another, and the stages of buying each.
+import json { Json }
 import random { Rng }
 import ./money/bank { Asking }
 
@@ -11,6 +12,8 @@ pub table Toy | title: Str     | cheapest: Asking | dearest: Asking {
   rocket      | "rocket"       | 65               | 77
   bear        | "teddy bear"   | 80               | 97
 }
+
+pub Toy is Json
 
 pub fn Toy.asking(self, edit rng: Rng) -> Asking { Asking(rng.between(@cheapest, @dearest)) }
 

@@ -1,6 +1,7 @@
 // Where one pig's money is. Each coin is inside the pig, on the counter beside the price, or in the
 // shop's jar. Other modules can only move coins by these methods, so the rules here hold whatever
 // the physics does.
+import json { Json }
 import ./breed { Breed }
 import ./coins { Coins, Kind }
 
@@ -21,12 +22,15 @@ pub type Bank {
   pub readonly price: Int,
 }
   // No coin is ever made, lost or changed for another, so the money always totals five dollars.
-  claim every kind: Kind {
+  claim every kind in Kind.all {
     @inside.of(kind) + @counter.of(kind) + @jar.of(kind) == @breed.savings.of(kind)
   }
   claim @inside.cents() + @counter.cents() + @jar.cents() == 500
   // Nothing is free, and no mistake is final: the child's own coins can always make the price.
   claim @price > 0 and @inside.plus(@counter).can_make(@price)
+
+// A saved bank can only be read if it keeps those claims. A reader can't test `every kind: Kind`.
+pub Bank is Json
 
 pub fn Bank.new(asking: Asking, breed: Breed = :pink) -> Bank {
   claim never panics

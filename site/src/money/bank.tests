@@ -128,6 +128,10 @@ pub fn with_jar(price: Int, jar: Coins, breed: Breed = :pink) -> Bank {
   Bank { breed, inside: breed.savings.minus(jar), jar, price }
 }
 
+pub fn with_counter(price: Int, counter: Coins, breed: Breed = :pink) -> Bank {
+  Bank { breed, inside: breed.savings.minus(counter), counter, price }
+}
+
 // Every sum that some of these coins make, worked out without the bank's help.
 fn sums_of(kinds: [Kind]) -> Set<Int> {
   var sums = Set.of([0])

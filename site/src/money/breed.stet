@@ -1,4 +1,5 @@
 // The four pigs, in the order that they open.
+import json { Json }
 import ./coins { Coins }
 
 const mixed = Coins { pennies: 20, nickels: 10, dimes: 13, quarters: 8, halves: 2 }
@@ -13,6 +14,8 @@ pub table Breed | title: Str | savings: Coins | fewest_coins: Int | has_hints: B
   green         | "Green"    | from_nickels   | 20                | false
   gold          | "Gold"     | mixed          | 28                | false
 }
+
+pub Breed is Json
 
 // One value for each pig, in order.
 pub fn one_for_each<T>(make: fn(Breed) -> T) -> [T; 4] {

@@ -1,4 +1,5 @@
 // The kinds of coin, handfuls of them, and which sums a handful can make.
+import json { Json }
 
 pub table Kind | cents: Int {
   penny        | 1
@@ -10,6 +11,8 @@ pub table Kind | cents: Int {
 
 // A handful is only how many there are of each kind.
 pub data Coins { pennies: u8 = 0, nickels: u8 = 0, dimes: u8 = 0, quarters: u8 = 0, halves: u8 = 0 }
+
+pub Coins is Json
 
 pub fn Coins.of(self, kind: Kind) -> edit u8 {
   match kind {

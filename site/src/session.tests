@@ -1,0 +1,147 @@
+// Page tests of what's kept between visits.
+import json
+import test_tabs { BrowserTab, becomes_true, css, open_blank_tab, wait }
+import ./app { figures, is_on, open_game, price, speech, totals, visit, wait_for_gpu }
+import ./money/bank { with_counter }
+import ./money/coins { Coins }
+import ./progress { Progress, Standing, having, with_shelves }
+import ./save { edited, good }
+
+with test_tabs
+
+pub fn open_with_text(text: Str) -> BrowserTab {
+  tab = open_blank_tab()
+  tab.store(:local, "game", text)
+  visit(tab)
+}
+
+pub fn open_with(progress: Progress) -> BrowserTab {
+  open_with_text(json.encode(Save { progress, has_played: true }))
+}
+
+pub fn reload(tab: BrowserTab) {
+  tab.reload()
+  wait(100ms)
+  wait_for_gpu(tab)
+  wait(100ms)
+}
+
+pub fn saved(tab: BrowserTab) -> Progress {
+  json.decode<Save>(tab.stored(:local, "game") else panic("nothing is saved")).progress
+}
+
+// The ball costs 13¢, and these coins are out.
+fn ball_with(counter: Coins) -> Progress {
+  bank = with_counter(13, counter)
+  having(with_shelves([]), Standing { bank, toy: :ball, stars: [0; 6], put_backs: 0 })
+}
+
+test "a newcomer keeps their price, and is shown how on each visit until they've played" {
+  set_time_limit(12m)
+  tab = open_game()
+  tab.set_frame_rate(4)
+  before = tab.stored(:local, "game")
+  asked = price(tab)
+  for _ in 0..2 {
+    tab.click("Watch")
+    wait(1s)
+  }
+
+  reload(tab)
+  wait(10s)
+  expect is_on(tab, "Watch") and price(tab) == asked and tab.stored(:local, "game") == before
+  tab.press("k")
+  wait(1s)
+  expect is_on(tab, "Knife")
+  reload(tab)
+  wait(12s)
+  expect not is_on(tab, "Watch") and tab.count(css(".hint")) == 0
+  expect not is_on(tab, "Knife") and price(tab) == asked
+}
+
+test "a reload keeps the coins on the counter, and forgets no put-back" {
+  set_time_limit(12m)
+  tab = open_with(ball_with(Coins { pennies: 3, dimes: 1, quarters: 2 }))
+  tab.click("Put back a quarter")
+  wait(50ms)
+  before = figures(tab)
+  reload(tab)
+  expect figures(tab) == before and speech(tab) == "Oh no! That’s 25¢ too much."
+  expect saved(tab).of(:pink).put_backs == 1
+}
+
+test "a reload in the cheer, or as the coins go to the jar, buys the ball once" {
+  set_time_limit(12m)
+  tab = open_with(ball_with(Coins { pennies: 3, dimes: 1, quarters: 1 }))
+  tab.press("b")
+  (delay, in_jar) = each((1s, 0), (2600ms, 13))
+  wait(delay)
+  expect speech(tab) == "Exactly 13¢! The ball is mine!" and totals(tab)[2] == in_jar
+  reload(tab)
+  asked = price(tab)
+  for _ in 0..2 {
+    expect speech(tab) == "I need exactly {asked}¢ for the spinning top."
+    expect totals(tab) == [487, 0, 13, 500] and saved(tab).of(:pink).stars == [2, 0, 0, 0, 0, 0]
+    reload(tab)
+  }
+}
+
+test "an exact sum that was saved buys the ball, and a reload in a show then keeps only that" {
+  set_time_limit(12m)
+  tab = open_with(ball_with(Coins { pennies: 3, dimes: 1 }))
+  tab.set_frame_rate(20)
+  wait(100ms)
+  (before, text) = (figures(tab), tab.stored(:local, "game"))
+  expect totals(tab) == [487, 0, 13, 500] and saved(tab).of(:pink).stars == [3, 0, 0, 0, 0, 0]
+  tab.click("Watch")
+  expect becomes_true(3m, () => speech(tab).ends_with("for the duck."))
+  reload(tab)
+  expect figures(tab) == before and tab.stored(:local, "game") == text
+}
+
+test "a save that's cut short, or breaks the money's rules, opens a new game" {
+  set_time_limit(12m)
+  texts: List<Text> = [
+    good.first_bytes(good.size - 9),
+    edited(`"pennies":20`, `"pennies":21`),
+    edited(`"pennies":20,"nickels":10`, `"pennies":15,"nickels":11`),
+    edited(`"price":20`, `"price":17`),
+  ]
+  tab = open_with_text(good)
+  expect saved(tab).current == :blue and price(tab) == 20
+  for text in texts {
+    tab.store(:local, "game", text)
+    reload(tab)
+    expect totals(tab) == [500, 0, 0, 500] and price(tab) <= 17
+    expect saved(tab).current == :pink and saved(tab).pigs.all(pig => pig.star_count() == 0)
+  }
+}
+
+pub const unsaved = "This browser won’t save your game."
+
+test "if the browser won't save, play goes on and the page says so, until a save works" {
+  set_time_limit(12m)
+  tab = open_with(ball_with(Coins { quarters: 2 }))
+  expect not tab.is_visible(unsaved)
+  tab.set_storage_full(true)
+  tab.click("Put back a quarter")
+  wait(50ms)
+  expect tab.is_visible(unsaved) and totals(tab) == [475, 25, 0, 500]
+  tab.set_storage_full(false)
+  tab.click("Put back a quarter")
+  wait(50ms)
+  expect not tab.is_visible(unsaved) and saved(tab).of(:pink).put_backs == 2
+}
+
+test "of two tabs the last to play wins, and one that's only open saves nothing" {
+  set_time_limit(12m)
+  first = open_with(ball_with(Coins { quarters: 2, halves: 1 }))
+  second = open_game()
+  first.click("Put back a quarter")
+  wait(1s)
+  expect saved(first).of(:pink).bank.counter == Coins { quarters: 1, halves: 1 }
+  second.click("Put back a half")
+  wait(1s)
+  expect saved(first).of(:pink).bank.counter == Coins { quarters: 2 }
+  expect totals(first)[1] == 75 and totals(second)[1] == 50
+}
