@@ -85,6 +85,31 @@ dialog h2 { margin-top: 0; font-style: italic; outline: none; }
 dialog ul { margin: 0.8rem 0; padding-left: 1.2rem; list-style: disc; }
 dialog li + li { margin-top: 0.35rem; }
 dialog > button { margin-top: 0.8rem; }
+.pig-pink { --china: #ffc4c0; }
+.pig-blue { --china: #a8d0ff; }
+.pig-green { --china: #b4eaa0; }
+.pig-gold { --china: #ffd95e; }
+
+dialog.pigs { width: min(40rem, 100vw - 1rem); max-width: none; max-height: calc(100dvh - 1rem); padding: clamp(0.5rem, 3vmin, 1.4rem); }
+.pigs h2 { margin: 0 auto 0 0; }
+.pigs .tiles { display: grid; grid-template-columns: repeat(auto-fit, minmax(15rem, 1fr)); gap: 0.5em; margin-top: 0.5em; }
+.tiles button {
+  display: grid; grid-template-columns: auto 1fr; align-content: start; gap: 0.1em 0.6em; padding: 0.5em 0.7em;
+  border: 2px solid #3a162630; border-radius: 0.8em; background: #fff; color: inherit; line-height: 1.25; text-align: start; cursor: pointer;
+}
+.tiles svg { grid-row: span 3; width: 2.8em; height: 2.8em; fill: var(--china); stroke-width: 1.2; }
+.tiles .name { display: flex; flex-wrap: wrap; justify-content: space-between; gap: 0 0.5em; }
+.tiles small { font-size: 0.8em; color: inherit; }
+.tiles button:hover { border-color: var(--ink); }
+.tiles button[aria-current=true] { border-color: var(--ink); background: color-mix(in srgb, var(--china) 40%, #fff); }
+.tiles button[aria-disabled=true] { opacity: 1; border: 2px dashed #3a162650; background: none; cursor: not-allowed; }
+.pigs .row { --gap: 0.4rem; flex-wrap: nowrap; }
+@media (max-height: 440px) and (max-width: 560px) {
+  .pigs .tiles { gap: 2px; margin-top: 2px; }
+  .tiles button { padding: 0 0.4em; font-size: 0.75rem; line-height: 1.15; }
+  .tiles svg { width: 2em; }
+}
+
 @media (pointer: coarse) { dl.shortcuts { display: none; } }
 
 /* The bar grows with the picture on a large screen. */
@@ -98,5 +123,7 @@ dialog > button { margin-top: 0.8rem; }
   footer button { padding-inline: 0.3rem; }
   .totals div { padding: 0 0.6em; }
 }
-@media (max-width: 960px) { footer h1 { position: absolute; clip-path: inset(50%); } }
+/* Buttons that have words give up their icons, to keep to one row. */
+@media (max-width: 380px), (max-width: 720px) and (min-aspect-ratio: 19/20) { footer button:not(.icon) svg { display: none; } }
+@media (max-width: 1060px) { footer h1 { position: absolute; clip-path: inset(50%); } }
 @media (max-aspect-ratio: 19/20) { main > footer { height: auto; min-height: 11.5vh; flex-direction: column; justify-content: space-evenly; } }

@@ -53,7 +53,7 @@ fn is_wood(color: TestColor) -> Bool { color.r > color.g + 25 and color.g > colo
 
 fn is_red(color: TestColor) -> Bool { color.r > 170 and color.g < 100 and color.b < 100 }
 
-fn is_felt(color: TestColor) -> Bool { color.g > color.r + 20 and color.g > color.b + 8 }
+pub fn is_felt(color: TestColor) -> Bool { color.g > color.r + 20 and color.g > color.b + 8 }
 
 fn is_skin(color: TestColor) -> Bool { color.r > 180 and 120 < color.g < 155 and color.b < 110 }
 
@@ -79,17 +79,17 @@ test "a browser with no GPU is told so" {
   expect tab.is_visible("This page needs WebGPU.")
 }
 
-fn is_china(color: TestColor) -> Bool { color.r > 200 and color.r > color.g + 20 and color.b > 130 }
+pub fn is_china(color: TestColor) -> Bool { color.r > 200 and color.r > color.g + 20 and color.b > 130 }
 
 fn is_copper(color: TestColor) -> Bool {
   color.r > 150 and color.r > color.g + 60 and color.g > color.b + 25
 }
 
-fn is_gold(color: TestColor) -> Bool {
+pub fn is_gold(color: TestColor) -> Bool {
   color.g > 140 and color.r > color.g and color.g > color.b + 70
 }
 
-fn is_blue(color: TestColor) -> Bool { color.b > 150 and color.b > color.r + 60 }
+pub fn is_blue(color: TestColor) -> Bool { color.b > 150 and color.b > color.r + 60 }
 
 // The colors at some evenly spaced places from one point to another.
 fn colors_along(tab: BrowserTab, from: Vec2, to: Vec2, count: Size) -> List<TestColor> {
@@ -170,7 +170,9 @@ fn cents_in(text: Str) -> Int {
 }
 
 // The figures for the pig, the counter, the jar and the total.
-pub fn totals(tab: BrowserTab) -> List<Int> { tab.texts(css(".totals dd")).map(text => cents_in(text)) }
+pub fn totals(tab: BrowserTab) -> List<Int> {
+  tab.texts(css(".totals dd")).map(text => cents_in(text))
+}
 
 pub fn price(tab: BrowserTab) -> Int { cents_in(tab.texts(css(".price strong"))[0]) }
 
@@ -323,7 +325,9 @@ test "the grown-up plays on after a double click on Watch" {
   expect becomes_true(8s, () => totals(tab) != before)
 }
 
-pub fn is_on(tab: BrowserTab, button: Str) -> Bool { tab.attribute(button, "aria-pressed") == "true" }
+pub fn is_on(tab: BrowserTab, button: Str) -> Bool {
+  tab.attribute(button, "aria-pressed") == "true"
+}
 
 test "a newcomer who watches for 40 seconds still has a new game" {
   set_time_limit(12m)
@@ -368,7 +372,7 @@ test "a touch on the knife that's canceled leaves it out" {
 }
 
 // Every way that a hold can end. Only a finger's can be canceled.
-type Ending = lifted | canceled | blurred | gpu_lost | down_key | help_key | watch_key
+type Ending = lifted | canceled | blurred | gpu_lost | down_key | help_key | pigs_key | watch_key
 
 fn lift_pointer(tab: BrowserTab, is_touch: Bool) {
   if is_touch { tab.finger_up() } else { tab.pointer_up() }
@@ -388,6 +392,7 @@ fn end_hold(tab: BrowserTab, ending: Ending, is_touch: Bool) {
     }
     :down_key => tab.press("down")
     :help_key => for key in ["?", "escape"] { tab.press(key) }
+    :pigs_key => for key in ["p", "escape"] { tab.press(key) }
     :watch_key => for key in ["w", "w"] { tab.press(key) }
   }
 
@@ -678,7 +683,9 @@ fn open_with_coins_out() -> BrowserTab {
 }
 
 // All that the page says of the coins.
-pub fn figures(tab: BrowserTab) -> List<Text> { tab.texts(css(".speech, .price, .column, .totals")) }
+pub fn figures(tab: BrowserTab) -> List<Text> {
+  tab.texts(css(".speech, .price, .column, .totals"))
+}
 
 test "B, the spare-coins button and a column only end a show, and then work as usual" {
   set_time_limit(12m)

@@ -6,12 +6,13 @@ import storage
 import ./art/scene
 import ./game { Input }
 import ./layout { Layout }
+import ./money/breed { Breed }
 import ./playroom { Playroom }
 import ./readout { Readout }
 import ./save { Save }
 import ./sound
 
-type Cue = input(Input) | start_show
+type Cue = input(Input) | start_show | choose(Breed)
 
 pub var has_gpu: Bool? = none
 pub var layout = Layout.new(1.6)
@@ -27,6 +28,7 @@ pub live cannot_save = @stored.has_failed
 
 // This tab's own game, as it was loaded or last saved. Another tab's saves aren't taken in.
 var kept: Save? = none
+pub live progress = @kept?.progress
 
 // Whatever the player begins ends a show.
 pub fn send(input: Input) {
@@ -39,6 +41,8 @@ pub fn send(input: Input) {
 pub fn carry_on(input: Input) {
   if not @is_watching { @cues.push(:input(input)) }
 }
+
+pub fn choose(breed: Breed) { @cues.push(:choose(breed)) }
 
 // To watch isn't to play, so this leaves nothing to save.
 pub fn toggle_watching() {
@@ -101,21 +105,23 @@ pub fn play(canvas: HTMLCanvasElement) {
 
     // The player can't see what they'd do without a GPU, so they only lose their hold on the pig.
     // A show that they leave alone goes on afterwards.
-    if @has_gpu != true {
-      if not @is_watching { @cues = [:input(:let_go)] }
-      if @is_watching and not @cues.is_empty() { @cues = [:start_show] }
+    can_see = @has_gpu == true
+    if not can_see and not @is_watching { @cues.push(:input(:let_go)) }
+    for cue in replace(edit @cues, []) {
+      match cue {
+        :input(input) => room.handle(if can_see { input } else { :let_go })
+        :start_show => room.start_show()
+        :choose(breed) => room.choose(breed)
+      }
+    }
+
+    if not can_see {
+      keep(room)
       continue
     }
 
     graphics.resize_to_display(canvas)
     room.resize(F32(max(canvas.width, 1)) / F32(max(canvas.height, 1)))
-    for cue in replace(edit @cues, []) {
-      match cue {
-        :input(input) => room.handle(input)
-        :start_show => room.start_show()
-      }
-    }
-
     for noise in room.advance(seconds) { sound.play(noise) }
     keep(room)
     game = room.shown()

@@ -3,15 +3,17 @@ import icons { Icon }
 import widgets/dialog
 import widgets/shortcuts { Command }
 import ./labels { Totals }
+import ./pig_list { PigList }
 import ./readout { Readout }
 import ./session { send }
 import ./sound
 
-type Action = knife | put_back | watch | mute | help
+type Action = knife | put_back | pigs | watch | mute | help
 
 const commands = [
   Command { id: Action.knife, label: "Poke the knife in, or take it out", keys: "k" },
   Command { id: Action.put_back, label: "Put back the spare coins", keys: "b" },
+  Command { id: Action.pigs, label: "Choose a pig", keys: "p" },
   Command { id: Action.watch, label: "Watch a grown-up play", keys: "w" },
   Command { id: Action.mute, label: "Turn the sound off or on", keys: "m" },
   Command { id: Action.help, label: "Show this help", keys: "?" },
@@ -19,6 +21,7 @@ const commands = [
 
 var listener = shortcuts.Listener()
 var shows_help = false
+var shows_pigs = false
 
 pub fn hear_shortcut(event: KeyEvent) {
   if @listener.press(event, commands) is some(action) { run(action) }
@@ -28,6 +31,10 @@ fn run(action: Action) {
   match action {
     :knife => send(:toggle_knife)
     :put_back => send(:put_back_spares)
+    :pigs => {
+      send(:let_go)
+      @shows_pigs = true
+    }
     :watch => session.toggle_watching()
     :mute => sound.toggle()
     :help => {
@@ -46,6 +53,10 @@ pub view Toolbar(readout: Readout) {
         <Icon name={icons.utensils}/>
         "Knife"
       </button>
+      <button on.click={run(:pigs)}>
+        <Icon name={icons.piggy_bank}/>
+        "Pigs"
+      </button>
       <button aria-pressed={session.is_watching} on.click={run(:watch)}>
         <Icon name={icons.eye}/>
         "Watch"
@@ -63,6 +74,9 @@ pub view Toolbar(readout: Readout) {
     </div>
   </footer>
   if @shows_help { <Help on.close={@shows_help = false}/> }
+  if @shows_pigs and session.progress is some(progress) {
+    <PigList progress={progress} on.close={@shows_pigs = false}/>
+  }
 }
 
 view Help(on.close) {

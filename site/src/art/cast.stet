@@ -20,6 +20,7 @@ pub fn pig(game: Game) -> pig_art.Look {
   pull = game.pig.jolt.pull / gravity
   pig_art.Look {
     pose: game.pig.pose,
+    colors: pig_art.colors_of(game.bank.breed),
     gaze: (pull + vec2(1.2, -0.8)).normalize_or_zero(),
     gulp: game.gulp,
     is_squinting: game.gulp > 0

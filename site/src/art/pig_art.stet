@@ -1,24 +1,32 @@
-// The pig: pink china with a glassy belly. It's painted in two layers, with the coins between them.
+// The pig: colored china with a glassy belly. It's painted in two layers, with the coins between
+// them.
 import graphics { Texture }
 import shading {
   Quad, Rgb, Rgba, Vec2, Vec3, direction, exp, modulo, rgb, saturate, smoothstep, srgb, vec2, vec3,
   white,
 }
 import ../layout { Layout }
+import ../money/breed { Breed }
 import ../physics/belly
 import ../pose { Pose }
 import ./paint { Paint, arc, circle, join, line, oval, slab, taper }
 
-const china = srgb(0xffc4c0)
-const china_shade = srgb(0xc9667e)
-const blush = srgb(0xff8d96)
 const gilt = srgb(0xf5c04e)
 const cobalt = srgb(0x3558b8)
 const ink = srgb(0x3a1626)
 const glass = srgb(0x5a2347)
 
+pub data Colors { china: Rgb, shade: Rgb, blush: Rgb }
+
+pub table colors_of(breed: Breed) -> Colors {
+  :pink  => Colors { china: srgb(0xffc4c0), shade: srgb(0xc9667e), blush: srgb(0xff8d96) }
+  :blue  => Colors { china: srgb(0xa8d0ff), shade: srgb(0x5f7fd0), blush: srgb(0x7ba6f5) }
+  :green => Colors { china: srgb(0xb4eaa0), shade: srgb(0x569e68), blush: srgb(0x7ccb78) }
+  :gold  => Colors { china: srgb(0xffd95e), shade: srgb(0xcf8a2e), blush: srgb(0xf5a63a) }
+}
+
 // `gaze` is the way that the eye looks, in the pig's own frame. `gulp` fades from 1 to 0.
-pub data Look { pose: Pose, gaze: Vec2, gulp: F32, is_squinting: Bool }
+pub data Look { pose: Pose, colors: Colors, gaze: Vec2, gulp: F32, is_squinting: Bool }
 
 pub fn Look.quad(self) -> Quad {
   Quad.rectangle(@pose.to_world(vec2(11, 1)), vec2(246, 184), @pose.angle)
@@ -38,7 +46,7 @@ pub fn Look.back_at(self, world: Vec2, room: Texture, layout: Layout) -> Rgba? {
   (
     glass * 0.55
       + behind * rgb(0.26, 0.11, 0.36)
-      + blush * (from_middle.powi(7) * 0.2 + gathered * 0.12)
+      + @colors.blush * (from_middle.powi(7) * 0.2 + gathered * 0.12)
   ).opaque() * smoothstep(5, 0.5, hollow)
 }
 
@@ -62,7 +70,7 @@ fn rush_of_air(at: Vec2, gulp: F32) -> F32 {
 
 fn Look.add_china(self, edit paint: Paint, at: Vec2, hollow: F32) {
   outside = outline(at)
-  paint.plump(max(far_parts(at), -hollow), china_shade.mix(china, 0.35))
+  paint.plump(max(far_parts(at), -hollow), @colors.shade.mix(@colors.china, 0.35))
   if outside > blur_limit { return }
 
   // The slot is cut through the wall, and has the same round lips that the coins feel.
@@ -70,7 +78,7 @@ fn Look.add_china(self, edit paint: Paint, at: Vec2, hollow: F32) {
   is_by_slot = at.y < 0 and at.x.abs() < belly.lip(1).at.x
   solid = if is_by_slot { lips } else { max(outside, -hollow) }
 
-  var glaze = Paint { blur: paint.blur, color: china.opaque() }
+  var glaze = Paint { blur: paint.blur, color: @colors.china.opaque() }
   add_trim(edit glaze, at, hollow)
   @add_face(edit glaze, at)
   glaze.flat(min(lips, slab(at, 0, belly.slot.y, 13, 8, 0)), gilt)
@@ -114,6 +122,7 @@ fn add_trim(edit glaze: Paint, at: Vec2, hollow: F32) {
 }
 
 fn Look.add_face(self, edit glaze: Paint, at: Vec2) {
+  blush = @colors.blush
   glaze.wash(blush, smoothstep(3, -7, circle(at, 93, 7, 9)) * 0.75)
   glaze.wash(blush, smoothstep(1.5, -1.5, taper(at, vec2(71, -53), vec2(80, -67), 6.5, 1.5)))
   glaze.flat(oval(at, 121, 7, 9, 19), blush)
@@ -147,7 +156,7 @@ fn Look.lit(self, color: Rgb, at: Vec2, outside: F32) -> Rgb {
   normal = Vec3.of(lean, max(1 - lean.length_squared(), 0).sqrt())
   facing = saturate(normal.dot(vec3(-0.42, -0.58, 0.7)) * 0.75 + 0.42)
   glint = smoothstep(0.95, 0.985, normal.dot(vec3(-0.4, -0.56, 0.725)))
-  (color * china_shade * 1.1).mix(color, facing) + white * (glint * 0.5)
+  (color * @colors.shade * 1.1).mix(color, facing) + white * (glint * 0.5)
 }
 
 // The window that lights the shop is mirrored in the glass, and there's a sheen around its rim.

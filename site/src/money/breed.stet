@@ -17,6 +17,8 @@ pub table Breed | title: Str | savings: Coins | fewest_coins: Int | has_hints: B
 
 pub Breed is Json
 
+pub fn Breed.previous(self) -> Breed? { Breed.all.get(Int(self) - 1) }
+
 // One value for each pig, in order.
 pub fn one_for_each<T>(make: fn(Breed) -> T) -> [T; 4] {
   [make(:pink), make(:blue), make(:green), make(:gold)]

@@ -1,0 +1,152 @@
+import shading { vec2 }
+import test_tabs { BrowserTab, css, wait }
+import ./app {
+  color_at, columns, fits, is_blue, is_china, is_felt, is_gold, is_on, look, open_game, point_at,
+  speech, totals,
+}
+import ./money/bank { with_counter }
+import ./money/coins { Coins }
+import ./progress { Standing, having, standing, with_shelves }
+import ./session { open_with, reload, saved }
+
+with test_tabs
+
+fn choose(tab: BrowserTab, title: Str) {
+  tab.click("Pigs")
+  tab.click(css(".tiles button strong", text: title))
+  wait(100ms)
+}
+
+test "in a new game, P shows that only Pink is open, and what opens the others" {
+  set_time_limit(12m)
+  tab = open_game()
+  tab.press("p")
+  expect tab.texts(css(".tiles strong")) == ["Pink", "Blue", "Green", "Gold"]
+  expect tab.texts(css(".tiles .count")) == List.filled(4, "0 of 18 stars")
+  expect tab.texts(css(".tiles .coins")) == [
+    "20×1¢, 10×5¢, 13×10¢, 8×25¢, 2×50¢",
+    "20×10¢, 8×25¢, 2×50¢",
+    "12×5¢, 14×10¢, 8×25¢, 2×50¢",
+    "20×1¢, 10×5¢, 13×10¢, 8×25¢, 2×50¢",
+  ]
+  expect tab.texts(css(".tiles .state")) == [
+    "Playing, with hints.",
+    "Locked. It needs Pink’s shelf full with 12 stars.",
+    "Locked. It needs Blue’s shelf full with 12 stars.",
+    "Locked. It needs Green’s shelf full with 12 stars.",
+  ]
+  wait(100ms)
+  (screen, before) = (tab.screen(), saved(tab))
+  tab.point_at(css(".pig-blue"), 20.0, 20.0)
+  tab.pointer_down()
+  tab.pointer_up()
+  wait(100ms)
+  expect tab.screen() == screen and saved(tab) == before
+}
+
+test "the list gives each pig's own stars, and 12 of them on four toys open nothing" {
+  set_time_limit(12m)
+  tab = open_with(with_shelves([[3; 6], [3, 2, 2, 2, 2, 2], [3, 3, 3, 3, 0, 0]], current: :blue))
+  tab.click("Pigs")
+  expect tab.texts(css(".tiles .count")) == [18, 13, 12, 0].map(count => "{count} of 18 stars")
+  expect tab.texts(css(".tiles .state")) == [
+    "Open, with hints.",
+    "Playing, with hints.",
+    "Open, without hints.",
+    "Locked. It needs Green’s shelf full with 12 stars.",
+  ]
+}
+
+test "each pig has its own color and price, and Green's child leaves the sum to me" {
+  set_time_limit(12m)
+  bank = with_counter(35, Coins { quarters: 1 }, breed: :green)
+  green = Standing { ..standing(:green, stars: [2; 6], toy: :duck), bank }
+  tab = open_with(having(with_shelves([[2; 6], [2; 6]]), green))
+  for (title, words) in [
+    ("Blue", "I need exactly 20¢ for the ball."),
+    ("Green", "That’s 25¢."),
+    ("Gold", "I need exactly 11¢ for the ball."),
+    ("Pink", "I need exactly 11¢ for the ball."),
+  ] {
+    choose(tab, title)
+    look(tab)
+    snout = color_at(tab, vec2(105, -90))
+    seen = [is_china(snout), is_blue(snout), is_felt(snout), is_gold(snout)]
+    expect seen == Breed.all.map(breed => breed.title == title)
+    expect speech(tab) == words and not tab.is_visible("Your pigs")
+  }
+
+  choose(tab, "Green")
+  tab.click("Put back a quarter")
+  wait(50ms)
+  expect speech(tab) == "I need exactly 35¢ for the duck."
+}
+
+test "Pink waits in mid sale while I buy a toy with Blue and reload, and remembers its put-back" {
+  set_time_limit(12m)
+  pink = with_counter(17, Coins { pennies: 1, nickels: 1, quarters: 1 })
+  blue = with_counter(20, Coins { dimes: 3 }, breed: :blue)
+  progress = having(with_shelves([]), Standing { ..standing(:pink, stars: [2; 6]), bank: pink })
+  tab = open_with(having(progress, Standing { ..standing(:blue), bank: blue }))
+  tab.set_frame_rate(20)
+  tab.click("Put back a nickel")
+  choose(tab, "Blue")
+  tab.press("b")
+  wait(5s)
+  reload(tab)
+  wait(10s)
+  expect not is_on(tab, "Watch") and totals(tab) == [480, 0, 20, 500]
+  expect saved(tab).current == :blue and saved(tab).of(:blue).stars == [2, 0, 0, 0, 0, 0]
+  choose(tab, "Pink")
+  expect speech(tab) == "Oh no! That’s 9¢ too much."
+    and columns(tab) == Coins { pennies: 1, quarters: 1 }
+  tab.press("b")
+  wait(100ms)
+  expect speech(tab) == "That’s 1¢. Just 16¢ more!" and saved(tab).of(:pink).put_backs == 2
+}
+
+test "P ends a show, lets go of the pig, and leaves the mouse free to pick it up again" {
+  set_time_limit(12m)
+  tab = open_game()
+  tab.press("w")
+  tab.press("p")
+  tab.press("escape")
+  expect not is_on(tab, "Watch")
+  for _ in 0..2 {
+    point_at(tab, vec2(0, -84))
+    tab.pointer_down()
+    point_at(tab, vec2(66, -84))
+    wait(1s)
+    look(tab)
+    expect not is_china(color_at(tab, vec2(-46, -14)))
+    tab.press("p")
+    wait(1500ms)
+    tab.pointer_up()
+    tab.click("Play")
+    look(tab)
+    expect is_china(color_at(tab, vec2(-46, -14)))
+  }
+}
+
+test "a pig that's chosen while the GPU is lost is the one in play" {
+  set_time_limit(12m)
+  tab = open_with(with_shelves([[2; 6]]))
+  tab.lose_gpu(missing_for: 3s)
+  wait(100ms)
+  choose(tab, "Blue")
+  expect saved(tab).current == :blue
+}
+
+test "in a window of any shape, all four pigs and the buttons show at once" {
+  set_time_limit(12m)
+  tab = open_game()
+  tab.press("p")
+  for width in [320, 400, 480, 560, 650, 970, 1400] {
+    for height in [280, 330, 420, 490, 580, 680, 1400] {
+      tab.resize(width, height)
+      wait(40ms)
+      expect fits(tab, css("dialog, dialog button"), width, height)
+      expect not tab.overflows_horizontally(css("dialog"))
+    }
+  }
+}
