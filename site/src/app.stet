@@ -1,11 +1,15 @@
 // The page: a canvas that hears the pointer and the keys.
 import browser
 import shading { Vec2, vec2 }
+import widgets/dialog
 import ./game { Input }
 import ./labels { Hint, ShopLabels }
 import ./session { carry_on, send }
 import ./sound
 import ./toolbar { Toolbar }
+
+// Nothing clears the player's game unless they've been asked, and have agreed.
+claim before session.start_over() { dialog.confirm returned true }
 
 // Only the first finger down counts, so that a second can't jerk the pig.
 var finger: Int? = none
@@ -85,5 +89,6 @@ view Page() {
       }
       <Toolbar readout={readout}/>
     }
+    <dialog.ConfirmDialog/>
   </main>
 }

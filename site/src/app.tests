@@ -79,7 +79,9 @@ test "a browser with no GPU is told so" {
   expect tab.is_visible("This page needs WebGPU.")
 }
 
-pub fn is_china(color: TestColor) -> Bool { color.r > 200 and color.r > color.g + 20 and color.b > 130 }
+pub fn is_china(color: TestColor) -> Bool {
+  color.r > 200 and color.r > color.g + 20 and color.b > 130
+}
 
 fn is_copper(color: TestColor) -> Bool {
   color.r > 150 and color.r > color.g + 60 and color.g > color.b + 25

@@ -7,9 +7,26 @@ import ./progress { Progress, stars_on_a_shelf, stars_to_open }
 import ./session
 
 pub view PigList(progress: Progress, on.close) {
+  action ask_to_start_over() {
+    skip if running
+
+    detail = "You’ll lose every pig’s toys and stars."
+    if await dialog.confirm(
+      "Start over?",
+      detail: detail,
+      accept: "Yes, start over",
+      decline: "No",
+      is_destructive: true,
+    ) {
+      session.start_over()
+      await on.close()
+    }
+  }
+
   <dialog.Dialog aria-label="Your pigs" class="light pigs" on.close={on.close()}>
     <div class="row">
       <h2 tabindex="-1" autofocus>"Your pigs"</h2>
+      <button on.click={ask_to_start_over()}>"Start over"</button>
       <button class="primary" on.click={on.close()}>"Play"</button>
     </div>
     <div class="tiles">

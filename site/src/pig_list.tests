@@ -2,7 +2,7 @@ import shading { vec2 }
 import test_tabs { BrowserTab, css, wait }
 import ./app {
   color_at, columns, fits, is_blue, is_china, is_felt, is_gold, is_on, look, open_game, point_at,
-  speech, totals,
+  price, speech, totals,
 }
 import ./money/bank { with_counter }
 import ./money/coins { Coins }
@@ -135,6 +135,30 @@ test "a pig that's chosen while the GPU is lost is the one in play" {
   wait(100ms)
   choose(tab, "Blue")
   expect saved(tab).current == :blue
+}
+
+test "Start over changes nothing if I decline, and if I agree the game is new, and stays so" {
+  set_time_limit(12m)
+  tab = open_with(with_shelves([[2; 6], [3, 1, 0, 0, 0, 0]], current: :blue))
+  tab.resize(320, 280)
+  before = tab.stored(:local, "game")
+  tab.press("p")
+  tab.click("Start over")
+  expect fits(tab, css("dialog.confirm, dialog.confirm button"), 320, 280)
+  tab.click("No")
+  wait(100ms)
+  expect tab.stored(:local, "game") == before and tab.is_visible("4 of 18 stars")
+  tab.click("Start over")
+  tab.click("Yes, start over")
+  wait(100ms)
+  asked = price(tab)
+  for _ in 0..2 {
+    expect speech(tab) == "I need exactly {asked}¢ for the ball." and asked <= 17
+    expect tab.is_visible("Drag the pig sideways to tip it, and up and down to shake it.")
+    expect saved(tab).current == :pink and totals(tab) == [500, 0, 0, 500]
+    expect saved(tab).pigs.all(pig => pig.star_count() == 0) and not tab.is_visible("Your pigs")
+    reload(tab)
+  }
 }
 
 test "in a window of any shape, all four pigs and the buttons show at once" {

@@ -12,7 +12,7 @@ import ./readout { Readout }
 import ./save { Save }
 import ./sound
 
-type Cue = input(Input) | start_show | choose(Breed)
+type Cue = input(Input) | start_show | choose(Breed) | start_over
 
 pub var has_gpu: Bool? = none
 pub var layout = Layout.new(1.6)
@@ -42,7 +42,16 @@ pub fn carry_on(input: Input) {
   if not @is_watching { @cues.push(:input(input)) }
 }
 
-pub fn choose(breed: Breed) { @cues.push(:choose(breed)) }
+pub fn choose(breed: Breed) {
+  @is_watching = false
+  @cues.push(:choose(breed))
+}
+
+// The player is a newcomer again, too.
+pub fn start_over() {
+  (@is_watching, @has_played, @has_pressed_watch) = (false, false, false)
+  @cues.push(:start_over)
+}
 
 // To watch isn't to play, so this leaves nothing to save.
 pub fn toggle_watching() {
@@ -78,12 +87,13 @@ task find_gpu {
   }
 }
 
+fn new_seed() -> Int { Random.below(1_000_000) }
+
 fn load() -> Playroom {
-  seed = Random.below(1_000_000)
   @kept = @stored.value
-  save = @kept else return Playroom(seed)
+  save = @kept else return Playroom(new_seed())
   @has_played = @has_played or save.has_played
-  Playroom.resumed(save.progress, seed)
+  Playroom.resumed(save.progress, new_seed())
 }
 
 // Each frame's game is saved before it's shown. A tab in which nothing changes saves nothing.
@@ -112,6 +122,7 @@ pub fn play(canvas: HTMLCanvasElement) {
         :input(input) => room.handle(if can_see { input } else { :let_go })
         :start_show => room.start_show()
         :choose(breed) => room.choose(breed)
+        :start_over => room = Playroom(new_seed())
       }
     }
 
