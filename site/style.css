@@ -106,10 +106,17 @@ dialog.pigs { width: min(40rem, 100vw - 1rem); max-width: none; max-height: calc
 .pigs .row { --gap: 0.4rem; flex-wrap: nowrap; }
 @media (max-height: 440px) and (max-width: 560px) {
   .pigs .tiles { gap: 2px; margin-top: 2px; }
-  .tiles button { padding: 0 0.4em; font-size: 0.75rem; line-height: 1.15; }
+  .pigs .row button { min-height: 0; height: 1.7rem; padding-block: 0; }
+  .tiles button { padding: 0.15em 0.4em; font-size: 0.75rem; line-height: 1.15; }
   .tiles svg { width: 2em; }
 }
 
+dialog.news { width: min(26rem, 100vw - 1rem); max-width: none; max-height: calc(100dvh - 1rem); padding: clamp(0.7rem, 4vmin, 1.6rem); background: #fff0ae; text-align: center; }
+dialog.news::backdrop { background: none; }
+.news h2, .news p { margin: 0 0 0.4em; color: inherit; }
+.news > svg { display: block; width: clamp(2rem, 12vmin, 4rem); height: auto; margin: 0 auto 0.4em; color: #b8323f; fill: var(--gold); animation: wince 0.5s 3; }
+.news .row { justify-content: center; margin-top: 0.7em; }
+@media (prefers-reduced-motion) { .news > svg { animation: none; } }
 @media (pointer: coarse) { dl.shortcuts { display: none; } }
 
 /* The bar grows with the picture on a large screen. */

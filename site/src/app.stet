@@ -2,6 +2,7 @@
 import browser
 import shading { Vec2, vec2 }
 import widgets/dialog
+import ./celebration { Celebration }
 import ./game { Input }
 import ./labels { Hint, ShopLabels }
 import ./session { carry_on, send }
@@ -88,6 +89,7 @@ view Page() {
         <p class="unsaved" role="alert">"This browser won’t save your game."</p>
       }
       <Toolbar readout={readout}/>
+      if session.news is some(news) { <Celebration news={news}/> }
     }
     <dialog.ConfirmDialog/>
   </main>

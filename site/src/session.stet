@@ -7,6 +7,7 @@ import ./art/scene
 import ./game { Input }
 import ./layout { Layout }
 import ./money/breed { Breed }
+import ./news { News }
 import ./playroom { Playroom }
 import ./readout { Readout }
 import ./save { Save }
@@ -17,6 +18,7 @@ type Cue = input(Input) | start_show | choose(Breed) | start_over
 pub var has_gpu: Bool? = none
 pub var layout = Layout.new(1.6)
 pub var readout: Readout? = none
+pub var news: News? = none
 var cues: List<Cue> = []
 pub var is_watching = false
 var has_played = false
@@ -46,6 +48,8 @@ pub fn choose(breed: Breed) {
   @is_watching = false
   @cues.push(:choose(breed))
 }
+
+pub fn dismiss_news() { @news = none }
 
 // The player is a newcomer again, too.
 pub fn start_over() {
@@ -96,10 +100,15 @@ fn load() -> Playroom {
   Playroom.resumed(save.progress, new_seed())
 }
 
-// Each frame's game is saved before it's shown. A tab in which nothing changes saves nothing.
+// Each frame's game is saved, and its news given, before it's shown. A tab in which nothing changes saves nothing.
 fn keep(room: Playroom) {
   latest = Save { progress: room.progress(), has_played: @has_played }
   if @kept == latest { return }
+  if @kept is some(before) and News.between(before.progress, latest.progress) is some(news) {
+    @news = news
+    sound.play(:fanfare)
+  }
+
   @kept = latest
   @stored.set(latest)
 }
@@ -139,6 +148,6 @@ pub fn play(canvas: HTMLCanvasElement) {
     if @layout != game.layout { @layout = game.layout }
     latest = Readout.of(game)
     if @readout != latest { @readout = latest }
-    scene.draw(canvas, game, room.grown_up())
+    scene.draw(canvas, game, room.grown_up(), @news)
   }
 }

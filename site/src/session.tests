@@ -9,14 +9,14 @@ import ./save { edited, good }
 
 with test_tabs
 
-pub fn open_with_text(text: Str) -> BrowserTab {
-  tab = open_blank_tab()
-  tab.store(:local, "game", text)
-  visit(tab)
+pub fn store(tab: BrowserTab, progress: Progress) {
+  tab.store(:local, "game", json.encode(Save { progress, has_played: true }))
 }
 
 pub fn open_with(progress: Progress) -> BrowserTab {
-  open_with_text(json.encode(Save { progress, has_played: true }))
+  tab = open_blank_tab()
+  store(tab, progress)
+  visit(tab)
 }
 
 pub fn reload(tab: BrowserTab) {
@@ -107,7 +107,9 @@ test "a save that's cut short, or breaks the money's rules, opens a new game" {
     edited(`"pennies":20,"nickels":10`, `"pennies":15,"nickels":11`),
     edited(`"price":20`, `"price":17`),
   ]
-  tab = open_with_text(good)
+  tab = open_game()
+  tab.store(:local, "game", good)
+  reload(tab)
   expect saved(tab).current == :blue and price(tab) == 20
   for text in texts {
     tab.store(:local, "game", text)

@@ -2,6 +2,7 @@
 import shading { exp, mix, modulo, rgba, sin, smoothstep, vec2 }
 import ../game { Game, paying_seconds }
 import ../money/coins { Kind }
+import ../news { News }
 import ../physics/belly
 import ../physics/heap { gravity }
 import ../pose { Pose }
@@ -58,6 +59,24 @@ pub fn scraps(game: Game) -> List<confetti.Scrap> {
     :cheering | :paying => confetti.burst(from, game.shop.time_since_cheer)
     :shaking | :refilling => []
   }
+}
+
+// News comes with a sale, and brings one burst after another, all across the window.
+pub fn party(game: Game, news: News?) -> List<confetti.Scrap> {
+  bursts = if news is some(latest) {
+    if latest.is_finale() { 12 } else { 4 }
+  } else {
+    0
+  }
+
+  var found = List<confetti.Scrap>()
+  for burst in 0..bursts {
+    age = game.shop.time_on_sale - F32(burst) * 0.6
+    from = game.layout.from_window(vec2(0.4 + F32(burst * 3 % 4) * 0.2, 0.6))
+    if 0 <= age < confetti.lifetime { found.append(confetti.burst(from, age)) }
+  }
+
+  found
 }
 
 pub fn knife(game: Game) -> knife_art.Look {

@@ -91,3 +91,15 @@ test "without hints, a harmless, a right and a wrong coin look the same, and so 
     }
   }
 }
+
+test "news brings confetti, which lasts longer for the finale, and then ends" {
+  news = News { breed: :gold, has_filled: true, has_met_goal: false, stars: 9, all_stars: 50 }
+  finale = News { ..news, has_met_goal: true, stars: 12 }
+  var game = priced(15)
+  run_for(edit game, 1)
+  expect party(game, none).is_empty() and party(game, news).size > 0
+  run_for(edit game, 5)
+  expect party(game, news).is_empty() and party(game, finale).size > 0
+  run_for(edit game, 5)
+  expect party(game, finale).is_empty()
+}

@@ -2,7 +2,7 @@
 import shading { Quad, Rgb, Vec2, direction, exp, random, sin, smoothstep, vec2 }
 import ./room { party_colors }
 
-const lifetime: F32 = 3.5
+pub const lifetime: F32 = 3.5
 
 pub data Scrap { quad: Quad, color: Rgb }
 

@@ -5,6 +5,7 @@ import graphics { Frame, RenderPass, Texture }
 import shading { black, transparent }
 import ../game { Game }
 import ../grown_up { GrownUp }
+import ../news { News }
 import ./cast
 import ./coin_art { Sprite }
 import ./fittings
@@ -12,7 +13,7 @@ import ./glove_art
 import ./paint { Paint }
 import ./room
 
-pub fn draw(canvas: HTMLCanvasElement, game: Game, helper: GrownUp?) {
+pub fn draw(canvas: HTMLCanvasElement, game: Game, helper: GrownUp?, news: News?) {
   var frame = Frame.new(canvas)
   blur = game.layout.view.size.y / F32(frame.height)
 
@@ -30,7 +31,7 @@ pub fn draw(canvas: HTMLCanvasElement, game: Game, helper: GrownUp?) {
     draw_pig(edit pass, game, backdrop, blur)
     draw_knife(edit pass, game, blur)
     draw_coins(edit pass, cast.coins_outside(game), blur)
-    draw_confetti(edit pass, game)
+    draw_confetti(edit pass, game, news)
     if helper is some(grown_up) { draw_glove(edit pass, grown_up, blur) }
   })
 }
@@ -102,8 +103,8 @@ fn draw_coins(edit pass: RenderPass, coins: [Sprite], blur: F32) {
   )
 }
 
-fn draw_confetti(edit pass: RenderPass, game: Game) {
-  scraps = Buffer.of(cast.scraps(game))
+fn draw_confetti(edit pass: RenderPass, game: Game, news: News?) {
+  scraps = Buffer.of(cast.scraps(game) + cast.party(game, news))
   pass.draw_quads(scraps, :alpha, scrap => scrap.quad, (_, scrap) => scrap.color.opaque())
 }
 

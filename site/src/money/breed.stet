@@ -19,6 +19,8 @@ pub Breed is Json
 
 pub fn Breed.previous(self) -> Breed? { Breed.all.get(Int(self) - 1) }
 
+pub fn Breed.next(self) -> Breed? { Breed.all.get(Int(self) + 1) }
+
 // One value for each pig, in order.
 pub fn one_for_each<T>(make: fn(Breed) -> T) -> [T; 4] {
   [make(:pink), make(:blue), make(:green), make(:gold)]
