@@ -58,9 +58,8 @@ canvas:active { cursor: grabbing; }
   pointer-events: none;
 }
 
-/* The bunting is all that's up here. */
 .unsaved {
-  position: fixed; top: 0; left: 0; margin: 0; padding: 0.15em 0.6em; border-radius: 0 0 0.6em;
+  position: fixed; left: 0; margin: 0; padding: 0.15em 0.6em; border-radius: 0 0.6em 0.6em 0;
   background: #ffdcd4; color: var(--ink); font-size: clamp(0.6rem, 2.6vmin, 1rem); line-height: 1.2; pointer-events: none;
 }
 
@@ -122,15 +121,21 @@ dialog.news::backdrop { background: none; }
 /* The bar grows with the picture on a large screen. */
 @media (min-width: 1300px) and (min-height: 800px) { html { font-size: min(1.23vw, 2vh); } }
 @media (max-height: 480px), (max-width: 640px) and (min-aspect-ratio: 19/20) {
-  main > footer { min-height: 1.9rem; font-size: 0.7rem; }
-  footer button { min-height: 0; height: 1.6rem; padding-block: 0; font-size: 0.75rem; }
+  /* Below its wooden lip, the counter's front is as little as 7.8vh high. */
+  main > footer { height: 7.8vh; min-height: 0; font-size: min(0.7rem, 3.1vh); }
+  footer button { min-height: 0; height: min(1.6rem, 7.8vh); padding-block: 0; font-size: 0.75rem; }
+  .totals { line-height: 1; }
+  .totals dt { font-size: 0.8em; }
+  .totals dd { font-size: 1.1em; }
 }
 @media (max-width: 540px) and (min-aspect-ratio: 19/20) {
-  main > footer { height: auto; min-height: max(9vh, 1.9rem); padding: 0.15rem 0.3rem; flex-wrap: wrap; justify-content: space-around; gap: 0; }
+  main > footer { height: auto; min-height: 7.8vh; padding: 0 0.3rem; flex-wrap: wrap; justify-content: space-around; gap: 0; }
   footer button { padding-inline: 0.3rem; }
   .totals div { padding: 0 0.6em; }
 }
 /* Buttons that have words give up their icons, to keep to one row. */
-@media (max-width: 380px), (max-width: 720px) and (min-aspect-ratio: 19/20) { footer button:not(.icon) svg { display: none; } }
-@media (max-width: 1060px) { footer h1 { position: absolute; clip-path: inset(50%); } }
+@media (max-width: 380px), (max-width: 720px) and (min-aspect-ratio: 19/20), (min-width: 961px) and (max-width: 1040px) {
+  footer button:not(.icon) svg { display: none; }
+}
+@media (max-width: 960px) { footer h1 { position: absolute; clip-path: inset(50%); } }
 @media (max-aspect-ratio: 19/20) { main > footer { height: auto; min-height: 11.5vh; flex-direction: column; justify-content: space-evenly; } }

@@ -4,7 +4,7 @@ import shading { Vec2, vec2 }
 import widgets/dialog
 import ./celebration { Celebration }
 import ./game { Input }
-import ./labels { Hint, ShopLabels }
+import ./labels { Hint, ShopLabels, Unsaved }
 import ./session { carry_on, send }
 import ./sound
 import ./toolbar { Toolbar }
@@ -85,9 +85,7 @@ view Page() {
     } else if session.readout is some(readout) {
       <ShopLabels readout={readout}/>
       <Hint/>
-      if session.cannot_save {
-        <p class="unsaved" role="alert">"This browser won’t save your game."</p>
-      }
+      if session.cannot_save { <Unsaved/> }
       <Toolbar readout={readout}/>
       if session.news is some(news) { <Celebration news={news}/> }
     }

@@ -3,7 +3,7 @@ import test_tabs {
   BoundingBox, BrowserTab, TestColor, becomes_true, css, open_blank_tab, open_tab, role, wait,
 }
 import ./art/confetti
-import ./layout { Layout }
+import ./layout { Layout, counter_front }
 import ./money/bank { savings }
 import ./money/coins { Coins, Kind }
 import ./readout
@@ -223,7 +223,7 @@ test "the button and the B key both leave the exact price, and it buys the toy" 
   expect tab.texts(css(".column")) == ["6×1¢", "4×5¢", "2×10¢", "1×25¢", "1×50¢"]
   if each(true, false) { tab.click("Put back the spare coins") } else { tab.press("b") }
   wait(50ms)
-  expect tab.texts(css(".column")) == ["2×1¢", "3×5¢", "10¢", "25¢", "50¢"]
+  expect tab.texts(css(".column")) == ["2×1¢", "3×5¢", "0×10¢", "0×25¢", "0×50¢"]
   expect speech(tab) == "Exactly 17¢! The ball is mine!" and tab.texts(css(".stars")) == ["★"]
   wait(5s)
   expect totals(tab) == [483, 0, 17, 500]
@@ -881,6 +881,44 @@ test "in a window of any shape, a show's words are clear of where coins land" {
       expect not words.overlaps(counter) and not others.any(box => words.overlaps(box))
       expect not words.overlaps(box_of(jar - vec2(23, 51), jar + vec2(23, 0), size))
       expect fits(tab, css(".hint"), width, height)
+    }
+  }
+}
+
+test "on a phone that's held sideways, the totals are clear of the bar's top, and of the buttons" {
+  set_time_limit(12m)
+  tab = open_game()
+  for (width, height) in [
+    (480, 320), (568, 280), (568, 320), (667, 320), (667, 375), (740, 360), (844, 390), (932, 430),
+  ] {
+    tab.resize(width, height)
+    wait(40ms)
+
+    // The counter's wooden lip is 5 millimeters deep.
+    bar = box_of(vec2(-9999, counter_front + 5), vec2(9999, 9999), vec2(F32(width), F32(height)))
+    for label in tab.bounding_boxes(css(".totals dt")) {
+      expect (width, height, label.y >= bar.y + 2.5) == (width, height, true)
+    }
+
+    expect fits(tab, css(".totals dd, footer button"), width, height)
+    expect not tab.bounding_box(css(".totals")).overlaps(tab.bounding_box(css("footer .row")))
+  }
+}
+
+test "in a window of any shape, the words about not saving fit, and hide no others" {
+  set_time_limit(12m)
+  tab = open_blank_tab()
+  tab.set_storage_full(true)
+  _ = visit(tab)
+  tab.press("w")
+  for width in [320, 400, 480, 560, 650, 970, 1400] {
+    for height in [280, 330, 420, 490, 580, 680, 1400] {
+      tab.resize(width, height)
+      wait(40ms)
+      words = tab.bounding_box(css(".unsaved"))
+      others = tab.bounding_boxes(css(".hint, .speech, .price, .column, .totals, footer button"))
+      expect (width, height, others.any(box => words.overlaps(box))) == (width, height, false)
+      expect fits(tab, css(".unsaved"), width, height)
     }
   }
 }

@@ -61,9 +61,7 @@ view ColumnButton(kind: Kind, count: Int, is_open: Bool) {
     disabled={count == 0 or not is_open}
     on.click={send(:put_back(kind))}
   >
-    <span>
-      if count == 0 { "{kind.cents}¢" } else { "{count}×{kind.cents}¢" }
-    </span>
+    <span>"{count}×{kind.cents}¢"</span>
   </button>
 }
 
@@ -95,4 +93,12 @@ pub view Hint() {
       }
     </p>
   }
+}
+
+// This is up among the bunting, unless a show's words are there, as they are in a tall window.
+pub view Unsaved() {
+  makes_way = session.is_watching and session.layout.shop.y < 0
+  top = if makes_way { session.layout.to_window(vec2(0, -230)).y * 100 } else { 0 }
+
+  <p class="unsaved" role="alert" style.top="{top}%">"This browser won’t save your game."</p>
 }
