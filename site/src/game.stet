@@ -210,7 +210,7 @@ pub fn Game.advance(edit self, frame_seconds: F32) {
   claim never uses Shop.note_put_back
 
   // No frame takes a toy or a star off the shelf, or puts a coin back.
-  claim @shop.sales >= old @shop.sales
+  claim @bank.breed == old @bank.breed and @shop.sales >= old @shop.sales
   claim every toy: Toy { @shop.stars[Int(toy)] >= old @shop.stars[Int(toy)] }
   claim if @shop.sales == old @shop.sales { goes_on_from(@bank, @shop, old @bank, old @shop) }
 
@@ -224,8 +224,10 @@ pub fn Game.advance(edit self, frame_seconds: F32) {
   has_hints = @bank.breed.has_hints
   slow: F32 = if has_hints { 0.25 } else { 0.1 }
   @pace = if @is_tense() { mix(@pace, slow, min(real * 30, 1)) } else { mix(@pace, 1, real * 6) }
-  is_wrong = has_hints and @coming_verdict() is some(verdict) and verdict.is_spoiled()
-  @alarm = if is_wrong { 1 } else { max(@alarm - real * 2, 0) }
+  is_wrong = @coming_verdict() is some(verdict) and verdict.is_spoiled()
+  if has_hints {
+    @alarm = if is_wrong { 1 } else { max(@alarm - real * 2, 0) }
+  }
 
   // The slack keeps a frame that's a hair late from costing a whole extra step.
   steps = (real * @pace / heap.longest_step - 0.1).ceil().to_int_clamped(1, 20)
@@ -275,6 +277,8 @@ spec fn goes_on_from(bank: Bank, shop: Shop, old_bank: Bank, old_shop: Shop) -> 
 }
 
 fn Game.step(edit self, seconds: F32) {
+  claim @bank.breed == old @bank.breed and identical(@alarm, old @alarm)
+
   // A toy is only had for its exact price, and it gets the stars that the player has earned.
   claim if @shop.sales == old @shop.sales {
     goes_on_from(@bank, @shop, old @bank, old @shop)
@@ -326,6 +330,7 @@ fn Game.move_pig(edit self, seconds: F32) {
 
 fn Game.move_heap(edit self, seconds: F32) {
   claim identical(@shop, old @shop)
+    and @bank.breed == old @bank.breed
     and @bank.price == old @bank.price
     and @bank.jar == old @bank.jar
   claim if @shop.stage is :paying | :refilling { @bank == old @bank }

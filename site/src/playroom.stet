@@ -4,7 +4,7 @@ import ./game { Game, Input, Noise }
 import ./grown_up { GrownUp }
 import ./money/breed { Breed, one_for_each }
 import ./progress { Progress }
-import ./shop { Shop }
+import ./shop { Shop, Toy }
 
 data Show { game: Game, grown_up: GrownUp }
 
@@ -66,6 +66,10 @@ spec fn others_wait(room: Playroom, before: Playroom) -> Bool {
   }
 }
 
+spec fn keeps_stars(game: Game, before: Game) -> Bool {
+  every toy: Toy { game.shop.stars[Int(toy)] >= before.shop.stars[Int(toy)] }
+}
+
 // Lets go of the pig and ends a show, and then switches to this pig if it's open.
 pub fn Playroom.choose(edit self, breed: Breed) {
   claim @current == if old @progress().is_open(breed) { breed } else { old @current }
@@ -96,7 +100,7 @@ pub fn Playroom.start_show(edit self) {
 
 // Any input from the player ends a show.
 pub fn Playroom.handle(edit self, input: Input) {
-  claim others_wait(self, old self) and @show is none
+  claim others_wait(self, old self) and keeps_stars(@own(), old @own()) and @show is none
 
   // The player was looking at the grown-up's coins, so this moves none of their own.
   claim if old @show is not none { is_as_left(@own(), old @own()) }
@@ -113,7 +117,7 @@ pub fn Playroom.handle(edit self, input: Input) {
 
 // Moves on by one frame's time, and returns the noises that were made.
 pub fn Playroom.advance(edit self, seconds: F32) -> List<Noise> {
-  claim others_wait(self, old self)
+  claim others_wait(self, old self) and keeps_stars(@own(), old @own())
 
   // Nothing that the grown-up does changes the player's game, which waits.
   claim if old @show is not none { identical(@own(), old @own()) }

@@ -100,7 +100,8 @@ fn load() -> Playroom {
   Playroom.resumed(save.progress, new_seed())
 }
 
-// Each frame's game is saved, and its news given, before it's shown. A tab in which nothing changes saves nothing.
+// Each frame's game is saved, and its news given, before it's shown. A tab in which nothing changes
+// saves nothing.
 fn keep(room: Playroom) {
   latest = Save { progress: room.progress(), has_played: @has_played }
   if @kept == latest { return }
