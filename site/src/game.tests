@@ -504,6 +504,22 @@ test "no antics lose a coin, or push one through the china" (seed: u8, antics: A
   survive_a_fling(seed, antics)
 }
 
+// Their slow motion takes the physics' shortest steps.
+test "a shake without hints, at any frame rate, puts no coin in the china" (seed: u8) {
+  set_time_limit(2m)
+  var game = Game.new(seed, breed: if seed % 2 == 0 { :green } else { :gold })
+  game = Game { ..game, bank: Bank.new(99, breed: game.bank.breed) }
+  seconds = [F32(0.004), 0.017, 0.05][seed % 3]
+  from = game.pig.pose.at
+  game.handle(:toggle_knife)
+  game.handle(:press(from))
+  for _ in 0..1500 {
+    if game.time > 4.0 { break }
+    game.handle(:drag(from + shaking((game.time * 240.0).to_int_clamped())))
+    checked_frame(edit game, seconds)
+  }
+}
+
 test "a dime that's slammed against a lip of the slot stays out of the china" {
   survive_a_fling(8, [
     (:let_go, 3), (:grab, 12), (:grab_knife, 11), (:grab_knife, 12), (:put_back(:penny), 5),

@@ -1,6 +1,10 @@
+import json
 import shading { Vec2, vec2 }
-import ./game { at_stage, priced, run_for, spill_out, with_stars }
+import ./game {
+  Antic, at_stage, expect_bank_agrees, perform, priced, run_for, spill_out, with_stars,
+}
 import ./money/coins { Coins }
+import ./physics/heap { is_within_wall }
 import ./progress { with_shelves }
 import ./readout { Readout }
 import ./shop { Stage }
@@ -221,4 +225,50 @@ test "after a reload in a show that has filled the shelf, I have only my ball, a
   room = Playroom.resumed(room.progress(), 3)
   expect room.shown().shop.stars == [3, 0, 0, 0, 0, 0] and not room.progress().is_open(:blue)
   expect (Readout.of(room.shown()).in_pig, Readout.of(room.shown()).in_jar) == (487, 13)
+}
+
+type Move = antic(Antic) | pay | wait | choose(Breed) | watch | reload
+
+// Shakes out just the coins that finish the sum, if any can.
+fn finish_sum(edit game: Game) {
+  if game.shop.stage != :shaking { return }
+  rest = game.heap.tally().fewest_for(game.bank.price - game.bank.counter.cents()) else return
+  spill_out(edit game, rest.kinds())
+}
+
+test "no play, switch, show or reload touches another pig, or loses or repeats anything" (
+  first: Breed,
+  moves: [Move; 16],
+) {
+  set_time_limit(2m)
+  var room = Playroom.resumed(with_shelves([[2; 6], [2; 6], [2; 6]], current: first), 1)
+  for seed, move in moves {
+    before = room.progress()
+    if move is :antic(_) | :pay and room.grown_up() is not none { room.handle(:let_go) }
+    match move {
+      :antic(antic) => perform(edit room.own(), antic)
+      :pay => finish_sum(edit room.own())
+      :wait => run(edit room, 2)
+      :choose(breed) => room.choose(breed)
+      :watch => room.start_show()
+      :reload => room = Playroom.resumed(json.decode<Progress>(json.encode(before)), seed)
+    }
+
+    if move is :choose(_) | :watch | :reload { expect room.progress().pigs == before.pigs }
+    for _ in 0..4 { _ = room.advance(0.05) }
+    expect_bank_agrees(room.shown())
+    expect room.shown().heap.coins.all(is_within_wall)
+    after = room.progress()
+    for breed in Breed.all {
+      (was, now) = (before.of(breed), after.of(breed))
+      expect breed == after.current or now == was
+
+      // A new toy or price takes an exact sum, and is the very next toy.
+      if now.toy != was.toy or now.bank.price != was.bank.price or now.stars != was.stars {
+        expect was.bank.verdict() == :exact and Int(now.toy) == (Int(was.toy) + 1) % 6
+      } else {
+        expect now.put_backs >= was.put_backs
+      }
+    }
+  }
 }
