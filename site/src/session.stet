@@ -94,7 +94,7 @@ task find_gpu {
 fn new_seed() -> Int { Random.below(1_000_000) }
 
 fn load() -> Playroom {
-  @kept = @stored.value
+  if @stored.value is some(found) and found.is_believable() { @kept = found }
   save = @kept else return Playroom(new_seed())
   @has_played = @has_played or save.has_played
   Playroom.resumed(save.progress, new_seed())

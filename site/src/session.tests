@@ -106,6 +106,7 @@ test "a save that's cut short, or breaks the money's rules, opens a new game" {
     edited(`"pennies":20`, `"pennies":21`),
     edited(`"pennies":20,"nickels":10`, `"pennies":15,"nickels":11`),
     edited(`"price":20`, `"price":17`),
+    edited(`"put_backs":0`, `"put_backs":9223372036854775807`),
   ]
   tab = open_game()
   tab.store(:local, "game", good)
