@@ -83,6 +83,9 @@ pub fn Game.new(seed: Int, breed: Breed = :pink) -> Game {
 }
 
 pub fn Game.standing(self) -> Standing {
+  claim result.bank == @bank and result.toy == @shop.toy()
+  claim result.stars == @shop.stars and result.put_backs == @shop.put_backs
+
   Standing { bank: @bank, toy: @shop.toy(), stars: @shop.stars, put_backs: @shop.put_backs }
 }
 

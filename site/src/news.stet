@@ -17,7 +17,8 @@ pub fn News.between(before: Progress, after: Progress) -> News? {
     news.breed == after.current
       and news.has_filled == fills
       and news.has_met_goal == meets_goal
-      and news.stars == now.star_count()
+      and news.stars == now.stars.sum(stars => Int(stars))
+      and news.all_stars == after.pigs.sum(pig => pig.star_count())
   }
 
   (earlier, later) = (before.of(after.current), after.of(after.current))

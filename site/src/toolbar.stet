@@ -98,6 +98,7 @@ view Help(on.close) {
         "In Green and Gold, you do the sums. Time slows for every coin, so let go if it’s wrong."
       </li>
       <li>"Tap a column to put a coin back. Put none back for three stars."</li>
+      <li>"Fill the shelf and earn 12 stars to open the next pig."</li>
     </ul>
     <shortcuts.Sheet commands={commands}/>
     <button class="primary" on.click={on.close()}>"Play"</button>
