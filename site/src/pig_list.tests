@@ -161,6 +161,19 @@ test "Start over changes nothing if I decline, and if I agree the game is new, a
   }
 }
 
+test "Start over clears the old game even if the browser has no room for the new one" {
+  set_time_limit(12m)
+  tab = open_with(with_shelves([[2; 6]], current: :blue))
+  tab.set_storage_full(true)
+  tab.press("p")
+  tab.click("Start over")
+  tab.click("Yes, start over")
+  wait(100ms)
+  tab.set_storage_full(false)
+  reload(tab)
+  expect saved(tab).current == :pink and saved(tab).of(:pink).star_count() == 0
+}
+
 test "in a window of any shape, all four pigs and the buttons show at once" {
   set_time_limit(12m)
   tab = open_game()

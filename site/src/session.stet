@@ -25,7 +25,8 @@ var has_played = false
 var has_pressed_watch = false
 pub live is_newcomer = not @has_played and not @has_pressed_watch
 
-live stored = storage.slot<Save?>("game", none, shows_notice: false)
+const save_key = "game"
+live stored = storage.slot<Save?>(save_key, none, shows_notice: false)
 pub live cannot_save = @stored.has_failed
 
 // This tab's own game, as it was loaded or last saved. Another tab's saves aren't taken in.
@@ -55,6 +56,11 @@ pub fn dismiss_news() { @news = none }
 pub fn start_over() {
   (@is_watching, @has_played, @has_pressed_watch) = (false, false, false)
   @cues.push(:start_over)
+
+  // The old game goes even if the new one can't be saved, and so do the slot's own copies of it.
+  for name in Storage.keys(:local) {
+    if name == save_key or name.starts_with("{save_key}.") { _ = Storage.set(:local, name, none) }
+  }
 }
 
 // To watch isn't to play, so this leaves nothing to save.
