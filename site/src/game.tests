@@ -156,6 +156,20 @@ test "every coin can be shaken out, half dollars too, with the knife in or witho
   expect game.spill.bound_for(:column) == savings
 }
 
+test "every coin can be shaken out of Blue and Green too, though they have fewer to jostle" {
+  set_time_limit(2m)
+  (breed, has_knife) = (each(Breed.blue, Breed.green), each(false, true))
+  var game = priced(1, breed: breed)
+  spill_out(edit game, [:quarter])
+  if has_knife { game.handle(:toggle_knife) }
+  while game.bank.counter != breed.savings {
+    expect game.time < 420.0
+    shake_both_sides(edit game, 1)
+  }
+
+  expect game.spill.bound_for(:column) == breed.savings
+}
+
 test "an exact sum buys the toy, and the next price can be made from what's left" {
   var game = priced(16)
   spill_out(edit game, [:dime, :nickel, :penny])

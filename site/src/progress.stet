@@ -31,12 +31,14 @@ pub Progress is Json
 
 pub fn Progress.of(self, breed: Breed) -> read Standing { @pigs[Int(breed)] }
 
-pub fn Progress.is_open(self, breed: Breed) -> Bool { opens(@pigs, breed) }
-
-fn opens(pigs: [Standing; 4], breed: Breed) -> Bool {
+pub fn Progress.is_open(self, breed: Breed) -> Bool {
   claim result == every earlier: Breed {
-    Int(earlier) >= Int(breed) or pigs[Int(earlier)].has_met_goal()
+    Int(earlier) >= Int(breed) or @pigs[Int(earlier)].has_met_goal()
   }
 
+  opens(@pigs, breed)
+}
+
+fn opens(pigs: [Standing; 4], breed: Breed) -> Bool {
   pigs[..Int(breed)].all(pig => pig.has_met_goal())
 }
