@@ -4,12 +4,12 @@ import shading { Vec2, mix }
 import ./hand { Hand }
 import ./knife { Knife }
 import ./layout { Layout }
-import ./money/bank { Bank, Verdict }
+import ./money/bank { Asking, Bank, Verdict }
 import ./money/breed { Breed }
 import ./money/coins { Coins, Kind }
 import ./physics/heap { Coin, Heap }
 import ./pig { Pig }
-import ./progress { Standing }
+import ./progress { Standing, could_have_paid }
 import ./shop { Shop, Stage, Toy }
 import ./spill { Spill }
 
@@ -60,6 +60,7 @@ pub type Game {
   // Only an exact sum is handed over, and none is begun until its price is shown.
   claim if @shop.stage == :paying { @bank.counter.cents() == @bank.price }
   claim if @shop.stage == :refilling { @bank.inside == @bank.breed.savings }
+  claim could_have_paid(@bank.breed, @shop.paid)
   // Without hints, the child never cries out.
   claim @bank.breed.has_hints or @alarm == 0
 
@@ -78,15 +79,23 @@ pub spec fn agrees_with_bank(heap: Heap, spill: Spill, bank: Bank, stage: Stage)
 
 pub fn Game.new(seed: Int, breed: Breed = :pink) -> Game {
   var rng = random.new(seed)
-  bank = Bank.new(Shop().toy().asking(edit rng), breed: breed)
+  bank = Bank.new(Shop().toy.asking(edit rng), breed: breed)
   Game { bank, heap: Heap.scattered(bank.inside, edit rng), rng }
 }
 
 pub fn Game.standing(self) -> Standing {
-  claim result.bank == @bank and result.toy == @shop.toy()
-  claim result.stars == @shop.stars and result.put_backs == @shop.put_backs
+  claim result.bank == @bank and result.toy == @shop.toy
+  claim result.stars == @shop.stars
+    and result.paid == @shop.paid
+    and result.put_backs == @shop.put_backs
 
-  Standing { bank: @bank, toy: @shop.toy(), stars: @shop.stars, put_backs: @shop.put_backs }
+  Standing {
+    bank: @bank,
+    toy: @shop.toy,
+    stars: @shop.stars,
+    paid: @shop.paid,
+    put_backs: @shop.put_backs,
+  }
 }
 
 // Goes on from an earlier visit, with every coin where it was bound for. If the sum was exact, the
@@ -95,7 +104,8 @@ pub fn Game.resumed(standing: Standing, seed: Int) -> Game {
   claim result.standing() == standing and not result.knife.is_poked
   claim (result.shop.stage == :paying) == (standing.bank.verdict() == :exact)
 
-  var rng = random.new(seed), shop = Shop.resumed(standing.toy, standing.stars, standing.put_backs)
+  var rng = random.new(seed)
+  var shop = Shop.resumed(standing.toy, standing.stars, standing.paid, standing.put_backs)
   bank = standing.bank
   spill = if bank.verdict() == :exact {
     shop.begin(:paying)
@@ -269,12 +279,14 @@ pub fn Game.coming_verdict(self) -> Verdict? {
   if leaving.size() == 0 { none } else { @bank.verdict_after_all(leaving) }
 }
 
-// Between sales, time alone only brings coins out. It puts none back, and changes no price, jar or
-// star.
+// Between sales, time alone only brings coins out. It puts none back, and changes no toy, price,
+// jar or star.
 spec fn goes_on_from(bank: Bank, shop: Shop, old_bank: Bank, old_shop: Shop) -> Bool {
   bank.price == old_bank.price
     and bank.jar == old_bank.jar
+    and shop.toy == old_shop.toy
     and shop.stars == old_shop.stars
+    and shop.paid == old_shop.paid
     and shop.put_backs == old_shop.put_backs
     and every kind: Kind { bank.counter.of(kind) >= old_bank.counter.of(kind) }
 }
@@ -292,8 +304,16 @@ fn Game.step(edit self, seconds: F32) {
       and every toy: Toy {
         best = old @shop.stars[Int(toy)]
         @shop.stars[Int(toy)]
-          == if toy == old @shop.toy() { max(best, old @shop.score()) } else { best }
+          == if toy == old @shop.toy { max(best, old @shop.score()) } else { best }
       }
+  }
+
+  // Its price goes on record, no other toy's record changes, and the next toy in order comes up.
+  claim if @shop.sales != old @shop.sales {
+    Int(@shop.toy) == (Int(old @shop.toy) + 1) % 6 and every toy: Toy {
+      @shop.paid[Int(toy)]
+        == if toy == old @shop.toy { some(old @bank.price) } else { old @shop.paid[Int(toy)] }
+    }
   }
 
   // An exact sum is noticed at once.
@@ -430,8 +450,8 @@ fn Game.close_sale(edit self) {
       and @spill.count(:jar, kind) == @bank.breed.savings.of(kind) - @bank.inside.of(kind)
   }
 
-  @shop.sell()
-  @bank.buy(@shop.toy().asking(edit @rng))
+  @shop.sell(Asking(@bank.price))
+  @bank.buy(@shop.toy.asking(edit @rng))
   prove if @bank.jar.size() > 0 {
     @bank.inside == old @bank.inside
   } else {

@@ -176,7 +176,7 @@ test "an exact sum buys the toy, and the next price can be made from what's left
   expect game.shop.stage == :cheering
   game.handle(:put_back(:dime))
   run_for(edit game, 4)
-  expect game.shop.stage == :shaking and game.shop.toy() == :top and game.shop.stars[0] == 3
+  expect game.shop.stage == :shaking and game.shop.toy == :top and game.shop.stars[0] == 3
   expect game.bank.jar.cents() == 16 and game.heap.tally().cents() == 484
   expect 21 <= game.bank.price <= 32
 }
@@ -688,7 +688,8 @@ test "a sale that's cut short by reloads, at any moment, buys the ball once" {
   for seed in 0..3 {
     game = Game.resumed(game.standing(), seed)
     checked_step(edit game)
-    expect game.shop.stars == [3, 0, 0, 0, 0, 0] and game.shop.toy() == :top
+    expect game.shop.stars == [3, 0, 0, 0, 0, 0] and game.shop.toy == :top
+    expect game.shop.paid == [13, none, none, none, none, none]
     run_for(edit game, 1)
     expect (game.bank.jar.cents(), game.heap.tally().cents()) == (13, 487)
   }
@@ -698,7 +699,7 @@ test "a sale that brings pocket money is completed once, whichever stage it's re
   before = at_stage(0, each(Stage.cheering, Stage.paying, Stage.refilling), 3)
   var game = Game.resumed(before.standing(), 1)
   run_for(edit game, 8)
-  expect game.shop.stage == :shaking and game.shop.toy() == :top and game.heap.tally() == savings
+  expect game.shop.stage == :shaking and game.shop.toy == :top and game.heap.tally() == savings
   expect game.shop.stars == [1, 0, 0, 0, 0, 0]
   expect before.shop.stage != :refilling or game.bank.price == before.bank.price
 }

@@ -224,6 +224,7 @@ test "after a reload in a show that has filled the shelf, I have only my ball, a
 
   room = Playroom.resumed(room.progress(), 3)
   expect room.shown().shop.stars == [3, 0, 0, 0, 0, 0] and not room.progress().is_open(:blue)
+  expect room.shown().shop.paid == [13, none, none, none, none, none]
   expect (Readout.of(room.shown()).in_pig, Readout.of(room.shown()).in_jar) == (487, 13)
 }
 

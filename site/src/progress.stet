@@ -3,13 +3,24 @@
 import json { Json }
 import ./money/bank { Bank }
 import ./money/breed { Breed }
-import ./shop { Stars, Toy }
+import ./shop { Paid, Stars, Toy }
 
 pub const stars_to_open = 12
 pub const stars_on_a_shelf = 18
 
-// One pig's money, the toy that's for sale, its shelf, and the put-backs in this sale.
-pub data Standing { bank: Bank, toy: Toy, stars: [Stars; 6], put_backs: Int } where put_backs >= 0
+// One pig's money, the toy that's for sale, its shelf, and the put-backs in this sale. Older saves
+// have no `paid`.
+pub data Standing {
+  bank: Bank,
+  toy: Toy,
+  stars: [Stars; 6],
+  paid: Paid = [none; 6],
+  put_backs: Int,
+} where put_backs >= 0 and could_have_paid(bank.breed, paid)
+
+pub fn could_have_paid(breed: Breed, paid: Paid) -> Bool {
+  paid.all(price => price is not some(cents) or breed.savings.can_make(cents))
+}
 
 pub Standing is Json
 

@@ -24,7 +24,7 @@ pub fn Readout.of(game: Game) -> Readout {
   claim result.total() == 500 and result.in_pig == game.bank.inside.cents()
   claim game.shop.stage == :paying or result.columns == game.bank.counter
   claim result.price == game.bank.price and result.verdict == game.bank.verdict()
-  claim result.toy == game.shop.toy() and result.score == game.shop.score()
+  claim result.toy == game.shop.toy and result.score == game.shop.score()
 
   // Without hints, her words about a short sum give only the price, or what's on the counter.
   claim if not game.bank.breed.has_hints and game.bank.verdict() is :short(_) {
@@ -32,7 +32,7 @@ pub fn Readout.of(game: Game) -> Readout {
     game.shop.stage == :refilling
       or result.speech()
         == if paid == 0 {
-          "I need exactly {money(game.bank.price)} for the {game.shop.toy().title}."
+          "I need exactly {money(game.bank.price)} for the {game.shop.toy.title}."
         } else {
           "That’s {money(paid)}."
         }
@@ -46,7 +46,7 @@ pub fn Readout.of(game: Game) -> Readout {
   Readout {
     breed: game.bank.breed,
     stage: game.shop.stage,
-    toy: game.shop.toy(),
+    toy: game.shop.toy,
     price: game.bank.price,
     verdict: game.bank.verdict(),
     score: game.shop.score(),

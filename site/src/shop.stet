@@ -24,30 +24,34 @@ pub type Stage = shaking | cheering | paying | refilling
 // A toy's best score, or 0 if it's never been bought.
 pub type Stars = Int where 0 <= it <= 3
 
-// `age` is the time that's been spent in this stage, and `time_since_cheer` runs on from cheering
-// into paying.
+// What was last paid for each toy. One that was bought before prices were saved has none.
+pub type Paid = [Asking?; 6]
+
+// `toy` is the one that's for sale, and `sales` counts those of this visit. `age` is the time
+// that's been spent in this stage, and `time_since_cheer` runs on from cheering into paying.
 pub type Shop {
+  pub readonly toy: Toy = :ball,
   pub readonly stage: Stage = :shaking,
   pub readonly age: F32 = 0,
   pub readonly time_on_sale: F32 = 0,
   pub readonly time_since_cheer: F32 = 0,
   pub readonly sales: Size = 0,
   pub readonly stars: [Stars; 6] = [0; 6],
+  pub readonly paid: Paid = [none; 6],
   pub readonly put_backs: Int = 0,
 }
   claim @put_backs >= 0
 
 pub fn Shop.new() -> Shop { Shop {} }
 
-// A shop that goes on from an earlier visit. Its sales are counted from the start of this round.
-pub fn Shop.resumed(toy: Toy, stars: [Stars; 6], put_backs: Int) -> Shop {
+// A shop that goes on from an earlier visit.
+pub fn Shop.resumed(toy: Toy, stars: [Stars; 6], paid: Paid, put_backs: Int) -> Shop {
   proved require put_backs >= 0
-  claim result.toy() == toy and result.stars == stars and result.put_backs == put_backs
+  claim result.toy == toy and result.stars == stars and result.put_backs == put_backs
+  claim result.paid == paid
 
-  Shop { sales: Int(toy), stars, put_backs }
+  Shop { toy, stars, paid, put_backs }
 }
-
-pub fn Shop.toy(self) -> Toy { Toy.all[@sales % Toy.all.size] }
 
 pub fn Shop.wait(edit self, seconds: F32) {
   @age += seconds
@@ -71,17 +75,19 @@ pub fn Shop.score(self) -> Int {
   if @put_backs == 0 { 3 } else if @put_backs <= 3 { 2 } else { 1 }
 }
 
-pub fn Shop.sell(edit self) {
+pub fn Shop.sell(edit self, price: Asking) {
   claim @sales == old @sales + 1 and @put_backs == 0
 
   // A toy keeps its best stars, and no other toy's change.
   claim every toy: Toy {
     best = old @stars[Int(toy)]
-    @stars[Int(toy)] == if toy == old @toy() { max(best, old @score()) } else { best }
+    @stars[Int(toy)] == if toy == old @toy { max(best, old @score()) } else { best }
   }
 
-  sold = Int(@toy())
+  sold = Int(@toy)
   @stars[sold] = max(@stars[sold], @score())
+  @paid[sold] = price
+  @toy = Toy.all[(sold + 1) % Toy.all.size]
   @sales += 1
   (@put_backs, @time_on_sale) = (0, 0)
 }

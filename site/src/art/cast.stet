@@ -132,7 +132,7 @@ pub fn toys(game: Game) -> List<toy_art.Look> {
 
 // A new toy springs up on the box. It dances when the sum is exact, and then leaps to the shelf.
 fn toy_for_sale(game: Game) -> toy_art.Look {
-  (toy, age, stand) = (game.shop.toy(), game.shop.age, game.layout.toy_stand())
+  (toy, age, stand) = (game.shop.toy, game.shop.age, game.layout.toy_stand())
   match game.shop.stage {
     :shaking | :refilling => {
       shown = game.shop.time_on_sale

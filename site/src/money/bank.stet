@@ -5,8 +5,8 @@ import json { Json }
 import ./breed { Breed }
 import ./coins { Coins, Kind }
 
-// What the shop would like for a toy, in cents.
-pub type Asking = Int where 1 <= it <= 99
+// What the shop would like for a toy, in cents. It may ask again for any price that a pig has paid.
+pub type Asking = Int where 1 <= it <= 500
 
 // How the coins on the counter compare with the price, in cents. With `short`, the pig has coins
 // that make up the difference, and with `stuck` it doesn't.
@@ -39,10 +39,6 @@ pub fn Bank.new(asking: Asking, breed: Breed = :pink) -> Bank {
   claim if breed is :pink | :gold { result.price == asking }
 
   proof has_a_sum_near(breed, breed.savings, asking)
-  prove if breed is :pink | :gold {
-    breed.savings.pays_with(Coins { pennies: u8(asking % 10), dimes: u8(asking / 10) }, asking)
-  }
-
   Bank { breed, inside: breed.savings, price: fair_price(breed.savings, asking) }
 }
 
