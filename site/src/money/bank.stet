@@ -44,7 +44,7 @@ pub fn Bank.new(asking: Asking, breed: Breed = :pink) -> Bank {
 
 // The price is the lowest that the pig can make, from what the shop asks upward, and that rounding
 // never costs the child much.
-spec fn Bank.is_priced_from(self, asking: Asking) -> Bool {
+pub spec fn Bank.is_priced_from(self, asking: Asking) -> Bool {
   asking <= @price <= asking + most_rounding(@breed)
     and @inside.can_make(@price)
     and every lower in asking..@price { not @inside.can_make(lower) }
@@ -191,15 +191,8 @@ pub fn Bank.buy(edit self, asking: Asking) {
   claim @breed == old @breed and @counter.size() == 0
 
   // The shop takes the price and not a cent more. It hands everything back only to a pig that has
-  // run low. The limits are written out, so that a slip in the table would be caught.
-  spec fewest = match old @breed {
-    :pink | :gold => 28
-    :blue => 18
-    :green => 20
-  }
-
-  spec has_run_low = old @inside.size() < fewest or old @inside.cents() < asking
-  claim if has_run_low {
+  // run low.
+  claim if old @has_run_low(asking) {
     @inside == @breed.savings
   } else {
     @inside == old @inside and @jar.cents() == old @jar.cents() + old @price
@@ -208,12 +201,43 @@ pub fn Bank.buy(edit self, asking: Asking) {
   // This holds however the pig has been emptied.
   claim @is_priced_from(asking)
 
-  proof has_a_sum_near(@breed, @inside, asking)
-  if @inside.size() < @breed.fewest_coins or @inside.cents() < asking {
-    self = Bank.new(asking, breed: @breed)
+  self = ready_for(asking, @breed, @inside)
+}
+
+// Sets another price without a sale, by the same rules.
+pub fn Bank.reprice(edit self, asking: Asking) {
+  proved require @counter.size() == 0
+  claim never panics
+  claim @breed == old @breed and @counter.size() == 0 and @is_priced_from(asking)
+  claim if old @has_run_low(asking) {
+    @inside == @breed.savings
   } else {
-    price = fair_price(@inside, asking)
-    self = Bank { breed: @breed, inside: @inside, jar: @jar.plus(@counter), price }
+    @inside == old @inside and @jar == old @jar
+  }
+
+  self = ready_for(asking, @breed, @inside)
+}
+
+// The limits are written out, so that a slip in the table would be caught.
+pub spec fn Bank.has_run_low(self, asking: Asking) -> Bool {
+  fewest = match @breed {
+    :pink | :gold => 28
+    :blue => 18
+    :green => 20
+  }
+
+  @inside.size() < fewest or @inside.cents() < asking
+}
+
+// The start of a sale. The jar has every coin that isn't inside, unless the pig has run low.
+fn ready_for(asking: Asking, breed: Breed, inside: Coins) -> Bank {
+  proved require every kind: Kind { inside.of(kind) <= breed.savings.of(kind) }
+
+  proof has_a_sum_near(breed, inside, asking)
+  if inside.size() < breed.fewest_coins or inside.cents() < asking {
+    Bank.new(asking, breed: breed)
+  } else {
+    Bank { breed, inside, jar: breed.savings.minus(inside), price: fair_price(inside, asking) }
   }
 }
 

@@ -224,3 +224,30 @@ test "Blue and Green may round a price up by nine cents" {
   bank.buy(11)
   expect bank.price == 20
 }
+
+test "a new price without a sale moves no coin, and is rounded up only if the pig can't make it" {
+  (pennies_spent, price) = each((0, 86), (19, 86), (20, 90))
+  jar = Coins { pennies: u8(pennies_spent) }
+  var bank = with_jar(15, jar)
+  bank.reprice(86)
+  expect bank == with_jar(price, jar)
+}
+
+test "a new price that's more than the pig holds brings its coins home, and isn't rounded" {
+  jar = Coins { dimes: 13, quarters: 8, halves: 2 }
+  var bank = with_jar(15, jar)
+  bank.reprice(70)
+  expect bank == with_jar(70, jar)
+  bank.reprice(71)
+  expect bank == Bank.new(71) and bank.price == 71
+}
+
+test "a pig with all its coins can be asked again for any sum that they make, up to $5.00" {
+  breed = each(Breed.all)
+  var bank = Bank.new(1, breed: breed)
+  for sum in sums_of(breed.savings.kinds()) {
+    if sum == 0 { continue }
+    bank.reprice(Asking(sum))
+    expect bank.price == sum and bank.inside == breed.savings
+  }
+}
