@@ -29,6 +29,7 @@ pub type Input =
   | toggle_knife
   | put_back(Kind)
   | put_back_spares
+  | try_again(Toy)
 
 // What a press can take hold of.
 pub type Part = knife | pig
@@ -128,14 +129,18 @@ pub fn Game.resize(edit self, aspect: F32) {
 // ## Input
 
 pub fn Game.handle(edit self, input: Input) {
-  // No input buys a toy or changes its price, and each coin that goes back counts against the
-  // stars.
+  // No input buys a toy, and only a tap on the shelf changes what's for sale. Each coin that goes
+  // back counts against the stars, and none is forgotten.
   claim @shop.sales == old @shop.sales and @shop.stars == old @shop.stars
-  claim @bank.price == old @bank.price and @bank.jar == old @bank.jar
+  claim @shop.paid == old @shop.paid and @bank.breed == old @bank.breed
+  claim input is :try_again(_)
+    or (@shop.toy == old @shop.toy
+      and @bank.price == old @bank.price
+      and @bank.jar == old @bank.jar)
   claim @shop.put_backs - old @shop.put_backs == old @bank.counter.size() - @bank.counter.size()
 
   // A tap on a column puts back just that coin, the button mends the sum without giving up the
-  // price, and no other input moves a coin.
+  // price, a tap on the shelf offers that toy or does nothing, and no other input moves a coin.
   spec was = old @bank
   claim match input {
     :put_back(tapped) => every kind: Kind {
@@ -145,7 +150,17 @@ pub fn Game.handle(edit self, input: Input) {
     :put_back_spares => not @bank.verdict().is_spoiled()
       and (was.verdict().is_spoiled() or @bank == was)
       and (not was.counter.can_make(was.price) or @bank.counter.cents() == was.price)
+    :try_again(toy) => if old @can_try_again() {
+      @offers_again(toy, was, old @shop)
+    } else {
+      identical(self, old self)
+    }
     else => @bank == was
+  }
+
+  // Whatever is in the jar, a tap never leaves the child a price that the pig's coins can't make.
+  claim if input is :try_again(_) and old @can_try_again() {
+    any part: Coins { @bank.inside.pays_with(part, @bank.price) }
   }
 
   // A hold that's cut short is no tap.
@@ -170,6 +185,7 @@ pub fn Game.handle(edit self, input: Input) {
     :toggle_knife => @knife.toggle()
     :put_back(kind) => if @shop.stage == :shaking and @bank.counter.of(kind) > 0 { @put_back(kind) }
     :put_back_spares => @put_back_spares()
+    :try_again(toy) => if @can_try_again() { @try_again(toy) }
   }
 }
 
@@ -211,6 +227,52 @@ fn send_back(kind: Kind, edit spill: Spill, edit shop: Shop) {
 
   spill.put_back(kind)
   shop.note_put_back()
+}
+
+// ## Trying a toy again
+
+pub fn Game.can_try_again(self) -> Bool {
+  claim result
+    == (@shop.stage == :shaking
+      and @bank.counter.cents() == 0
+      and every toy: Toy { @shop.stars[Int(toy)] >= 1 })
+
+  @shop.stage == :shaking and @bank.counter.size() == 0 and @standing().is_full()
+}
+
+// The toy is for sale at the price that was last paid for it. If the pig can't make that, it's
+// rounded up, or pocket money comes, as for any price. With none on record, it's priced as usual.
+spec fn Game.offers_again(self, toy: Toy, was: Bank, old_shop: Shop) -> Bool {
+  @shop.toy == toy and @bank.counter.size() == 0 and match old_shop.paid[Int(toy)] {
+    some(paid) => @is_repriced(was, paid)
+      and (@bank.price == paid or (not was.inside.can_make(paid) and not was.has_run_low(paid)))
+    none if toy == old_shop.toy => @bank == was
+    none => any asking: Asking {
+      toy.cheapest <= asking <= toy.dearest and @is_repriced(was, asking)
+    }
+  }
+}
+
+spec fn Game.is_repriced(self, was: Bank, asking: Asking) -> Bool {
+  @bank.is_priced_from(asking)
+    and @bank.inside == (if was.has_run_low(asking) { was.breed.savings } else { was.inside })
+    and @shop.stage == if @bank.jar == was.jar { Stage.shaking } else { Stage.refilling }
+}
+
+fn Game.try_again(edit self, toy: Toy) {
+  proved require @can_try_again()
+
+  // A second tap mustn't draw a new price from the toy's range.
+  paid = @shop.paid[Int(toy)]
+  if paid is none and toy == @shop.toy { return }
+  jar = @bank.jar
+  @shop.offer(toy)
+  @bank.reprice(paid else toy.asking(edit @rng))
+  if @bank.jar != jar {
+    @hand.let_go()
+    @spill.send_all(:jar, :pig)
+    @shop.begin(:refilling)
+  }
 }
 
 // ## Moving

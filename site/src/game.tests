@@ -1,6 +1,7 @@
 import shading { vec2 }
 import ./money/bank { savings }
 import ./money/coins { Coins }
+import ./progress { full_shelf }
 import ./readout { Readout }
 
 // The coins that can be seen have to be the ones that the bank has counted. While they're being
@@ -702,4 +703,98 @@ test "a sale that brings pocket money is completed once, whichever stage it's re
   expect game.shop.stage == :shaking and game.shop.toy == :top and game.heap.tally() == savings
   expect game.shop.stars == [1, 0, 0, 0, 0, 0]
   expect before.shop.stage != :refilling or game.bank.price == before.bank.price
+}
+
+// ## Trying a toy again
+
+fn offer(game: Game) -> (Toy, Int) { (game.shop.toy, game.bank.price) }
+
+test "the rocket can't be tried again until the quarter has gone back, and that still counts" {
+  var game = Game.resumed(full_shelf(Bank.new(15, breed: :green), [(:rocket, 70)]), 1)
+  spill_out(edit game, [:quarter])
+  before = game.standing()
+  game.handle(:try_again(:rocket))
+  expect game.standing() == before
+  game.handle(:put_back(:quarter))
+
+  // The quarter may have reached the pig, or still be on its way.
+  run_for(edit game, F32(each(0, 3)))
+  game.handle(:try_again(:rocket))
+  expect offer(game) == (:rocket, 70) and game.shop.put_backs == 1
+  spill_out(edit game, [:half, :dime, :dime])
+  run_for(edit game, 5)
+  expect game.shop.toy == :bear and game.shop.stars == [2; 6]
+}
+
+test "on a shelf with a gap, a tap on a toy or on the gap changes nothing" {
+  before = Standing {
+    ..full_shelf(Bank.new(80), [(:ball, 13)]),
+    toy: :bear,
+    stars: [2, 2, 2, 2, 2, 0],
+  }
+
+  var game = Game.resumed(before, 1)
+  game.handle(:try_again(each(Toy.all)))
+  expect game.standing() == before
+}
+
+test "a tap on the duck in the cheer, or as the shop is paid, leaves the ball to be bought once" {
+  var game = Game.resumed(full_shelf(Bank.new(11), [(:duck, 37)]), 1)
+  spill_out(edit game, [:dime, :penny])
+  (seconds, stage) = each((1, Stage.cheering), (3, Stage.paying))
+  run_for(edit game, F32(seconds))
+  expect game.shop.stage == stage
+  game.handle(:try_again(:duck))
+  run_for(edit game, 5)
+  expect game.shop.toy == :top and game.shop.stars == [3, 2, 2, 2, 2, 2]
+  expect game.bank.jar.cents() == 11 and game.shop.paid == [11, none, 37, none, none, none]
+}
+
+test "a tap on the shelf during pocket money changes nothing" {
+  var game = with_stars(at_stage(0, :refilling, 0), [2; 6])
+  before = game.standing()
+  game.handle(:try_again(:duck))
+  run_for(edit game, 8)
+  expect game.shop.stage == :shaking and game.standing() == before
+}
+
+test "a toy that comes round in order is priced as usual, whatever was paid for it" {
+  var game = Game.resumed(full_shelf(Bank.new(11), [(:duck, 37), (:boat, 99)]), each(0..5))
+  game.handle(:try_again(:duck))
+  spill_out(edit game, [:quarter, :dime, :penny, :penny])
+  run_for(edit game, 5)
+  expect game.shop.toy == :boat and 45 <= game.bank.price <= 62
+}
+
+test "a toy with no price on record is priced as usual, and more taps don't change that" {
+  toy = each(Toy.all)
+  var game = Game.resumed(full_shelf(Bank.new(12), []), each(0..5))
+  game.handle(:try_again(toy))
+  before = game.standing()
+  expect before.toy == toy and toy.cheapest <= before.bank.price <= toy.dearest
+  game.handle(:try_again(toy))
+  expect game.standing() == before and before.paid == [none; 6]
+}
+
+test "with every penny in the jar, an 86¢ bear costs 90¢, which goes on record once it's paid" {
+  jar = Coins { pennies: 20 }
+  var game = Game.resumed(full_shelf(bank.with_jar(15, jar), [(:bear, 86)]), 1)
+  game.handle(:try_again(:bear))
+  expect offer(game) == (:bear, 90) and game.bank.jar == jar and game.shop.paid[5] == 86
+  spill_out(edit game, [:half, :quarter, :dime, :nickel])
+  run_for(edit game, 5)
+  expect game.shop.paid[5] == 90
+}
+
+test "a pig that holds less than the old price gets pocket money, and keeps its put-backs" {
+  jar = Coins { dimes: 13, quarters: 8, halves: 2 }
+  var game = Game.resumed(full_shelf(bank.with_jar(15, jar), [(:bear, 86)]), 1)
+  spill_out(edit game, [:penny])
+  game.handle(:put_back(:penny))
+  game.handle(:try_again(:bear))
+  expect game.shop.stage == :refilling
+  if each(false, true) { game = Game.resumed(game.standing(), 2) }
+  run_for(edit game, 8)
+  expect game.shop.stage == :shaking and game.heap.tally() == savings
+  expect offer(game) == (:bear, 86) and game.shop.put_backs == 1
 }

@@ -102,12 +102,12 @@ pub fn Playroom.start_show(edit self) {
 pub fn Playroom.handle(edit self, input: Input) {
   claim others_wait(self, old self) and keeps_stars(@own(), old @own()) and @show is none
 
-  // The player was looking at the grown-up's coins, so this moves none of their own.
+  // The player was looking at the grown-up's coins, so this changes nothing of their own.
   claim if old @show is not none { is_as_left(@own(), old @own()) }
 
   show = @show.take() else return @own().handle(input)
   match input {
-    :put_back(_) | :put_back_spares => {}
+    :put_back(_) | :put_back_spares | :try_again(_) => {}
 
     // The player's own pig and knife may be somewhere else than the ones that they aimed at.
     :press(at) => if show.game.part_at(at) is some(part) { @own().grab(part, at) }

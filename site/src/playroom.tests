@@ -3,9 +3,10 @@ import shading { Vec2, vec2 }
 import ./game {
   Antic, at_stage, expect_bank_agrees, perform, priced, run_for, spill_out, with_stars,
 }
+import ./money/bank { Bank }
 import ./money/coins { Coins }
 import ./physics/heap { is_within_wall }
-import ./progress { with_shelves }
+import ./progress { Standing, full_shelf, having, with_shelves }
 import ./readout { Readout }
 import ./shop { Stage }
 
@@ -228,7 +229,41 @@ test "after a reload in a show that has filled the shelf, I have only my ball, a
   expect (Readout.of(room.shown()).in_pig, Readout.of(room.shown()).in_jar) == (487, 13)
 }
 
-type Move = antic(Antic) | pay | wait | choose(Breed) | watch | reload
+test "Blue's duck costs what Blue paid, keeps its three stars, and leaves Pink as it was" {
+  pink = full_shelf(Bank.new(11), [(:duck, 37)])
+  blue = Standing {
+    ..full_shelf(Bank.new(20, breed: :blue), [(:duck, 40)]),
+    stars: [2, 2, 3, 2, 2, 2],
+  }
+
+  var room = Playroom.resumed(having(having(with_shelves([]), pink), blue), 1)
+  room.choose(:blue)
+  room.handle(:try_again(:duck))
+  expect speech(room) == "I need exactly 40¢ for the duck."
+  spill_out(edit room.own(), [:half])
+  room.handle(:put_back(:half))
+  pay(edit room, Coins { dimes: 4 })
+  expect room.shown().shop.stars == blue.stars and speech(room).ends_with("for the sailboat.")
+  expect room.progress().of(:pink) == pink
+}
+
+test "a tap on a toy only ends a show, and the price that the grown-up paid isn't kept" {
+  set_time_limit(5m)
+  pink = full_shelf(Bank.new(12), [(:ball, 16)])
+  var room = Playroom.resumed(having(with_shelves([]), pink), 1)
+  room.start_show()
+  while room.shown().shop.sales == 0 {
+    expect room.shown().time < 200.0
+    run(edit room, 1)
+  }
+
+  room.handle(:try_again(:duck))
+  expect room.grown_up() is none and room.progress().of(:pink) == pink
+  room.handle(:try_again(:ball))
+  expect speech(room) == "I need exactly 16¢ for the ball."
+}
+
+type Move = antic(Antic) | pay | wait | choose(Breed) | watch | reload | try_again(Toy)
 
 // Shakes out just the coins that finish the sum, if any can.
 fn finish_sum(edit game: Game) {
@@ -237,14 +272,30 @@ fn finish_sum(edit game: Game) {
   spill_out(edit game, rest.kinds())
 }
 
-test "no play, switch, show or reload touches another pig, or loses or repeats anything" (
+// A tap that works changes only the toy and the price, and may bring pocket money.
+fn expect_tap(before: Progress, after: Progress, toy: Toy, is_free: Bool) {
+  (was, now) = (before.of(before.current), after.of(before.current))
+  if not is_free or not was.is_full() or was.bank.counter.size() > 0 {
+    expect after == before
+    return
+  }
+
+  expect after == having(before, Standing { ..was, toy, bank: now.bank })
+  expect now.bank.inside.can_make(now.bank.price)
+  if was.paid[Int(toy)] is some(paid) and was.bank.inside.can_make(paid) {
+    expect now.bank.price == paid
+  }
+}
+
+test "no play, tap on the shelf, switch, show or reload touches another pig, or loses or repeats anything" (
   first: Breed,
   moves: [Move; 16],
 ) {
   set_time_limit(2m)
   var room = Playroom.resumed(with_shelves([[2; 6], [2; 6], [2; 6]], current: first), 1)
   for seed, move in moves {
-    before = room.progress()
+    var before = room.progress()
+    is_free = room.grown_up() is none and room.own().shop.stage == :shaking
     if move is :antic(_) | :pay and room.grown_up() is not none { room.handle(:let_go) }
     match move {
       :antic(antic) => perform(edit room.own(), antic)
@@ -253,9 +304,15 @@ test "no play, switch, show or reload touches another pig, or loses or repeats a
       :choose(breed) => room.choose(breed)
       :watch => room.start_show()
       :reload => room = Playroom.resumed(json.decode<Progress>(json.encode(before)), seed)
+      :try_again(toy) => room.handle(:try_again(toy))
     }
 
     if move is :choose(_) | :watch | :reload { expect room.progress().pigs == before.pigs }
+    if move is :try_again(toy) {
+      expect_tap(before, room.progress(), toy, is_free)
+      before = room.progress()
+    }
+
     for _ in 0..4 { _ = room.advance(0.05) }
     expect_bank_agrees(room.shown())
     expect room.shown().heap.coins.all(is_within_wall)
@@ -267,9 +324,38 @@ test "no play, switch, show or reload touches another pig, or loses or repeats a
       // A new toy or price takes an exact sum, and is the very next toy.
       if now.toy != was.toy or now.bank.price != was.bank.price or now.stars != was.stars {
         expect was.bank.verdict() == :exact and Int(now.toy) == (Int(was.toy) + 1) % 6
+        expect now.paid[Int(was.toy)] == was.bank.price
       } else {
-        expect now.put_backs >= was.put_backs
+        expect now.put_backs >= was.put_backs and now.paid == was.paid
       }
     }
+  }
+}
+
+// This keeps its own record of the prices, over enough sales to empty the pig and refill it.
+test "toy after toy can be tried again and bought, at its last price or the next that can be made" (
+  breed: Breed,
+  toys: [Toy; 12],
+) {
+  set_time_limit(2m)
+  var room = Playroom.resumed(with_shelves([[2; 6], [2; 6], [2; 6], [2; 6]], current: breed), 1)
+  var prices = Map<Toy, Int>()
+  for seed, toy in toys {
+    room.handle(:try_again(toy))
+    expect_bank_agrees(room.shown())
+    room = Playroom.resumed(room.progress(), seed)
+    (coins, price) = (room.shown().heap.tally(), room.shown().bank.price)
+    if prices.get(toy) is some(paid) {
+      expect price
+        == List.filled_by(10, more => paid + more).first_where(sum => coins.can_make(sum))
+    }
+
+    // A reload completes the sale without waiting for the cheer.
+    finish_sum(edit room.own())
+    room = Playroom.resumed(room.progress(), seed)
+    _ = room.advance(0.005)
+    room = Playroom.resumed(room.progress(), seed)
+    expect room.shown().shop.stars[Int(toy)] == 3
+    prices[toy] = price
   }
 }

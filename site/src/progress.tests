@@ -1,8 +1,16 @@
+import ./money/bank { Asking }
 import ./money/breed { one_for_each }
 
 // A pig that has all its coins, and these stars on its shelf.
 pub fn standing(breed: Breed, stars: [Stars; 6] = [0; 6], toy: Toy = :ball) -> Standing {
   Standing { bank: Bank.new(toy.cheapest, breed: breed), toy, stars, put_backs: 0 }
+}
+
+// A full shelf with 12 stars, where the ball is for sale and these prices are on record.
+pub fn full_shelf(bank: Bank, prices: [(Toy, Asking)]) -> Standing {
+  var paid: Paid = [none; 6]
+  for (toy, price) in prices { paid[Int(toy)] = price }
+  Standing { bank, toy: :ball, stars: [2; 6], paid, put_backs: 0 }
 }
 
 // The first pigs have these shelves, and the rest are new.

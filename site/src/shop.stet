@@ -64,6 +64,8 @@ pub fn Shop.begin(edit self, stage: Stage) {
   if stage == :cheering { @time_since_cheer = 0 }
 }
 
+pub fn Shop.offer(edit self, toy: Toy) { (@toy, @time_on_sale) = (toy, 0) }
+
 pub fn Shop.note_put_back(edit self) { @put_backs += 1 }
 
 // The stars that this toy would earn now.
