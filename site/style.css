@@ -52,6 +52,11 @@ canvas:active { cursor: grabbing; }
 .column:hover:enabled { background: #fff3; cursor: pointer; }
 .column:disabled { opacity: 0.7; pointer-events: none; }
 
+.toy { width: 3.8em; height: 6.2em; min-height: 0; margin-top: -4.1em; padding: 0; border-radius: 0.6em; font-size: 1em; }
+.toy:focus-visible { outline: 2px solid var(--gold); }
+@media (hover: hover) { .toy[aria-disabled=false]:hover { background: #fff3; cursor: pointer; } }
+.toy[aria-disabled=true] { pointer-events: none; }
+
 .hint {
   position: fixed; translate: -50% 0; width: max-content; max-width: 19em; margin: 0; padding: 0.55em 1.1em;
   border-radius: 1.2em; background: #2a1220d9; color: var(--cream); line-height: 1.25; text-align: center;

@@ -12,7 +12,7 @@ import ./shop { Toy }
 with test_tabs
 
 const window = vec2(800, 500)
-const stage = Layout.new(1.6)
+pub const stage = Layout.new(1.6)
 
 // Drawing is slow without a real GPU, so it's off until a test calls `look`.
 pub fn open_game() -> BrowserTab { visit(open_blank_tab()) }
@@ -605,7 +605,7 @@ test "the page says that the price can't be made in the frame that counts one pe
 fn is_fur(color: TestColor) -> Bool { is_wood(color) and 150 < color.r < 220 }
 
 // Whether a toy's own colors are where they should be, when it stands at `foot`.
-fn shows_toy(tab: BrowserTab, toy: Toy, foot: Vec2, scale: F32) -> Bool {
+pub fn shows_toy(tab: BrowserTab, toy: Toy, foot: Vec2, scale: F32) -> Bool {
   (one, other) = marks_of(toy)
   (a, b) = (color_at(tab, foot + one * scale), color_at(tab, foot + other * scale))
   match toy {
@@ -852,7 +852,7 @@ test "in a window of any shape, the labels and buttons fit, and the help opens a
 }
 
 // Where a rectangle of the world is in a window of this size.
-fn box_of(top_left: Vec2, bottom_right: Vec2, size: Vec2) -> BoundingBox {
+pub fn box_of(top_left: Vec2, bottom_right: Vec2, size: Vec2) -> BoundingBox {
   layout = Layout.new(size.x / size.y)
   (from, to) = (layout.to_window(top_left) * size, layout.to_window(bottom_right) * size)
   BoundingBox {

@@ -4,6 +4,7 @@ import shading { vec2 }
 import ./money/coins { Kind }
 import ./readout { Readout, money }
 import ./session { send }
+import ./shop { Toy }
 
 // Inside this, the origin is the layout's `shop`, and an em is ten of its millimeters.
 pub view ShopLabels(readout: Readout) {
@@ -15,6 +16,11 @@ pub view ShopLabels(readout: Readout) {
     style.top="{origin.y}%"
     style.font-size="{1000 / session.layout.view.size.x}vw"
   >
+    if readout.is_shelf_full {
+      for toy in Toy.all {
+        <ToyButton toy={toy} is_open={readout.can_try_again or session.is_watching}/>
+      }
+    }
     <Speech readout={readout}/>
     <p class="price">
       <small>{readout.toy.title}</small>
@@ -63,6 +69,21 @@ view ColumnButton(kind: Kind, count: Int, is_open: Bool) {
   >
     <span>"{count}×{kind.cents}¢"</span>
   </button>
+}
+
+// The button covers a toy and its stars. It isn't `disabled`, or the first coin out would take the
+// focus from someone who plays by the keys.
+view ToyButton(toy: Toy, is_open: Bool) {
+  foot = (session.layout.on_shelf(toy) - session.layout.shop) / 10
+
+  <button
+    class="plain toy"
+    style.left="{foot.x}em"
+    style.top="{foot.y}em"
+    aria-label="Try the {toy.title} again"
+    aria-disabled={not is_open}
+    on.click={if is_open { send(:try_again(toy)) }}
+  ></button>
 }
 
 pub view Totals(readout: Readout) {

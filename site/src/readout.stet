@@ -18,6 +18,8 @@ pub data Readout {
   in_jar: Int,
   has_knife: Bool,
   is_alarmed: Bool,
+  is_shelf_full: Bool,
+  can_try_again: Bool,
 }
 
 pub fn Readout.of(game: Game) -> Readout {
@@ -55,6 +57,8 @@ pub fn Readout.of(game: Game) -> Readout {
     in_jar: game.spill.bound_for(:jar).cents(),
     has_knife: game.knife.is_poked,
     is_alarmed: game.alarm > 0,
+    is_shelf_full: game.standing().is_full(),
+    can_try_again: game.can_try_again(),
   }
 }
 

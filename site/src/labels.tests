@@ -1,0 +1,164 @@
+// Page tests of the toys on the shelf.
+import shading { vec2 }
+import test_tabs { BrowserTab, becomes_true, css, open_blank_tab, wait }
+import ./app { box_of, figures, fits, is_on, look, price, shows_toy, speech, stage, totals, visit }
+import ./layout { Layout }
+import ./money/bank { Bank, with_counter }
+import ./money/coins { Coins }
+import ./progress { Standing, full_shelf, having, with_shelves }
+import ./save { older }
+import ./session { open_with, reload, saved, store }
+
+with test_tabs
+
+// This pig is in play, and the ones before it have met their goals.
+fn open_at(standing: Standing) -> BrowserTab {
+  breed = standing.bank.breed
+  earlier: List<[shop.Stars; 6]> = List.filled(Int(breed), [2; 6])
+  open_with(having(with_shelves(earlier, current: breed), standing))
+}
+
+// This aims at the toy that's drawn, and not at its button.
+fn tap(tab: BrowserTab, toy: Toy) {
+  pixel = stage.to_window(stage.on_shelf(toy) - vec2(0, 15)) * vec2(800, 500)
+  tab.point_at(css("body"), F64(pixel.x), F64(pixel.y))
+  tab.pointer_down()
+  tab.pointer_up()
+  wait(100ms)
+}
+
+// The exact sum comes from a save, since a shake would take luck.
+fn pay_pink(tab: BrowserTab, coins: Coins) {
+  pink = saved(tab).of(:pink)
+  store(tab, having(saved(tab), Standing { ..pink, bank: with_counter(pink.bank.price, coins) }))
+  reload(tab)
+}
+
+test "the teddy bear is tried again at 86¢, earns three stars, and opens Blue" {
+  set_time_limit(12m)
+  tab = open_at(Standing { ..full_shelf(Bank.new(15), [(:bear, 86)]), stars: [2, 2, 2, 2, 2, 1] })
+  tap(tab, :bear)
+  expect speech(tab) == "I need exactly 86¢ for the teddy bear."
+  expect saved(tab).of(:pink).stars == [2, 2, 2, 2, 2, 1] and tab.count(css(".toy")) == 6
+  wait(1s)
+  look(tab)
+  expect shows_toy(tab, :bear, stage.toy_stand(), 1)
+  expect Toy.all.all(toy => shows_toy(tab, toy, stage.on_shelf(toy), 0.48))
+  pay_pink(tab, Coins { pennies: 1, dimes: 1, quarters: 1, halves: 1 })
+  expect saved(tab).of(:pink).stars == [2, 2, 2, 2, 2, 3] and tab.is_visible("Blue is open!")
+  tab.click("Keep playing")
+  expect speech(tab).ends_with("for the ball.") and 11 <= price(tab) <= 17
+}
+
+test "the toys wait for an empty counter, and keep the focus meanwhile" {
+  set_time_limit(12m)
+  bank = with_counter(15, Coins { quarters: 1 }, breed: :green)
+  tab = open_at(full_shelf(bank, [(:rocket, 70)]))
+  (before, rocket) = (figures(tab), "Try the rocket again")
+  tap(tab, :rocket)
+  tab.press_in(rocket, "enter")
+  wait(100ms)
+  expect figures(tab) == before and tab.attribute(rocket, "aria-disabled") == "true"
+  tab.press("b")
+  wait(100ms)
+  expect tab.is_focused(rocket) and tab.attribute(rocket, "aria-disabled") == "false"
+  tap(tab, :rocket)
+  expect speech(tab) == "I need exactly 70¢ for the rocket."
+    and saved(tab).of(:green).put_backs == 1
+}
+
+test "a shelf with a gap has no buttons, and a tap on it changes nothing" {
+  set_time_limit(12m)
+  pink = Standing {
+    ..full_shelf(Bank.new(80), [(:ball, 13)]),
+    toy: :bear,
+    stars: [2, 2, 2, 2, 2, 0],
+  }
+
+  tab = open_at(pink)
+  for toy in [Toy.ball, Toy.bear] { tap(tab, toy) }
+  expect tab.count(css(".toy")) == 0 and saved(tab).of(:pink) == pink
+}
+
+test "a reload keeps the toy that I chose, and Tab and Enter choose another" {
+  set_time_limit(12m)
+  tab = open_at(full_shelf(Bank.new(11, breed: :gold), [(:boat, 52), (:top, 27)]))
+  for toy in [Toy.boat, Toy.top] { tap(tab, toy) }
+  reload(tab)
+  expect speech(tab) == "I need exactly 27¢ for the spinning top."
+  for name in ["ball", "spinning top", "duck", "sailboat"] {
+    tab.press("tab")
+    expect tab.is_focused("Try the {name} again")
+  }
+
+  tab.press("enter")
+  wait(100ms)
+  expect speech(tab) == "I need exactly 52¢ for the sailboat."
+
+  // The other keys still work from there.
+  tab.press("k")
+  wait(100ms)
+  expect is_on(tab, "Knife")
+}
+
+test "in a show a toy only ends the show, and the grown-up's price isn't saved" {
+  set_time_limit(12m)
+  pink = full_shelf(Bank.new(12), [(:ball, 16)])
+  tab = open_at(pink)
+  tab.set_frame_rate(20)
+  tab.click("Watch")
+  expect becomes_true(3m, () => speech(tab).ends_with("for the spinning top."))
+  tap(tab, :duck)
+  expect not is_on(tab, "Watch") and speech(tab) == "I need exactly 12¢ for the ball."
+  expect saved(tab).of(:pink) == pink
+
+  // The keys end it too, even while the grown-up has coins out.
+  tab.click("Watch")
+  expect becomes_true(3m, () => totals(tab)[1] > 0)
+  tab.press_in("Try the duck again", "enter")
+  wait(100ms)
+  expect not is_on(tab, "Watch") and saved(tab).of(:pink) == pink
+  tap(tab, :ball)
+  expect speech(tab) == "I need exactly 16¢ for the ball."
+}
+
+test "an older save loads whole, and its duck is priced as usual until it's bought again" {
+  set_time_limit(12m)
+  tab = open_blank_tab()
+  tab.store(:local, "game", older)
+  _ = visit(tab)
+  expect speech(tab) == "I need exactly 24¢ for the spinning top."
+    and totals(tab) == [500, 0, 0, 500]
+  tab.press("p")
+  expect tab.texts(css(".tiles .count"))[0] == "13 of 18 stars"
+  expect tab.texts(css(".tiles .state"))[1] == "Open, with hints."
+  tab.press("escape")
+  tap(tab, :duck)
+  asked = price(tab)
+  expect speech(tab).ends_with("for the duck.") and 35 <= asked <= 42
+  pay_pink(tab, Coins { pennies: u8(asked - 35), dimes: 1, quarters: 1 })
+  expect speech(tab).ends_with("for the sailboat.")
+  tap(tab, :duck)
+  expect speech(tab) == "I need exactly {asked}¢ for the duck."
+}
+
+test "in a window of any shape, each button is over its toy, and clear of the others" {
+  set_time_limit(12m)
+  tab = open_at(full_shelf(with_counter(15, Coins { quarters: 1 }), []))
+  for width in [320, 480, 650, 1400] {
+    for height in [280, 420, 580, 1400] {
+      tab.resize(width, height)
+      wait(40ms)
+      size = vec2(F32(width), F32(height))
+      (boxes, others) = (tab.bounding_boxes(css(".toy")), tab.bounding_boxes(css(".speech button")))
+      for toy in Toy.all {
+        foot = Layout.new(size.x / size.y).on_shelf(toy)
+        drawn = box_of(foot - vec2(17, 36), foot + vec2(17, 19), size)
+        expect boxes.filter(box => box.overlaps(drawn)) == [boxes[Int(toy)]]
+        expect not boxes[Int(toy)].overlaps(others[0])
+      }
+
+      expect fits(tab, css(".toy"), width, height)
+    }
+  }
+}
