@@ -649,6 +649,7 @@ test "the help opens and closes, and the sound can be turned off" {
   tab = open_game()
   tab.click("Help")
   expect tab.is_visible("How to play") and tab.is_visible("Watch a grown-up play")
+  expect tab.has_text(css("dialog"), "tap a toy to try it again at the price you last paid")
   tab.click("Play")
   expect not tab.is_visible("How to play")
   tab.press("m")

@@ -39,7 +39,7 @@ test "a teddy bear for one star fills the shelf with 11, and the ball for three 
   expect words(tab) == [
     "Pink’s shelf is full!",
     "It has 11 of 18 stars.",
-    "You need 1 more star to open Blue. The toys will come round again.",
+    "You need 1 more star to open Blue. Tap a toy on the shelf to try it again.",
   ]
   tab.click("Keep playing")
   expect states(tab) == ["Play", "Lock", "Lock", "Lock"] and speech(tab).ends_with("for the ball.")
@@ -81,6 +81,19 @@ test "the finale fits any window, outlasts a stray click, and doesn't come again
 
   reload(tab)
   expect words(tab).is_empty() and speech(tab).ends_with("for the ball.")
+}
+
+test "the news that says how to get more stars fits any window" {
+  set_time_limit(12m)
+  tab = open_with(in_sale(:green, [1, 1, 1, 1, 1, 0], :bear, Coins { dimes: 3, halves: 1 }))
+  wait(100ms)
+  expect words(tab)[2]
+    == "You need 4 more stars to open Gold. Tap a toy on the shelf to try it again."
+  for (width, height) in [(320, 280), (320, 580), (667, 280), (1400, 1400)] {
+    tab.resize(width, height)
+    wait(40ms)
+    expect fits(tab, css(".news, .news > *"), width, height)
+  }
 }
 
 test "a shelf that the grown-up fills isn't celebrated" {

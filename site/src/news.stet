@@ -45,7 +45,7 @@ pub fn News.lines(self) -> List<Text> {
   if not @has_met_goal {
     needed = (stars_to_open - @stars).with_noun("more star", "more stars")
     prize = if @breed.next() is some(next) { "to open {next.title}" } else { "for the finale" }
-    return ["It has {score}.", "You need {needed} {prize}. The toys will come round again."]
+    return ["It has {score}.", "You need {needed} {prize}. Tap a toy on the shelf to try it again."]
   }
 
   shelf = "{@breed.title}’s shelf {if @has_filled { "is full, with" } else { "now has" }} {score}."

@@ -13,9 +13,9 @@ fn words(breed: Breed, before: [Stars; 6], after: [Stars; 6]) -> Text {
 
 test "a shelf that first fills is celebrated, with the stars that it still needs" {
   expect words(:pink, [2, 2, 2, 2, 2, 0], [2, 2, 2, 2, 2, 1])
-    == "Pink’s shelf is full! It has 11 of 18 stars. You need 1 more star to open Blue. The toys will come round again."
+    == "Pink’s shelf is full! It has 11 of 18 stars. You need 1 more star to open Blue. Tap a toy on the shelf to try it again."
   expect words(:gold, [1, 1, 1, 1, 1, 0], [1; 6])
-    == "Gold’s shelf is full! It has 6 of 18 stars. You need 6 more stars for the finale. The toys will come round again."
+    == "Gold’s shelf is full! It has 6 of 18 stars. You need 6 more stars for the finale. Tap a toy on the shelf to try it again."
 }
 
 test "a pig is announced when it opens, whether or not the shelf has only just filled" {

@@ -99,6 +99,9 @@ view Help(on.close) {
       </li>
       <li>"Tap a column to put a coin back. Put none back for three stars."</li>
       <li>"Fill the shelf and earn 12 stars to open the next pig."</li>
+      <li>
+        "When the shelf is full and the counter is empty, tap a toy to try it again at the price you last paid. Or use Tab and Enter."
+      </li>
     </ul>
     <shortcuts.Sheet commands={commands}/>
     <button class="primary" on.click={on.close()}>"Play"</button>
