@@ -105,6 +105,16 @@ pub fn Playroom.handle(edit self, input: Input) {
   // The player was looking at the grown-up's coins, so this changes nothing of their own.
   claim if old @show is not none { is_as_left(@own(), old @own()) }
 
+  // Trying a toy again forgets no star, put-back or price, and it's the toy that was tapped.
+  spec was = old @own()
+  claim if input is :try_again(toy) {
+    @own().shop.stars == was.shop.stars
+      and @own().shop.put_backs == was.shop.put_backs
+      and @own().shop.paid == was.shop.paid
+      and @own().shop.toy
+        == if old @show is none and was.can_try_again() { toy } else { was.shop.toy }
+  }
+
   show = @show.take() else return @own().handle(input)
   match input {
     :put_back(_) | :put_back_spares | :try_again(_) => {}

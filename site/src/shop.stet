@@ -79,6 +79,7 @@ pub fn Shop.score(self) -> Int {
 
 pub fn Shop.sell(edit self, price: Asking) {
   claim @sales == old @sales + 1 and @put_backs == 0
+  claim Int(@toy) == (Int(old @toy) + 1) % 6
 
   // A toy keeps its best stars, and no other toy's change.
   claim every toy: Toy {

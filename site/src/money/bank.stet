@@ -39,6 +39,7 @@ pub fn Bank.new(asking: Asking, breed: Breed = :pink) -> Bank {
   claim if breed is :pink | :gold { result.price == asking }
 
   proof has_a_sum_near(breed, breed.savings, asking)
+  proof pennies_make_any_sum(asking)
   Bank { breed, inside: breed.savings, price: fair_price(breed.savings, asking) }
 }
 
@@ -272,6 +273,26 @@ proof fn has_a_sum_near(breed: Breed, coins: Coins, asking: Asking) {
 
   prove asking <= part.cents() <= asking + most_rounding(breed)
     and coins.pays_with(part, part.cents())
+}
+
+proof fn pennies_make_any_sum(asking: Asking) {
+  claim any part: Coins { Breed.pink.savings.pays_with(part, asking) }
+
+  halves = min(asking / 50, 2)
+  quarters = min((asking - 50 * halves) / 25, 8)
+  rest = asking - 50 * halves - 25 * quarters
+  dimes = min(rest / 10, 13)
+  nickels = min((rest - 10 * dimes) / 5, 10)
+  small = Coins {
+    pennies: u8(rest - 10 * dimes - 5 * nickels),
+    nickels: u8(nickels),
+    dimes: u8(dimes),
+  }
+
+  prove Breed.pink.savings.pays_with(
+    Coins { ..small, quarters: u8(quarters), halves: u8(halves) },
+    asking,
+  )
 }
 
 // ## Looking ahead
