@@ -798,3 +798,16 @@ test "a pig that holds less than the old price gets pocket money, and keeps its 
   expect game.shop.stage == :shaking and game.heap.tally() == savings
   expect offer(game) == (:bear, 86) and game.shop.put_backs == 1
 }
+
+// Each rounding can add to a toy's price, and this is as far as that could go.
+test "a toy that last cost $5.00 can be tried again, and bought with every coin" {
+  set_time_limit(2m)
+  breed = each(Breed.all)
+  var game = Game.resumed(full_shelf(Bank.new(11, breed: breed), [(:bear, 500)]), 1)
+  game.handle(:try_again(:bear))
+  expect Readout.of(game).speech() == "I need exactly $5.00 for the teddy bear."
+  spill_out(edit game, breed.savings.kinds())
+  run_for(edit game, 25)
+  expect game.shop.stage == :shaking and game.shop.toy == :ball and game.shop.stars[5] == 3
+  expect game.heap.tally() == breed.savings
+}
