@@ -129,22 +129,155 @@ test "if the browser won't save, play goes on and the page says so, until a save
   tab.set_storage_full(true)
   tab.click("Put back a quarter")
   wait(50ms)
+  tab.press("k")
+  wait(50ms)
   expect tab.is_visible(unsaved) and totals(tab) == [475, 25, 0, 500]
   tab.set_storage_full(false)
   tab.click("Put back a quarter")
   wait(50ms)
-  expect not tab.is_visible(unsaved) and saved(tab).of(:pink).put_backs == 2
+  expect not tab.is_visible(unsaved)
+  reload(tab)
+  expect totals(tab)[1] == 0 and saved(tab).of(:pink).put_backs == 2
 }
 
-test "of two tabs the last to play wins, and one that's only open saves nothing" {
+// ## Two tabs
+
+fn all_stars(progress: Progress) -> Int { progress.pigs.sum(pig => pig.star_count()) }
+
+// The stars that the list of pigs gives for each.
+fn listed_stars(tab: BrowserTab) -> List<Text> {
+  tab.press("p")
+  wait(50ms)
+  found = tab.texts(css(".tiles .count")).map(count => Text(count.cut(' ').0))
+  tab.press("escape")
+  found
+}
+
+// The stars come from a save, since earning them would take minutes.
+fn earn_30_stars_and_close(tab: BrowserTab) {
+  store(tab, with_shelves([[3; 6], [2; 6]], current: :blue))
+  reload(tab)
+  tab.press("p")
+  tab.click(css(".tiles button strong", text: "Green"))
+  wait(100ms)
+  tab.close()
+}
+
+test "Help in a tab that was left unplayed takes up the 30 stars from another, with no news" {
+  set_time_limit(12m)
+  first = open_game()
+  earn_30_stars_and_close(open_game())
+  first.click("Help")
+  wait(100ms)
+  expect all_stars(saved(first)) == 30 and first.count(css(".news")) == 0
+  first.click("Play")
+  for _ in 0..2 {
+    expect listed_stars(first) == ["18", "12", "0", "0"] and saved(first).current == :green
+    expect speech(first) == "I need exactly 15¢ for the ball."
+    reload(first)
+  }
+}
+
+test "a tab that was hidden in the cheer doesn't save its sale over the 30 stars from another" {
+  set_time_limit(12m)
+  first = open_with(ball_with(Coins { pennies: 3, dimes: 1, quarters: 1 }))
+  first.press("b")
+  wait(1s)
+  first.hide()
+  second = open_game()
+  wait(100ms)
+  expect saved(second).of(:pink).stars == [2, 0, 0, 0, 0, 0] and totals(second)[2] == 13
+  earn_30_stars_and_close(second)
+  before = saved(first)
+  first.show()
+  wait(100ms)
+  expect speech(first) == "I need exactly 15¢ for the ball."
+  wait(10s)
+  expect saved(first) == before and all_stars(before) == 30
+}
+
+test "K takes up a put-back from another tab, and the next one here is the second" {
+  set_time_limit(12m)
+  first = open_with(ball_with(Coins { quarters: 2 }))
+  second = open_game()
+  second.click("Put back a quarter")
+  wait(100ms)
+  first.press("k")
+  wait(100ms)
+  expect totals(first)[1] == 25
+  first.click("Put back a quarter")
+  wait(100ms)
+  reload(first)
+  expect totals(first)[1] == 0 and saved(first).of(:pink).put_backs == 2
+}
+
+test "a move on an outdated picture moves no coin, and a tab that's only open saves nothing" {
   set_time_limit(12m)
   first = open_with(ball_with(Coins { quarters: 2, halves: 1 }))
   second = open_game()
   first.click("Put back a quarter")
   wait(1s)
-  expect saved(first).of(:pink).bank.counter == Coins { quarters: 1, halves: 1 }
-  second.click("Put back a half")
+  before = saved(first)
+  expect before.of(:pink).bank.counter == Coins { quarters: 1, halves: 1 }
+  if each(false, true) { second.press("b") } else { second.click("Put back a half") }
   wait(1s)
-  expect saved(first).of(:pink).bank.counter == Coins { quarters: 2 }
-  expect totals(first)[1] == 75 and totals(second)[1] == 50
+  expect saved(first) == before and totals(first)[1] == 75 and totals(second)[1] == 75
+}
+
+test "Start over clears both tabs, even if the new game can't be saved" {
+  set_time_limit(12m)
+  first = open_with(with_shelves([[2; 6]]))
+  second = open_game()
+  is_full = each(false, true)
+  second.set_storage_full(is_full)
+  second.press("p")
+  second.click("Start over")
+  second.click("Yes, start over")
+  wait(100ms)
+  second.set_storage_full(false)
+  first.press("k")
+  wait(100ms)
+  for _ in 0..2 {
+    for tab in [first, second] {
+      expect listed_stars(tab) == ["0", "0", "0", "0"] and all_stars(saved(tab)) == 0
+      reload(tab)
+    }
+  }
+}
+
+test "Start over in a tab that's behind clears the newer game too" {
+  set_time_limit(12m)
+  tab = open_with(with_shelves([[2; 6]]))
+  tab.press("p")
+  tab.click("Start over")
+  store(tab, with_shelves([[3; 6], [2; 6]], current: :green))
+  tab.click("Yes, start over")
+  wait(100ms)
+  expect all_stars(saved(tab)) == 0 and listed_stars(tab) == ["0", "0", "0", "0"]
+}
+
+test "a tab that's only open leaves the cheer and the news to the one that's being played" {
+  set_time_limit(12m)
+  bank = with_counter(13, Coins { pennies: 3, dimes: 1, quarters: 1 })
+  pink = Standing { bank, toy: :ball, stars: [0, 2, 2, 2, 2, 2], put_backs: 0 }
+  idle = open_with(having(with_shelves([]), pink))
+  played = open_game()
+  played.press("b")
+  wait(2s)
+  expect speech(played) == "Exactly 13¢! The ball is mine!" and all_stars(saved(played)) == 10
+  wait(3s)
+  expect played.is_visible("Blue is open!")
+  idle.press("m")
+  wait(100ms)
+  expect figures(idle) == figures(played) and idle.count(css(".news")) == 0
+}
+
+test "a move counts if another tab has saved the same game, or if the save has been damaged" {
+  set_time_limit(12m)
+  same = ball_with(Coins { quarters: 2 })
+  tab = open_with(same)
+  tab.store(:local, "game", each(json.encode(Save { progress: same, has_played: false }), "\{"))
+  tab.click("Put back a quarter")
+  wait(100ms)
+  expect totals(tab)[1] == 25 and saved(tab).of(:pink).put_backs == 1
 }
