@@ -1,11 +1,13 @@
 // Page tests of what's kept between visits.
 import json
+import random
 import test_tabs { BrowserTab, becomes_true, css, open_blank_tab, wait }
 import ./app { figures, is_on, open_game, price, speech, totals, visit, wait_for_gpu }
 import ./money/bank { with_counter }
 import ./money/coins { Coins }
 import ./progress { Progress, Standing, having, with_shelves }
 import ./save { edited, good }
+import ./shop { Toy }
 
 with test_tabs
 
@@ -280,4 +282,61 @@ test "a move counts if another tab has saved the same game, or if the save has b
   tab.click("Put back a quarter")
   wait(100ms)
   expect totals(tab)[1] == 25 and saved(tab).of(:pink).put_backs == 1
+}
+
+type Step = put_back | put_back_spares | knife | watch | hide | pause | earn
+
+// The counter has more than the price, so that there's a coin to put back and a sale to be had.
+fn overpaid(pink: Standing) -> Standing {
+  Standing { ..pink, bank: with_counter(13, Coins { pennies: 3, dimes: 1, quarters: 2 }) }
+}
+
+// A third tab, which nobody hears, has earned a star.
+fn earn_unheard(tab: BrowserTab) {
+  var pink = overpaid(saved(tab).of(:pink))
+  if pink.stars.find_where(stars => stars < 3) is some(toy) { pink.stars[toy] += 1 }
+  text = json.encode(Save { progress: having(saved(tab), pink), has_played: true })
+  tab.store(:local, "game", text, is_heard: false)
+}
+
+fn perform(tab: BrowserTab, step: Step) {
+  match step {
+    :put_back => if tab.is_enabled("Put back a quarter") {
+      tab.press_in("Put back a quarter", "enter")
+    }
+    :put_back_spares => tab.press("b")
+    :knife => tab.press("k")
+    :watch => tab.press("w")
+    :hide => tab.hide()
+    :pause => wait(4s)
+    :earn => earn_unheard(tab)
+  }
+}
+
+// A star is never lost, and a put-back is only forgotten by a sale.
+fn goes_on_from(now: Standing, before: Standing) -> Bool {
+  Toy.all.all(toy => now.stars[Int(toy)] >= before.stars[Int(toy)])
+    and (now.put_backs >= before.put_backs or Int(now.toy) == (Int(before.toy) + 1) % 6)
+}
+
+// One long session is drawn, since opening a tab takes far longer than a step does.
+test "whatever is done in two tabs, and in whatever order, the saved game never goes backward" {
+  set_time_limit(20m)
+  start = with_shelves([[1; 6]])
+  tabs = [open_with(having(start, overpaid(start.of(:pink)))), open_game()]
+  for tab in tabs { tab.set_frame_rate(15) }
+  var rng = random.new(1), is_hidden = [false, false], sales = 0
+  for _ in 0..60 {
+    (before, which) = (saved(tabs[0]).of(:pink), rng.below(2))
+    step = Step.all[rng.below(Step.all.size)]
+    if is_hidden[which] { tabs[which].show() }
+    is_hidden[which] = step == :hide
+    perform(tabs[which], step)
+    wait(140ms)
+    now = saved(tabs[0]).of(:pink)
+    expect goes_on_from(now, before)
+    if now.toy != before.toy { sales += 1 }
+  }
+
+  expect sales >= 2
 }
