@@ -5,7 +5,7 @@ import test_tabs { BrowserTab, becomes_true, css, open_blank_tab, wait }
 import ./app { figures, is_on, open_game, price, speech, totals, visit, wait_for_gpu }
 import ./money/bank { with_counter }
 import ./money/coins { Coins }
-import ./progress { Progress, Standing, having, with_shelves }
+import ./progress { Progress, Standing, having, standing, with_shelves }
 import ./save { edited, good }
 import ./shop { Toy }
 
@@ -284,12 +284,30 @@ test "a move counts if another tab has saved the same game, or if the save has b
   expect totals(tab)[1] == 25 and saved(tab).of(:pink).put_backs == 1
 }
 
-type Step = put_back | put_back_spares | knife | watch | hide | pause | earn
-
 // The counter has more than the price, so that there's a coin to put back and a sale to be had.
 fn overpaid(pink: Standing) -> Standing {
   Standing { ..pink, bank: with_counter(13, Coins { pennies: 3, dimes: 1, quarters: 2 }) }
 }
+
+test "a move that couldn't be saved isn't saved later, over another tab's game" {
+  set_time_limit(12m)
+  tab = open_with(ball_with(Coins { quarters: 2 }))
+  tab.set_storage_full(true)
+  tab.click("Put back a quarter")
+  wait(100ms)
+  tab.set_storage_full(false)
+  newer = having(with_shelves([]), overpaid(standing(:pink, stars: [3; 6])))
+  text = json.encode(Save { progress: newer, has_played: true })
+  tab.store(:local, "game", text, is_heard: each(false, true))
+  tab.click("Put back a quarter")
+  wait(5s)
+  expect saved(tab) == newer and totals(tab)[1] == 63
+  tab.click("Put back a quarter")
+  wait(100ms)
+  expect all_stars(saved(tab)) == 18 and saved(tab).of(:pink).put_backs == 1
+}
+
+type Step = put_back | put_back_spares | knife | watch | hide | pause | earn
 
 // A third tab, which nobody hears, has earned a star.
 fn earn_unheard(tab: BrowserTab) {
