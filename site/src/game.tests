@@ -309,6 +309,28 @@ test "the pig can't be lifted until a coin that's put back has reached it" {
   expect game.pig.pose.angle > 1.5
 }
 
+// A tap on ↑ picks the pig up, and it stays there.
+fn tap_up(edit game: Game) {
+  game.handle(:rattle(true))
+  run_for(edit game, 0.05)
+  game.handle(:rattle(false))
+}
+
+test "a quarter that's put back stays in a pig that's held upright, which returns to the hold" {
+  set_time_limit(3m)
+  var game = Game { ..Game.new(each(0..6)), bank: Bank.new(16) }
+  spill_out(edit game, [:quarter])
+  if each(false, true) { game.handle(:toggle_knife) }
+  run_for(edit game, 1.5)
+  by_mouse = each(false, true)
+  if by_mouse { game.handle(:press(vec2(-40, -84))) } else { tap_up(edit game) }
+  run_for(edit game, 1)
+  game.handle(if by_mouse { :put_back_spares } else { :put_back(:quarter) })
+  run_for(edit game, 5)
+  expect game.bank.counter == Coins {} and game.shop.put_backs == 1
+  expect game.pig.pose.angle == 0 and game.pig.pose.at.y.is_near(-150, 0.1)
+}
+
 test "an arrow that was held during the pocket money doesn't whirl the pig afterwards" {
   var game = at_stage(0, :refilling, 0)
   game.handle(:steer(1, true))
