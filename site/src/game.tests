@@ -331,6 +331,41 @@ test "a quarter that's put back stays in a pig that's held upright, which return
   expect game.pig.pose.angle == 0 and game.pig.pose.at.y.is_near(-150, 0.1)
 }
 
+// All that can be done without tipping or shaking the pig. `tremble` is a press that slips.
+type QuietMove = take_hold | tap_up | tremble | let_go | knife | put_back
+
+test "no coin comes out of a pig that's never tipped or shaken" (
+  seed: u8,
+  breed: Breed,
+  moves: [(QuietMove, u8); 12],
+) {
+  set_time_limit(5m)
+
+  // None of these is the price, so no sale stops the moves.
+  var game = Game { ..Game.new(seed, breed: breed), bank: Bank.new(1, breed: breed) }
+  spill_out(edit game, [:dime, :quarter, :half, :dime])
+  run_for(edit game, 1.5)
+  for (move, pause) in moves {
+    at = game.pig.pose.at - vec2(40, 0)
+    match move {
+      :take_hold => game.handle(:press(at))
+      :tap_up => tap_up(edit game)
+      :tremble => {
+        game.handle(:press(at))
+        game.handle(:drag(at + vec2(0.7, -0.7)))
+      }
+      :let_go => game.handle(:let_go)
+      :knife => game.handle(:toggle_knife)
+      :put_back => if game.bank.counter.kinds().last() is some(kind) {
+        game.handle(:put_back(kind))
+      }
+    }
+
+    run_for(edit game, 0.2 + F32(pause) / 255)
+    expect game.bank.counter.size() == 4 - game.shop.put_backs
+  }
+}
+
 test "an arrow that was held during the pocket money doesn't whirl the pig afterwards" {
   var game = at_stage(0, :refilling, 0)
   game.handle(:steer(1, true))
