@@ -402,12 +402,15 @@ fn Game.move_pig(edit self, seconds: F32) {
   // meanwhile, or they'd wind up a turn that the player can't see.
   may_lift = @shop.stage == :shaking and @spill.bound_for(:pig).size() == 0
   if may_lift { @hand.step(@pig.pose.angle, seconds) }
+  @hand.settle(seconds)
   hold = if may_lift { @hand.hold(F32(@time)) } else { none }
   @pig.step(hold, seconds)
 
-  // A pig that's let go gulps back a coin that's half out, so a quick player can save the sum.
+  // A pig that's let go gulps back a coin that's half out, so a quick player can save the sum. So
+  // does one that's held upright and still, since just lifting it tosses the heap at the slot.
+  is_left_alone = hold is not some(held) or (held.is_upright() and @hand.is_still())
   @gulp = max(@gulp - seconds * 2.5, 0)
-  if hold is none and @heap.gulp() and @gulp == 0 {
+  if is_left_alone and @heap.gulp() and @gulp == 0 {
     @gulp = 1
     @noises.push(:gulp)
   }

@@ -341,8 +341,8 @@ test "no coin comes out of a pig that's never tipped or shaken" (
 ) {
   set_time_limit(5m)
 
-  // None of these is the price, so no sale stops the moves.
-  var game = Game { ..Game.new(seed, breed: breed), bank: Bank.new(1, breed: breed) }
+  // These come to less than the price, so no sale stops the moves.
+  var game = Game { ..Game.new(seed, breed: breed), bank: Bank.new(99, breed: breed) }
   spill_out(edit game, [:dime, :quarter, :half, :dime])
   run_for(edit game, 1.5)
   for (move, pause) in moves {

@@ -8,17 +8,28 @@ pub const rolling_radius: F32 = 42
 // The keys tip it this many radians a second.
 const key_speed: F32 = 2.2
 
+// A drag that's slower than this, in millimeters a second, is only a hand that trembles.
+const tremble_speed: F32 = 60
+
 type Grip = empty | dragging(from: Vec2, to: Vec2, first_tilt: F32) | keyed(tilt: F32)
 
 // `arrows` has the way of each arrow key that's down, and the last to be pressed counts.
-pub type Hand { grip: Grip = :empty, arrows: List<F32> = [], is_rattling: Bool = false }
+// `unrest` is how far a drag has lately run ahead of a tremble.
+pub type Hand {
+  grip: Grip = :empty,
+  arrows: List<F32> = [],
+  is_rattling: Bool = false,
+  unrest: F32 = 0,
+}
 
 pub fn Hand.new() -> Hand { Hand {} }
 
 pub fn Hand.grab(edit self, at: Vec2, tilt: F32) { @grip = :dragging(at, at, tilt) }
 
 pub fn Hand.drag(edit self, at: Vec2) {
-  if @grip is :dragging(from, _, tilt) { @grip = :dragging(from, at, tilt) }
+  :dragging(from, to, tilt) = @grip else return
+  @unrest = min(@unrest + (at - to).length(), 40)
+  @grip = :dragging(from, at, tilt)
 }
 
 // `way` is -1 for the left arrow and 1 for the right.
@@ -30,6 +41,11 @@ pub fn Hand.steer(edit self, way: F32, is_on: Bool) {
 pub fn Hand.rattle(edit self, is_on: Bool) { @is_rattling = is_on }
 
 pub fn Hand.let_go(edit self) { self = Hand {} }
+
+pub fn Hand.settle(edit self, seconds: F32) { @unrest = max(@unrest - tremble_speed * seconds, 0) }
+
+// A press may slip a centimeter and still count. So does a shake, half a second after it ends.
+pub fn Hand.is_still(self) -> Bool { @arrows.is_empty() and not @is_rattling and @unrest < 10 }
 
 // A pig that's picked up by the keys stays as it's left, until it's let go.
 pub fn Hand.step(edit self, pig_tilt: F32, seconds: F32) {

@@ -20,6 +20,22 @@ test "the keys keep the pig tipped until it's let go" {
   expect hand.hold(0) is none
 }
 
+test "a hand that trembles is still, and one that shakes isn't until it has stopped" {
+  var hand = Hand()
+  hand.grab(vec2(0, 0), 0)
+  for (reach, is_still) in [(F32(0.4), true), (F32(5), false), (F32(0), true)] {
+    for frame in 0..32 {
+      hand.drag(vec2(0, if frame % 2 == 0 { reach } else { 0 }))
+      hand.settle(1.0 / 60)
+    }
+
+    expect hand.is_still() == is_still
+  }
+
+  if each(false, true) { hand.rattle(true) } else { hand.steer(1, true) }
+  expect not hand.is_still()
+}
+
 // Each move presses the left or the right arrow if it's up, and lifts it if it's down.
 test "the pig turns just while an arrow is down, the way of the one pressed last" (
   moves: List<Bool>,

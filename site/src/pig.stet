@@ -15,6 +15,9 @@ const fastest_righting: F32 = 4.5
 // Where a hand wants the pig: its angle, and how far it is from where it's usually held.
 pub data Hold { tilt: F32, shift: Vec2 = Vec2.zero() }
 
+// It may lean by 25 degrees.
+pub fn Hold.is_upright(self) -> Bool { @tilt.cos() > 0.9 }
+
 pub type Pig {
   pub readonly pose: Pose = Pose { at: standing },
   pub readonly jolt: Jolt = Jolt {},
