@@ -43,10 +43,42 @@ def expect_a_pinch_to_undo_it(tab, y=HEIGHT / 2):
     assert zoom(tab) == 1, f"a pinch at {y} left the game zoomed to {zoom(tab)}"
 
 
+def expect_a_second_finger_to_leave_a_drag_alone(tab):
+    tab.run("window.cancels = 0; addEventListener('pointercancel', () => cancels++)")
+    x, y = tab.place(0, -84)
+    tab.touch("touchStart", (x, y))
+    tab.touch("touchStart", (x, y), (x, y - 60))
+    for step in range(1, 9):
+        tab.touch("touchMove", (x + step * 2, y), (x, y - 60 - step * 20))
+    tab.touch("touchEnd")
+    assert (zoom(tab), tab.run("cancels")) == (1, 0)
+
+
+PIGS, HELP = "footer button:nth-child(2)", "footer [aria-label=Help]"
+
+# What opens each dialog, and what closes it. The news is open as the game loads.
+DIALOGS = [
+    ([], [".news button"]),
+    ([PIGS], [".pig-pink"]),
+    ([HELP], ["dialog > button"]),
+    ([PIGS, ".pigs .row button"], [".confirm .danger"]),
+]
+
 with open_tab() as tab:
     tab.resize(WIDTH, HEIGHT, is_phone=True)
-    tab.load(save(16))
-    press(tab, "footer button:nth-child(2)")
+    tab.load(save(16, {"pennies": 1, "nickels": 1, "dimes": 1}, stars=[0, 2, 2, 2, 2, 2]))
+    tab.wait_for("!!document.querySelector('.news')")
+    for place, (opening, closing) in enumerate(DIALOGS):
+        for button in opening:
+            press(tab, button)
+        zoom_in_on_dialog(tab)
+        for button in closing:
+            press(tab, button)
+        expect_a_pinch_to_undo_it(tab, y=HEIGHT * [0.5, 0.5, 0.1, 0.9][place])
+        expect_a_second_finger_to_leave_a_drag_alone(tab)
+
+    # A reload keeps the zoom.
+    press(tab, HELP)
     zoom_in_on_dialog(tab)
-    press(tab, ".pig-pink")
+    tab.reload()
     expect_a_pinch_to_undo_it(tab)

@@ -15,14 +15,14 @@ PIGS = {
 NO_DRAWING = "GPURenderPassEncoder.prototype.draw = () => {}"
 
 
-def save(price, counter={}, jar={}, stars=0):
-    """Pink is in play, and its ball is for sale. Each of its toys has this many stars."""
+def save(price, counter={}, jar={}, stars=[0] * 6):
+    """Pink is in play, and its ball is for sale."""
 
-    def pig(breed, price=20, counter={}, jar={}, stars=0):
+    def pig(breed, price=20, counter={}, jar={}, stars=[0] * 6):
         counter, jar = ({kind: coins.get(kind, 0) for kind in KINDS} for coins in (counter, jar))
         inside = {kind: PIGS[breed][kind] - counter[kind] - jar[kind] for kind in KINDS}
         bank = {"breed": breed, "inside": inside, "counter": counter, "jar": jar, "price": price}
-        return {"bank": bank, "toy": "ball", "stars": [stars] * 6, "put_backs": 0}
+        return {"bank": bank, "toy": "ball", "stars": stars, "put_backs": 0}
 
     pigs = [pig("pink", price, counter, jar, stars), pig("blue"), pig("green"), pig("gold")]
     return json.dumps({"progress": {"current": "pink", "pigs": pigs}, "has_played": True})
@@ -128,6 +128,12 @@ class Tab:
         self.wait_for("location.pathname == '/assets/'")
         self.run(f"localStorage.setItem('game', {json.dumps(save)})")
         self.call("Page.navigate", url=self.origin)
+        self.wait_for("!!document.querySelector('footer')")
+        self.frames()
+
+    def reload(self):
+        self.run("document.querySelector('footer').remove()")
+        self.call("Page.reload")
         self.wait_for("!!document.querySelector('footer')")
         self.frames()
 
