@@ -12,6 +12,8 @@
 
 html, body { margin: 0; height: 100%; overflow: hidden; background: #1f5a68; }
 canvas { position: fixed; inset: 0; width: 100%; height: 100%; touch-action: none; cursor: grab; }
+/* A pinch would cancel a drag, so the picture only takes one while there's a zoom to undo. */
+.zoomed canvas { touch-action: pinch-zoom; }
 canvas:active { cursor: grabbing; }
 .no-gpu { position: fixed; inset: 40% 1rem auto; text-align: center; color: var(--cream); }
 

@@ -67,8 +67,24 @@ task let_go_on_blur {
   }
 }
 
+// A dialog can be zoomed in on, and the game is still zoomed when it closes, or after a reload.
+var is_zoomed = false
+
+task follow_zoom {
+  viewport = window.visual_viewport else return
+  loop {
+    @is_zoomed = viewport.scale > 1.001
+    _ = await viewport.next_resize()
+  }
+}
+
 view Page() {
-  <main class="light" on.keydown={press_key(event)} on.keyup={lift_key(event)}>
+  <main
+    class="light"
+    class.zoomed={@is_zoomed}
+    on.keydown={press_key(event)}
+    on.keyup={lift_key(event)}
+  >
     <canvas
       role="img"
       aria-label="A see-through china pig full of coins. Drag sideways or use the left and right arrows to tip it. Drag up and down or hold the up arrow to shake it."
