@@ -1,11 +1,11 @@
-// Page tests of the toys on the shelf.
+// Page tests of the buttons over the toys and the columns.
 import shading { vec2 }
 import test_tabs { BrowserTab, becomes_true, css, open_blank_tab, wait }
 import ./app { box_of, figures, fits, is_on, look, price, shows_toy, speech, stage, totals, visit }
 import ./layout { Layout }
 import ./money/bank { Bank, with_counter }
 import ./money/coins { Coins }
-import ./progress { Standing, full_shelf, having, with_shelves }
+import ./progress { Standing, full_shelf, having, standing, with_shelves }
 import ./save { older }
 import ./session { open_with, reload, saved, store }
 
@@ -161,4 +161,55 @@ test "in a window of any shape, each button is over its toy, and clear of the ot
       expect fits(tab, css(".toy"), width, height)
     }
   }
+}
+
+// ## The pig and the knife, in front of the columns
+
+// In this window the tray is behind the pig.
+fn open_tall(price: Int, counter: Coins) -> BrowserTab {
+  tab = open_at(Standing { ..standing(:pink, toy: :bear), bank: with_counter(price, counter) })
+  tab.resize(960, 1040)
+  wait(100ms)
+  tab
+}
+
+fn hold_key(tab: BrowserTab, key: Str, time: Duration) {
+  tab.key_down(key)
+  wait(time)
+  tab.key_up(key)
+}
+
+fn lift_with_knife_in(tab: BrowserTab) {
+  if not is_on(tab, "Knife") { tab.press("k") }
+  wait(1500ms)
+  hold_key(tab, "up", 50ms)
+  wait(1s)
+}
+
+fn press_at(tab: BrowserTab, x: F64, y: F64, is_touch: Bool = false) {
+  if is_touch {
+    tab.finger_down(css("body"), x, y)
+    tab.finger_up()
+  } else {
+    tab.point_at(css("body"), x, y)
+    tab.pointer_down()
+    tab.pointer_up()
+  }
+}
+
+test "a tap on the knife's handle over the tray takes it out, and one on a coin puts that back" {
+  set_time_limit(12m)
+  tab = open_tall(86, Coins { quarters: 1, halves: 1 })
+  for (x, is_touch) in [(484.0, false), (492.0, false), (484.0, true)] {
+    lift_with_knife_in(tab)
+    press_at(tab, x, 470.0, is_touch: is_touch)
+    wait(500ms)
+    expect not is_on(tab, "Knife") and totals(tab)[1] == 75 and saved(tab).of(:pink).put_backs == 0
+    expect tab.count(css(".column:focus")) == 0
+  }
+
+  lift_with_knife_in(tab)
+  press_at(tab, 525.0, 444.0)
+  wait(100ms)
+  expect is_on(tab, "Knife") and totals(tab)[1] == 25
 }
