@@ -143,7 +143,7 @@ test "a finger that rolls from ← to → tips the pig onto its snout" {
   expect is_china(color_at(tab, vec2(9, -45))) and is_wood(color_at(tab, vec2(-46, -14)))
 }
 
-fn is_bone(color: TestColor) -> Bool { color.g > 215 and color.r > color.b + 20 }
+pub fn is_bone(color: TestColor) -> Bool { color.g > 215 and color.r > color.b + 20 }
 
 fn is_steel(color: TestColor) -> Bool { color.r > 150 and color.b >= color.r }
 

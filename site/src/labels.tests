@@ -1,10 +1,13 @@
 // Page tests of the buttons over the toys and the columns.
-import shading { vec2 }
+import shading { Vec2, vec2 }
 import test_tabs { BrowserTab, becomes_true, css, open_blank_tab, wait }
-import ./app { box_of, figures, fits, is_on, look, price, shows_toy, speech, stage, totals, visit }
+import ./app {
+  box_of, columns, figures, fits, is_china, is_on, look, price, shows_toy, speech, stage, totals,
+  visit, is_bone,
+}
 import ./layout { Layout }
 import ./money/bank { Bank, with_counter }
-import ./money/coins { Coins }
+import ./money/coins { Coins, Kind }
 import ./progress { Standing, full_shelf, having, standing, with_shelves }
 import ./save { older }
 import ./session { open_with, reload, saved, store }
@@ -165,10 +168,10 @@ test "in a window of any shape, each button is over its toy, and clear of the ot
 
 // ## The pig and the knife, in front of the columns
 
-// In this window the tray is behind the pig.
-fn open_tall(price: Int, counter: Coins) -> BrowserTab {
-  tab = open_at(Standing { ..standing(:pink, toy: :bear), bank: with_counter(price, counter) })
-  tab.resize(960, 1040)
+// In a window of this shape the tray is behind the pig. A small one is quicker to draw.
+fn open_tall(counter: Coins, width: Int = 360) -> BrowserTab {
+  tab = open_at(Standing { ..standing(:pink, toy: :bear), bank: with_counter(86, counter) })
+  tab.resize(width, width * 13 / 12)
   wait(100ms)
   tab
 }
@@ -199,7 +202,7 @@ fn press_at(tab: BrowserTab, x: F64, y: F64, is_touch: Bool = false) {
 
 test "a tap on the knife's handle over the tray takes it out, and one on a coin puts that back" {
   set_time_limit(12m)
-  tab = open_tall(86, Coins { quarters: 1, halves: 1 })
+  tab = open_tall(Coins { quarters: 1, halves: 1 }, width: 960)
   for (x, is_touch) in [(484.0, false), (492.0, false), (484.0, true)] {
     lift_with_knife_in(tab)
     press_at(tab, x, 470.0, is_touch: is_touch)
@@ -212,4 +215,82 @@ test "a tap on the knife's handle over the tray takes it out, and one on a coin 
   press_at(tab, 525.0, 444.0)
   wait(100ms)
   expect is_on(tab, "Knife") and totals(tab)[1] == 25
+}
+
+const tall = Layout.new(12.0 / 13)
+
+// This is the pixel's middle, so that a press lands just where its color was worked out.
+fn pixel_of(at: Vec2) -> (F64, F64) {
+  pixel = tall.to_window(at) * vec2(360, 390)
+  (F64(pixel.x).floor() + 0.5, F64(pixel.y).floor() + 0.5)
+}
+
+// The pixels over the tray that have the color of the pig or the handle.
+fn pale_pixels(tab: BrowserTab) -> List<(F64, F64)> {
+  look(tab)
+  places = List.filled_by(68, k => tall.shop + vec2(F32(k % 17) * 5 - 45, F32(k / 17) * 9 + 3))
+  places.map(pixel_of).filter(((x, y)) => {
+    color = tab.color_at(css("canvas"), x, y)
+    is_china(color) or is_bone(color)
+  })
+}
+
+// The picture itself says what's in front. No frame passes between the presses on each.
+test "however the pig is held, a press on what's drawn over the tray puts no coin back" {
+  set_time_limit(12m)
+  tab = open_tall(Coins { dimes: 4, quarters: 4, halves: 2 })
+  on_tray = pale_pixels(tab)
+  for (key, time, has_knife, tapped, across) in [
+    ("left", 714ms, false, Kind.quarter, 11),
+    ("right", 550ms, false, Kind.dime, 0),
+    ("up", 50ms, true, Kind.half, -15),
+    ("left", 100ms, true, Kind.quarter, 0),
+    ("right", 100ms, true, Kind.half, -5),
+  ] {
+    for is_on_coin in [false, true] {
+      if is_on(tab, "Knife") != has_knife { tab.press("k") }
+      tab.press("down")
+      wait(1500ms)
+      hold_key(tab, key, time)
+      wait(1s)
+      before = (columns(tab), saved(tab).of(:pink).put_backs)
+      if is_on_coin {
+        (x, y) = pixel_of(tall.column(tapped) + vec2(F32(across), -2.5))
+        press_at(tab, x, y)
+        wait(50ms)
+        expect before.0.minus(columns(tab)).kinds() == [tapped]
+      } else {
+        in_front = pale_pixels(tab).filter(pixel => not on_tray.has(pixel))
+        for (x, y) in in_front { press_at(tab, x, y) }
+        wait(50ms)
+        expect in_front.size >= 3 and saved(tab).of(:pink).put_backs == before.1
+      }
+    }
+  }
+}
+
+test "a drag that begins on the pig's snout, in front of a column, tips the pig" {
+  set_time_limit(12m)
+  tab = open_tall(Coins { quarters: 1, halves: 1 })
+  ((x, y), foot) = (pixel_of(vec2(14, -252)), pixel_of(vec2(-46, -80)))
+  for is_touch in [false, true] {
+    hold_key(tab, "left", 714ms)
+    wait(1s)
+    if is_touch {
+      tab.finger_down(css("body"), x, y)
+      tab.finger_move(css("body"), x + 36.6, y)
+    } else {
+      tab.point_at(css("body"), x, y)
+      tab.pointer_down()
+      tab.point_at(css("body"), x + 36.6, y)
+    }
+
+    // It's now upright, and still in the air.
+    wait(1s)
+    look(tab)
+    expect is_china(tab.color_at(css("canvas"), foot.0, foot.1))
+    if is_touch { tab.finger_up() } else { tab.pointer_up() }
+    wait(1s)
+    expect totals(tab)[1] == 75
+  }
 }
