@@ -11,10 +11,11 @@
 }
 
 html, body { margin: 0; height: 100%; overflow: hidden; background: #1f5a68; }
-canvas { position: fixed; inset: 0; width: 100%; height: 100%; touch-action: none; cursor: grab; }
-/* A pinch would cancel a drag, so the picture only takes one while there's a zoom to undo. */
-.zoomed canvas { touch-action: pinch-zoom; }
+canvas { position: fixed; inset: 0; width: 100%; height: 100%; cursor: grab; }
 canvas:active { cursor: grabbing; }
+/* A drag can begin on any of these. A pinch would cancel it, so they only take one while there's a zoom to undo. */
+canvas, .column, .toy { touch-action: none; }
+.zoomed :is(canvas, .column, .toy) { touch-action: pinch-zoom; }
 .no-gpu { position: fixed; inset: 40% 1rem auto; text-align: center; color: var(--cream); }
 
 /* These are placed in the world's units, so they keep to the things that they label. */

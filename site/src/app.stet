@@ -1,37 +1,15 @@
 // The page: a canvas that hears the pointer and the keys.
 import browser
-import shading { Vec2, vec2 }
 import widgets/dialog
 import ./celebration { Celebration }
 import ./game { Input }
 import ./labels { Hint, ShopLabels, Unsaved }
+import ./pointer
 import ./session { carry_on, send }
-import ./sound
 import ./toolbar { Toolbar }
 
 // Nothing clears the player's game unless they've been asked, and have agreed.
 claim before session.start_over() { dialog.confirm returned true }
-
-// Only the first finger down counts, so that a second can't jerk the pig.
-var finger: Int? = none
-
-fn place_of(event: PointerEvent) -> Vec2 {
-  uv = vec2(F32(event.x / max(event.width, 1.0)), F32(event.y / max(event.height, 1.0)))
-  session.layout.from_window(uv)
-}
-
-fn press(event: PointerEvent) {
-  if @finger is not none or event.button != 0 { return }
-  @finger = event.id
-  send(:press(place_of(event)))
-}
-
-fn release(event: PointerEvent, ending: Input) {
-  if @finger != event.id { return }
-  @finger = none
-  sound.wake()
-  carry_on(ending)
-}
 
 fn press_key(event: KeyEvent) {
   if event.repeat or event.alt or event.ctrl or event.meta { return }
@@ -58,15 +36,6 @@ fn held_input(name: Str, is_down: Bool) -> Input? {
   }
 }
 
-// A key or a button that's let go in another window is never reported.
-task let_go_on_blur {
-  loop {
-    await Window.wait_for(["blur"])
-    @finger = none
-    carry_on(:let_go)
-  }
-}
-
 // A dialog can be zoomed in on, and the game is still zoomed when it closes, or after a reload.
 var is_zoomed = false
 
@@ -89,10 +58,10 @@ view Page() {
       role="img"
       aria-label="A see-through china pig full of coins. Drag sideways or use the left and right arrows to tip it. Drag up and down or hold the up arrow to shake it."
       on.mount={await session.play(element)}
-      on.pointerdown={press(event)}
-      on.pointermove={if @finger == event.id { carry_on(:drag(place_of(event))) }}
-      on.pointerup={release(event, :lift)}
-      on.pointercancel={release(event, :let_go)}
+      on.pointerdown={pointer.press(event)}
+      on.pointermove={pointer.drag(event)}
+      on.pointerup={pointer.release(event, :lift)}
+      on.pointercancel={pointer.release(event, :let_go)}
       // A touch that ends a show mustn't go on to click a button that has come back under it.
       on.touchend={event.prevent_default()}
     ></canvas>

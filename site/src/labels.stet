@@ -2,6 +2,7 @@
 import icons { Icon }
 import shading { vec2 }
 import ./money/coins { Kind }
+import ./pointer
 import ./readout { Readout, money }
 import ./session { send }
 import ./shop { Toy }
@@ -65,7 +66,8 @@ view ColumnButton(kind: Kind, count: Int, is_open: Bool) {
     style.height="{max(6.9, 3.0 + F64(count) * 0.56)}em"
     aria-label="Put back a {kind.name}"
     disabled={count == 0 or not is_open}
-    on.click={send(:put_back(kind))}
+    on.pointerdown={pointer.press_button(event, kind)}
+    on.click={pointer.click_button(event, :put_back(kind))}
   >
     <span>"{count}×{kind.cents}¢"</span>
   </button>
@@ -82,7 +84,8 @@ view ToyButton(toy: Toy, is_open: Bool) {
     style.top="{foot.y}em"
     aria-label="Try the {toy.title} again"
     aria-disabled={not is_open}
-    on.click={if is_open { send(:try_again(toy)) }}
+    on.pointerdown={pointer.press_button(event, none)}
+    on.click={if is_open { pointer.click_button(event, :try_again(toy)) }}
   ></button>
 }
 

@@ -4,6 +4,7 @@ import gpu
 import graphics
 import json
 import storage
+import ./art/cast { Foreground }
 import ./art/scene
 import ./game { Input }
 import ./layout { Layout }
@@ -19,6 +20,7 @@ type Cue = input(Input) | start_show | choose(Breed) | start_over | resume
 pub var has_gpu: Bool? = none
 pub var layout = Layout.new(1.6)
 pub var readout: Readout? = none
+pub var foreground: Foreground? = none
 pub var news: News? = none
 var cues: List<Cue> = []
 pub var is_watching = false
@@ -203,6 +205,7 @@ pub fn play(canvas: HTMLCanvasElement) {
     if @layout != game.layout { @layout = game.layout }
     latest = Readout.of(game)
     if @readout != latest { @readout = latest }
+    @foreground = Foreground.of(game)
     scene.draw(canvas, game, room.grown_up(), @news)
   }
 }

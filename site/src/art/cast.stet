@@ -1,5 +1,5 @@
 // Works out what there is to draw, from the state of a game.
-import shading { exp, mix, modulo, rgba, sin, smoothstep, vec2 }
+import shading { Vec2, exp, mix, modulo, rgba, sin, smoothstep, vec2 }
 import ../game { Game, paying_seconds }
 import ../money/coins { Kind }
 import ../news { News }
@@ -115,6 +115,23 @@ pub fn coins_outside(game: Game) -> List<Sprite> {
   game.spill.coins.map(coin => {
     Sprite.new(coin.kind, coin.placing.pose, tumble: coin.placing.tumble, scale: coin.placing.scale)
   })
+}
+
+// What's drawn in front of the shop, from back to front.
+pub type Foreground { pig: pig_art.Look, knife: knife_art.Look, coins: List<Sprite> }
+
+pub fn Foreground.of(game: Game) -> Foreground {
+  Foreground { pig: pig(game), knife: knife(game), coins: coins_outside(game) }
+}
+
+// Whether what's seen at this place hides a toy or a column. A column's own kind of coin doesn't.
+pub fn Foreground.hides(self, at: Vec2, column: Kind?) -> Bool {
+  if @coins.last_where(coin => coin.covers(at)) is some(coin) {
+    return column.map(kind => F32(kind.cents)) != coin.cents
+  }
+
+  // Their edges are soft, by about a millimeter.
+  min(@pig.distance_to(at), @knife.distance_to(at)) < 1
 }
 
 // The toys on the shelf, and then the one that's for sale.

@@ -103,3 +103,12 @@ test "news brings confetti, which lasts longer for the finale, and then ends" {
   run_for(edit game, 5)
   expect party(game, finale).is_empty()
 }
+
+test "a coin in the air hides every column but its own, and the bare tray hides none" {
+  var game = priced(20)
+  spill_out(edit game, [:dime])
+  run_for(edit game, 1.2)
+  (front, at) = (Foreground.of(game), game.spill.coins[0].placing.pose.at)
+  expect Kind.all.filter(kind => not front.hides(at, kind)) == [:dime] and front.hides(at, none)
+  expect not Kind.all.any(kind => front.hides(game.layout.column(kind), kind))
+}

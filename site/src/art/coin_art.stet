@@ -38,9 +38,15 @@ pub fn Sprite.new(kind: Kind, pose: Pose, tumble: F32 = 0, scale: F32 = 1) -> Sp
   }
 }
 
+fn Sprite.extent(self) -> Vec2 { vec2(@size.x, @size.y + @size.x * sin(@tumble).abs()) }
+
 pub fn Sprite.quad(self) -> Quad {
-  height = @size.y + @size.x * sin(@tumble).abs()
-  Quad.rectangle(@pose.at, vec2(@size.x, height) + 3 + @halo.a * 9, @pose.angle)
+  Quad.rectangle(@pose.at, @extent() + 3 + @halo.a * 9, @pose.angle)
+}
+
+// This takes in the dark line around the coin.
+pub fn Sprite.covers(self, world: Vec2) -> Bool {
+  slab(@pose.to_local(world), 0, 0, @extent().x / 2, @extent().y / 2, 0) < 0.5
 }
 
 pub fn Sprite.color_at(self, world: Vec2, blur: F32) -> Rgba {

@@ -32,6 +32,12 @@ pub fn Look.quad(self) -> Quad {
   Quad.rectangle(@pose.to_world(vec2(11, 1)), vec2(246, 184), @pose.angle)
 }
 
+// How far a point is outside the pig. It's negative inside.
+pub fn Look.distance_to(self, world: Vec2) -> F32 {
+  at = @pose.to_local(world)
+  min(outline(at), far_parts(at))
+}
+
 // The far side of the belly, which bends the room behind it as a lens would.
 pub fn Look.back_at(self, world: Vec2, room: Texture, layout: Layout) -> Rgba? {
   at = @pose.to_local(world)
