@@ -15,7 +15,7 @@ PIGS = {
 NO_DRAWING = "GPURenderPassEncoder.prototype.draw = () => {}"
 
 
-def save(price, counter={}, jar={}, stars=[0] * 6):
+def save(price, counter={}, jar={}, stars=[0] * 6, has_played=True):
     """Pink is in play, and its ball is for sale."""
 
     def pig(breed, price=20, counter={}, jar={}, stars=[0] * 6):
@@ -25,7 +25,7 @@ def save(price, counter={}, jar={}, stars=[0] * 6):
         return {"bank": bank, "toy": "ball", "stars": stars, "put_backs": 0}
 
     pigs = [pig("pink", price, counter, jar, stars), pig("blue"), pig("green"), pig("gold")]
-    return json.dumps({"progress": {"current": "pink", "pigs": pigs}, "has_played": True})
+    return json.dumps({"progress": {"current": "pink", "pigs": pigs}, "has_played": has_played})
 
 
 class QuietHandler(http.server.SimpleHTTPRequestHandler):
@@ -136,9 +136,6 @@ class Tab:
         self.call("Page.reload")
         self.wait_for("!!document.querySelector('footer')")
         self.frames()
-
-    def pink(self):
-        return json.loads(self.run("localStorage.getItem('game')"))["progress"]["pigs"][0]
 
     def boxes(self, selector):
         """The left, top, right and bottom of each match."""
