@@ -22,8 +22,11 @@ canvas, .column, .toy { touch-action: none; }
 .shop { position: fixed; color: var(--ink); line-height: 1.15; user-select: none; -webkit-user-select: none; }
 .shop > * { position: absolute; translate: -50% 0; margin: 0; }
 
+/* A browser's minimum font size enlarges these, but to no more than about twice their size, or they'd hide the toys and the totals. The unit lh grows with that minimum, em doesn't, and tan(atan2()) divides them. */
+.speech, .price, .hint { --fit: min(1, tan(atan2(2.5em, 1lh))); scale: var(--fit); transform-origin: top; }
+
 .speech {
-  left: -3em; bottom: 13em; width: max-content; max-width: 24em; padding: 0.8em 1.2em;
+  left: -3em; bottom: 13em; width: max-content; max-width: calc(24em / var(--fit)); padding: 0.8em 1.2em; transform-origin: bottom;
   border-radius: 1.4em; background: var(--cream); text-align: center; pointer-events: none;
   filter: drop-shadow(0.15em 0.3em 0.3em #0007);
 }
@@ -40,18 +43,25 @@ canvas, .column, .toy { touch-action: none; }
 @media (prefers-reduced-motion) { .speech.spoiled { animation: none; } }
 
 .price {
-  left: 10.3em; top: -2.6em; width: 6.6em; padding: 0.3em 0; display: grid; rotate: -3deg;
+  left: 10.2em; top: -2.6em; width: calc(6.6em / var(--fit)); padding: 0.3em 0; display: grid; rotate: -3deg;
   border-radius: 0.35em; background: var(--cream); box-shadow: 0.1em 0.15em 0.25em #0007;
   font-family: var(--font-heading); text-align: center; pointer-events: none;
 }
 .price small { font-size: 0.9em; font-style: italic; color: inherit; }
 .price strong { font-size: 2.3em; font-weight: 700; line-height: 1; color: #b8323f; font-variant-numeric: lining-nums; }
 
-.column {
-  bottom: -3.4em; width: 3.6em; min-height: 0; padding: 0 0 0.3em; border-radius: 0.6em;
-  display: grid; align-items: end; justify-content: center; font-size: 1em; color: var(--cream);
+/* These have no room to grow at all. So they're set at eight times their size, which is past any minimum font size, and then scaled down. */
+.column span, .totals { font-size: calc(8 * var(--size)); scale: calc(1 / 8); }
+
+.column { bottom: -3.4em; width: 3.6em; min-height: 0; padding: 0; border-radius: 0.6em; font-size: 1em; color: var(--cream); }
+.column span {
+  --size: 0.8em; position: absolute; left: 50%; bottom: calc(0.375em / 8); translate: -50% 0; transform-origin: bottom;
+  font-weight: 700; white-space: nowrap; pointer-events: none;
 }
-.column span { font-size: 0.8em; font-weight: 700; white-space: nowrap; }
+/* In the smallest windows they're drawn tall, since they can't be any wider. */
+@media (max-width: 440px) and (min-aspect-ratio: 19/20), (max-height: 460px) and (max-aspect-ratio: 19/20) {
+  .column span { scale: calc(1 / 8) calc(1.6 / 8); bottom: 0; }
+}
 .column:hover:enabled { background: #fff3; cursor: pointer; }
 .column:disabled { opacity: 0.7; pointer-events: none; }
 
@@ -61,7 +71,7 @@ canvas, .column, .toy { touch-action: none; }
 .toy[aria-disabled=true] { pointer-events: none; }
 
 .hint {
-  position: fixed; translate: -50% 0; width: max-content; max-width: 19em; margin: 0; padding: 0.55em 1.1em;
+  position: fixed; translate: -50% 0; width: max-content; max-width: calc(19em / var(--fit)); margin: 0; padding: 0.55em 1.1em;
   border-radius: 1.2em; background: #2a1220d9; color: var(--cream); line-height: 1.25; text-align: center;
   pointer-events: none;
 }
@@ -80,8 +90,13 @@ footer .row { --gap: 0.4rem; flex-wrap: nowrap; pointer-events: auto; }
 footer button { color: var(--cream); background: #fff2; border-color: transparent; }
 footer button[aria-pressed=true] { color: var(--ink); background: var(--gold); }
 
-.totals { display: flex; margin: 0; line-height: 1.15; text-align: center; white-space: nowrap; }
-.totals div { position: relative; padding: 0 1em; }
+/* The margins give back the room that scaling down has left empty. */
+.totals {
+  --size: 1em; --width: 22em; --height: 2.2em; width: var(--width); height: var(--height); flex: none;
+  margin: calc(var(--height) * -7 / 16) calc(var(--width) * -7 / 16);
+  display: flex; line-height: 1.15; text-align: center; white-space: nowrap;
+}
+.totals div { position: relative; flex: auto; }
 .totals div + div::before { content: "+"; position: absolute; left: -0.3em; bottom: 0.1em; opacity: 0.6; }
 .totals div:last-child::before { content: "="; }
 .totals dt { font-size: 0.75em; font-weight: 400; color: inherit; opacity: 0.8; }
@@ -132,14 +147,14 @@ dialog.news::backdrop { background: none; }
   /* Below its wooden lip, the counter's front is as little as 7.8vh high. */
   main > footer { height: 7.8vh; min-height: 0; font-size: min(0.7rem, 3.1vh); }
   footer button { min-height: 0; height: min(1.6rem, 7.8vh); padding-block: 0; font-size: 0.75rem; }
-  .totals { line-height: 1; }
+  .totals { --height: 1.9em; line-height: 1; }
   .totals dt { font-size: 0.8em; }
   .totals dd { font-size: 1.1em; }
 }
 @media (max-width: 540px) and (min-aspect-ratio: 19/20) {
   main > footer { height: auto; min-height: 7.8vh; padding: 0 0.3rem; flex-wrap: wrap; justify-content: space-around; gap: 0; }
   footer button { padding-inline: 0.3rem; }
-  .totals div { padding: 0 0.6em; }
+  .totals { --width: 19.2em; }
 }
 /* Buttons that have words give up their icons, to keep to one row. */
 @media (max-width: 380px), (max-width: 720px) and (min-aspect-ratio: 19/20), (min-width: 961px) and (max-width: 1040px) {

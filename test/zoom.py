@@ -46,7 +46,6 @@ def expect_a_pinch_to_undo_it(tab, y=HEIGHT / 2):
 def expect_a_second_finger_to_leave_a_drag_alone(tab):
     tab.run("window.cancels = 0; addEventListener('pointercancel', () => cancels++)")
     x, y = tab.place(0, -84)
-    tab.touch("touchStart", (x, y))
     tab.touch("touchStart", (x, y), (x, y - 60))
     for step in range(1, 9):
         tab.touch("touchMove", (x + step * 2, y), (x, y - 60 - step * 20))

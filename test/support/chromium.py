@@ -14,6 +14,9 @@ PIGS = {
 # Drawing is slow without a real GPU, and these scripts only look at what lies over the picture.
 NO_DRAWING = "GPURenderPassEncoder.prototype.draw = () => {}"
 
+# A newcomer's show starts after nine seconds, and mustn't cut in on a slow machine.
+NO_LONG_TIMERS = "setTimeout = (start => (run, ms, ...more) => ms > 8000 ? 0 : start(run, ms, ...more))(setTimeout)"
+
 
 def save(price, counter={}, jar={}, stars=[0] * 6, has_played=True):
     """Pink is in play, and its ball is for sale."""
@@ -34,7 +37,7 @@ class QuietHandler(http.server.SimpleHTTPRequestHandler):
 
 
 @contextlib.contextmanager
-def open_tab(minimum_font_size=0, draws=False):
+def open_tab(minimum_font_size=0):
     program = os.environ.get("CHROME") or os.environ.get("CHROME_PATH") or shutil.which("chromium")
     if not program:
         with open(os.environ["SKIP_FILE"], "w") as file:
@@ -70,7 +73,7 @@ def open_tab(minimum_font_size=0, draws=False):
         os.close(its_input)
         os.close(its_output)
         try:
-            yield Tab(commands, replies, f"http://127.0.0.1:{server.server_port}", draws)
+            yield Tab(commands, replies, f"http://127.0.0.1:{server.server_port}")
         finally:
             os.close(commands)
             browser.terminate()
@@ -79,14 +82,14 @@ def open_tab(minimum_font_size=0, draws=False):
 
 
 class Tab:
-    def __init__(self, commands, replies, origin, draws):
+    def __init__(self, commands, replies, origin):
         self.commands, self.replies, self.origin = commands, replies, origin
         self.unread, self.last_id, self.session = b"", 0, {}
         target = self.call("Target.createTarget", url="about:blank")
         self.session = self.call("Target.attachToTarget", flatten=True, **target)
         self.call("Page.enable")
-        if not draws:
-            self.call("Page.addScriptToEvaluateOnNewDocument", source=NO_DRAWING)
+        for script in (NO_DRAWING, NO_LONG_TIMERS):
+            self.call("Page.addScriptToEvaluateOnNewDocument", source=script)
 
     def call(self, method, **params):
         self.last_id += 1
