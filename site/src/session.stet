@@ -77,10 +77,11 @@ pub fn start_over() {
 
 // To watch isn't to play, so this leaves nothing to save.
 pub fn toggle_watching() {
+  was_watching = @is_watching
   catch_up()
   @has_pressed_watch = true
   sound.wake()
-  if not @is_watching { return start_show() }
+  if not was_watching { return start_show() }
   @is_watching = false
   @cues.push(:input(:let_go))
 }

@@ -274,6 +274,17 @@ test "a tab that's only open leaves the cheer and the news to the one that's bei
   expect figures(idle) == figures(played) and idle.count(css(".news")) == 0
 }
 
+test "Watch still starts and ends a show in a tab that's behind" {
+  set_time_limit(12m)
+  tab = open_with(with_shelves([]))
+  for (counter, is_watching) in [(Coins { quarters: 1 }, true), (Coins { halves: 1 }, false)] {
+    store(tab, ball_with(counter))
+    tab.click("Watch")
+    wait(100ms)
+    expect is_on(tab, "Watch") == is_watching and totals(tab)[1] == counter.cents()
+  }
+}
+
 test "a move counts if another tab has saved the same game, or if the save has been damaged" {
   set_time_limit(12m)
   same = ball_with(Coins { quarters: 2 })
