@@ -1,63 +1,24 @@
-import shading { Vec2, vec2 }
-import test_tabs {
-  BoundingBox, BrowserTab, TestColor, becomes_true, css, open_blank_tab, open_tab, role, wait,
-}
+import shading { vec2 }
+import test_tabs { BrowserTab, TestColor, becomes_true, css, open_blank_tab, open_tab, wait }
 import ./art/confetti
 import ./layout { Layout, counter_front }
 import ./money/bank { savings }
-import ./money/coins { Coins, Kind }
+import ./money/coins { Coins }
+import ./page_tests/helpers/colors {
+  color_at, colors_along, is_blue, is_bone, is_bright, is_china, is_copper, is_felt, is_gap,
+  is_gold, is_halo, is_red, is_skin, is_steel, is_wall, is_white, is_wood, look, on_red_gore,
+  shows_toy,
+}
+import ./page_tests/helpers/page {
+  columns, figures, is_on, leave_on_counter, open_game, open_with_coins_out, price, shake_out,
+  speech, start_shaking, stop_shaking, totals, visit, wait_for_gpu, wait_out_gpu_loss,
+}
+import ./page_tests/helpers/pointing { begin, finish, gestures, lift_pointer, point_at, touch_at }
+import ./page_tests/helpers/windows { box_of, fits, stage }
 import ./readout
 import ./shop { Toy }
 
 with test_tabs
-
-const window = vec2(800, 500)
-pub const stage = Layout.new(1.6)
-
-// Drawing is slow without a real GPU, so it's off until a test calls `look`.
-pub fn open_game() -> BrowserTab { visit(open_blank_tab()) }
-
-pub fn visit(tab: BrowserTab) -> BrowserTab {
-  tab.add_gpu()
-  tab.resize(800, 500)
-  tab.set_gpu_drawing(false)
-  tab.visit("/")
-  wait(100ms)
-  wait_for_gpu(tab)
-  tab
-}
-
-// A busy machine can be slow to start the GPU. The buttons only show once it has.
-pub fn wait_for_gpu(tab: BrowserTab) { expect becomes_true(2m, () => tab.is_visible("Knife")) }
-
-pub fn look(tab: BrowserTab) {
-  tab.set_gpu_drawing(true)
-  wait(51ms)
-  tab.set_gpu_drawing(false)
-}
-
-// The color at a place in the world.
-pub fn color_at(tab: BrowserTab, at: Vec2) -> TestColor {
-  pixel = stage.to_window(at) * window
-  tab.color_at(css("canvas"), F64(pixel.x), F64(pixel.y))
-}
-
-pub fn point_at(tab: BrowserTab, at: Vec2) {
-  pixel = stage.to_window(at) * window
-  tab.point_at(css("canvas"), F64(pixel.x), F64(pixel.y))
-}
-
-fn is_wall(color: TestColor) -> Bool { color.b > color.r + 20 and color.g > color.r + 20 }
-
-fn is_wood(color: TestColor) -> Bool { color.r > color.g + 25 and color.g > color.b + 25 }
-
-fn is_red(color: TestColor) -> Bool { color.r > 170 and color.g < 100 and color.b < 100 }
-
-pub fn is_felt(color: TestColor) -> Bool { color.g > color.r + 20 and color.g > color.b + 8 }
-
-fn is_skin(color: TestColor) -> Bool { color.r > 180 and 120 < color.g < 155 and color.b < 110 }
-
-const on_red_gore = vec2(10, -22)
 
 test "the shop has a child, a ball for sale, a gap for it on the shelf, and an empty tray" {
   set_time_limit(12m)
@@ -77,25 +38,6 @@ test "a browser with no GPU is told so" {
   tab = open_tab("/")
   wait(100ms)
   expect tab.is_visible("This page needs WebGPU.")
-}
-
-pub fn is_china(color: TestColor) -> Bool {
-  color.r > 200 and color.r > color.g + 20 and color.b > 130
-}
-
-fn is_copper(color: TestColor) -> Bool {
-  color.r > 150 and color.r > color.g + 60 and color.g > color.b + 25
-}
-
-pub fn is_gold(color: TestColor) -> Bool {
-  color.g > 140 and color.r > color.g and color.g > color.b + 70
-}
-
-pub fn is_blue(color: TestColor) -> Bool { color.b > 150 and color.b > color.r + 60 }
-
-// The colors at some evenly spaced places from one point to another.
-fn colors_along(tab: BrowserTab, from: Vec2, to: Vec2, count: Size) -> List<TestColor> {
-  List.filled_by(count, k => color_at(tab, from.mix(to, F32(k) / F32(count - 1))))
 }
 
 test "the pig stands on the counter, with coins of several metals in the bottom of its belly" {
@@ -143,10 +85,6 @@ test "a finger that rolls from ← to → tips the pig onto its snout" {
   expect is_china(color_at(tab, vec2(9, -45))) and is_wood(color_at(tab, vec2(-46, -14)))
 }
 
-pub fn is_bone(color: TestColor) -> Bool { color.g > 215 and color.r > color.b + 20 }
-
-fn is_steel(color: TestColor) -> Bool { color.r > 150 and color.b >= color.r }
-
 test "a tap takes the knife from the counter and pokes it through the slot" {
   set_time_limit(12m)
   tab = open_game()
@@ -163,32 +101,6 @@ test "a tap takes the knife from the counter and pokes it through the slot" {
 
   // The blade has turned edge on, so it leaves room for a coin.
   expect not is_steel(color_at(tab, in_belly - vec2(3.5, 0)))
-}
-
-pub fn speech(tab: BrowserTab) -> Text { tab.texts(role(:status)).join("") }
-
-fn cents_in(text: Str) -> Int {
-  text.replace("$", "").replace(".", "").replace("¢", "").to_int() else panic("{text} isn't money")
-}
-
-// The figures for the pig, the counter, the jar and the total.
-pub fn totals(tab: BrowserTab) -> List<Int> {
-  tab.texts(css(".totals dd")).map(text => cents_in(text))
-}
-
-pub fn price(tab: BrowserTab) -> Int { cents_in(tab.texts(css(".price strong"))[0]) }
-
-// Shakes the pig by the keys until the counter has more than this many cents.
-fn shake_out(tab: BrowserTab, cents: Int) {
-  tab.press("k")
-  tab.key_down("right")
-  wait(1250ms)
-  tab.key_up("right")
-  tab.key_down("up")
-  expect becomes_true(60s, () => totals(tab)[1] > cents)
-  tab.key_up("up")
-  tab.press("down")
-  wait(3s)
 }
 
 test "coins that the keys shake out are stacked and counted, and too many can be put back" {
@@ -229,36 +141,12 @@ test "the button and the B key both leave the exact price, and it buys the toy" 
   expect totals(tab) == [483, 0, 17, 500]
 }
 
-// The coins on the counter, by the columns' labels.
-pub fn columns(tab: BrowserTab) -> Coins {
-  var found = Coins {}
-  for place, label in tab.texts(css(".column")) {
-    if label.cut_text("×") is (count, some(_)) { found.of(Kind.all[place]) = u8(cents_in(count)) }
-  }
-
-  found
-}
-
-// Taps the columns until only these coins are left.
-fn leave_on_counter(tab: BrowserTab, kept: Coins) {
-  for kind in columns(tab).minus(kept).kinds() {
-    tab.click("Put back a {kind.name}")
-    wait(50ms)
-  }
-
-  expect columns(tab) == kept
-}
-
 // Most coins lie flat, so this looks down through them.
 fn colors_of_heap(tab: BrowserTab) -> List<TestColor> {
   [F32(-45), -30, -15, 0, 15, 30, 45].flat_map(
     x => colors_along(tab, vec2(x, -84), vec2(x, -36), 40)
   )
 }
-
-fn is_gap(color: TestColor) -> Bool { color.r < 110 and color.g < 65 and color.b > color.g + 20 }
-
-fn is_halo(color: TestColor) -> Bool { color.r > color.g > 170 and color.g > color.b + 40 }
 
 fn is_red_under_slot(tab: BrowserTab) -> Bool {
   colors_along(tab, vec2(-8, -132), vec2(8, -132), 17).any(is_red)
@@ -298,10 +186,6 @@ test "with 5¢ to find, nickels glow, quarters dim, and one in the slot turns re
   expect is_red_under_slot(tab)
 }
 
-fn is_bright(color: TestColor) -> Bool { max(color.r, color.g) > 140 }
-
-fn is_white(color: TestColor) -> Bool { min(color.r, min(color.g, color.b)) > 230 }
-
 test "a newcomer is shown how, and takes over by touching the pig" {
   set_time_limit(12m)
   tab = open_game()
@@ -325,10 +209,6 @@ test "the grown-up plays on after a double click on Watch" {
   tab.double_click("Watch")
   before = totals(tab)
   expect becomes_true(8s, () => totals(tab) != before)
-}
-
-pub fn is_on(tab: BrowserTab, button: Str) -> Bool {
-  tab.attribute(button, "aria-pressed") == "true"
 }
 
 test "a newcomer who watches for 40 seconds still has a new game" {
@@ -355,11 +235,6 @@ test "Watch stays on when it's pressed in mid shake, and ↑ is then lifted" {
   expect is_on(tab, "Watch")
 }
 
-fn touch_at(tab: BrowserTab, at: Vec2) {
-  pixel = stage.to_window(at) * window
-  tab.finger_down(css("canvas"), F64(pixel.x), F64(pixel.y))
-}
-
 // The knife's handle, when it's on the counter and when it's in a pig that's standing.
 const lying_handle = vec2(17, 30)
 const poked_handle = vec2(5.6, -183)
@@ -375,10 +250,6 @@ test "a touch on the knife that's canceled leaves it out" {
 
 // Every way that a hold can end. Only a finger's can be canceled.
 type Ending = lifted | canceled | blurred | gpu_lost | down_key | help_key | pigs_key | watch_key
-
-fn lift_pointer(tab: BrowserTab, is_touch: Bool) {
-  if is_touch { tab.finger_up() } else { tab.pointer_up() }
-}
 
 fn end_hold(tab: BrowserTab, ending: Ending, is_touch: Bool) {
   match ending {
@@ -424,32 +295,6 @@ test "a hold on the knife is a tap if it's lifted, and not if it ends in any oth
     expect (ending, is_on(tab, "Knife") != was_in) == (ending, ending == :lifted)
   }
 }
-
-type Gesture = arrow(Literal) | mouse | touch
-
-fn begin(tab: BrowserTab, gesture: Gesture) {
-  match gesture {
-    :arrow(key) => tab.key_down(key)
-    :mouse => {
-      point_at(tab, vec2(0, -84))
-      tab.pointer_down()
-    }
-    :touch => tab.finger_down(css("canvas"), 220.0, 280.0)
-  }
-}
-
-fn finish(tab: BrowserTab, gesture: Gesture) {
-  match gesture {
-    :arrow(key) => tab.key_up(key)
-    :mouse => {
-      point_at(tab, vec2(20, -84))
-      tab.pointer_up()
-    }
-    :touch => tab.cancel_touch()
-  }
-}
-
-const gestures: List<Gesture> = [:arrow("left"), :arrow("right"), :arrow("up"), :mouse, :touch]
 
 test "the start of any gesture takes over from the grown-up, and the end of none does" {
   set_time_limit(12m)
@@ -535,20 +380,6 @@ fn checked_speech(tab: BrowserTab, toy: Toy, asked: Int, jar: Coins) -> Text {
   words
 }
 
-// Holds the pig upside down and shakes it, leaning to one side or the other by turns.
-fn start_shaking(tab: BrowserTab, round: Int) {
-  point_at(tab, vec2(-40, -84))
-  tab.pointer_down()
-  point_at(tab, vec2(if round % 2 == 0 { 76 } else { 110 }, -84))
-  tab.key_down("up")
-}
-
-fn stop_shaking(tab: BrowserTab) {
-  tab.key_up("up")
-  tab.pointer_up()
-  wait(1s)
-}
-
 fn is_exact(tab: BrowserTab) -> Bool { speech(tab).starts_with("Exactly") }
 
 // Shakes until the counter has enough, puts back the spare coins, and waits for the next price. It
@@ -602,31 +433,6 @@ test "the page says that the price can't be made in the frame that counts one pe
   panic("the third penny never came out")
 }
 
-fn is_fur(color: TestColor) -> Bool { is_wood(color) and 150 < color.r < 220 }
-
-// Whether a toy's own colors are where they should be, when it stands at `foot`.
-pub fn shows_toy(tab: BrowserTab, toy: Toy, foot: Vec2, scale: F32) -> Bool {
-  (one, other) = marks_of(toy)
-  (a, b) = (color_at(tab, foot + one * scale), color_at(tab, foot + other * scale))
-  match toy {
-    :ball | :top | :rocket => is_red(a) and is_blue(b)
-    :duck => is_gold(a) and is_copper(b)
-    :boat => is_red(a) and is_gold(b)
-    :bear => is_fur(a) and is_fur(b)
-  }
-}
-
-// Two places on each toy: gores, a knob and a point, a head and a beak, a hull and a jib, a nose
-// and a window, and a brow and a foot.
-table marks_of(toy: Toy) -> (Vec2, Vec2) {
-  :ball   => (on_red_gore, vec2(-20, -38))
-  :top    => (vec2(0, -67), vec2(0, -14))
-  :duck   => (vec2(-4, -52), vec2(-33, -47))
-  :boat   => (vec2(6.5, -7), vec2(-14, -31))
-  :rocket => (vec2(0, -66), vec2(1, -41))
-  :bear   => (vec2(0, -66), vec2(26, -27))
-}
-
 test "each of the six toys is seen on the box, and then in its place on the shelf" {
   set_time_limit(20m)
   tab = open_game()
@@ -676,18 +482,6 @@ test "the game goes on from where it was when the GPU is lost and found" {
   wait_for_gpu(tab)
   look(tab)
   expect is_china(color_at(tab, vec2(105, -82))) and is_bone(color_at(tab, vec2(5.6, -183)))
-}
-
-// The player has shaken out more than the price, so a tap on a column or B would put coins back.
-fn open_with_coins_out() -> BrowserTab {
-  tab = open_game()
-  shake_out(tab, price(tab))
-  tab
-}
-
-// All that the page says of the coins.
-pub fn figures(tab: BrowserTab) -> List<Text> {
-  tab.texts(css(".speech, .price, .column, .totals"))
 }
 
 test "B, the spare-coins button and a column only end a show, and then work as usual" {
@@ -742,12 +536,6 @@ test "a cheer waits while Watch is on, and then buys the toy once" {
   expect speech(tab) == "Exactly 17¢! The ball is mine!"
   wait(6s)
   expect totals(tab) == [483, 0, 17, 500] and speech(tab).ends_with("for the spinning top.")
-}
-
-fn wait_out_gpu_loss(tab: BrowserTab) {
-  wait(2500ms)
-  wait_for_gpu(tab)
-  wait(1s)
 }
 
 test "a tap on a column that does nothing while the GPU is lost doesn't cost a star later" {
@@ -811,15 +599,6 @@ test "on a phone, a finger tips the pig, and the labels and buttons fit" {
   expect not is_china(tab.color_at(css("canvas"), F64(snout.x), F64(snout.y)))
 }
 
-pub fn fits(tab: BrowserTab, target: Str, width: Int, height: Int) -> Bool {
-  tab.bounding_boxes(target).all(box => {
-    box.x >= 0.0
-      and box.y >= 0.0
-      and box.x + box.width <= F64(width)
-      and box.y + box.height <= F64(height)
-  })
-}
-
 test "in a small square window, Mute and Help can be reached" {
   set_time_limit(12m)
   tab = open_game()
@@ -849,18 +628,6 @@ test "in a window of any shape, the labels and buttons fit, and the help opens a
       expect fits(tab, css("dialog h2"), width, height)
       tab.press("escape")
     }
-  }
-}
-
-// Where a rectangle of the world is in a window of this size.
-pub fn box_of(top_left: Vec2, bottom_right: Vec2, size: Vec2) -> BoundingBox {
-  layout = Layout.new(size.x / size.y)
-  (from, to) = (layout.to_window(top_left) * size, layout.to_window(bottom_right) * size)
-  BoundingBox {
-    x: F64(from.x),
-    y: F64(from.y),
-    width: F64(to.x - from.x),
-    height: F64(to.y - from.y),
   }
 }
 

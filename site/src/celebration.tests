@@ -1,10 +1,11 @@
 import test_tabs { BrowserTab, css, wait }
-import ./app { fits, speech }
 import ./money/bank { with_counter }
 import ./money/breed { Breed }
 import ./money/coins { Coins }
+import ./page_tests/helpers/page { reload, speech }
+import ./page_tests/helpers/saves { open_with, saved, store }
+import ./page_tests/helpers/windows { fits }
 import ./progress { Progress, Standing, having, with_shelves }
-import ./session { open_with, reload, saved, store }
 import ./shop { Stars, Toy }
 
 with test_tabs

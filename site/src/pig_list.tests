@@ -1,13 +1,13 @@
 import shading { vec2 }
 import test_tabs { BrowserTab, css, wait }
-import ./app {
-  color_at, columns, fits, is_blue, is_china, is_felt, is_gold, is_on, look, open_game, point_at,
-  price, speech, totals,
-}
 import ./money/bank { with_counter }
 import ./money/coins { Coins }
+import ./page_tests/helpers/colors { color_at, is_blue, is_china, is_felt, is_gold, look }
+import ./page_tests/helpers/page { columns, is_on, open_game, price, reload, speech, totals }
+import ./page_tests/helpers/pointing { point_at }
+import ./page_tests/helpers/saves { open_with, saved }
+import ./page_tests/helpers/windows { fits }
 import ./progress { Standing, having, standing, with_shelves }
-import ./session { open_with, reload, saved }
 
 with test_tabs
 

@@ -1,36 +1,15 @@
 // Page tests of what's kept between visits.
-import json
 import random
-import test_tabs { BrowserTab, becomes_true, css, open_blank_tab, wait }
-import ./app { figures, is_on, open_game, price, speech, totals, visit, wait_for_gpu }
+import test_tabs { BrowserTab, becomes_true, css, wait }
 import ./money/bank { with_counter }
 import ./money/coins { Coins }
+import ./page_tests/helpers/page { figures, is_on, open_game, price, reload, speech, totals }
+import ./page_tests/helpers/saves { open_with, saved, store }
 import ./progress { Progress, Standing, having, standing, with_shelves }
 import ./save { edited, good }
 import ./shop { Toy }
 
 with test_tabs
-
-pub fn store(tab: BrowserTab, progress: Progress) {
-  tab.store(:local, "game", json.encode(Save { progress, has_played: true }))
-}
-
-pub fn open_with(progress: Progress) -> BrowserTab {
-  tab = open_blank_tab()
-  store(tab, progress)
-  visit(tab)
-}
-
-pub fn reload(tab: BrowserTab) {
-  tab.reload()
-  wait(100ms)
-  wait_for_gpu(tab)
-  wait(100ms)
-}
-
-pub fn saved(tab: BrowserTab) -> Progress {
-  json.decode<Save>(tab.stored(:local, "game") else panic("nothing is saved")).progress
-}
 
 // The ball costs 13¢, and these coins are out.
 fn ball_with(counter: Coins) -> Progress {
