@@ -3,7 +3,7 @@ import test_tabs { BrowserTab, TestColor, becomes_true, css, open_blank_tab, ope
 import ./art/confetti
 import ./layout { Layout, counter_front }
 import ./money/bank { savings }
-import ./money/coins { Coins }
+import ./money/coins { Coins, sums_of }
 import ./page_tests/helpers/colors {
   color_at, colors_along, is_blue, is_bone, is_bright, is_china, is_copper, is_felt, is_gap,
   is_gold, is_halo, is_red, is_skin, is_steel, is_wall, is_white, is_wood, look, on_red_gore,
@@ -347,16 +347,6 @@ test "an exact sum puts the toy and its stars on the shelf, and the coins in the
   expect not is_bright(color_at(tab, stage.jar() + vec2(-12.5, -30)))
 }
 
-// Every sum that some of these coins make, worked out without the bank's help.
-fn sums_of(coins: Coins) -> Set<Int> {
-  var sums = Set.of([0])
-  for kind in coins.kinds() {
-    for sum in copy sums { _ = sums.add(sum + kind.cents) }
-  }
-
-  sums
-}
-
 // Checks the child's words against the columns in the same frame, and returns them. `jar` has the
 // coins that the test has seen go to the shop.
 fn checked_speech(tab: BrowserTab, toy: Toy, asked: Int, jar: Coins) -> Text {
@@ -366,7 +356,7 @@ fn checked_speech(tab: BrowserTab, toy: Toy, asked: Int, jar: Coins) -> Text {
     expect words == "Exactly {asked}¢! The {toy.title} is mine!"
   } else if owed < 0 {
     expect words == "Oh no! That’s {readout.money(-owed)} too much."
-  } else if sums_of(savings.minus(jar).minus(counter)).has(owed) {
+  } else if sums_of(savings.minus(jar).minus(counter).kinds()).has(owed) {
     hopes = [
       "I need exactly {owed}¢ for the {toy.title}.",
       "That’s {counter.cents()}¢. Just {owed}¢ more!",
@@ -446,7 +436,7 @@ test "each of the six toys is seen on the box, and then in its place on the shel
     expect Toy.all.filter(any_toy => shows_toy(tab, any_toy, stage.toy_stand(), 1)) == [toy]
     shelved = Toy.all.filter(any_toy => shows_toy(tab, any_toy, stage.on_shelf(any_toy), 0.48))
     expect shelved == Toy.all[..sales]
-    if sales < 6 { buy_toy(tab, counter => sums_of(counter).has(asked)) }
+    if sales < 6 { buy_toy(tab, counter => sums_of(counter.kinds()).has(asked)) }
   }
 }
 

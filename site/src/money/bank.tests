@@ -1,3 +1,5 @@
+import ./coins { sums_of }
+
 // Most tests play Pink.
 pub const savings = Breed.pink.savings
 
@@ -130,16 +132,6 @@ pub fn with_jar(price: Int, jar: Coins, breed: Breed = :pink) -> Bank {
 
 pub fn with_counter(price: Int, counter: Coins, breed: Breed = :pink) -> Bank {
   Bank { breed, inside: breed.savings.minus(counter), counter, price }
-}
-
-// Every sum that some of these coins make, worked out without the bank's help.
-fn sums_of(kinds: [Kind]) -> Set<Int> {
-  var sums = Set.of([0])
-  for kind in kinds {
-    for sum in copy sums { _ = sums.add(sum + kind.cents) }
-  }
-
-  sums
 }
 
 // Tries every choice of coins to put back, and gives the best one's count and what it leaves to
