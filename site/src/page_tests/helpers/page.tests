@@ -112,3 +112,24 @@ pub fn stop_shaking(tab: BrowserTab) {
   tab.pointer_up()
   wait(1s)
 }
+
+fn is_exact(tab: BrowserTab) -> Bool { speech(tab).starts_with("Exactly") }
+
+// Shakes until the counter has enough, puts back the spare coins, and waits for the next price. It
+// stops early if the exact sum falls out by itself, or it would go on to spoil the next toy's.
+pub fn buy_toy(tab: BrowserTab, has_enough: fn(Coins) -> Bool) {
+  for round in 0..40 {
+    if is_exact(tab) or has_enough(columns(tab)) { break }
+    start_shaking(tab, round)
+    for _ in 0..4 {
+      if not is_exact(tab) { wait(1s) }
+    }
+
+    stop_shaking(tab)
+  }
+
+  tab.press("b")
+  wait(100ms)
+  expect is_exact(tab)
+  expect becomes_true(30s, () => speech(tab).starts_with("I need"))
+}

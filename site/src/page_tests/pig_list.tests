@@ -1,13 +1,15 @@
+// The list of pigs: switching among them, and starting over.
 import shading { vec2 }
 import test_tabs { BrowserTab, css, wait }
-import ./money/bank { with_counter }
-import ./money/coins { Coins }
-import ./page_tests/helpers/colors { color_at, is_blue, is_china, is_felt, is_gold, look }
-import ./page_tests/helpers/page { columns, is_on, open_game, price, reload, speech, totals }
-import ./page_tests/helpers/pointing { point_at }
-import ./page_tests/helpers/saves { open_with, saved }
-import ./page_tests/helpers/windows { fits }
-import ./progress { Standing, having, standing, with_shelves }
+import ../money/bank { with_counter }
+import ../money/breed { Breed }
+import ../money/coins { Coins }
+import ../progress { Standing, having, standing, with_shelves }
+import ./helpers/colors { color_at, is_blue, is_china, is_felt, is_gold, look }
+import ./helpers/page { columns, is_on, open_game, price, reload, speech, totals }
+import ./helpers/pointing { point_at }
+import ./helpers/saves { open_with, saved }
+import ./helpers/windows { fits }
 
 with test_tabs
 

@@ -1,13 +1,14 @@
-// Page tests of what's kept between visits.
+// What's kept between visits.
+import json
 import random
 import test_tabs { BrowserTab, becomes_true, css, wait }
-import ./money/bank { with_counter }
-import ./money/coins { Coins }
-import ./page_tests/helpers/page { figures, is_on, open_game, price, reload, speech, totals }
-import ./page_tests/helpers/saves { open_with, saved, store }
-import ./progress { Progress, Standing, having, standing, with_shelves }
-import ./save { edited, good }
-import ./shop { Toy }
+import ../money/bank { with_counter }
+import ../money/coins { Coins }
+import ../progress { Progress, Standing, having, standing, with_shelves }
+import ../save { Save, edited, good }
+import ../shop { Toy }
+import ./helpers/page { figures, is_on, open_game, price, reload, speech, totals }
+import ./helpers/saves { open_with, saved, store }
 
 with test_tabs
 

@@ -1,12 +1,13 @@
+// The news of a full shelf, an open pig or the finale.
 import test_tabs { BrowserTab, css, wait }
-import ./money/bank { with_counter }
-import ./money/breed { Breed }
-import ./money/coins { Coins }
-import ./page_tests/helpers/page { reload, speech }
-import ./page_tests/helpers/saves { open_with, saved, store }
-import ./page_tests/helpers/windows { fits }
-import ./progress { Progress, Standing, having, with_shelves }
-import ./shop { Stars, Toy }
+import ../money/bank { with_counter }
+import ../money/breed { Breed }
+import ../money/coins { Coins }
+import ../progress { Progress, Standing, having, with_shelves }
+import ../shop { Stars, Toy }
+import ./helpers/page { reload, speech }
+import ./helpers/saves { open_with, saved, store }
+import ./helpers/windows { fits }
 
 with test_tabs
 

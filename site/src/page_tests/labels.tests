@@ -1,15 +1,16 @@
-// Page tests of the buttons over the toys and the columns.
-import shading { Vec2 }
+// The buttons over the toys and the columns.
+import shading { Vec2, vec2 }
 import test_tabs { BrowserTab, becomes_true, css, open_blank_tab, wait }
-import ./layout { Layout }
-import ./money/bank { Bank, with_counter }
-import ./money/coins { Coins }
-import ./page_tests/helpers/colors { is_bone, is_china, look, shows_toy }
-import ./page_tests/helpers/page { columns, figures, is_on, price, reload, speech, totals, visit }
-import ./page_tests/helpers/saves { open_with, saved, store }
-import ./page_tests/helpers/windows { box_of, fits, stage }
-import ./progress { Standing, full_shelf, having, standing, with_shelves }
-import ./save { older }
+import ../layout { Layout }
+import ../money/bank { Bank, with_counter }
+import ../money/coins { Coins, Kind }
+import ../progress { Standing, full_shelf, having, standing, with_shelves }
+import ../save { older }
+import ../shop { Toy }
+import ./helpers/colors { is_bone, is_china, look, shows_toy }
+import ./helpers/page { columns, figures, is_on, price, reload, speech, totals, visit }
+import ./helpers/saves { open_with, saved, store }
+import ./helpers/windows { box_of, fits, stage }
 
 with test_tabs
 

@@ -1,0 +1,143 @@
+// Moving the pig and the knife, by the mouse, a finger or the keys.
+import shading { vec2 }
+import test_tabs { BrowserTab, css, wait }
+import ../layout { Layout }
+import ./helpers/colors {
+  color_at, colors_along, is_bone, is_china, is_copper, is_steel, is_wood, look,
+}
+import ./helpers/page { is_on, open_game, wait_out_gpu_loss }
+import ./helpers/pointing { lift_pointer, point_at, touch_at }
+
+with test_tabs
+
+test "a drag lifts the pig and tips it onto its snout, and letting go stands it up" {
+  set_time_limit(12m)
+  tab = open_game()
+  point_at(tab, vec2(0, -84))
+  tab.pointer_down()
+  point_at(tab, vec2(66, -84))
+  wait(1500ms)
+  look(tab)
+  expect is_china(color_at(tab, vec2(9, -45))) and is_wood(color_at(tab, vec2(-46, -14)))
+
+  // The coins have slid toward the snout, and left the end by the tail empty.
+  expect colors_along(tab, vec2(0, -130), vec2(20, -90), 16).any(is_copper)
+  expect not colors_along(tab, vec2(0, -210), vec2(20, -175), 8).any(is_copper)
+  tab.pointer_up()
+  wait(1500ms)
+  look(tab)
+  expect is_china(color_at(tab, vec2(-46, -14)))
+}
+
+test "a finger that rolls from ← to → tips the pig onto its snout" {
+  set_time_limit(12m)
+  tab = open_game()
+  tab.key_down("left")
+  tab.key_down("right")
+  tab.key_up("left")
+  wait(714ms)
+  tab.key_up("right")
+  wait(1s)
+  look(tab)
+  expect is_china(color_at(tab, vec2(9, -45))) and is_wood(color_at(tab, vec2(-46, -14)))
+}
+
+test "on a phone, a finger tips the pig, and the labels and buttons fit" {
+  set_time_limit(12m)
+  tab = open_game()
+  tab.resize(390, 844)
+  wait(100ms)
+  for box in tab.bounding_boxes(css(".speech, .price, .column, .totals, footer button")) {
+    expect box.x >= 0.0 and box.x + box.width <= 390.0 and box.y + box.height <= 844.0
+  }
+
+  snout = Layout.new(390.0 / 844).to_window(vec2(105, -82)) * vec2(390, 844)
+  look(tab)
+  expect is_china(tab.color_at(css("canvas"), F64(snout.x), F64(snout.y)))
+  tab.finger_down(css("canvas"), 195.0, F64(snout.y))
+  tab.finger_move(css("canvas"), 115.0, F64(snout.y))
+  wait(1s)
+  look(tab)
+  expect not is_china(tab.color_at(css("canvas"), F64(snout.x), F64(snout.y)))
+}
+
+// ## The knife
+
+// The knife's handle, when it's on the counter and when it's in a pig that's standing.
+const lying_handle = vec2(17, 30)
+const poked_handle = vec2(5.6, -183)
+
+test "a tap takes the knife from the counter and pokes it through the slot" {
+  set_time_limit(12m)
+  tab = open_game()
+  (on_counter, over_slot, in_belly) = (vec2(17, 30), vec2(5.6, -183), vec2(5.6, -115))
+  look(tab)
+  expect is_bone(color_at(tab, on_counter)) and not is_steel(color_at(tab, in_belly))
+  point_at(tab, on_counter)
+  tab.pointer_down()
+  tab.pointer_up()
+  wait(1500ms)
+  look(tab)
+  expect is_wood(color_at(tab, on_counter)) and not is_bone(color_at(tab, on_counter))
+  expect is_bone(color_at(tab, over_slot)) and is_steel(color_at(tab, in_belly))
+
+  // The blade has turned edge on, so it leaves room for a coin.
+  expect not is_steel(color_at(tab, in_belly - vec2(3.5, 0)))
+}
+
+test "a touch on the knife that's canceled leaves it out" {
+  set_time_limit(12m)
+  tab = open_game()
+  touch_at(tab, lying_handle)
+  tab.cancel_touch()
+  wait(100ms)
+  expect not is_on(tab, "Knife")
+}
+
+// Every way that a hold can end. Only a finger's can be canceled.
+type Ending = lifted | canceled | blurred | gpu_lost | down_key | help_key | pigs_key | watch_key
+
+fn end_hold(tab: BrowserTab, ending: Ending, is_touch: Bool) {
+  match ending {
+    :lifted => {}
+    :canceled => return tab.cancel_touch()
+    :blurred => {
+      tab.hide()
+      tab.show()
+    }
+    :gpu_lost => {
+      tab.lose_gpu(missing_for: 3s)
+      wait_out_gpu_loss(tab)
+    }
+    :down_key => tab.press("down")
+    :help_key => for key in ["?", "escape"] { tab.press(key) }
+    :pigs_key => for key in ["p", "escape"] { tab.press(key) }
+    :watch_key => for key in ["w", "w"] { tab.press(key) }
+  }
+
+  wait(100ms)
+  lift_pointer(tab, is_touch)
+}
+
+test "a hold on the knife is a tap if it's lifted, and not if it ends in any other way" {
+  set_time_limit(12m)
+  tab = open_game()
+  (is_touch, was_in) = (each(false, true), each(false, true))
+  for ending in Ending.all {
+    if ending == :canceled and not is_touch { continue }
+    if is_on(tab, "Knife") != was_in { tab.press("k") }
+    wait(1500ms)
+    handle = if was_in { poked_handle } else { lying_handle }
+    if is_touch {
+      touch_at(tab, handle)
+    } else {
+      point_at(tab, handle)
+      tab.pointer_down()
+    }
+
+    wait(100ms)
+    end_hold(tab, ending, is_touch)
+    wait(100ms)
+    expect (ending, is_on(tab, "Knife") != was_in) == (ending, ending == :lifted)
+  }
+}
