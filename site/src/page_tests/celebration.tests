@@ -6,8 +6,9 @@ import ../money/coins { Coins }
 import ../progress { Progress, Standing, having, with_shelves }
 import ../shop { Stars, Toy }
 import ./helpers/page { reload, speech }
+import ./helpers/pointing { tap }
 import ./helpers/saves { open_with, saved, store }
-import ./helpers/windows { fits }
+import ./helpers/windows { Pixel, Viewport, fits, resize }
 
 with test_tabs
 
@@ -25,6 +26,14 @@ fn states(tab: BrowserTab) -> List<Text> {
   found = tab.texts(css(".tiles .state")).map(state => Text(state.first_bytes(4)))
   tab.press("escape")
   found
+}
+
+fn expect_news_to_fit(tab: BrowserTab) {
+  for (width, height) in [(320, 280), (320, 580), (667, 280), (1400, 1400)] {
+    window = Viewport { width, height }
+    resize(tab, window)
+    expect fits(tab, css(".news, .news > *"), window)
+  }
 }
 
 test "a teddy bear for one star fills the shelf with 11, and the ball for three then opens Blue" {
@@ -67,20 +76,13 @@ test "the finale fits any window, outlasts a stray click, and doesn't come again
   set_time_limit(12m)
   tab = open_with(in_sale(:gold, [3, 3, 3, 3, 3, 0], :bear, Coins { dimes: 3, halves: 1 }))
   wait(100ms)
-  tab.point_at(css(".news"), -50.0, -50.0)
-  tab.pointer_down()
-  tab.pointer_up()
+  tap(tab, Pixel { x: -50.0, y: -50.0 }, within: ".news")
   expect words(tab) == [
     "You’ve finished all four pigs!",
     "Gold’s shelf is full, with 18 of 18 stars.",
     "In all, you have 54 of 72 stars.",
   ]
-  for (width, height) in [(320, 280), (320, 580), (667, 280), (1400, 1400)] {
-    tab.resize(width, height)
-    wait(40ms)
-    expect fits(tab, css(".news, .news > *"), width, height)
-  }
-
+  expect_news_to_fit(tab)
   reload(tab)
   expect words(tab).is_empty() and speech(tab).ends_with("for the ball.")
 }
@@ -91,11 +93,7 @@ test "the news that says how to get more stars fits any window" {
   wait(100ms)
   expect words(tab)[2]
     == "You need 4 more stars to open Gold. Tap a toy on the shelf to try it again."
-  for (width, height) in [(320, 280), (320, 580), (667, 280), (1400, 1400)] {
-    tab.resize(width, height)
-    wait(40ms)
-    expect fits(tab, css(".news, .news > *"), width, height)
-  }
+  expect_news_to_fit(tab)
 }
 
 test "a shelf that the grown-up fills isn't celebrated" {

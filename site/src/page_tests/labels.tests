@@ -1,16 +1,18 @@
 // The buttons over the toys and the columns.
 import shading { Vec2, vec2 }
 import test_tabs { BrowserTab, becomes_true, css, open_blank_tab, wait }
-import ../layout { Layout }
 import ../money/bank { Bank, with_counter }
 import ../money/coins { Coins, Kind }
 import ../progress { Standing, full_shelf, having, standing, with_shelves }
 import ../save { older }
 import ../shop { Toy }
-import ./helpers/colors { is_bone, is_china, look, shows_toy }
+import ./helpers/colors { color_at, is_bone, is_china, look, shows_toy }
 import ./helpers/page { columns, figures, is_on, price, reload, speech, totals, visit }
+import ./helpers/pointing { Pointer, drag_to, lift, put_down, tap }
 import ./helpers/saves { open_with, saved, store }
-import ./helpers/windows { box_of, fits, stage }
+import ./helpers/windows {
+  Pixel, Viewport, box_of, fits, layout_in, pixel_of, resize, stage, windows_of,
+}
 
 with test_tabs
 
@@ -22,11 +24,8 @@ fn open_at(standing: Standing) -> BrowserTab {
 }
 
 // This aims at the toy that's drawn, and not at its button.
-fn tap(tab: BrowserTab, toy: Toy) {
-  pixel = stage.to_window(stage.on_shelf(toy) - vec2(0, 15)) * vec2(800, 500)
-  tab.point_at(css("body"), F64(pixel.x), F64(pixel.y))
-  tab.pointer_down()
-  tab.pointer_up()
+fn tap_toy(tab: BrowserTab, toy: Toy) {
+  tap(tab, pixel_of(stage.on_shelf(toy) - vec2(0, 15)), within: "body")
   wait(100ms)
 }
 
@@ -40,7 +39,7 @@ fn pay_pink(tab: BrowserTab, coins: Coins) {
 test "the teddy bear is tried again at 86¢, earns three stars, and opens Blue" {
   set_time_limit(12m)
   tab = open_at(Standing { ..full_shelf(Bank.new(15), [(:bear, 86)]), stars: [2, 2, 2, 2, 2, 1] })
-  tap(tab, :bear)
+  tap_toy(tab, :bear)
   expect speech(tab) == "I need exactly 86¢ for the teddy bear."
   expect saved(tab).of(:pink).stars == [2, 2, 2, 2, 2, 1] and tab.count(css(".toy")) == 6
   wait(1s)
@@ -58,14 +57,14 @@ test "the toys wait for an empty counter, and keep the focus meanwhile" {
   bank = with_counter(15, Coins { quarters: 1 }, breed: :green)
   tab = open_at(full_shelf(bank, [(:rocket, 70)]))
   (before, rocket) = (figures(tab), "Try the rocket again")
-  tap(tab, :rocket)
+  tap_toy(tab, :rocket)
   tab.press_in(rocket, "enter")
   wait(100ms)
   expect figures(tab) == before and tab.attribute(rocket, "aria-disabled") == "true"
   tab.press("b")
   wait(100ms)
   expect tab.is_focused(rocket) and tab.attribute(rocket, "aria-disabled") == "false"
-  tap(tab, :rocket)
+  tap_toy(tab, :rocket)
   expect speech(tab) == "I need exactly 70¢ for the rocket."
     and saved(tab).of(:green).put_backs == 1
 }
@@ -79,14 +78,14 @@ test "a shelf with a gap has no buttons, and a tap on it changes nothing" {
   }
 
   tab = open_at(pink)
-  for toy in [Toy.ball, Toy.bear] { tap(tab, toy) }
+  for toy in [Toy.ball, Toy.bear] { tap_toy(tab, toy) }
   expect tab.count(css(".toy")) == 0 and saved(tab).of(:pink) == pink
 }
 
 test "a reload keeps the toy that I chose, and Tab and Enter choose another" {
   set_time_limit(12m)
   tab = open_at(full_shelf(Bank.new(11, breed: :gold), [(:boat, 52), (:top, 27)]))
-  for toy in [Toy.boat, Toy.top] { tap(tab, toy) }
+  for toy in [Toy.boat, Toy.top] { tap_toy(tab, toy) }
   reload(tab)
   expect speech(tab) == "I need exactly 27¢ for the spinning top."
   for name in ["ball", "spinning top", "duck", "sailboat"] {
@@ -111,7 +110,7 @@ test "in a show a toy only ends the show, and the grown-up's price isn't saved" 
   tab.set_frame_rate(20)
   tab.click("Watch")
   expect becomes_true(3m, () => speech(tab).ends_with("for the spinning top."))
-  tap(tab, :duck)
+  tap_toy(tab, :duck)
   expect not is_on(tab, "Watch") and speech(tab) == "I need exactly 12¢ for the ball."
   expect saved(tab).of(:pink) == pink
 
@@ -121,7 +120,7 @@ test "in a show a toy only ends the show, and the grown-up's price isn't saved" 
   tab.press_in("Try the duck again", "enter")
   wait(100ms)
   expect not is_on(tab, "Watch") and saved(tab).of(:pink) == pink
-  tap(tab, :ball)
+  tap_toy(tab, :ball)
   expect speech(tab) == "I need exactly 16¢ for the ball."
 }
 
@@ -136,43 +135,40 @@ test "an older save loads whole, and its duck is priced as usual until it's boug
   expect tab.texts(css(".tiles .count"))[0] == "13 of 18 stars"
   expect tab.texts(css(".tiles .state"))[1] == "Open, with hints."
   tab.press("escape")
-  tap(tab, :duck)
+  tap_toy(tab, :duck)
   asked = price(tab)
   expect speech(tab).ends_with("for the duck.") and 35 <= asked <= 42
   pay_pink(tab, Coins { pennies: u8(asked - 35), dimes: 1, quarters: 1 })
   expect speech(tab).ends_with("for the sailboat.")
-  tap(tab, :duck)
+  tap_toy(tab, :duck)
   expect speech(tab) == "I need exactly {asked}¢ for the duck."
 }
 
 test "in a window of any shape, each button is over its toy, and clear of the others" {
   set_time_limit(12m)
   tab = open_at(full_shelf(with_counter(15, Coins { quarters: 1 }), []))
-  for width in [320, 480, 650, 1400] {
-    for height in [280, 420, 580, 1400] {
-      tab.resize(width, height)
-      wait(40ms)
-      size = vec2(F32(width), F32(height))
-      (boxes, others) = (tab.bounding_boxes(css(".toy")), tab.bounding_boxes(css(".speech button")))
-      for toy in Toy.all {
-        foot = Layout.new(size.x / size.y).on_shelf(toy)
-        drawn = box_of(foot - vec2(17, 36), foot + vec2(17, 19), size)
-        expect boxes.filter(box => box.overlaps(drawn)) == [boxes[Int(toy)]]
-        expect not boxes[Int(toy)].overlaps(others[0])
-      }
-
-      expect fits(tab, css(".toy"), width, height)
+  for window in windows_of([320, 480, 650, 1400], [280, 420, 580, 1400]) {
+    resize(tab, window)
+    (boxes, others) = (tab.bounding_boxes(css(".toy")), tab.bounding_boxes(css(".speech button")))
+    for toy in Toy.all {
+      foot = layout_in(window).on_shelf(toy)
+      drawn = box_of(foot - vec2(17, 36), foot + vec2(17, 19), window)
+      expect boxes.filter(box => box.overlaps(drawn)) == [boxes[Int(toy)]]
+      expect not boxes[Int(toy)].overlaps(others[0])
     }
+
+    expect fits(tab, css(".toy"), window)
   }
 }
 
 // ## The pig and the knife, in front of the columns
 
 // In a window of this shape the tray is behind the pig. A small one is quicker to draw.
-fn open_tall(counter: Coins, width: Int = 360) -> BrowserTab {
+const tall = Viewport { width: 360, height: 390 }
+
+fn open_tall(counter: Coins, window: Viewport = tall) -> BrowserTab {
   tab = open_at(Standing { ..standing(:pink, toy: :bear), bank: with_counter(86, counter) })
-  tab.resize(width, width * 13 / 12)
-  wait(100ms)
+  resize(tab, window)
   tab
 }
 
@@ -189,48 +185,30 @@ fn lift_with_knife_in(tab: BrowserTab) {
   wait(1s)
 }
 
-fn press_at(tab: BrowserTab, x: F64, y: F64, is_touch: Bool = false) {
-  if is_touch {
-    tab.finger_down(css("body"), x, y)
-    tab.finger_up()
-  } else {
-    tab.point_at(css("body"), x, y)
-    tab.pointer_down()
-    tab.pointer_up()
-  }
-}
-
 test "a tap on the knife's handle over the tray takes it out, and one on a coin puts that back" {
   set_time_limit(12m)
-  tab = open_tall(Coins { quarters: 1, halves: 1 }, width: 960)
-  for (x, is_touch) in [(484.0, false), (492.0, false), (484.0, true)] {
+  tab = open_tall(Coins { quarters: 1, halves: 1 }, window: Viewport { width: 960, height: 1040 })
+  for (x, pointer) in [(484.0, Pointer.mouse), (492.0, :mouse), (484.0, :finger)] {
     lift_with_knife_in(tab)
-    press_at(tab, x, 470.0, is_touch: is_touch)
+    tap(tab, Pixel { x, y: 470.0 }, pointer: pointer, within: "body")
     wait(500ms)
     expect not is_on(tab, "Knife") and totals(tab)[1] == 75 and saved(tab).of(:pink).put_backs == 0
     expect tab.count(css(".column:focus")) == 0
   }
 
   lift_with_knife_in(tab)
-  press_at(tab, 525.0, 444.0)
+  tap(tab, Pixel { x: 525.0, y: 444.0 }, within: "body")
   wait(100ms)
   expect is_on(tab, "Knife") and totals(tab)[1] == 25
 }
 
-const tall = Layout.new(12.0 / 13)
-
-// This is the pixel's middle, so that a press lands just where its color was worked out.
-fn pixel_of(at: Vec2) -> (F64, F64) {
-  pixel = tall.to_window(at) * vec2(360, 390)
-  (F64(pixel.x).floor() + 0.5, F64(pixel.y).floor() + 0.5)
-}
-
-// The pixels over the tray that have the color of the pig or the handle.
-fn pale_pixels(tab: BrowserTab) -> List<(F64, F64)> {
+// The places over the tray that have the color of the pig or the handle.
+fn pale_places(tab: BrowserTab) -> List<Vec2> {
   look(tab)
-  places = List.filled_by(68, k => tall.shop + vec2(F32(k % 17) * 5 - 45, F32(k / 17) * 9 + 3))
-  places.map(pixel_of).filter(((x, y)) => {
-    color = tab.color_at(css("canvas"), x, y)
+  origin = layout_in(tall).shop
+  places = List.filled_by(68, k => origin + vec2(F32(k % 17) * 5 - 45, F32(k / 17) * 9 + 3))
+  places.filter(at => {
+    color = color_at(tab, at, window: tall)
     is_china(color) or is_bone(color)
   })
 }
@@ -239,7 +217,7 @@ fn pale_pixels(tab: BrowserTab) -> List<(F64, F64)> {
 test "however the pig is held, a press on what's drawn over the tray puts no coin back" {
   set_time_limit(12m)
   tab = open_tall(Coins { dimes: 4, quarters: 4, halves: 2 })
-  on_tray = pale_pixels(tab)
+  on_tray = pale_places(tab)
   for (key, time, has_knife, tapped, across) in [
     ("left", 714ms, false, Kind.quarter, 11),
     ("right", 550ms, false, Kind.dime, 0),
@@ -255,13 +233,13 @@ test "however the pig is held, a press on what's drawn over the tray puts no coi
       wait(1s)
       before = (columns(tab), saved(tab).of(:pink).put_backs)
       if is_on_coin {
-        (x, y) = pixel_of(tall.column(tapped) + vec2(F32(across), -2.5))
-        press_at(tab, x, y)
+        on_coin = layout_in(tall).column(tapped) + vec2(F32(across), -2.5)
+        tap(tab, pixel_of(on_coin, window: tall), within: "body")
         wait(50ms)
         expect before.0.minus(columns(tab)).kinds() == [tapped]
       } else {
-        in_front = pale_pixels(tab).filter(pixel => not on_tray.has(pixel))
-        for (x, y) in in_front { press_at(tab, x, y) }
+        in_front = pale_places(tab).filter(at => not on_tray.has(at))
+        for at in in_front { tap(tab, pixel_of(at, window: tall), within: "body") }
         wait(50ms)
         expect in_front.size >= 3 and saved(tab).of(:pink).put_backs == before.1
       }
@@ -272,24 +250,18 @@ test "however the pig is held, a press on what's drawn over the tray puts no coi
 test "a drag that begins on the pig's snout, in front of a column, tips the pig" {
   set_time_limit(12m)
   tab = open_tall(Coins { quarters: 1, halves: 1 })
-  ((x, y), foot) = (pixel_of(vec2(14, -252)), pixel_of(vec2(-46, -80)))
-  for is_touch in [false, true] {
+  (snout, foot) = (pixel_of(vec2(14, -252), window: tall), vec2(-46, -80))
+  for pointer in Pointer.all {
     hold_key(tab, "left", 714ms)
     wait(1s)
-    if is_touch {
-      tab.finger_down(css("body"), x, y)
-      tab.finger_move(css("body"), x + 36.6, y)
-    } else {
-      tab.point_at(css("body"), x, y)
-      tab.pointer_down()
-      tab.point_at(css("body"), x + 36.6, y)
-    }
+    put_down(tab, snout, pointer: pointer, within: "body")
+    drag_to(tab, Pixel { ..snout, x: snout.x + 36.6 }, pointer: pointer)
 
     // It's now upright, and still in the air.
     wait(1s)
     look(tab)
-    expect is_china(tab.color_at(css("canvas"), foot.0, foot.1))
-    if is_touch { tab.finger_up() } else { tab.pointer_up() }
+    expect is_china(color_at(tab, foot, window: tall))
+    lift(tab, pointer: pointer)
     wait(1s)
     expect totals(tab)[1] == 75
   }

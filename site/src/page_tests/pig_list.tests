@@ -7,9 +7,9 @@ import ../money/coins { Coins }
 import ../progress { Standing, having, standing, with_shelves }
 import ./helpers/colors { color_at, is_blue, is_china, is_felt, is_gold, look }
 import ./helpers/page { columns, is_on, open_game, price, reload, speech, totals }
-import ./helpers/pointing { point_at }
+import ./helpers/pointing { drag_to, lift, on_pig, put_down, tap }
 import ./helpers/saves { open_with, saved }
-import ./helpers/windows { fits }
+import ./helpers/windows { Pixel, Viewport, fits, pixel_of, resize, windows_of_any_shape }
 
 with test_tabs
 
@@ -39,9 +39,7 @@ test "in a new game, P shows that only Pink is open, and what opens the others" 
   ]
   wait(100ms)
   (screen, before) = (tab.screen(), saved(tab))
-  tab.point_at(css(".pig-blue"), 20.0, 20.0)
-  tab.pointer_down()
-  tab.pointer_up()
+  tap(tab, Pixel { x: 20.0, y: 20.0 }, within: ".pig-blue")
   wait(100ms)
   expect tab.screen() == screen and saved(tab) == before
 }
@@ -115,15 +113,14 @@ test "P ends a show, lets go of the pig, and leaves the mouse free to pick it up
   tab.press("escape")
   expect not is_on(tab, "Watch")
   for _ in 0..2 {
-    point_at(tab, vec2(0, -84))
-    tab.pointer_down()
-    point_at(tab, vec2(66, -84))
+    put_down(tab, on_pig)
+    drag_to(tab, pixel_of(vec2(66, -84)))
     wait(1s)
     look(tab)
     expect not is_china(color_at(tab, vec2(-46, -14)))
     tab.press("p")
     wait(1500ms)
-    tab.pointer_up()
+    lift(tab)
     tab.click("Play")
     look(tab)
     expect is_china(color_at(tab, vec2(-46, -14)))
@@ -142,11 +139,12 @@ test "a pig that's chosen while the GPU is lost is the one in play" {
 test "Start over changes nothing if I decline, and if I agree the game is new, and stays so" {
   set_time_limit(12m)
   tab = open_with(with_shelves([[2; 6], [3, 1, 0, 0, 0, 0]], current: :blue))
-  tab.resize(320, 280)
+  smallest = Viewport { width: 320, height: 280 }
+  resize(tab, smallest)
   before = tab.stored(:local, "game")
   tab.press("p")
   tab.click("Start over")
-  expect fits(tab, css("dialog.confirm, dialog.confirm button"), 320, 280)
+  expect fits(tab, css("dialog.confirm, dialog.confirm button"), smallest)
   tab.click("No")
   wait(100ms)
   expect tab.stored(:local, "game") == before and tab.is_visible("4 of 18 stars")
@@ -180,12 +178,9 @@ test "in a window of any shape, all four pigs and the buttons show at once" {
   set_time_limit(12m)
   tab = open_game()
   tab.press("p")
-  for width in [320, 400, 480, 560, 650, 970, 1400] {
-    for height in [280, 330, 420, 490, 580, 680, 1400] {
-      tab.resize(width, height)
-      wait(40ms)
-      expect fits(tab, css("dialog, dialog button"), width, height)
-      expect not tab.overflows_horizontally(css("dialog"))
-    }
+  for window in windows_of_any_shape {
+    resize(tab, window)
+    expect fits(tab, css("dialog, dialog button"), window)
+    expect not tab.overflows_horizontally(css("dialog"))
   }
 }

@@ -6,8 +6,8 @@ import ./helpers/colors { color_at, is_white, look, shows_toy }
 import ./helpers/page {
   columns, figures, is_on, open_game, open_with_coins_out, price, shake_out, speech, totals,
 }
-import ./helpers/pointing { begin, finish, gestures, point_at }
-import ./helpers/windows { stage }
+import ./helpers/pointing { begin, finish, gestures, lift, on_pig, put_down, tap }
+import ./helpers/windows { Pixel, stage }
 
 with test_tabs
 
@@ -19,9 +19,7 @@ test "a newcomer is shown how, and takes over by touching the pig" {
   look(tab)
   expect tab.is_visible("This is only a show. Grab the pig to get your own game back.")
   expect is_white(color_at(tab, vec2(-46, -122)))
-  point_at(tab, vec2(0, -84))
-  tab.pointer_down()
-  tab.pointer_up()
+  tap(tab, on_pig)
   wait(12s)
   expect tab.count(css(".hint")) == 0 and totals(tab) == [500, 0, 0, 500]
 }
@@ -103,9 +101,10 @@ test "a tap that ends a show doesn't press a button that comes back under the fi
   box = tab.bounding_box(target)
   tab.click("Watch")
   expect becomes_true(60s, () => columns(tab).size() == 0)
-  tab.finger_down(css("canvas"), box.x + box.width / 2.0, box.y + box.height / 2.0)
+  middle = Pixel { x: box.x + box.width / 2.0, y: box.y + box.height / 2.0 }
+  put_down(tab, middle, pointer: :finger)
   wait(100ms)
-  tab.finger_up()
+  lift(tab, pointer: :finger)
   wait(500ms)
   expect not is_on(tab, "Watch") and figures(tab) == before
 }

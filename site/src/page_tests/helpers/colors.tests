@@ -2,7 +2,7 @@
 import shading { Vec2, vec2 }
 import test_tabs { BrowserTab, TestColor, css, wait }
 import ../../shop { Toy }
-import ./windows { stage, window }
+import ./windows { Viewport, pixel_of, usual_window }
 
 pub fn look(tab: BrowserTab) {
   tab.set_gpu_drawing(true)
@@ -11,9 +11,9 @@ pub fn look(tab: BrowserTab) {
 }
 
 // The color at a place in the world.
-pub fn color_at(tab: BrowserTab, at: Vec2) -> TestColor {
-  pixel = stage.to_window(at) * window
-  tab.color_at(css("canvas"), F64(pixel.x), F64(pixel.y))
+pub fn color_at(tab: BrowserTab, at: Vec2, window: Viewport = usual_window) -> TestColor {
+  pixel = pixel_of(at, window: window)
+  tab.color_at(css("canvas"), pixel.x, pixel.y)
 }
 
 // The colors at some evenly spaced places from one point to another.

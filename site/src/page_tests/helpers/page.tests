@@ -2,14 +2,15 @@
 import shading { vec2 }
 import test_tabs { BrowserTab, becomes_true, css, open_blank_tab, role, wait }
 import ../../money/coins { Coins, Kind }
-import ./pointing { point_at }
+import ./pointing { drag_to, lift, put_down }
+import ./windows { pixel_of, usual_window }
 
 // Drawing is slow without a real GPU, so it's off until a test calls `look`.
 pub fn open_game() -> BrowserTab { visit(open_blank_tab()) }
 
 pub fn visit(tab: BrowserTab) -> BrowserTab {
   tab.add_gpu()
-  tab.resize(800, 500)
+  tab.resize(usual_window.width, usual_window.height)
   tab.set_gpu_drawing(false)
   tab.visit("/")
   wait(100ms)
@@ -101,15 +102,14 @@ pub fn leave_on_counter(tab: BrowserTab, kept: Coins) {
 
 // Holds the pig upside down and shakes it, leaning to one side or the other by turns.
 pub fn start_shaking(tab: BrowserTab, round: Int) {
-  point_at(tab, vec2(-40, -84))
-  tab.pointer_down()
-  point_at(tab, vec2(if round % 2 == 0 { 76 } else { 110 }, -84))
+  put_down(tab, pixel_of(vec2(-40, -84)))
+  drag_to(tab, pixel_of(vec2(if round % 2 == 0 { 76 } else { 110 }, -84)))
   tab.key_down("up")
 }
 
 pub fn stop_shaking(tab: BrowserTab) {
   tab.key_up("up")
-  tab.pointer_up()
+  lift(tab)
   wait(1s)
 }
 
