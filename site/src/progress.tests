@@ -1,5 +1,6 @@
-import ./money/bank { Asking }
+import ./money/bank { Asking, with_counter }
 import ./money/breed { one_for_each }
+import ./money/coins { Coins }
 
 // A pig that has all its coins, and these stars on its shelf.
 pub fn standing(breed: Breed, stars: [Stars; 6] = [0; 6], toy: Toy = :ball) -> Standing {
@@ -13,6 +14,11 @@ pub fn full_shelf(bank: Bank, prices: [(Toy, Asking)]) -> Standing {
   Standing { bank, toy: :ball, stars: [2; 6], paid, put_backs: 0 }
 }
 
+// These coins are out for a toy at this price, and the pig has the rest.
+pub fn in_sale(price: Int, counter: Coins, pig: Standing = standing(:pink)) -> Standing {
+  Standing { ..pig, bank: with_counter(price, counter, breed: pig.bank.breed) }
+}
+
 // The first pigs have these shelves, and the rest are new.
 pub fn with_shelves(shelves: [[Stars; 6]], current: Breed = :pink) -> Progress {
   pigs = one_for_each(breed => standing(breed, stars: shelves.get(Int(breed)) else [0; 6]))
@@ -24,6 +30,12 @@ pub fn having(progress: Progress, standing: Standing) -> Progress {
   var pigs = progress.pigs
   pigs[Int(standing.bank.breed)] = standing
   Progress { current: progress.current, pigs }
+}
+
+// This pig is in play. Those before it have 12 stars each, and those after it are new.
+pub fn in_play(pig: Standing) -> Progress {
+  earlier: List<[Stars; 6]> = List.filled(Int(pig.bank.breed), [2; 6])
+  having(with_shelves(earlier, current: pig.bank.breed), pig)
 }
 
 fn open_pigs(progress: Progress) -> List<Breed> {

@@ -3,37 +3,23 @@ import shading { Vec2, vec2 }
 import test_tabs { BrowserTab, becomes_true, css, open_blank_tab, wait }
 import ../money/bank { Bank, with_counter }
 import ../money/coins { Coins, Kind }
-import ../progress { Standing, full_shelf, having, standing, with_shelves }
+import ../progress { Standing, full_shelf, in_sale, standing }
 import ../save { older }
 import ../shop { Toy }
 import ./helpers/colors { color_at, is_bone, is_china, look, shows_toy }
 import ./helpers/page { columns, figures, is_on, price, reload, speech, totals, visit }
 import ./helpers/pointing { Pointer, drag_to, lift, put_down, tap }
-import ./helpers/saves { open_with, saved, store }
+import ./helpers/saves { open_at, pay, saved }
 import ./helpers/windows {
   Pixel, Viewport, box_of, fits, layout_in, pixel_of, resize, stage, windows_of,
 }
 
 with test_tabs
 
-// This pig is in play, and the ones before it have met their goals.
-fn open_at(standing: Standing) -> BrowserTab {
-  breed = standing.bank.breed
-  earlier: List<[shop.Stars; 6]> = List.filled(Int(breed), [2; 6])
-  open_with(having(with_shelves(earlier, current: breed), standing))
-}
-
 // This aims at the toy that's drawn, and not at its button.
 fn tap_toy(tab: BrowserTab, toy: Toy) {
   tap(tab, pixel_of(stage.on_shelf(toy) - vec2(0, 15)), within: "body")
   wait(100ms)
-}
-
-// The exact sum comes from a save, since a shake would take luck.
-fn pay_pink(tab: BrowserTab, coins: Coins) {
-  pink = saved(tab).of(:pink)
-  store(tab, having(saved(tab), Standing { ..pink, bank: with_counter(pink.bank.price, coins) }))
-  reload(tab)
 }
 
 test "the teddy bear is tried again at 86¢, earns three stars, and opens Blue" {
@@ -46,7 +32,7 @@ test "the teddy bear is tried again at 86¢, earns three stars, and opens Blue" 
   look(tab)
   expect shows_toy(tab, :bear, stage.toy_stand(), 1)
   expect Toy.all.all(toy => shows_toy(tab, toy, stage.on_shelf(toy), 0.48))
-  pay_pink(tab, Coins { pennies: 1, dimes: 1, quarters: 1, halves: 1 })
+  pay(tab, Coins { pennies: 1, dimes: 1, quarters: 1, halves: 1 })
   expect saved(tab).of(:pink).stars == [2, 2, 2, 2, 2, 3] and tab.is_visible("Blue is open!")
   tab.click("Keep playing")
   expect speech(tab).ends_with("for the ball.") and 11 <= price(tab) <= 17
@@ -138,7 +124,7 @@ test "an older save loads whole, and its duck is priced as usual until it's boug
   tap_toy(tab, :duck)
   asked = price(tab)
   expect speech(tab).ends_with("for the duck.") and 35 <= asked <= 42
-  pay_pink(tab, Coins { pennies: u8(asked - 35), dimes: 1, quarters: 1 })
+  pay(tab, Coins { pennies: u8(asked - 35), dimes: 1, quarters: 1 })
   expect speech(tab).ends_with("for the sailboat.")
   tap_toy(tab, :duck)
   expect speech(tab) == "I need exactly {asked}¢ for the duck."
@@ -167,7 +153,7 @@ test "in a window of any shape, each button is over its toy, and clear of the ot
 const tall = Viewport { width: 360, height: 390 }
 
 fn open_tall(counter: Coins, window: Viewport = tall) -> BrowserTab {
-  tab = open_at(Standing { ..standing(:pink, toy: :bear), bank: with_counter(86, counter) })
+  tab = open_at(in_sale(86, counter, pig: standing(:pink, toy: :bear)))
   resize(tab, window)
   tab
 }

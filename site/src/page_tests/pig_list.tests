@@ -1,10 +1,9 @@
 // The list of pigs: switching among them, and starting over.
 import shading { vec2 }
 import test_tabs { BrowserTab, css, wait }
-import ../money/bank { with_counter }
 import ../money/breed { Breed }
 import ../money/coins { Coins }
-import ../progress { Standing, having, standing, with_shelves }
+import ../progress { having, in_play, in_sale, standing, with_shelves }
 import ./helpers/colors { color_at, is_blue, is_china, is_felt, is_gold, look }
 import ./helpers/page { columns, is_on, open_game, price, reload, speech, totals }
 import ./helpers/pointing { drag_to, lift, on_pig, put_down, tap }
@@ -59,8 +58,7 @@ test "the list gives each pig's own stars, and 12 of them on four toys open noth
 
 test "each pig has its own color and price, and Green's child leaves the sum to me" {
   set_time_limit(12m)
-  bank = with_counter(35, Coins { quarters: 1 }, breed: :green)
-  green = Standing { ..standing(:green, stars: [2; 6], toy: :duck), bank }
+  green = in_sale(35, Coins { quarters: 1 }, pig: standing(:green, stars: [2; 6], toy: :duck))
   tab = open_with(having(with_shelves([[2; 6], [2; 6]]), green))
   for (title, words) in [
     ("Blue", "I need exactly 20¢ for the ball."),
@@ -84,10 +82,10 @@ test "each pig has its own color and price, and Green's child leaves the sum to 
 
 test "Pink waits in mid sale while I buy a toy with Blue and reload, and remembers its put-back" {
   set_time_limit(12m)
-  pink = with_counter(17, Coins { pennies: 1, nickels: 1, quarters: 1 })
-  blue = with_counter(20, Coins { dimes: 3 }, breed: :blue)
-  progress = having(with_shelves([]), Standing { ..standing(:pink, stars: [2; 6]), bank: pink })
-  tab = open_with(having(progress, Standing { ..standing(:blue), bank: blue }))
+  counter = Coins { pennies: 1, nickels: 1, quarters: 1 }
+  pink = in_sale(17, counter, pig: standing(:pink, stars: [2; 6]))
+  blue = in_sale(20, Coins { dimes: 3 }, pig: standing(:blue))
+  tab = open_with(having(in_play(pink), blue))
   tab.set_frame_rate(20)
   tab.click("Put back a nickel")
   choose(tab, "Blue")
