@@ -1,15 +1,14 @@
 // The columns, the totals and the child's words, as coins come out and go back.
 import shading { vec2 }
 import test_tabs { BrowserTab, css, wait }
-import ../money/bank { savings }
+import ../money/bank { savings, with_jar }
 import ../money/coins { Coins, sums_of }
+import ../progress { Standing, standing }
 import ../readout
 import ../shop { Toy }
 import ./helpers/colors { color_at, is_copper, look }
-import ./helpers/page {
-  buy_toy, columns, leave_on_counter, open_game, price, shake_out, speech, start_shaking,
-  stop_shaking, totals,
-}
+import ./helpers/page { columns, open_game, price, shake_out, speech, start_shaking, totals }
+import ./helpers/saves { open_at }
 import ./helpers/windows { stage }
 
 with test_tabs
@@ -53,7 +52,7 @@ test "the button and the B key both leave the exact price, and it buys the toy" 
 }
 
 // Checks the child's words against the columns in the same frame, and returns them. `jar` has the
-// coins that the test has seen go to the shop.
+// shop's coins.
 fn checked_speech(tab: BrowserTab, toy: Toy, asked: Int, jar: Coins) -> Text {
   (counter, words) = (columns(tab), speech(tab))
   owed = asked - counter.cents()
@@ -75,34 +74,33 @@ fn checked_speech(tab: BrowserTab, toy: Toy, asked: Int, jar: Coins) -> Text {
   words
 }
 
-test "the page says that the price can't be made in the frame that counts one penny too many" {
-  set_time_limit(40m)
-  tab = open_game()
+// Opens a game whose pig has only these coins, and shakes it until the sum is spoiled. It checks
+// the child's words in every frame, up to the one that counts the coin that spoils it.
+fn shake_until_spoiled(toy: Toy, asked: Int, inside: Coins) -> BrowserTab {
+  jar = savings.minus(inside)
+  tab = open_at(Standing { ..standing(:pink, toy: toy), bank: with_jar(asked, jar) })
   tab.set_frame_rate(20)
   tab.press("k")
-  buy_toy(tab, counter => counter.pennies >= 17)
-  expect totals(tab) == [483, 0, 17, 500] and price(tab) == 22
-
-  // Three pennies are left, and the third spoils the sum. Other coins go back until it comes out.
-  jar = Coins { pennies: 17 }
-  for round in 0..100 {
-    start_shaking(tab, round)
-    for _ in 0..100 {
-      wait(50ms)
-      words = checked_speech(tab, :top, 22, jar)
-      if words.contains("can’t make") {
-        expect columns(tab).pennies == 3 and tab.count(css(".speech.spoiled")) == 1
-        return
-      }
-
-      // From here a nickel and a dime, which can slide out side by side, could buy the toy.
-      if columns(tab).cents() >= 7 { break }
-    }
-
-    stop_shaking(tab)
-    leave_on_counter(tab, Coins { pennies: min(columns(tab).pennies, 2) })
-    wait(1s)
+  start_shaking(tab, 0)
+  for _ in 0..600 {
+    wait(50ms)
+    if checked_speech(tab, toy, asked, jar).starts_with("Oh no!") { break }
   }
 
-  panic("the third penny never came out")
+  expect tab.count(css(".speech.spoiled")) == 1
+  tab
+}
+
+// Two pennies go with the half dollar, and the third spoils the sum.
+test "the page says that the price can't be made in the frame that counts one penny too many" {
+  set_time_limit(12m)
+  tab = shake_until_spoiled(:boat, 52, Coins { pennies: 20, halves: 1 })
+  expect columns(tab) == Coins { pennies: 3 }
+  expect speech(tab) == "Oh no! The coins left in the pig can’t make 49¢."
+}
+
+test "the page says how much too much there is in the frame that counts a quarter" {
+  set_time_limit(12m)
+  tab = shake_until_spoiled(:ball, 12, Coins { pennies: 2, dimes: 1, quarters: 8 })
+  expect columns(tab).quarters == 1 and speech(tab).ends_with("too much.")
 }

@@ -8,7 +8,8 @@ import ./helpers/colors {
   color_at, colors_along, is_blue, is_bright, is_china, is_copper, is_felt, is_gap, is_gold,
   is_halo, is_red, is_skin, is_wall, is_wood, look, on_red_gore, shows_toy,
 }
-import ./helpers/page { buy_toy, leave_on_counter, open_game, price, shake_out, speech, totals }
+import ./helpers/page { columns, open_game, price, shake_out, speech, start_shaking, totals }
+import ./helpers/pointing { lift }
 import ./helpers/windows { stage }
 
 with test_tabs
@@ -38,6 +39,16 @@ test "the pig stands on the counter, with coins of several metals in the bottom 
   expect heap.any(is_copper) and heap.any(is_gold) and heap.any(is_blue)
   above = colors_along(tab, vec2(-10, -125), vec2(30, -125), 5)
   expect above.all(color => color.r < 130 and not is_wall(color))
+}
+
+// Taps the columns until only these coins are left.
+fn leave_on_counter(tab: BrowserTab, kept: Coins) {
+  for kind in columns(tab).minus(kept).kinds() {
+    tab.click("Put back a {kind.name}")
+    wait(50ms)
+  }
+
+  expect columns(tab) == kept
 }
 
 // Most coins lie flat, so this looks down through them.
@@ -123,6 +134,33 @@ test "an exact sum puts the toy and its stars on the shelf, and the coins in the
   expect not is_bright(color_at(tab, stage.jar() + vec2(-12.5, -30)))
 }
 
+fn stop_shaking(tab: BrowserTab) {
+  tab.key_up("up")
+  lift(tab)
+  wait(1s)
+}
+
+fn is_exact(tab: BrowserTab) -> Bool { speech(tab).starts_with("Exactly") }
+
+// Shakes until the counter has enough, puts back the spare coins, and waits for the next price. It
+// stops early if the exact sum falls out by itself, or it would go on to spoil the next toy's.
+fn buy_toy(tab: BrowserTab, asked: Int) {
+  for round in 0..40 {
+    if is_exact(tab) or sums_of(columns(tab).kinds()).has(asked) { break }
+    start_shaking(tab, round)
+    for _ in 0..4 {
+      if not is_exact(tab) { wait(1s) }
+    }
+
+    stop_shaking(tab)
+  }
+
+  tab.press("b")
+  wait(100ms)
+  expect is_exact(tab)
+  expect becomes_true(30s, () => speech(tab).starts_with("I need"))
+}
+
 test "each of the six toys is seen on the box, and then in its place on the shelf" {
   set_time_limit(20m)
   tab = open_game()
@@ -136,6 +174,6 @@ test "each of the six toys is seen on the box, and then in its place on the shel
     expect Toy.all.filter(any_toy => shows_toy(tab, any_toy, stage.toy_stand(), 1)) == [toy]
     shelved = Toy.all.filter(any_toy => shows_toy(tab, any_toy, stage.on_shelf(any_toy), 0.48))
     expect shelved == Toy.all[..sales]
-    if sales < 6 { buy_toy(tab, counter => sums_of(counter.kinds()).has(asked)) }
+    if sales < 6 { buy_toy(tab, asked) }
   }
 }

@@ -2,7 +2,7 @@
 import shading { vec2 }
 import test_tabs { BrowserTab, becomes_true, css, open_blank_tab, role, wait }
 import ../../money/coins { Coins, Kind }
-import ./pointing { drag_to, lift, put_down }
+import ./pointing { drag_to, put_down }
 import ./windows { pixel_of, usual_window }
 
 // Drawing is slow without a real GPU, so it's off until a test calls `look`.
@@ -90,46 +90,9 @@ pub fn open_with_coins_out() -> BrowserTab {
   tab
 }
 
-// Taps the columns until only these coins are left.
-pub fn leave_on_counter(tab: BrowserTab, kept: Coins) {
-  for kind in columns(tab).minus(kept).kinds() {
-    tab.click("Put back a {kind.name}")
-    wait(50ms)
-  }
-
-  expect columns(tab) == kept
-}
-
 // Holds the pig upside down and shakes it, leaning to one side or the other by turns.
 pub fn start_shaking(tab: BrowserTab, round: Int) {
   put_down(tab, pixel_of(vec2(-40, -84)))
   drag_to(tab, pixel_of(vec2(if round % 2 == 0 { 76 } else { 110 }, -84)))
   tab.key_down("up")
-}
-
-pub fn stop_shaking(tab: BrowserTab) {
-  tab.key_up("up")
-  lift(tab)
-  wait(1s)
-}
-
-fn is_exact(tab: BrowserTab) -> Bool { speech(tab).starts_with("Exactly") }
-
-// Shakes until the counter has enough, puts back the spare coins, and waits for the next price. It
-// stops early if the exact sum falls out by itself, or it would go on to spoil the next toy's.
-pub fn buy_toy(tab: BrowserTab, has_enough: fn(Coins) -> Bool) {
-  for round in 0..40 {
-    if is_exact(tab) or has_enough(columns(tab)) { break }
-    start_shaking(tab, round)
-    for _ in 0..4 {
-      if not is_exact(tab) { wait(1s) }
-    }
-
-    stop_shaking(tab)
-  }
-
-  tab.press("b")
-  wait(100ms)
-  expect is_exact(tab)
-  expect becomes_true(30s, () => speech(tab).starts_with("I need"))
 }
