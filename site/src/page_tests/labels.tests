@@ -1,7 +1,7 @@
 // The buttons over the toys and the columns.
 import shading { Vec2, vec2 }
 import test_tabs { BrowserTab, becomes_true, css, open_blank_tab, wait }
-import ../money/bank { Bank, with_counter }
+import ../money/bank { Bank, with_counter, with_jar }
 import ../money/coins { Coins, Kind }
 import ../progress { Standing, full_shelf, in_sale, standing }
 import ../save { older }
@@ -36,6 +36,14 @@ test "the teddy bear is tried again at 86¢, earns three stars, and opens Blue" 
   expect saved(tab).of(:pink).stars == [2, 2, 2, 2, 2, 3] and tab.is_visible("Blue is open!")
   tab.click("Keep playing")
   expect speech(tab).ends_with("for the ball.") and 11 <= price(tab) <= 17
+}
+
+test "with Blue's quarters in the jar, a 75¢ rocket costs 80¢, and 75¢ stays on record" {
+  set_time_limit(12m)
+  tab = open_at(full_shelf(with_jar(20, Coins { quarters: 8 }, breed: :blue), [(:rocket, 75)]))
+  tap_toy(tab, :rocket)
+  expect speech(tab) == "I need exactly 80¢ for the rocket." and totals(tab) == [300, 0, 200, 500]
+  expect saved(tab).of(:blue).paid[Int(Toy.rocket)] == 75
 }
 
 test "the toys wait for an empty counter, and keep the focus meanwhile" {

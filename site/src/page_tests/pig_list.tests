@@ -5,7 +5,9 @@ import ../money/breed { Breed }
 import ../money/coins { Coins }
 import ../progress { having, in_play, in_sale, standing, with_shelves }
 import ./helpers/colors { color_at, is_blue, is_china, is_felt, is_gold, look }
-import ./helpers/page { columns, is_on, open_game, price, reload, speech, totals }
+import ./helpers/page {
+  columns, is_on, listed_stars, open_game, price, reload, speech, start_over, totals,
+}
 import ./helpers/pointing { drag_to, lift, on_pig, put_down, tap }
 import ./helpers/saves { open_with, saved }
 import ./helpers/windows { Pixel, Viewport, fits, pixel_of, resize, windows_of_any_shape }
@@ -103,6 +105,20 @@ test "Pink waits in mid sale while I buy a toy with Blue and reload, and remembe
   expect speech(tab) == "That’s 1¢. Just 16¢ more!" and saved(tab).of(:pink).put_backs == 2
 }
 
+test "an exact sum that was saved for Blue buys nothing until I switch to Blue" {
+  set_time_limit(12m)
+  blue = in_sale(20, Coins { dimes: 2 }, pig: standing(:blue))
+  tab = open_with(having(with_shelves([[2; 6]]), blue))
+  tab.set_frame_rate(20)
+  wait(10s)
+  expect saved(tab).of(:blue) == blue and listed_stars(tab) == ["12", "0", "0", "0"]
+  choose(tab, "Blue")
+  expect saved(tab).of(:blue).stars == [3, 0, 0, 0, 0, 0]
+  reload(tab)
+  expect saved(tab).current == :blue and totals(tab) == [480, 0, 20, 500]
+  expect speech(tab).ends_with("for the spinning top.")
+}
+
 test "P ends a show, lets go of the pig, and leaves the mouse free to pick it up again" {
   set_time_limit(12m)
   tab = open_game()
@@ -163,10 +179,7 @@ test "Start over clears the old game even if the browser has no room for the new
   set_time_limit(12m)
   tab = open_with(with_shelves([[2; 6]], current: :blue))
   tab.set_storage_full(true)
-  tab.press("p")
-  tab.click("Start over")
-  tab.click("Yes, start over")
-  wait(100ms)
+  start_over(tab)
   tab.set_storage_full(false)
   reload(tab)
   expect saved(tab).current == :pink and saved(tab).of(:pink).star_count() == 0

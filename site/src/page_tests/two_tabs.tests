@@ -6,21 +6,15 @@ import ../money/coins { Coins }
 import ../progress { Progress, Standing, having, in_play, in_sale, standing, with_shelves }
 import ../save { Save }
 import ../shop { Toy }
-import ./helpers/page { figures, is_on, open_game, reload, speech, totals }
+import ./helpers/page {
+  figures, is_on, listed_stars, open_game, reload, speech, start_over, totals,
+}
+import ./helpers/pointing { on_pig, tap }
 import ./helpers/saves { open_at, open_with, saved, store }
 
 with test_tabs
 
 fn all_stars(progress: Progress) -> Int { progress.pigs.sum(pig => pig.star_count()) }
-
-// The stars that the list of pigs gives for each.
-fn listed_stars(tab: BrowserTab) -> List<Text> {
-  tab.press("p")
-  wait(50ms)
-  found = tab.texts(css(".tiles .count")).map(count => Text(count.cut(' ').0))
-  tab.press("escape")
-  found
-}
 
 // The stars come from a save, since earning them would take minutes.
 fn earn_30_stars_and_close(tab: BrowserTab) {
@@ -45,6 +39,19 @@ test "Help in a tab that was left unplayed takes up the 30 stars from another, w
     expect speech(first) == "I need exactly 15¢ for the ball."
     reload(first)
   }
+}
+
+test "a show in a tab that was left unplayed saves nothing, and ↓ takes up the other's game" {
+  set_time_limit(12m)
+  first = open_game()
+  first.set_frame_rate(20)
+  earn_30_stars_and_close(open_game())
+  wait(25s)
+  expect is_on(first, "Watch") and all_stars(saved(first)) == 30
+  first.press("down")
+  wait(100ms)
+  expect not is_on(first, "Watch") and speech(first) == "I need exactly 15¢ for the ball."
+  expect all_stars(saved(first)) == 30 and saved(first).current == :green
 }
 
 test "a tab that was hidden in the cheer doesn't save its sale over the 30 stars from another" {
@@ -93,16 +100,28 @@ test "a move on an outdated picture moves no coin, and a tab that's only open sa
   expect saved(first) == before and totals(first)[1] == 75 and totals(second)[1] == 75
 }
 
+test "a click on the pig takes up a put-back from another tab, and the next move counts" {
+  set_time_limit(12m)
+  first = open_at(in_sale(13, Coins { quarters: 2, halves: 1 }))
+  second = open_game()
+  second.click("Put back a quarter")
+  wait(100ms)
+  expect totals(second)[1] == 75 and totals(first)[1] == 100
+  tap(first, on_pig)
+  wait(100ms)
+  expect totals(first)[1] == 75
+  first.click("Put back a half")
+  wait(100ms)
+  expect totals(first)[1] == 25 and saved(first).of(:pink).put_backs == 2
+}
+
 test "Start over clears both tabs, even if the new game can't be saved" {
   set_time_limit(12m)
   first = open_with(with_shelves([[2; 6]]))
   second = open_game()
   is_full = each(false, true)
   second.set_storage_full(is_full)
-  second.press("p")
-  second.click("Start over")
-  second.click("Yes, start over")
-  wait(100ms)
+  start_over(second)
   second.set_storage_full(false)
   first.press("k")
   wait(100ms)
@@ -123,6 +142,20 @@ test "Start over in a tab that's behind clears the newer game too" {
   tab.click("Yes, start over")
   wait(100ms)
   expect all_stars(saved(tab)) == 0 and listed_stars(tab) == ["0", "0", "0", "0"]
+}
+
+test "a pig that's still listed as open can't be chosen once another tab has started over" {
+  set_time_limit(12m)
+  first = open_with(with_shelves([[3; 6], [2; 6]]))
+  second = open_game()
+  first.press("p")
+  start_over(second)
+  expect first.texts(css(".tiles .state"))[2] == "Open, without hints."
+  first.click(css(".tiles button strong", text: "Green"))
+  wait(100ms)
+  expect saved(first).current == :pink and all_stars(saved(first)) == 0
+  first.press("p")
+  expect first.texts(css(".tiles [aria-current=true] strong")) == ["Pink"]
 }
 
 test "a tab that's only open leaves the cheer and the news to the one that's being played" {

@@ -96,3 +96,21 @@ pub fn start_shaking(tab: BrowserTab, round: Int) {
   drag_to(tab, pixel_of(vec2(if round % 2 == 0 { 76 } else { 110 }, -84)))
   tab.key_down("up")
 }
+
+// ## The list of pigs
+
+// The stars that the list of pigs gives for each.
+pub fn listed_stars(tab: BrowserTab) -> List<Text> {
+  tab.press("p")
+  wait(50ms)
+  found = tab.texts(css(".tiles .count")).map(count => Text(count.cut(' ').0))
+  tab.press("escape")
+  found
+}
+
+pub fn start_over(tab: BrowserTab) {
+  tab.press("p")
+  tab.click("Start over")
+  tab.click("Yes, start over")
+  wait(100ms)
+}
