@@ -1,8 +1,74 @@
+// The helpers that other files import come first. antics.tests tries the game on random input.
 import shading { vec2 }
 import ./money/bank { savings }
 import ./money/coins { Coins }
 import ./progress { full_shelf }
 import ./readout { Readout }
+
+// ## Helpers that set up a game
+
+// A new game in which the shop asks this much. The seed decides how the heap lies.
+pub fn priced(cents: bank.Asking, breed: Breed = :pink, seed: Int = 1) -> Game {
+  Game { ..Game.new(seed, breed: breed), bank: Bank.new(cents, breed: breed) }
+}
+
+// The shop has these coins from earlier sales.
+pub fn priced_with_jar(price: Int, jar: Coins, breed: Breed = :pink) -> Game {
+  var game = Game.new(1, breed: breed)
+  for kind in jar.kinds() {
+    game.spill.add(kind, heap.pluck(edit game.heap, kind).pose(), Vec2.zero())
+  }
+
+  game.spill.send_all(:column, :jar)
+  game.bank = bank.with_jar(price, jar, breed: breed)
+  game
+}
+
+pub fn with_stars(game: Game, stars: [shop.Stars; 6]) -> Game {
+  Game { ..game, shop: shop.starred(game.shop, stars) }
+}
+
+// The start of a stage, in a sale that leaves the pig low. The pig was upside down with the knife
+// in when the sum came right, and the spare coins had just set off.
+pub fn at_stage(seed: Int, stage: Stage, spares: Size) -> Game {
+  var game = priced(50, seed: seed)
+  spill_out(edit game, [:half, :half])
+  game.handle(:toggle_knife)
+  game.handle(:press(game.pig.pose.at))
+  game.handle(:drag(vec2(128, -80)))
+  run_for(edit game, 1)
+  wanted = Coins { pennies: 20, nickels: 6, dimes: u8(spares) }
+  for kind in wanted.kinds() {
+    if game.bank.counter.of(kind) < wanted.of(kind) { spill_out(edit game, [kind]) }
+  }
+
+  if stage != :shaking { game.handle(:put_back_spares) }
+  while game.shop.stage != stage {
+    expect game.time < 20.0
+    checked_step(edit game)
+  }
+
+  game
+}
+
+// The price is 35¢, a quarter is out, and the pig is held just past level, with this coin sliding
+// out. The heap is then clear of the slot.
+pub fn without_hints(breed: Breed, sliding: Kind) -> Game {
+  var game = priced(35, breed: breed)
+  spill_out(edit game, [:quarter])
+  run_for(edit game, 2)
+  game.handle(:press(vec2(0, -84)))
+  game.handle(:drag(vec2(72, -84)))
+  run_for(edit game, 1.5)
+  expect game.bank.counter == Coins { quarters: 1 } and game.heap.is_slot_empty()
+  start_leaving(edit game, sliding)
+  game
+}
+
+// This many more coins than the seventeen pennies that make a price of 17.
+pub type SpareCount = Int where 1 <= it <= 36
+
+// ## Helpers that run it
 
 // The coins that can be seen have to be the ones that the bank has counted. While they're being
 // handed over, the bank still has them on the counter.
@@ -22,6 +88,16 @@ pub fn run_for(edit game: Game, seconds: F32) {
   for _ in 0..(seconds * 240).to_int_clamped() { checked_step(edit game) }
 }
 
+pub fn checked_frame(edit game: Game, seconds: F32) {
+  game.advance(seconds)
+  expect_bank_agrees(game)
+  expect game.heap.coins.all(heap.is_within_wall)
+  expect game.spill.coins.all(coin => coin.placing.pose.at.is_finite())
+  expect Readout.of(game).speech().starts_with("Oh no!") == game.bank.verdict().is_spoiled()
+}
+
+// ## Helpers that move its coins
+
 // Takes coins straight out of the heap, as if they'd slipped through the slot.
 pub fn spill_out(edit game: Game, kinds: [Kind]) {
   for kind in kinds {
@@ -32,26 +108,12 @@ pub fn spill_out(edit game: Game, kinds: [Kind]) {
   checked_step(edit game)
 }
 
+pub fn slip_out(edit game: Game, kind: Kind) {
+  heap.throw_clear(edit game.heap, kind)
+  checked_step(edit game)
+}
+
 pub fn start_leaving(edit game: Game, kind: Kind) { heap.start_leaving(edit game.heap, kind) }
-
-pub fn priced(cents: bank.Asking, breed: Breed = :pink) -> Game {
-  Game { ..Game.new(1, breed: breed), bank: Bank.new(cents, breed: breed) }
-}
-
-pub fn with_jar(price: Int, jar: Coins, breed: Breed = :pink) -> Game {
-  var game = Game.new(1, breed: breed)
-  for kind in jar.kinds() {
-    game.spill.add(kind, heap.pluck(edit game.heap, kind).pose(), Vec2.zero())
-  }
-
-  game.spill.send_all(:column, :jar)
-  game.bank = bank.with_jar(price, jar, breed: breed)
-  game
-}
-
-pub fn with_stars(game: Game, stars: [shop.Stars; 6]) -> Game {
-  Game { ..game, shop: shop.with_stars(game.shop, stars) }
-}
 
 // The pig is held, and two coins are sliding out side by side.
 pub fn slide_pair(edit game: Game, left: Kind, right: Kind) {
@@ -59,6 +121,14 @@ pub fn slide_pair(edit game: Game, left: Kind, right: Kind) {
   heap.start_leaving(edit game.heap, left, across: -2.5)
   heap.start_leaving(edit game.heap, right, across: 2.5)
 }
+
+// Puts back the spare coins, and returns those that set off for the pig.
+pub fn send_spares_back(edit game: Game) -> Coins {
+  game.handle(:put_back_spares)
+  game.spill.bound_for(:pig)
+}
+
+// ## Shaking coins out
 
 // Where the pointer is in a steady shake, from where it took hold.
 fn shaking(tick: Int) -> Vec2 {
@@ -78,14 +148,6 @@ fn shake_until(edit game: Game, is_done: fn(Game) -> Bool) {
 
   game.handle(:let_go)
   expect is_done(game)
-}
-
-test "a press beside the pig doesn't pick it up" {
-  var game = Game.new(1)
-  game.handle(:press(vec2(250, -84)))
-  game.handle(:drag(vec2(380, -84)))
-  run_for(edit game, 0.5)
-  expect game.pig.pose.angle == 0
 }
 
 test "shaken coins reach the counter, and can be put back" {
@@ -145,7 +207,7 @@ test "every coin can be shaken out, half dollars too, with the knife in or witho
   (seed, has_knife, way) = (each(1, 2, 3), each(false, true), each(1, -1))
 
   // The dime spoils the sum, so that no sale stops the shake.
-  var game = Game { ..Game.new(seed), bank: Bank.new(1) }
+  var game = priced(1, seed: seed)
   spill_out(edit game, [:dime])
   if has_knife { game.handle(:toggle_knife) }
   run_for(edit game, 1)
@@ -171,126 +233,85 @@ test "every coin can be shaken out of Blue and Green too, though they have fewer
   expect game.spill.bound_for(:column) == breed.savings
 }
 
-test "an exact sum buys the toy, and the next price can be made from what's left" {
-  var game = priced(16)
-  spill_out(edit game, [:dime, :nickel, :penny])
-  expect game.shop.stage == :cheering
-  game.handle(:put_back(:dime))
-  run_for(edit game, 4)
-  expect game.shop.stage == :shaking and game.shop.toy == :top and game.shop.stars[0] == 3
-  expect game.bank.jar.cents() == 16 and game.heap.tally().cents() == 484
-  expect 21 <= game.bank.price <= 32
-}
-
-test "one more coin calls off the sale, and putting it back costs a star" {
-  var game = priced(15)
-  spill_out(edit game, [:dime, :nickel])
-  run_for(edit game, 1)
-  spill_out(edit game, [:penny])
-  run_for(edit game, 4)
-  expect game.shop.sales == 0 and game.bank.verdict() == :over(1)
-  game.handle(:put_back_spares)
-  run_for(edit game, 4)
-  expect game.shop.stars[0] == 2 and game.bank.jar.cents() == 15
-}
-
-// Puts back the spare coins, and returns those that set off for the pig.
-pub fn send_spares_back(edit game: Game) -> Coins {
-  game.handle(:put_back_spares)
-  game.spill.bound_for(:pig)
-}
-
-test "the spare coins are the fewest that leave the exact price, and each counts against the stars" {
-  (price, counter, spares, stars) = each(
-    (13, Coins { pennies: 6, dimes: 1 }, Coins { pennies: 3 }, 2),
-    (25, Coins { pennies: 2, quarters: 1 }, Coins { pennies: 2 }, 2),
-    (27, Coins { pennies: 4, nickels: 1, quarters: 1 }, Coins { pennies: 2, nickels: 1 }, 2),
-    (15, Coins { pennies: 4, nickels: 1, dimes: 1 }, Coins { pennies: 4 }, 1),
-    (30, Coins { nickels: 1, dimes: 3, quarters: 1 }, Coins { nickels: 1, quarters: 1 }, 2),
-  )
-  var game = priced(bank.Asking(price))
-  spill_out(edit game, counter.kinds())
-  expect send_spares_back(edit game) == spares and game.bank.verdict() == :exact
-  run_for(edit game, 4)
-  expect game.shop.stars[0] == stars and game.bank.jar.cents() == price
-}
-
-test "with every coin on the counter, the toy is bought once the spare ones have reached the pig" {
+test "letting go clears a jam that a real shake has made" {
   set_time_limit(2m)
-  var game = priced(17)
-  if each(false, true) { game.handle(:toggle_knife) }
-  spill_out(edit game, savings.kinds())
-  run_for(edit game, 2)
-  spares = Coins { ..savings, pennies: 3 }
-  expect send_spares_back(edit game) == spares and game.bank.verdict() == :exact
-  while game.spill.bound_for(:pig).size() > 0 {
-    expect game.shop.stage != :paying and game.time < 9.0
-    checked_step(edit game)
-  }
-
-  run_for(edit game, 4)
-  expect game.shop.stars[0] == 1 and game.bank.jar == Coins { pennies: 17 }
-  expect game.heap.tally() == spares
-}
-
-test "the last spare coin drops from the slot while the shop is being paid" {
-  var game = priced(17)
-  spill_out(edit game, savings.kinds())
-  game.handle(:put_back_spares)
-  run_for(edit game, 7)
-  expect game.shop.stage == :paying and game.heap.is_slot_empty()
-}
-
-test "a coin that gets out while the shop is being paid goes straight back in" {
-  var game = priced(10)
+  (seed, has_knife) = each((44, true), (61, true), (83, false), (89, false))
+  var game = priced(1, seed: seed)
   spill_out(edit game, [:dime])
-  run_for(edit game, 2.5)
-  expect game.shop.stage == :paying
-  slip_out(edit game, :half)
-  run_for(edit game, 2)
-  expect game.shop.stars[0] == 3 and game.heap.tally().cents() == 490
-  expect game.heap.coins.all(heap.is_within_wall)
+  if has_knife { game.handle(:toggle_knife) }
+  run_for(edit game, 1)
+  shake_until(edit game, it => heap.is_jammed(it.heap))
+  run_for(edit game, 0.4)
+  expect game.heap.is_slot_empty()
 }
 
-// This many more coins than the seventeen pennies that make a price of 17.
-pub type SpareCount = Int where 1 <= it <= 36
-
-test "no falling coin hangs still, at any stage of a sale" (spares: SpareCount) {
-  var game = priced(17)
-  spill_out(edit game, savings.kinds()[..17 + spares])
+test "a pig at rest is silent, and a spoiled sum groans once" {
+  var game = priced(15)
+  run_for(edit game, 2)
+  expect game.take_noises().any(noise => noise is :clatter(_))
+  run_for(edit game, 1)
+  expect game.take_noises().is_empty()
+  spill_out(edit game, [:quarter, :dime])
+  run_for(edit game, 2)
+  noises = game.take_noises()
+  expect noises.count(noise => noise == :groan) == 1 and noises.has(:clink(:quarter))
   game.handle(:put_back_spares)
-  while game.shop.sales == 0 {
-    expect game.time < 10.0
-    falling = game.heap.coins.filter(coin => coin.rod.velocity.y > 25)
-    run_for(edit game, 0.1)
-    expect falling.all(coin => game.heap.coins.all(later => later.rod.at != coin.rod.at))
+  spill_out(edit game, [:nickel])
+  expect game.take_noises().has(:fanfare)
+}
+
+// ## Keeping coins out of the china
+
+// Their slow motion takes the physics' shortest steps.
+test "a shake without hints, at any frame rate, puts no coin in the china" (seed: u8) {
+  set_time_limit(2m)
+  var game = priced(99, breed: if seed % 2 == 0 { :green } else { :gold }, seed: seed)
+  seconds = [F32(0.004), 0.017, 0.05][seed % 3]
+  from = game.pig.pose.at
+  game.handle(:toggle_knife)
+  game.handle(:press(from))
+  for _ in 0..1500 {
+    if game.time > 4.0 { break }
+    game.handle(:drag(from + shaking((game.time * 240.0).to_int_clamped())))
+    checked_frame(edit game, seconds)
   }
 }
 
-test "a pig that has run low gets every coin back before the next price" {
-  var game = priced(50)
-  spill_out(edit game, List.filled(20, Kind.penny) + List.filled(6, Kind.nickel))
-  run_for(edit game, 7)
-  expect game.shop.stage == :refilling
-  run_for(edit game, 5)
-  expect game.shop.stage == :shaking and game.heap.tally() == savings
+test "a coin that has the whole heap flung on it at a lip stays out of the china" {
+  var game = Game.new(15343)
+  from = game.pig.pose.at
+  game.handle(:press(from))
+  for tick in 0..2 * 240 {
+    time = F32(tick) / 240
+    game.handle(:drag(from + vec2(-113 + (time * 7).sin() * 98, (time * 16).sin() * 77)))
+    checked_frame(edit game, 1.0 / 240)
+  }
 }
 
-test "a sale that leaves Blue 18 coins brings no pocket money, and one that leaves 17 does" {
-  dimes = each(12, 13)
-  var game = with_jar(dimes * 10, Coins {}, breed: :blue)
-  spill_out(edit game, List.filled(dimes, Kind.dime))
-  run_for(edit game, 10)
-  expect game.shop.stage == :shaking and game.shop.sales == 1
-  expect game.heap.tally()
-    == Coins { dimes: if dimes == 12 { 8 } else { 20 }, quarters: 8, halves: 2 }
+test "poking the knife in and out of a pig that's being shaken never puts a coin in the china" (
+  seed: u8,
+) {
+  set_time_limit(2m)
+  var game = priced(1, seed: seed)
+  spill_out(edit game, [:dime])
+  from = game.pig.pose.at
+  game.handle(:press(from))
+  for tick in 0..15 * 240 {
+    if tick % 180 == 0 { game.handle(:toggle_knife) }
+    game.handle(:drag(from + shaking(tick)))
+    checked_step(edit game)
+    expect game.heap.coins.all(heap.is_within_wall)
+  }
 }
 
-test "a coin that gets out before the next price is shown goes straight back in" {
-  var game = at_stage(0, :refilling, 0)
-  slip_out(edit game, :half)
-  run_for(edit game, 7)
-  expect game.shop.stage == :shaking and game.heap.tally() == savings
+// ## Holding the pig
+
+test "a press beside the pig doesn't pick it up" {
+  var game = Game.new(1)
+  game.handle(:press(vec2(250, -84)))
+  game.handle(:drag(vec2(380, -84)))
+  run_for(edit game, 0.5)
+  expect game.pig.pose.angle == 0
 }
 
 test "the pig can't be lifted until a coin that's put back has reached it" {
@@ -318,7 +339,7 @@ fn tap_up(edit game: Game) {
 
 test "a quarter that's put back stays in a pig that's held upright, which returns to the hold" {
   set_time_limit(3m)
-  var game = Game { ..Game.new(each(0..6)), bank: Bank.new(16) }
+  var game = priced(16, seed: each(0..6))
   spill_out(edit game, [:quarter])
   if each(false, true) { game.handle(:toggle_knife) }
   run_for(edit game, 1.5)
@@ -342,7 +363,7 @@ test "no coin comes out of a pig that's never tipped or shaken" (
   set_time_limit(5m)
 
   // These come to less than the price, so no sale stops the moves.
-  var game = Game { ..Game.new(seed, breed: breed), bank: Bank.new(99, breed: breed) }
+  var game = priced(99, breed: breed, seed: seed)
   spill_out(edit game, [:dime, :quarter, :half, :dime])
   run_for(edit game, 1.5)
   for (move, pause) in moves {
@@ -398,6 +419,8 @@ test "the pig stops turning when an arrow is lifted, whenever it was pressed" {
   }
 }
 
+// ## Slow motion, and letting go in time
+
 test "time slows for a coin that would spoil or finish the sum, and not for another" {
   for (price, is_slow) in [(24, true), (25, true), (26, false)] {
     var game = priced(price)
@@ -427,7 +450,7 @@ test "a nickel and a dime that slide out side by side are judged together" {
 }
 
 test "the child cries out at the last two pennies, if the pig can spare only one" {
-  var game = with_jar(31, Coins { pennies: 18 })
+  var game = priced_with_jar(31, Coins { pennies: 18 })
   expect game.bank.verdict_after(:penny) == :short(30)
   slide_pair(edit game, :penny, :penny)
   game.advance(1.0 / 60)
@@ -444,20 +467,6 @@ test "time slows for a wrong coin when the pig is snatched up again just after a
   before = game.time
   game.advance(1.0 / 60)
   expect game.time - before < 0.012 and Readout.of(game).speech() == "Not that one! Let go!"
-}
-
-// The price is 35¢, a quarter is out, and the pig is held just past level, with this coin sliding
-// out. The heap is then clear of the slot.
-pub fn without_hints(breed: Breed, sliding: Kind) -> Game {
-  var game = priced(35, breed: breed)
-  spill_out(edit game, [:quarter])
-  run_for(edit game, 2)
-  game.handle(:press(vec2(0, -84)))
-  game.handle(:drag(vec2(72, -84)))
-  run_for(edit game, 1.5)
-  expect game.bank.counter == Coins { quarters: 1 } and game.heap.is_slot_empty()
-  start_leaving(edit game, sliding)
-  game
 }
 
 test "without hints, time slows to a tenth for any coin, and letting go still gulps it back" {
@@ -486,244 +495,127 @@ test "letting go saves a coin that's half out, and holding on loses it" {
   }
 }
 
-test "letting go clears a jam that a real shake has made" {
-  set_time_limit(2m)
-  (seed, has_knife) = each((44, true), (61, true), (83, false), (89, false))
-  var game = Game { ..Game.new(seed), bank: Bank.new(1) }
-  spill_out(edit game, [:dime])
-  if has_knife { game.handle(:toggle_knife) }
-  run_for(edit game, 1)
-  shake_until(edit game, it => heap.is_jammed(it.heap))
-  run_for(edit game, 0.4)
-  expect game.heap.is_slot_empty()
+// ## Buying a toy
+
+test "an exact sum buys the toy, and the next price can be made from what's left" {
+  var game = priced(16)
+  spill_out(edit game, [:dime, :nickel, :penny])
+  expect game.shop.stage == :cheering
+  game.handle(:put_back(:dime))
+  run_for(edit game, 4)
+  expect game.shop.stage == :shaking and game.shop.toy == :top and game.shop.stars[0] == 3
+  expect game.bank.jar.cents() == 16 and game.heap.tally().cents() == 484
+  expect 21 <= game.bank.price <= 32
 }
 
-test "a pig at rest is silent, and a spoiled sum groans once" {
+test "one more coin calls off the sale, and putting it back costs a star" {
   var game = priced(15)
-  run_for(edit game, 2)
-  expect game.take_noises().any(noise => noise is :clatter(_))
+  spill_out(edit game, [:dime, :nickel])
   run_for(edit game, 1)
-  expect game.take_noises().is_empty()
-  spill_out(edit game, [:quarter, :dime])
-  run_for(edit game, 2)
-  noises = game.take_noises()
-  expect noises.count(noise => noise == :groan) == 1 and noises.has(:clink(:quarter))
+  spill_out(edit game, [:penny])
+  run_for(edit game, 4)
+  expect game.shop.sales == 0 and game.bank.verdict() == :over(1)
   game.handle(:put_back_spares)
-  spill_out(edit game, [:nickel])
-  expect game.take_noises().has(:fanfare)
+  run_for(edit game, 4)
+  expect game.shop.stars[0] == 2 and game.bank.jar.cents() == 15
 }
 
-// A drag can end far outside the window, and a frame can be of any length. `slip` stands for any
-// freak of the physics that gets a coin out, however the pig is standing.
-pub type Antic =
-  | grab
-  | grab_knife
-  | fling(i8, i8)
-  | lift
-  | let_go
-  | steer(Bool)
-  | rattle(Bool)
-  | knife
-  | put_back(Kind)
-  | mend
-  | resize(u8)
-  | slip(Kind)
-
-type Antics = List<(Antic, u8)> where it.size <= 10
-
-pub fn perform(edit game: Game, antic: Antic) {
-  match antic {
-    :grab => game.handle(:press(game.pig.pose.at))
-    :grab_knife => game.handle(:press(game.knife.pose(game.pig.pose).to_world(vec2(0, -85))))
-    :fling(x, y) => game.handle(:drag(vec2(F32(x), F32(y)) * 8))
-    :lift => game.handle(:lift)
-    :let_go => game.handle(:let_go)
-    :steer(is_left) => game.handle(:steer(if is_left { -1 } else { 1 }, true))
-    :rattle(is_on) => game.handle(:rattle(is_on))
-    :knife => game.handle(:toggle_knife)
-    :put_back(kind) => game.handle(:put_back(kind))
-    :mend => game.handle(:put_back_spares)
-    :resize(width) => game.resize(F32(width) / 64 + 0.1)
-    :slip(kind) => if game.heap.tally().of(kind) > 0 { slip_out(edit game, kind) }
-  }
+test "the spare coins are the fewest that leave the exact price, and each counts against the stars" {
+  (price, counter, spares, stars) = each(
+    (13, Coins { pennies: 6, dimes: 1 }, Coins { pennies: 3 }, 2),
+    (25, Coins { pennies: 2, quarters: 1 }, Coins { pennies: 2 }, 2),
+    (27, Coins { pennies: 4, nickels: 1, quarters: 1 }, Coins { pennies: 2, nickels: 1 }, 2),
+    (15, Coins { pennies: 4, nickels: 1, dimes: 1 }, Coins { pennies: 4 }, 1),
+    (30, Coins { nickels: 1, dimes: 3, quarters: 1 }, Coins { nickels: 1, quarters: 1 }, 2),
+  )
+  var game = priced(bank.Asking(price))
+  spill_out(edit game, counter.kinds())
+  expect send_spares_back(edit game) == spares and game.bank.verdict() == :exact
+  run_for(edit game, 4)
+  expect game.shop.stars[0] == stars and game.bank.jar.cents() == price
 }
 
-pub fn slip_out(edit game: Game, kind: Kind) {
-  heap.throw_clear(edit game.heap, kind)
-  checked_step(edit game)
-}
-
-fn checked_frame(edit game: Game, seconds: F32) {
-  game.advance(seconds)
-  expect_bank_agrees(game)
-  expect game.heap.coins.all(heap.is_within_wall)
-  expect game.spill.coins.all(coin => coin.placing.pose.at.is_finite())
-  expect Readout.of(game).speech().starts_with("Oh no!") == game.bank.verdict().is_spoiled()
-}
-
-fn survive_a_fling(seed: Int, antics: [(Antic, u8)]) {
-  var game = Game.new(seed)
-  spill_out(edit game, [:penny, :quarter, :half])
-  game.handle(:press(game.pig.pose.at))
-  game.handle(:drag(vec2(125, -84)))
-  for (antic, frame_ms) in antics {
-    perform(edit game, antic)
-    for _ in 0..6 { checked_frame(edit game, F32(frame_ms) / 1000) }
-  }
-}
-
-test "no antics lose a coin, or push one through the china" (seed: u8, antics: Antics) {
-  survive_a_fling(seed, antics)
-}
-
-// Their slow motion takes the physics' shortest steps.
-test "a shake without hints, at any frame rate, puts no coin in the china" (seed: u8) {
+test "with every coin on the counter, the toy is bought once the spare ones have reached the pig" {
   set_time_limit(2m)
-  var game = Game.new(seed, breed: if seed % 2 == 0 { :green } else { :gold })
-  game = Game { ..game, bank: Bank.new(99, breed: game.bank.breed) }
-  seconds = [F32(0.004), 0.017, 0.05][seed % 3]
-  from = game.pig.pose.at
-  game.handle(:toggle_knife)
-  game.handle(:press(from))
-  for _ in 0..1500 {
-    if game.time > 4.0 { break }
-    game.handle(:drag(from + shaking((game.time * 240.0).to_int_clamped())))
-    checked_frame(edit game, seconds)
-  }
-}
-
-test "a dime that's slammed against a lip of the slot stays out of the china" {
-  survive_a_fling(8, [
-    (:let_go, 3), (:grab, 12), (:grab_knife, 11), (:grab_knife, 12), (:put_back(:penny), 5),
-    (:grab, 3),
-  ])
-}
-
-test "a penny that has the whole heap flung on it stays out of the china" {
-  survive_a_fling(10, [
-    (:put_back(:dime), 29), (:fling(25, 0), 30), (:slip(:nickel), 27), (:put_back(:nickel), 15),
-  ])
-}
-
-test "a coin that has the whole heap flung on it at a lip stays out of the china" {
-  var game = Game.new(15343)
-  from = game.pig.pose.at
-  game.handle(:press(from))
-  for tick in 0..2 * 240 {
-    time = F32(tick) / 240
-    game.handle(:drag(from + vec2(-113 + (time * 7).sin() * 98, (time * 16).sin() * 77)))
-    checked_frame(edit game, 1.0 / 240)
-  }
-}
-
-// The start of a stage, in a sale that leaves the pig low. The pig was upside down with the knife
-// in when the sum came right, and the spare coins had just set off.
-pub fn at_stage(seed: Int, stage: Stage, spares: Size) -> Game {
-  var game = Game { ..Game.new(seed), bank: Bank.new(50) }
-  spill_out(edit game, [:half, :half])
-  for antic in [Antic.knife, :grab, :fling(16, -10)] { perform(edit game, antic) }
-  run_for(edit game, 1)
-  wanted = Coins { pennies: 20, nickels: 6, dimes: u8(spares) }
-  for kind in wanted.kinds() {
-    if game.bank.counter.of(kind) < wanted.of(kind) { spill_out(edit game, [kind]) }
-  }
-
-  if stage != :shaking { game.handle(:put_back_spares) }
-  while game.shop.stage != stage {
-    expect game.time < 20.0
+  var game = priced(17)
+  if each(false, true) { game.handle(:toggle_knife) }
+  spill_out(edit game, savings.kinds())
+  run_for(edit game, 2)
+  spares = Coins { ..savings, pennies: 3 }
+  expect send_spares_back(edit game) == spares and game.bank.verdict() == :exact
+  while game.spill.bound_for(:pig).size() > 0 {
+    expect game.shop.stage != :paying and game.time < 9.0
     checked_step(edit game)
   }
 
-  game
+  run_for(edit game, 4)
+  expect game.shop.stars[0] == 1 and game.bank.jar == Coins { pennies: 17 }
+  expect game.heap.tally() == spares
 }
 
-table Frame | seconds: F32 {
-  quick     | 0.007
-  usual     | 0.017
-  slow      | 0.05
-  hidden    | 30
+test "the last spare coin drops from the slot while the shop is being paid" {
+  var game = priced(17)
+  spill_out(edit game, savings.kinds())
+  game.handle(:put_back_spares)
+  run_for(edit game, 7)
+  expect game.shop.stage == :paying and game.heap.is_slot_empty()
 }
 
-type Dimes = Size where it <= 13
-
-fn survive(take game: Game, antics: [(Antic, Frame)]) {
-  (stage, score) = (game.shop.stage, game.shop.score())
-  for (antic, frame) in antics {
-    perform(edit game, antic)
-    for _ in 0..6 { checked_frame(edit game, frame.seconds) }
-  }
-
-  // Left alone but for the B key, it comes back to a sum that the coins in the heap can finish.
-  game.handle(:let_go)
-  deadline = game.time + 30.0
-  while game.shop.stage != :shaking
-      or game.bank.verdict() is not :short(_)
-      or not game.spill.is_still() {
-    expect game.time < deadline
-    game.handle(:put_back_spares)
-    checked_frame(edit game, 0.05)
-  }
-
-  expect game.heap.tally().can_make(game.bank.price - game.spill.bound_for(:column).cents())
-
-  // Nothing calls off a sale once the coins have been handed over, or changes its stars.
-  if stage == :paying { expect game.shop.stars[0] == score }
-}
-
-// The antics take about ten seconds, so they run on through the stages that follow.
-test "long antics, begun at any stage of a sale, lose no coin and never hang the game" (
-  seed: u8,
-  stage: Stage,
-  spares: Dimes,
-  antics: [(Antic, Frame); 48],
-) {
-  set_time_limit(2m)
-  survive(at_stage(seed, stage, spares), antics)
-}
-
-// These left a penny and a nickel wedged in the slot, with two spare coins on their way to it.
-test "the antics that once drove a wedged coin into the china" {
-  antics: List<(Antic, Frame)> = [
-    (:grab, :hidden), (:grab, :hidden), (:slip(:half), :hidden), (:knife, :slow), (:grab, :slow),
-    (:grab, :slow), (:grab, :hidden), (:grab, :slow), (:grab, :quick), (:grab, :usual),
-    (:mend, :slow), (:lift, :hidden), (:slip(:dime), :quick), (:knife, :slow), (:grab, :quick),
-    (:grab, :slow), (:slip(:dime), :hidden), (:knife, :usual), (:grab, :quick), (:grab, :quick),
-    (:grab, :quick), (:grab, :quick), (:grab, :quick), (:grab, :quick), (:grab, :hidden),
-    (:grab, :hidden), (:fling(20, 0), :slow), (:grab_knife, :quick), (:steer(false), :usual),
-    (:lift, :usual), (:rattle(false), :quick), (:fling(0, 0), :slow), (:lift, :slow),
-    (:lift, :hidden), (:resize(0), :slow), (:slip(:half), :usual), (:grab_knife, :usual),
-    (:slip(:quarter), :slow), (:steer(false), :hidden), (:knife, :hidden), (:grab_knife, :hidden),
-    (:grab, :usual), (:grab, :quick), (:grab, :quick), (:grab, :quick), (:grab, :quick),
-    (:fling(0, 0), :slow), (:grab, :hidden),
-  ]
-  survive(at_stage(88, :refilling, 13), antics)
-}
-
-test "a knife that's poked in as a coin slides out doesn't ram it through the china" {
-  antics = List.filled(14, (Antic.knife, Frame.hidden)) + List.filled(34, (Antic.grab, Frame.quick))
-  survive(at_stage(0, :shaking, 2), antics)
-}
-
-test "poking the knife in and out of a pig that's being shaken never puts a coin in the china" (
-  seed: u8,
-) {
-  set_time_limit(2m)
-  var game = Game { ..Game.new(seed), bank: Bank.new(1) }
+test "a coin that gets out while the shop is being paid goes straight back in" {
+  var game = priced(10)
   spill_out(edit game, [:dime])
-  from = game.pig.pose.at
-  game.handle(:press(from))
-  for tick in 0..15 * 240 {
-    if tick % 180 == 0 { game.handle(:toggle_knife) }
-    game.handle(:drag(from + shaking(tick)))
-    checked_step(edit game)
-    expect game.heap.coins.all(heap.is_within_wall)
+  run_for(edit game, 2.5)
+  expect game.shop.stage == :paying
+  slip_out(edit game, :half)
+  run_for(edit game, 2)
+  expect game.shop.stars[0] == 3 and game.heap.tally().cents() == 490
+  expect game.heap.coins.all(heap.is_within_wall)
+}
+
+test "no falling coin hangs still, at any stage of a sale" (spares: SpareCount) {
+  var game = priced(17)
+  spill_out(edit game, savings.kinds()[..17 + spares])
+  game.handle(:put_back_spares)
+  while game.shop.sales == 0 {
+    expect game.time < 10.0
+    falling = game.heap.coins.filter(coin => coin.rod.velocity.y > 25)
+    run_for(edit game, 0.1)
+    expect falling.all(coin => game.heap.coins.all(later => later.rod.at != coin.rod.at))
   }
+}
+
+// ## Pocket money
+
+test "a pig that has run low gets every coin back before the next price" {
+  var game = priced(50)
+  spill_out(edit game, List.filled(20, Kind.penny) + List.filled(6, Kind.nickel))
+  run_for(edit game, 7)
+  expect game.shop.stage == :refilling
+  run_for(edit game, 5)
+  expect game.shop.stage == :shaking and game.heap.tally() == savings
+}
+
+test "a sale that leaves Blue 18 coins brings no pocket money, and one that leaves 17 does" {
+  dimes = each(12, 13)
+  var game = priced_with_jar(dimes * 10, Coins {}, breed: :blue)
+  spill_out(edit game, List.filled(dimes, Kind.dime))
+  run_for(edit game, 10)
+  expect game.shop.stage == :shaking and game.shop.sales == 1
+  expect game.heap.tally()
+    == Coins { dimes: if dimes == 12 { 8 } else { 20 }, quarters: 8, halves: 2 }
+}
+
+test "a coin that gets out before the next price is shown goes straight back in" {
+  var game = at_stage(0, :refilling, 0)
+  slip_out(edit game, :half)
+  run_for(edit game, 7)
+  expect game.shop.stage == :shaking and game.heap.tally() == savings
 }
 
 // ## Resuming
 
 test "a resumed game has its coins where they were, with the knife out, and keeps its put-backs" {
-  var game = with_jar(17, Coins { dimes: 2 })
+  var game = priced_with_jar(17, Coins { dimes: 2 })
   game.handle(:toggle_knife)
   spill_out(edit game, [:quarter, :penny, :nickel])
   game.handle(:put_back(:nickel))

@@ -1,4 +1,5 @@
-import ./game { Antic, expect_bank_agrees, perform, priced, slide_pair, spill_out, without_hints }
+import ./antics { Antic, perform }
+import ./game { expect_bank_agrees, priced, slide_pair, spill_out, without_hints }
 import ./money/bank
 import ./money/breed { Breed }
 import ./money/coins { Coins }

@@ -1,8 +1,7 @@
 import json
 import shading { Vec2, vec2 }
-import ./game {
-  Antic, at_stage, expect_bank_agrees, perform, priced, run_for, spill_out, with_stars,
-}
+import ./antics { Antic, perform }
+import ./game { at_stage, expect_bank_agrees, priced, spill_out, with_stars }
 import ./money/bank { Bank }
 import ./money/coins { Coins }
 import ./physics/heap { is_within_wall }

@@ -1,4 +1,4 @@
-import ./game { priced, run_for, send_spares_back, spill_out, start_leaving, with_jar }
+import ./game { priced, priced_with_jar, run_for, send_spares_back, spill_out, start_leaving }
 import ./money/coins { Coins, Kind }
 
 test money {
@@ -47,14 +47,14 @@ test "when no coins on the counter make the price, the child says what the spare
 }
 
 test "two pennies go back in place of all four coins, for two stars" {
-  var game = with_jar(35, Coins { pennies: 18 })
+  var game = priced_with_jar(35, Coins { pennies: 18 })
   spill_out(edit game, Coins { pennies: 2, dimes: 2 }.kinds())
   expect send_spares_back(edit game) == Coins { pennies: 2 }
   expect Readout.of(game).speech() == "That’s 20¢. Just 15¢ more!" and Readout.of(game).score == 2
 }
 
 test "of two ways to put back as few coins, the one that leaves least to find is taken" {
-  var game = with_jar(26, Coins { pennies: 15, nickels: 8 })
+  var game = priced_with_jar(26, Coins { pennies: 15, nickels: 8 })
   spill_out(edit game, Coins { nickels: 2, quarters: 1 }.kinds())
   expect send_spares_back(edit game) == Coins { nickels: 2 }
   expect Readout.of(game).speech() == "That’s 25¢. Just 1¢ more!"
@@ -89,7 +89,7 @@ test "without hints, the child says what's on the counter but not what's missing
 }
 
 test "without hints, the child still says at once when what's left can't make the price" {
-  var game = with_jar(30, Coins { nickels: 12 }, breed: :green)
+  var game = priced_with_jar(30, Coins { nickels: 12 }, breed: :green)
   spill_out(edit game, [:quarter])
   expect Readout.of(game).speech() == "Oh no! The coins left in the pig can’t make 5¢."
 }

@@ -1,4 +1,4 @@
-pub fn with_stars(shop: Shop, stars: [Stars; 6]) -> Shop { Shop { ..shop, stars } }
+pub fn starred(shop: Shop, stars: [Stars; 6]) -> Shop { Shop { ..shop, stars } }
 
 fn sell_after(edit shop: Shop, put_backs: Int) {
   for _ in 0..put_backs { shop.note_put_back() }
