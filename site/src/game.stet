@@ -17,6 +17,24 @@ import ./spill { Spill }
 const cheering_seconds: F32 = 2.2
 pub const paying_seconds: F32 = 1.3
 
+// A frame that's shorter than the first is skipped. A hidden tab gets no frames, so one that's
+// longer than the second is cut short.
+const shortest_frame: F32 = 0.001
+const longest_frame: F32 = 0.07
+
+// Slow motion is slower without hints, where the player needs time to do the sum.
+const pace_with_hints: F32 = 0.25
+const pace_without_hints: F32 = 0.1
+
+// These are shares in each second. Time slows almost at once, and comes back gently.
+const slowing_rate: F32 = 30
+const quickening_rate: F32 = 6
+const calming_rate: F32 = 2
+
+// The slack keeps a frame that's a hair late from costing a whole extra step.
+const step_slack: F32 = 0.1
+const most_steps = 20
+
 // Everything that a player can do. Places are in the world's units. `lift` is the finger or the
 // mouse button coming up, and `let_go` is a hold that ends in any other way.
 pub type Input =
@@ -265,19 +283,17 @@ fn Game.try_again(edit self, toy: Toy) {
   // A second tap mustn't draw a new price from the toy's range.
   paid = @shop.paid[Int(toy)]
   if paid is none and toy == @shop.toy { return }
-  jar = @bank.jar
   @shop.offer(toy)
   @bank.reprice(paid else toy.asking(edit @rng))
-  if @bank.jar != jar {
-    @hand.let_go()
-    @spill.send_all(:jar, :pig)
-    @shop.begin(:refilling)
-  }
+  begin_any_pocket_money(@bank, edit @spill, edit @shop, edit @hand)
 }
 
 // ## Moving
 
-// Moves on by one frame's time. A hidden tab gets no frames, so a long gap is cut short.
+// How much of a frame's time counts.
+pub fn counted_seconds(frame_seconds: F32) -> F32 { min(frame_seconds, longest_frame) }
+
+// Moves on by one frame's time.
 pub fn Game.advance(edit self, frame_seconds: F32) {
   // Toys are only sold in steps, so what `step` claims of a sale covers whole frames.
   claim never uses Shop.sell except [Game.step]
@@ -294,19 +310,29 @@ pub fn Game.advance(edit self, frame_seconds: F32) {
   claim if would_spoil and @bank.breed.has_hints and frame_seconds >= 0.001 { @alarm == 1 }
   claim if not would_spoil and old @alarm == 0 and frame_seconds >= 0.001 { @alarm == 0 }
 
-  if frame_seconds < 0.001 { return }
-  real = min(frame_seconds, 0.07)
-  has_hints = @bank.breed.has_hints
-  slow: F32 = if has_hints { 0.25 } else { 0.1 }
-  @pace = if @is_tense() { mix(@pace, slow, min(real * 30, 1)) } else { mix(@pace, 1, real * 6) }
-  is_wrong = @coming_verdict() is some(verdict) and verdict.is_spoiled()
-  if has_hints {
-    @alarm = if is_wrong { 1 } else { max(@alarm - real * 2, 0) }
-  }
+  if frame_seconds < shortest_frame { return }
+  real_seconds = counted_seconds(frame_seconds)
+  @pace = @pace_after(real_seconds)
+  @alarm = @alarm_after(real_seconds)
+  seconds = real_seconds * @pace
+  steps = (seconds / heap.longest_step - step_slack).ceil().to_int_clamped(1, most_steps)
+  for _ in 0..steps { @step(seconds / F32(steps)) }
+}
 
-  // The slack keeps a frame that's a hair late from costing a whole extra step.
-  steps = (real * @pace / heap.longest_step - 0.1).ceil().to_int_clamped(1, 20)
-  for _ in 0..steps { @step(real * @pace / F32(steps)) }
+fn Game.pace_after(self, real_seconds: F32) -> F32 {
+  if not @is_tense() { return mix(@pace, 1, real_seconds * quickening_rate) }
+  slow = if @bank.breed.has_hints { pace_with_hints } else { pace_without_hints }
+  mix(@pace, slow, min(real_seconds * slowing_rate, 1))
+}
+
+fn Game.alarm_after(self, real_seconds: F32) -> F32 {
+  if not @bank.breed.has_hints { return 0 }
+  if @is_about_to_spoil() { 1 } else { max(@alarm - real_seconds * calming_rate, 0) }
+}
+
+// Whether the coins that are sliding out would together spoil the sum.
+pub fn Game.is_about_to_spoil(self) -> Bool {
+  @coming_verdict() is some(verdict) and verdict.is_spoiled()
 }
 
 // Time slows while coins that would settle the matter, one way or the other, are sliding out.
@@ -525,10 +551,16 @@ fn Game.close_sale(edit self) {
 
   prove every kind: Kind { @bank.counter.of(kind) == 0 }
   @hand.let_go()
-  if @bank.jar.size() > 0 {
-    @shop.begin(:shaking)
-  } else {
-    @spill.send_all(:jar, :pig)
-    @shop.begin(:refilling)
-  }
+  @shop.begin(:shaking)
+  begin_any_pocket_money(@bank, edit @spill, edit @shop, edit @hand)
+}
+
+// When the bank sets a price for a pig that has run low, it empties its jar into the pig. So if the
+// jar on the shelf no longer matches it, those coins set off for home. A Game isn't whole until
+// they have, so this can't take one.
+fn begin_any_pocket_money(bank: Bank, edit spill: Spill, edit shop: Shop, edit hand: Hand) {
+  if spill.bound_for(:jar) == bank.jar { return }
+  hand.let_go()
+  spill.send_all(:jar, :pig)
+  shop.begin(:refilling)
 }

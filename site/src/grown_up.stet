@@ -1,6 +1,6 @@
 // A grown-up who shows how it's done. They see what a player sees, and have only a player's inputs.
 import shading { Vec2, sin, vec2 }
-import ./game { Game, Input }
+import ./game { Game, Input, counted_seconds }
 import ./hand { rolling_radius }
 
 // They take hold here, which is clear of the knife.
@@ -32,7 +32,7 @@ pub fn GrownUp.new() -> GrownUp { GrownUp {} }
 
 // Call this once a frame, and pass on what it returns.
 pub fn GrownUp.play(edit self, game: Game, frame_seconds: F32) -> List<Input> {
-  seconds = min(frame_seconds, 0.07)
+  seconds = counted_seconds(frame_seconds)
   if @is_pressing { @shake(game, seconds) } else { @wait(game, seconds) }
 }
 
@@ -48,8 +48,7 @@ fn GrownUp.wait(edit self, game: Game, seconds: F32) -> List<Input> {
 }
 
 fn GrownUp.shake(edit self, game: Game, seconds: F32) -> List<Input> {
-  sees_spoiler = game.coming_verdict() is some(verdict) and verdict.is_spoiled()
-  @alarm = if sees_spoiler { @alarm + seconds } else { 0 }
+  @alarm = if game.is_about_to_spoil() { @alarm + seconds } else { 0 }
 
   // Without hints, time slows so much that a coin that's only sliding out would seem stuck.
   stuck = if game.bank.breed.has_hints or not game.is_tense() { seconds } else { 0 }
