@@ -81,7 +81,7 @@ table Frame | seconds: F32 {
 type Dimes = Size where it <= 13
 
 fn survive(take game: Game, antics: [(Antic, Frame)]) {
-  (stage, score) = (game.shop.stage, game.shop.score())
+  (stage, score) = (game.shop.stage, game.standing.score())
   for (antic, frame) in antics {
     perform(edit game, antic)
     for _ in 0..6 { checked_frame(edit game, frame.seconds) }
@@ -91,17 +91,18 @@ fn survive(take game: Game, antics: [(Antic, Frame)]) {
   game.handle(:let_go)
   deadline = game.time + 30.0
   while game.shop.stage != :shaking
-      or game.bank.verdict() is not :short(_)
+      or game.standing.bank.verdict() is not :short(_)
       or not game.spill.is_still() {
     expect game.time < deadline
     game.handle(:put_back_spares)
     checked_frame(edit game, 0.05)
   }
 
-  expect game.heap.tally().can_make(game.bank.price - game.spill.bound_for(:column).cents())
+  expect game.heap.tally()
+    .can_make(game.standing.bank.price - game.spill.bound_for(:column).cents())
 
   // Nothing calls off a sale once the coins have been handed over, or changes its stars.
-  if stage == :paying { expect game.shop.stars[0] == score }
+  if stage == :paying { expect game.standing.stars[0] == score }
 }
 
 // The antics take about ten seconds, so they run on through the stages that follow.

@@ -9,7 +9,7 @@ import ./money/breed { Breed }
 import ./money/coins { Coins, Kind }
 import ./physics/heap { Coin, Heap }
 import ./pig { Pig }
-import ./progress { Standing, could_have_paid }
+import ./progress { Standing, first_toy }
 import ./shop { Shop, Stage, Toy }
 import ./spill { Spill }
 
@@ -55,10 +55,11 @@ pub type Part = knife | pig
 // A clatter's force runs from 0 to 1.
 pub type Noise = clatter(F32) | clink(Kind) | gulp | groan | fanfare
 
-// `gulp` fades from 1 after the pig swallows, and `alarm` after a wrong coin starts to slide out.
-// `pace` is 1 at full speed, and less in slow motion.
+// `standing` has the bank and the shelf, and is all that's saved. `gulp` fades from 1 after the pig
+// swallows, and `alarm` after a wrong coin starts to slide out. `pace` is 1 at full speed, and less
+// in slow motion.
 pub type Game {
-  pub readonly bank: Bank,
+  pub readonly standing: Standing,
   pub readonly heap: Heap,
   pub readonly spill: Spill = Spill(),
   pub readonly shop: Shop = Shop(),
@@ -75,13 +76,12 @@ pub type Game {
   rng: Rng,
 }
   // The coins that can be seen are always the ones that the bank counts.
-  claim agrees_with_bank(@heap, @spill, @bank, @shop.stage)
+  claim agrees_with_bank(@heap, @spill, @standing.bank, @shop.stage)
   // Only an exact sum is handed over, and none is begun until its price is shown.
-  claim if @shop.stage == :paying { @bank.counter.cents() == @bank.price }
-  claim if @shop.stage == :refilling { @bank.inside == @bank.breed.savings }
-  claim could_have_paid(@bank.breed, @shop.paid)
+  claim if @shop.stage == :paying { @standing.bank.counter.cents() == @standing.bank.price }
+  claim if @shop.stage == :refilling { @standing.bank.inside == @standing.bank.breed.savings }
   // Without hints, the child never cries out.
-  claim @bank.breed.has_hints or @alarm == 0
+  claim @standing.bank.breed.has_hints or @alarm == 0
 
 // A coin that's on its way to the pig counts as inside. The bank has the price on the counter until
 // the shop has been paid, though those coins are already bound for the jar.
@@ -98,33 +98,18 @@ pub spec fn agrees_with_bank(heap: Heap, spill: Spill, bank: Bank, stage: Stage)
 
 pub fn Game.new(seed: Int, breed: Breed = :pink) -> Game {
   var rng = random.new(seed)
-  bank = Bank.new(Shop().toy.asking(edit rng), breed: breed)
-  Game { bank, heap: Heap.scattered(bank.inside, edit rng), rng }
-}
-
-pub fn Game.standing(self) -> Standing {
-  claim result.bank == @bank and result.toy == @shop.toy
-  claim result.stars == @shop.stars
-    and result.paid == @shop.paid
-    and result.put_backs == @shop.put_backs
-
-  Standing {
-    bank: @bank,
-    toy: @shop.toy,
-    stars: @shop.stars,
-    paid: @shop.paid,
-    put_backs: @shop.put_backs,
-  }
+  bank = Bank.new(first_toy.asking(edit rng), breed: breed)
+  Game { standing: Standing(bank), heap: Heap.scattered(bank.inside, edit rng), rng }
 }
 
 // Goes on from an earlier visit, with every coin where it was bound for. If the sum was exact, the
 // coins have been handed over, so that nothing calls off the sale, and the first step completes it.
 pub fn Game.resumed(standing: Standing, seed: Int) -> Game {
-  claim result.standing() == standing and not result.knife.is_poked
+  claim result.standing == standing and not result.knife.is_poked
   claim (result.shop.stage == :paying) == (standing.bank.verdict() == :exact)
 
   var rng = random.new(seed)
-  var shop = Shop.resumed(standing.toy, standing.stars, standing.paid, standing.put_backs)
+  var shop = Shop()
   bank = standing.bank
   spill = if bank.verdict() == :exact {
     shop.begin(:paying)
@@ -134,12 +119,12 @@ pub fn Game.resumed(standing: Standing, seed: Int) -> Game {
     Spill.at_rest(bank.counter, bank.jar)
   }
 
-  Game { bank, heap: Heap.scattered(bank.inside, edit rng), spill, shop, rng }
+  Game { standing, heap: Heap.scattered(bank.inside, edit rng), spill, shop, rng }
 }
 
 // `aspect` is the window's width over its height.
 pub fn Game.resize(edit self, aspect: F32) {
-  claim @bank == old @bank and identical(@shop, old @shop)
+  claim @standing == old @standing and identical(@shop, old @shop)
 
   @layout = Layout.new(aspect)
 }
@@ -147,38 +132,40 @@ pub fn Game.resize(edit self, aspect: F32) {
 // ## Input
 
 pub fn Game.handle(edit self, input: Input) {
+  spec was = old @standing.bank
+
   // No input buys a toy, and only a tap on the shelf changes what's for sale. Each coin that goes
   // back counts against the stars, and none is forgotten.
-  claim @shop.sales == old @shop.sales and @shop.stars == old @shop.stars
-  claim @shop.paid == old @shop.paid and @bank.breed == old @bank.breed
+  claim @shop.sales == old @shop.sales and @standing.stars == old @standing.stars
+  claim @standing.paid == old @standing.paid and @standing.bank.breed == was.breed
   claim input is :try_again(_)
-    or (@shop.toy == old @shop.toy
-      and @bank.price == old @bank.price
-      and @bank.jar == old @bank.jar)
-  claim @shop.put_backs - old @shop.put_backs == old @bank.counter.size() - @bank.counter.size()
+    or (@standing.toy == old @standing.toy
+      and @standing.bank.price == was.price
+      and @standing.bank.jar == was.jar)
+  claim @standing.put_backs - old @standing.put_backs
+    == was.counter.size() - @standing.bank.counter.size()
 
   // A tap on a column puts back just that coin, the button mends the sum without giving up the
   // price, a tap on the shelf offers that toy or does nothing, and no other input moves a coin.
-  spec was = old @bank
   claim match input {
     :put_back(tapped) => every kind: Kind {
       goes_back = kind == tapped and was.counter.of(kind) > 0 and old @shop.stage == :shaking
-      @bank.counter.of(kind) == was.counter.of(kind) - Int(goes_back)
+      @standing.bank.counter.of(kind) == was.counter.of(kind) - Int(goes_back)
     }
-    :put_back_spares => not @bank.verdict().is_spoiled()
-      and (was.verdict().is_spoiled() or @bank == was)
-      and (not was.counter.can_make(was.price) or @bank.counter.cents() == was.price)
+    :put_back_spares => not @standing.bank.verdict().is_spoiled()
+      and (was.verdict().is_spoiled() or @standing.bank == was)
+      and (not was.counter.can_make(was.price) or @standing.bank.counter.cents() == was.price)
     :try_again(toy) => if old @can_try_again() {
-      @offers_again(toy, was, old @shop)
+      @offers_again(toy, old @standing)
     } else {
       identical(self, old self)
     }
-    else => @bank == was
+    else => @standing.bank == was
   }
 
   // Whatever is in the jar, a tap never leaves the child a price that the pig's coins can't make.
   claim if input is :try_again(_) and old @can_try_again() {
-    any part: Coins { @bank.inside.pays_with(part, @bank.price) }
+    any part: Coins { @standing.bank.inside.pays_with(part, @standing.bank.price) }
   }
 
   // A hold that's cut short is no tap.
@@ -201,7 +188,9 @@ pub fn Game.handle(edit self, input: Input) {
     :steer(way, is_on) => @hand.steer(way, is_on)
     :rattle(is_on) => @hand.rattle(is_on)
     :toggle_knife => @knife.toggle()
-    :put_back(kind) => if @shop.stage == :shaking and @bank.counter.of(kind) > 0 { @put_back(kind) }
+    :put_back(kind) => if @shop.stage == :shaking and @standing.bank.counter.of(kind) > 0 {
+      @put_back(kind)
+    }
     :put_back_spares => @put_back_spares()
     :try_again(toy) => if @can_try_again() { @try_again(toy) }
   }
@@ -219,14 +208,14 @@ pub fn Game.grab(edit self, part: Part, at: Vec2) {
 }
 
 fn Game.put_back(edit self, kind: Kind) {
-  proved require @shop.stage == :shaking and @bank.counter.of(kind) > 0
+  proved require @shop.stage == :shaking and @standing.bank.counter.of(kind) > 0
 
-  @bank.put_back(kind)
-  send_back(kind, edit @spill, edit @shop)
+  @standing.bank.put_back(kind)
+  send_back(kind, edit @spill, edit @standing)
 }
 
 fn Game.put_back_spares(edit self) {
-  spares = @bank.put_back_spares()
+  spares = @standing.bank.put_back_spares()
   for at, spare in spares {
     invariant every kind: Kind {
       sent = spares[..at].count(coin => coin == kind)
@@ -235,16 +224,16 @@ fn Game.put_back_spares(edit self) {
         and @spill.count(:jar, kind) == old @spill.count(:jar, kind)
     }
 
-    send_back(spare, edit @spill, edit @shop)
+    send_back(spare, edit @spill, edit @standing)
   }
 }
 
 // A coin that the bank has put back sets off for the pig, and counts against the stars.
-fn send_back(kind: Kind, edit spill: Spill, edit shop: Shop) {
+fn send_back(kind: Kind, edit spill: Spill, edit standing: Standing) {
   proved require spill.count(:column, kind) > 0
 
   spill.put_back(kind)
-  shop.note_put_back()
+  standing.note_put_back()
 }
 
 // ## Trying a toy again
@@ -252,19 +241,20 @@ fn send_back(kind: Kind, edit spill: Spill, edit shop: Shop) {
 pub fn Game.can_try_again(self) -> Bool {
   claim result
     == (@shop.stage == :shaking
-      and @bank.counter.cents() == 0
-      and every toy: Toy { @shop.stars[Int(toy)] >= 1 })
+      and @standing.bank.counter.cents() == 0
+      and every toy: Toy { @standing.stars[Int(toy)] >= 1 })
 
-  @shop.stage == :shaking and @bank.counter.size() == 0 and @standing().is_full()
+  @shop.stage == :shaking and @standing.bank.counter.size() == 0 and @standing.is_full()
 }
 
 // The toy is for sale at the price that was last paid for it. If the pig can't make that, it's
 // rounded up, or pocket money comes, as for any price. With none on record, it's priced as usual.
-spec fn Game.offers_again(self, toy: Toy, was: Bank, old_shop: Shop) -> Bool {
-  @shop.toy == toy and @bank.counter.size() == 0 and match old_shop.paid[Int(toy)] {
+spec fn Game.offers_again(self, toy: Toy, before: Standing) -> Bool {
+  (bank, was) = (@standing.bank, before.bank)
+  @standing.toy == toy and bank.counter.size() == 0 and match before.paid[Int(toy)] {
     some(paid) => @is_repriced(was, paid)
-      and (@bank.price == paid or (not was.inside.can_make(paid) and not was.has_run_low(paid)))
-    none if toy == old_shop.toy => @bank == was
+      and (bank.price == paid or (not was.inside.can_make(paid) and not was.has_run_low(paid)))
+    none if toy == before.toy => bank == was
     none => any asking: Asking {
       toy.cheapest <= asking <= toy.dearest and @is_repriced(was, asking)
     }
@@ -272,20 +262,22 @@ spec fn Game.offers_again(self, toy: Toy, was: Bank, old_shop: Shop) -> Bool {
 }
 
 spec fn Game.is_repriced(self, was: Bank, asking: Asking) -> Bool {
-  @bank.is_priced_from(asking)
-    and @bank.inside == (if was.has_run_low(asking) { was.breed.savings } else { was.inside })
-    and @shop.stage == if @bank.jar == was.jar { Stage.shaking } else { Stage.refilling }
+  bank = @standing.bank
+  bank.is_priced_from(asking)
+    and bank.inside == (if was.has_run_low(asking) { was.breed.savings } else { was.inside })
+    and @shop.stage == if bank.jar == was.jar { Stage.shaking } else { Stage.refilling }
 }
 
 fn Game.try_again(edit self, toy: Toy) {
   proved require @can_try_again()
 
   // A second tap mustn't draw a new price from the toy's range.
-  paid = @shop.paid[Int(toy)]
-  if paid is none and toy == @shop.toy { return }
-  @shop.offer(toy)
-  @bank.reprice(paid else toy.asking(edit @rng))
-  begin_any_pocket_money(@bank, edit @spill, edit @shop, edit @hand)
+  paid = @standing.paid[Int(toy)]
+  if paid is none and toy == @standing.toy { return }
+  @standing.toy = toy
+  @shop.show_new_toy()
+  @standing.bank.reprice(paid else toy.asking(edit @rng))
+  begin_any_pocket_money(@standing.bank, edit @spill, edit @shop, edit @hand)
 }
 
 // ## Moving
@@ -296,18 +288,18 @@ pub fn counted_seconds(frame_seconds: F32) -> F32 { min(frame_seconds, longest_f
 // Moves on by one frame's time.
 pub fn Game.advance(edit self, frame_seconds: F32) {
   // Toys are only sold in steps, so what `step` claims of a sale covers whole frames.
-  claim never uses Shop.sell except [Game.step]
+  claim never uses Standing.record_sale except [Game.step]
   claim never uses Bank.buy except [Game.step]
-  claim never uses Shop.note_put_back
+  claim never uses Standing.note_put_back
 
   // No frame takes a toy or a star off the shelf, or puts a coin back.
-  claim @bank.breed == old @bank.breed and @shop.sales >= old @shop.sales
-  claim every toy: Toy { @shop.stars[Int(toy)] >= old @shop.stars[Int(toy)] }
-  claim if @shop.sales == old @shop.sales { goes_on_from(@bank, @shop, old @bank, old @shop) }
+  claim @standing.bank.breed == old @standing.bank.breed and @shop.sales >= old @shop.sales
+  claim every toy: Toy { @standing.stars[Int(toy)] >= old @standing.stars[Int(toy)] }
+  claim if @shop.sales == old @shop.sales { goes_on_from(@standing, old @standing) }
 
   // With hints, the child cries out for coins that would spoil the sum, and for nothing else.
   spec would_spoil = old @coming_verdict() is some(:stuck(_) | :over(_))
-  claim if would_spoil and @bank.breed.has_hints and frame_seconds >= 0.001 { @alarm == 1 }
+  claim if would_spoil and @standing.bank.breed.has_hints and frame_seconds >= 0.001 { @alarm == 1 }
   claim if not would_spoil and old @alarm == 0 and frame_seconds >= 0.001 { @alarm == 0 }
 
   if frame_seconds < shortest_frame { return }
@@ -321,12 +313,12 @@ pub fn Game.advance(edit self, frame_seconds: F32) {
 
 fn Game.pace_after(self, real_seconds: F32) -> F32 {
   if not @is_tense() { return mix(@pace, 1, real_seconds * quickening_rate) }
-  slow = if @bank.breed.has_hints { pace_with_hints } else { pace_without_hints }
+  slow = if @standing.bank.breed.has_hints { pace_with_hints } else { pace_without_hints }
   mix(@pace, slow, min(real_seconds * slowing_rate, 1))
 }
 
 fn Game.alarm_after(self, real_seconds: F32) -> F32 {
-  if not @bank.breed.has_hints { return 0 }
+  if not @standing.bank.breed.has_hints { return 0 }
   if @is_about_to_spoil() { 1 } else { max(@alarm - real_seconds * calming_rate, 0) }
 }
 
@@ -338,23 +330,27 @@ pub fn Game.is_about_to_spoil(self) -> Bool {
 // Time slows while coins that would settle the matter, one way or the other, are sliding out.
 // Without hints it slows for any coin, or that would give away which ones matter.
 pub fn Game.is_tense(self) -> Bool {
-  claim if not @bank.breed.has_hints {
-    result == (@bank.verdict() is :short(_) and any kind: Kind { @heap.count_leaving(kind) > 0 })
+  claim if not @standing.bank.breed.has_hints {
+    result
+      == (@standing.bank.verdict() is :short(_)
+        and any kind: Kind { @heap.count_leaving(kind) > 0 })
   }
 
-  @coming_verdict() is some(verdict) and (verdict is not :short(_) or not @bank.breed.has_hints)
+  @coming_verdict() is some(verdict)
+    and (verdict is not :short(_) or not @standing.bank.breed.has_hints)
 }
 
 // What the coins that are sliding out would together do to a sum that's still short. Two thin ones
 // fit in the slot side by side.
 pub fn Game.coming_verdict(self) -> Verdict? {
   // It warns exactly when the coins that would be left in the pig couldn't finish the sum.
-  spec is_short = @bank.verdict() is :short(_)
+  spec bank = @standing.bank
+  spec is_short = bank.verdict() is :short(_)
   spec sliding = Kind.all.sum(kind => @heap.count_leaving(kind) * kind.cents)
-  spec owed = @bank.price - @bank.counter.cents() - sliding
+  spec owed = bank.price - bank.counter.cents() - sliding
   spec can_finish = any more: Coins {
     more.cents() == owed and every kind: Kind {
-      more.of(kind) + @heap.count_leaving(kind) <= @bank.inside.of(kind)
+      more.of(kind) + @heap.count_leaving(kind) <= bank.inside.of(kind)
     }
   }
 
@@ -362,55 +358,60 @@ pub fn Game.coming_verdict(self) -> Verdict? {
   claim (result == :exact) == (is_short and owed == 0)
   claim (result is not none) == (is_short and sliding > 0)
 
-  if @bank.verdict() is not :short(_) { return none }
+  if @standing.bank.verdict() is not :short(_) { return none }
   leaving = @heap.leaving()
-  if leaving.size() == 0 { none } else { @bank.verdict_after_all(leaving) }
+  if leaving.size() == 0 { none } else { @standing.bank.verdict_after_all(leaving) }
 }
 
 // Between sales, time alone only brings coins out. It puts none back, and changes no toy, price,
 // jar or star.
-spec fn goes_on_from(bank: Bank, shop: Shop, old_bank: Bank, old_shop: Shop) -> Bool {
-  bank.price == old_bank.price
-    and bank.jar == old_bank.jar
-    and shop.toy == old_shop.toy
-    and shop.stars == old_shop.stars
-    and shop.paid == old_shop.paid
-    and shop.put_backs == old_shop.put_backs
-    and every kind: Kind { bank.counter.of(kind) >= old_bank.counter.of(kind) }
+spec fn goes_on_from(now: Standing, before: Standing) -> Bool {
+  has_same_shelf(now, before)
+    and now.bank.price == before.bank.price
+    and now.bank.jar == before.bank.jar
+    and every kind: Kind { now.bank.counter.of(kind) >= before.bank.counter.of(kind) }
+}
+
+spec fn has_same_shelf(now: Standing, before: Standing) -> Bool {
+  now.toy == before.toy
+    and now.stars == before.stars
+    and now.paid == before.paid
+    and now.put_backs == before.put_backs
 }
 
 fn Game.step(edit self, seconds: F32) {
-  claim @bank.breed == old @bank.breed and identical(@alarm, old @alarm)
+  spec was = old @standing.bank
+  claim @standing.bank.breed == was.breed and identical(@alarm, old @alarm)
 
   // A toy is only had for its exact price, and it gets the stars that the player has earned.
   claim if @shop.sales == old @shop.sales {
-    goes_on_from(@bank, @shop, old @bank, old @shop)
+    goes_on_from(@standing, old @standing)
   } else {
     @shop.sales == old @shop.sales + 1
-      and old @bank.counter.cents() == old @bank.price
-      and @shop.put_backs == 0
+      and was.counter.cents() == was.price
+      and @standing.put_backs == 0
       and every toy: Toy {
-        best = old @shop.stars[Int(toy)]
-        @shop.stars[Int(toy)]
-          == if toy == old @shop.toy { max(best, old @shop.score()) } else { best }
+        best = old @standing.stars[Int(toy)]
+        @standing.stars[Int(toy)]
+          == if toy == old @standing.toy { max(best, old @standing.score()) } else { best }
       }
   }
 
   // Its price goes on record, no other toy's record changes, and the next toy in order comes up.
   claim if @shop.sales != old @shop.sales {
-    Int(@shop.toy) == (Int(old @shop.toy) + 1) % 6 and every toy: Toy {
-      @shop.paid[Int(toy)]
-        == if toy == old @shop.toy { some(old @bank.price) } else { old @shop.paid[Int(toy)] }
+    Int(@standing.toy) == (Int(old @standing.toy) + 1) % 6 and every toy: Toy {
+      @standing.paid[Int(toy)]
+        == if toy == old @standing.toy { some(was.price) } else { old @standing.paid[Int(toy)] }
     }
   }
 
   // An exact sum is noticed at once.
-  claim @shop.stage != :shaking or @bank.counter.cents() != @bank.price
+  claim @shop.stage != :shaking or @standing.bank.counter.cents() != @standing.bank.price
 
   // When the child gets the pig back after a sale, coins that are really in it can make the price.
   claim if old @shop.stage is :paying | :refilling and @shop.stage == :shaking {
-    @bank.inside.can_make(@bank.price)
-      and every kind: Kind { @heap.count(kind) == @bank.inside.of(kind) }
+    @standing.bank.inside.can_make(@standing.bank.price)
+      and every kind: Kind { @heap.count(kind) == @standing.bank.inside.of(kind) }
   }
 
   @time += seconds
@@ -443,23 +444,24 @@ fn Game.move_pig(edit self, seconds: F32) {
 }
 
 fn Game.move_heap(edit self, seconds: F32) {
-  claim identical(@shop, old @shop)
-    and @bank.breed == old @bank.breed
-    and @bank.price == old @bank.price
-    and @bank.jar == old @bank.jar
-  claim if @shop.stage is :paying | :refilling { @bank == old @bank }
-  claim every kind: Kind { @bank.counter.of(kind) >= old @bank.counter.of(kind) }
+  spec was = old @standing.bank
+  claim identical(@shop, old @shop) and has_same_shelf(@standing, old @standing)
+  claim @standing.bank.breed == was.breed
+    and @standing.bank.price == was.price
+    and @standing.bank.jar == was.jar
+  claim if @shop.stage is :paying | :refilling { @standing.bank == was }
+  claim every kind: Kind { @standing.bank.counter.of(kind) >= was.counter.of(kind) }
 
   escaped = @heap.step(@pig.jolt, @knife.blade(), seconds)
   for at, coin in escaped {
     invariant every kind: Kind {
       waiting = escaped[at..].count(other => other.kind == kind)
-      @heap.count(kind) + waiting + @spill.count(:pig, kind) == @bank.inside.of(kind)
+      @heap.count(kind) + waiting + @spill.count(:pig, kind) == @standing.bank.inside.of(kind)
     }
 
     invariant every kind: Kind {
-      @spill.count(:column, kind) - @bank.counter.of(kind)
-          == old @spill.count(:column, kind) - old @bank.counter.of(kind)
+      @spill.count(:column, kind) - @standing.bank.counter.of(kind)
+          == old @spill.count(:column, kind) - old @standing.bank.counter.of(kind)
         and @spill.count(:jar, kind) == old @spill.count(:jar, kind)
     }
 
@@ -467,7 +469,7 @@ fn Game.move_heap(edit self, seconds: F32) {
     if @shop.stage is :paying | :refilling {
       @heap.post(coin.kind)
     } else {
-      let_out(coin, @pig, edit @bank, edit @spill, edit @noises)
+      let_out(coin, @pig, edit @standing.bank, edit @spill, edit @noises)
     }
   }
 }
@@ -484,7 +486,7 @@ fn let_out(coin: Coin, pig: Pig, edit bank: Bank, edit spill: Spill, edit noises
 }
 
 fn Game.move_spill(edit self, seconds: F32) {
-  claim identical(@shop, old @shop) and @bank == old @bank
+  claim identical(@shop, old @shop) and @standing == old @standing
 
   arrived = @spill.step(@layout, @pig.slot(), seconds)
   for at, coin in arrived {
@@ -507,7 +509,7 @@ fn Game.listen_to_heap(edit self) {
 
 // Returns the noises that have been made since the last call.
 pub fn Game.take_noises(edit self) -> List<Noise> {
-  claim @bank == old @bank and identical(@shop, old @shop)
+  claim @standing == old @standing and identical(@shop, old @shop)
 
   replace(edit @noises, [])
 }
@@ -515,7 +517,7 @@ pub fn Game.take_noises(edit self) -> List<Noise> {
 // ## Buying
 
 fn Game.follow_sale(edit self) {
-  is_exact = @bank.counter.cents() == @bank.price
+  is_exact = @standing.bank.counter.cents() == @standing.bank.price
   match @shop.stage {
     :shaking if is_exact => {
       @shop.begin(:cheering)
@@ -535,24 +537,22 @@ fn Game.follow_sale(edit self) {
 fn Game.close_sale(edit self) {
   proved require @shop.stage == :paying
 
+  spec was = old @standing.bank
   prove every kind: Kind {
-    @heap.count(kind) + @spill.count(:pig, kind) == @bank.inside.of(kind)
+    @heap.count(kind) + @spill.count(:pig, kind) == was.inside.of(kind)
       and @spill.count(:column, kind) == 0
-      and @spill.count(:jar, kind) == @bank.breed.savings.of(kind) - @bank.inside.of(kind)
+      and @spill.count(:jar, kind) == was.breed.savings.of(kind) - was.inside.of(kind)
   }
 
-  @shop.sell(Asking(@bank.price))
-  @bank.buy(@shop.toy.asking(edit @rng))
-  prove if @bank.jar.size() > 0 {
-    @bank.inside == old @bank.inside
-  } else {
-    @bank.inside == @bank.breed.savings
-  }
-
-  prove every kind: Kind { @bank.counter.of(kind) == 0 }
+  @shop.count_sale()
+  @standing.record_sale()
+  @standing.bank.buy(@standing.toy.asking(edit @rng))
+  prove @standing.bank.inside
+    == if @standing.bank.jar.size() > 0 { was.inside } else { was.breed.savings }
+  prove every kind: Kind { @standing.bank.counter.of(kind) == 0 }
   @hand.let_go()
   @shop.begin(:shaking)
-  begin_any_pocket_money(@bank, edit @spill, edit @shop, edit @hand)
+  begin_any_pocket_money(@standing.bank, edit @spill, edit @shop, edit @hand)
 }
 
 // When the bank sets a price for a pig that has run low, it empties its jar into the pig. So if the

@@ -9,7 +9,7 @@ import ./readout { Readout }
 
 // A new game in which the shop asks this much. The seed decides how the heap lies.
 pub fn priced(cents: bank.Asking, breed: Breed = :pink, seed: Int = 1) -> Game {
-  Game { ..Game.new(seed, breed: breed), bank: Bank.new(cents, breed: breed) }
+  Game { ..Game.new(seed, breed: breed), standing: Standing(Bank.new(cents, breed: breed)) }
 }
 
 // The shop has these coins from earlier sales.
@@ -20,12 +20,13 @@ pub fn priced_with_jar(price: Int, jar: Coins, breed: Breed = :pink) -> Game {
   }
 
   game.spill.send_all(:column, :jar)
-  game.bank = bank.with_jar(price, jar, breed: breed)
+  game.standing.bank = bank.with_jar(price, jar, breed: breed)
   game
 }
 
-pub fn with_stars(game: Game, stars: [shop.Stars; 6]) -> Game {
-  Game { ..game, shop: shop.starred(game.shop, stars) }
+pub fn with_stars(take game: Game, stars: [shop.Stars; 6]) -> Game {
+  game.standing.stars = stars
+  game
 }
 
 // The start of a stage, in a sale that leaves the pig low. The pig was upside down with the knife
@@ -39,7 +40,7 @@ pub fn at_stage(seed: Int, stage: Stage, spares: Size) -> Game {
   run_for(edit game, 1)
   wanted = Coins { pennies: 20, nickels: 6, dimes: u8(spares) }
   for kind in wanted.kinds() {
-    if game.bank.counter.of(kind) < wanted.of(kind) { spill_out(edit game, [kind]) }
+    if game.standing.bank.counter.of(kind) < wanted.of(kind) { spill_out(edit game, [kind]) }
   }
 
   if stage != :shaking { game.handle(:put_back_spares) }
@@ -60,7 +61,7 @@ pub fn without_hints(breed: Breed, sliding: Kind) -> Game {
   game.handle(:press(vec2(0, -84)))
   game.handle(:drag(vec2(72, -84)))
   run_for(edit game, 1.5)
-  expect game.bank.counter == Coins { quarters: 1 } and game.heap.is_slot_empty()
+  expect game.standing.bank.counter == Coins { quarters: 1 } and game.heap.is_slot_empty()
   start_leaving(edit game, sliding)
   game
 }
@@ -74,9 +75,9 @@ pub type SpareCount = Int where 1 <= it <= 36
 // handed over, the bank still has them on the counter.
 pub fn expect_bank_agrees(game: Game) {
   (columns, jar) = (game.spill.bound_for(:column), game.spill.bound_for(:jar))
-  expect game.heap.tally().plus(game.spill.bound_for(:pig)) == game.bank.inside
-  expect columns.plus(jar) == game.bank.counter.plus(game.bank.jar)
-  expect game.shop.stage == :paying or columns == game.bank.counter
+  expect game.heap.tally().plus(game.spill.bound_for(:pig)) == game.standing.bank.inside
+  expect columns.plus(jar) == game.standing.bank.counter.plus(game.standing.bank.jar)
+  expect game.shop.stage == :paying or columns == game.standing.bank.counter
 }
 
 pub fn checked_step(edit game: Game) {
@@ -93,7 +94,8 @@ pub fn checked_frame(edit game: Game, seconds: F32) {
   expect_bank_agrees(game)
   expect game.heap.coins.all(heap.is_within_wall)
   expect game.spill.coins.all(coin => coin.placing.pose.at.is_finite())
-  expect Readout.of(game).speech().starts_with("Oh no!") == game.bank.verdict().is_spoiled()
+  expect Readout.of(game).speech().starts_with("Oh no!")
+    == game.standing.bank.verdict().is_spoiled()
 }
 
 // ## Helpers that move its coins
@@ -102,7 +104,7 @@ pub fn checked_frame(edit game: Game, seconds: F32) {
 pub fn spill_out(edit game: Game, kinds: [Kind]) {
   for kind in kinds {
     coin = heap.pluck(edit game.heap, kind)
-    let_out(coin, game.pig, edit game.bank, edit game.spill, edit game.noises)
+    let_out(coin, game.pig, edit game.standing.bank, edit game.spill, edit game.noises)
   }
 
   checked_step(edit game)
@@ -152,7 +154,7 @@ fn shake_until(edit game: Game, is_done: fn(Game) -> Bool) {
 
 test "shaken coins reach the counter, and can be put back" {
   var game = Game.new(1)
-  shake_until(edit game, it => it.bank.counter.cents() > it.bank.price)
+  shake_until(edit game, it => it.standing.bank.counter.cents() > it.standing.bank.price)
   run_for(edit game, 2)
   for kind in savings.kinds() { game.handle(:put_back(kind)) }
   run_for(edit game, 3)
@@ -211,7 +213,7 @@ test "every coin can be shaken out, half dollars too, with the knife in or witho
   spill_out(edit game, [:dime])
   if has_knife { game.handle(:toggle_knife) }
   run_for(edit game, 1)
-  while game.bank.counter != savings {
+  while game.standing.bank.counter != savings {
     expect game.time < 420.0 and (game.knife.blade() is not none) == has_knife
     shake_both_sides(edit game, F32(way))
   }
@@ -225,7 +227,7 @@ test "every coin can be shaken out of Blue and Green too, though they have fewer
   var game = priced(1, breed: breed)
   spill_out(edit game, [:quarter])
   if has_knife { game.handle(:toggle_knife) }
-  while game.bank.counter != breed.savings {
+  while game.standing.bank.counter != breed.savings {
     expect game.time < 420.0
     shake_both_sides(edit game, 1)
   }
@@ -348,7 +350,7 @@ test "a quarter that's put back stays in a pig that's held upright, which return
   run_for(edit game, 1)
   game.handle(if by_mouse { :put_back_spares } else { :put_back(:quarter) })
   run_for(edit game, 5)
-  expect game.bank.counter == Coins {} and game.shop.put_backs == 1
+  expect game.standing.bank.counter == Coins {} and game.standing.put_backs == 1
   expect game.pig.pose.angle == 0 and game.pig.pose.at.y.is_near(-150, 0.1)
 }
 
@@ -377,13 +379,13 @@ test "no coin comes out of a pig that's never tipped or shaken" (
       }
       :let_go => game.handle(:let_go)
       :knife => game.handle(:toggle_knife)
-      :put_back => if game.bank.counter.kinds().last() is some(kind) {
+      :put_back => if game.standing.bank.counter.kinds().last() is some(kind) {
         game.handle(:put_back(kind))
       }
     }
 
     run_for(edit game, 0.2 + F32(pause) / 255)
-    expect game.bank.counter.size() == 4 - game.shop.put_backs
+    expect game.standing.bank.counter.size() == 4 - game.standing.put_backs
   }
 }
 
@@ -451,7 +453,7 @@ test "a nickel and a dime that slide out side by side are judged together" {
 
 test "the child cries out at the last two pennies, if the pig can spare only one" {
   var game = priced_with_jar(31, Coins { pennies: 18 })
-  expect game.bank.verdict_after(:penny) == :short(30)
+  expect game.standing.bank.verdict_after(:penny) == :short(30)
   slide_pair(edit game, :penny, :penny)
   game.advance(1.0 / 60)
   expect game.time < 0.012 and Readout.of(game).speech() == "Not that one! Let go!"
@@ -478,7 +480,7 @@ test "without hints, time slows to a tenth for any coin, and letting go still gu
   expect (game.time - before).is_near(0.1 / 60, 0.00001)
   if lets_go { game.handle(:let_go) }
   for _ in 0..120 { checked_frame(edit game, 1.0 / 60) }
-  expect (game.bank.counter == Coins { quarters: 1 }) == lets_go
+  expect (game.standing.bank.counter == Coins { quarters: 1 }) == lets_go
 }
 
 test "letting go saves a coin that's half out, and holding on loses it" {
@@ -487,11 +489,11 @@ test "letting go saves a coin that's half out, and holding on loses it" {
     game.handle(:press(vec2(0, -84)))
     game.handle(:drag(vec2(132, -84)))
     run_for(edit game, 1.5)
-    expect game.bank.counter.quarters == 0
+    expect game.standing.bank.counter.quarters == 0
     start_leaving(edit game, :quarter)
     if lets_go { game.handle(:let_go) }
     run_for(edit game, 1.5)
-    expect (game.bank.counter.quarters == 0) == lets_go
+    expect (game.standing.bank.counter.quarters == 0) == lets_go
   }
 }
 
@@ -503,9 +505,9 @@ test "an exact sum buys the toy, and the next price can be made from what's left
   expect game.shop.stage == :cheering
   game.handle(:put_back(:dime))
   run_for(edit game, 4)
-  expect game.shop.stage == :shaking and game.shop.toy == :top and game.shop.stars[0] == 3
-  expect game.bank.jar.cents() == 16 and game.heap.tally().cents() == 484
-  expect 21 <= game.bank.price <= 32
+  expect game.shop.stage == :shaking and game.standing.toy == :top and game.standing.stars[0] == 3
+  expect game.standing.bank.jar.cents() == 16 and game.heap.tally().cents() == 484
+  expect 21 <= game.standing.bank.price <= 32
 }
 
 test "one more coin calls off the sale, and putting it back costs a star" {
@@ -514,10 +516,10 @@ test "one more coin calls off the sale, and putting it back costs a star" {
   run_for(edit game, 1)
   spill_out(edit game, [:penny])
   run_for(edit game, 4)
-  expect game.shop.sales == 0 and game.bank.verdict() == :over(1)
+  expect game.shop.sales == 0 and game.standing.bank.verdict() == :over(1)
   game.handle(:put_back_spares)
   run_for(edit game, 4)
-  expect game.shop.stars[0] == 2 and game.bank.jar.cents() == 15
+  expect game.standing.stars[0] == 2 and game.standing.bank.jar.cents() == 15
 }
 
 test "the spare coins are the fewest that leave the exact price, and each counts against the stars" {
@@ -530,9 +532,9 @@ test "the spare coins are the fewest that leave the exact price, and each counts
   )
   var game = priced(bank.Asking(price))
   spill_out(edit game, counter.kinds())
-  expect send_spares_back(edit game) == spares and game.bank.verdict() == :exact
+  expect send_spares_back(edit game) == spares and game.standing.bank.verdict() == :exact
   run_for(edit game, 4)
-  expect game.shop.stars[0] == stars and game.bank.jar.cents() == price
+  expect game.standing.stars[0] == stars and game.standing.bank.jar.cents() == price
 }
 
 test "with every coin on the counter, the toy is bought once the spare ones have reached the pig" {
@@ -542,14 +544,14 @@ test "with every coin on the counter, the toy is bought once the spare ones have
   spill_out(edit game, savings.kinds())
   run_for(edit game, 2)
   spares = Coins { ..savings, pennies: 3 }
-  expect send_spares_back(edit game) == spares and game.bank.verdict() == :exact
+  expect send_spares_back(edit game) == spares and game.standing.bank.verdict() == :exact
   while game.spill.bound_for(:pig).size() > 0 {
     expect game.shop.stage != :paying and game.time < 9.0
     checked_step(edit game)
   }
 
   run_for(edit game, 4)
-  expect game.shop.stars[0] == 1 and game.bank.jar == Coins { pennies: 17 }
+  expect game.standing.stars[0] == 1 and game.standing.bank.jar == Coins { pennies: 17 }
   expect game.heap.tally() == spares
 }
 
@@ -568,7 +570,7 @@ test "a coin that gets out while the shop is being paid goes straight back in" {
   expect game.shop.stage == :paying
   slip_out(edit game, :half)
   run_for(edit game, 2)
-  expect game.shop.stars[0] == 3 and game.heap.tally().cents() == 490
+  expect game.standing.stars[0] == 3 and game.heap.tally().cents() == 490
   expect game.heap.coins.all(heap.is_within_wall)
 }
 
@@ -619,16 +621,16 @@ test "a resumed game has its coins where they were, with the knife out, and keep
   game.handle(:toggle_knife)
   spill_out(edit game, [:quarter, :penny, :nickel])
   game.handle(:put_back(:nickel))
-  var later = Game.resumed(game.standing(), 2)
+  var later = Game.resumed(game.standing, 2)
   run_for(edit later, 3)
-  expect later.standing() == game.standing() and not later.knife.is_poked
+  expect later.standing == game.standing and not later.knife.is_poked
   expect Readout.of(later).speech() == "Oh no! That’s 9¢ too much."
   places = [
     later.layout.column(:penny), later.layout.column(:quarter), later.layout.jar(),
     later.layout.jar(),
   ]
   for at, coin in later.spill.coins { expect (coin.placing.pose.at - places[at]).length() < 12 }
-  expect send_spares_back(edit later) == Coins { quarters: 1 } and later.shop.put_backs == 2
+  expect send_spares_back(edit later) == Coins { quarters: 1 } and later.standing.put_backs == 2
 }
 
 test "a sale that's cut short by reloads, at any moment, buys the ball once" {
@@ -636,43 +638,43 @@ test "a sale that's cut short by reloads, at any moment, buys the ball once" {
   spill_out(edit game, [:dime, :penny, :penny, :penny])
   run_for(edit game, F32(each(0..10)) / 2)
   for seed in 0..3 {
-    game = Game.resumed(game.standing(), seed)
+    game = Game.resumed(game.standing, seed)
     checked_step(edit game)
-    expect game.shop.stars == [3, 0, 0, 0, 0, 0] and game.shop.toy == :top
-    expect game.shop.paid == [13, none, none, none, none, none]
+    expect game.standing.stars == [3, 0, 0, 0, 0, 0] and game.standing.toy == :top
+    expect game.standing.paid == [13, none, none, none, none, none]
     run_for(edit game, 1)
-    expect (game.bank.jar.cents(), game.heap.tally().cents()) == (13, 487)
+    expect (game.standing.bank.jar.cents(), game.heap.tally().cents()) == (13, 487)
   }
 }
 
 test "a sale that brings pocket money is completed once, whichever stage it's resumed from" {
   before = at_stage(0, each(Stage.cheering, Stage.paying, Stage.refilling), 3)
-  var game = Game.resumed(before.standing(), 1)
+  var game = Game.resumed(before.standing, 1)
   run_for(edit game, 8)
-  expect game.shop.stage == :shaking and game.shop.toy == :top and game.heap.tally() == savings
-  expect game.shop.stars == [1, 0, 0, 0, 0, 0]
-  expect before.shop.stage != :refilling or game.bank.price == before.bank.price
+  expect game.shop.stage == :shaking and game.standing.toy == :top and game.heap.tally() == savings
+  expect game.standing.stars == [1, 0, 0, 0, 0, 0]
+  expect before.shop.stage != :refilling or game.standing.bank.price == before.standing.bank.price
 }
 
 // ## Trying a toy again
 
-fn offer(game: Game) -> (Toy, Int) { (game.shop.toy, game.bank.price) }
+fn offer(game: Game) -> (Toy, Int) { (game.standing.toy, game.standing.bank.price) }
 
 test "the rocket can't be tried again until the quarter has gone back, and that still counts" {
   var game = Game.resumed(full_shelf(Bank.new(15, breed: :green), [(:rocket, 70)]), 1)
   spill_out(edit game, [:quarter])
-  before = game.standing()
+  before = game.standing
   game.handle(:try_again(:rocket))
-  expect game.standing() == before
+  expect game.standing == before
   game.handle(:put_back(:quarter))
 
   // The quarter may have reached the pig, or still be on its way.
   run_for(edit game, F32(each(0, 3)))
   game.handle(:try_again(:rocket))
-  expect offer(game) == (:rocket, 70) and game.shop.put_backs == 1
+  expect offer(game) == (:rocket, 70) and game.standing.put_backs == 1
   spill_out(edit game, [:half, :dime, :dime])
   run_for(edit game, 5)
-  expect game.shop.toy == :bear and game.shop.stars == [2; 6]
+  expect game.standing.toy == :bear and game.standing.stars == [2; 6]
 }
 
 test "on a shelf with a gap, a tap on a toy or on the gap changes nothing" {
@@ -684,7 +686,7 @@ test "on a shelf with a gap, a tap on a toy or on the gap changes nothing" {
 
   var game = Game.resumed(before, 1)
   game.handle(:try_again(each(Toy.all)))
-  expect game.standing() == before
+  expect game.standing == before
 }
 
 test "a tap on the duck in the cheer, or as the shop is paid, leaves the ball to be bought once" {
@@ -695,16 +697,17 @@ test "a tap on the duck in the cheer, or as the shop is paid, leaves the ball to
   expect game.shop.stage == stage
   game.handle(:try_again(:duck))
   run_for(edit game, 5)
-  expect game.shop.toy == :top and game.shop.stars == [3, 2, 2, 2, 2, 2]
-  expect game.bank.jar.cents() == 11 and game.shop.paid == [11, none, 37, none, none, none]
+  expect game.standing.toy == :top and game.standing.stars == [3, 2, 2, 2, 2, 2]
+  expect game.standing.bank.jar.cents() == 11
+    and game.standing.paid == [11, none, 37, none, none, none]
 }
 
 test "a tap on the shelf during pocket money changes nothing" {
   var game = with_stars(at_stage(0, :refilling, 0), [2; 6])
-  before = game.standing()
+  before = game.standing
   game.handle(:try_again(:duck))
   run_for(edit game, 8)
-  expect game.shop.stage == :shaking and game.standing() == before
+  expect game.shop.stage == :shaking and game.standing == before
 }
 
 test "a toy that comes round in order is priced as usual, whatever was paid for it" {
@@ -712,27 +715,29 @@ test "a toy that comes round in order is priced as usual, whatever was paid for 
   game.handle(:try_again(:duck))
   spill_out(edit game, [:quarter, :dime, :penny, :penny])
   run_for(edit game, 5)
-  expect game.shop.toy == :boat and 45 <= game.bank.price <= 62
+  expect game.standing.toy == :boat and 45 <= game.standing.bank.price <= 62
 }
 
 test "a toy with no price on record is priced as usual, and more taps don't change that" {
   toy = each(Toy.all)
   var game = Game.resumed(full_shelf(Bank.new(12), []), each(0..5))
   game.handle(:try_again(toy))
-  before = game.standing()
+  before = game.standing
   expect before.toy == toy and toy.cheapest <= before.bank.price <= toy.dearest
   game.handle(:try_again(toy))
-  expect game.standing() == before and before.paid == [none; 6]
+  expect game.standing == before and before.paid == [none; 6]
 }
 
 test "with every penny in the jar, an 86¢ bear costs 90¢, which goes on record once it's paid" {
   jar = Coins { pennies: 20 }
   var game = Game.resumed(full_shelf(bank.with_jar(15, jar), [(:bear, 86)]), 1)
   game.handle(:try_again(:bear))
-  expect offer(game) == (:bear, 90) and game.bank.jar == jar and game.shop.paid[5] == 86
+  expect offer(game) == (:bear, 90)
+    and game.standing.bank.jar == jar
+    and game.standing.paid[5] == 86
   spill_out(edit game, [:half, :quarter, :dime, :nickel])
   run_for(edit game, 5)
-  expect game.shop.paid[5] == 90
+  expect game.standing.paid[5] == 90
 }
 
 test "a pig that holds less than the old price gets pocket money, and keeps its put-backs" {
@@ -742,10 +747,10 @@ test "a pig that holds less than the old price gets pocket money, and keeps its 
   game.handle(:put_back(:penny))
   game.handle(:try_again(:bear))
   expect game.shop.stage == :refilling
-  if each(false, true) { game = Game.resumed(game.standing(), 2) }
+  if each(false, true) { game = Game.resumed(game.standing, 2) }
   run_for(edit game, 8)
   expect game.shop.stage == :shaking and game.heap.tally() == savings
-  expect offer(game) == (:bear, 86) and game.shop.put_backs == 1
+  expect offer(game) == (:bear, 86) and game.standing.put_backs == 1
 }
 
 // Each rounding can add to a toy's price, and this is as far as that could go.
@@ -757,6 +762,6 @@ test "a toy that last cost $5.00 can be tried again, and bought with every coin"
   expect Readout.of(game).speech() == "I need exactly $5.00 for the teddy bear."
   spill_out(edit game, breed.savings.kinds())
   run_for(edit game, 25)
-  expect game.shop.stage == :shaking and game.shop.toy == :ball and game.shop.stars[5] == 3
+  expect game.shop.stage == :shaking and game.standing.toy == :ball and game.standing.stars[5] == 3
   expect game.heap.tally() == breed.savings
 }

@@ -41,7 +41,7 @@ fn GrownUp.wait(edit self, game: Game, seconds: F32) -> List<Input> {
   @rest = if game.shop.stage == :shaking and game.spill.is_still() { @rest + seconds } else { 0 }
   if @rest < 0.8 { return [] }
   @rest = 0
-  if game.bank.verdict().is_spoiled() { return [:put_back_spares] }
+  if game.standing.bank.verdict().is_spoiled() { return [:put_back_spares] }
   if not game.knife.is_poked { return [:toggle_knife] }
   self = GrownUp { finger: grip, is_pressing: true }
   [:press(grip)]
@@ -51,10 +51,10 @@ fn GrownUp.shake(edit self, game: Game, seconds: F32) -> List<Input> {
   @alarm = if game.is_about_to_spoil() { @alarm + seconds } else { 0 }
 
   // Without hints, time slows so much that a coin that's only sliding out would seem stuck.
-  stuck = if game.bank.breed.has_hints or not game.is_tense() { seconds } else { 0 }
+  stuck = if game.standing.bank.breed.has_hints or not game.is_tense() { seconds } else { 0 }
   (@jam, @lull) = if game.heap.is_slot_empty() { (0, @lull + seconds) } else { (@jam + stuck, 0) }
   is_futile = @jam > patience_seconds or @lull > longest_lull
-  if @alarm > reaction_seconds or is_futile or game.bank.verdict() is not :short(_) {
+  if @alarm > reaction_seconds or is_futile or game.standing.bank.verdict() is not :short(_) {
     @is_pressing = false
     return [:let_go]
   }

@@ -17,7 +17,7 @@ test "a player's inputs are enough to buy toy after toy" {
     expect_bank_agrees(game)
     expect game.heap.coins.all(is_within_wall)
     if game.shop.sales > sales and game.shop.stage == :shaking {
-      expect game.heap.tally().can_make(game.bank.price)
+      expect game.heap.tally().can_make(game.standing.bank.price)
     }
   }
 }

@@ -3,22 +3,25 @@
 import ./game { Game, Input, Noise }
 import ./grown_up { GrownUp }
 import ./money/breed { Breed, one_for_each }
-import ./progress { Progress }
+import ./progress { Progress, Standing }
 import ./shop { Shop, Toy }
 
 data Show { game: Game, grown_up: GrownUp }
 
 pub type Playroom { games: [Game; 4], current: Breed = :pink, show: Show? = none }
   // Each pig plays with its own coins, and a locked one is never played.
-  claim every breed: Breed { @games[Int(breed)].bank.breed == breed }
+  claim every breed: Breed { @games[Int(breed)].standing.bank.breed == breed }
   claim every breed: Breed {
-    Int(breed) >= Int(@current) or @games[Int(breed)].standing().has_met_goal()
+    Int(breed) >= Int(@current) or @games[Int(breed)].standing.has_met_goal()
   }
 
 pub fn Playroom.new(seed: Int) -> Playroom {
   claim result.current == :pink and result.show is none
   claim every game in result.games {
-    game.bank.inside == game.bank.breed.savings and identical(game.shop, Shop())
+    bank = game.standing.bank
+    bank.inside == bank.breed.savings
+      and game.standing == Standing { bank, toy: :ball, stars: [0; 6], put_backs: 0 }
+      and identical(game.shop, Shop())
   }
 
   Playroom { games: one_for_each(breed => Game.new(seed + Int(breed), breed: breed)) }
@@ -35,9 +38,9 @@ pub fn Playroom.resumed(progress: Progress, seed: Int) -> Playroom {
 pub fn Playroom.progress(self) -> Progress {
   claim never panics
   claim result.current == @current
-  claim every breed: Breed { result.of(breed) == @games[Int(breed)].standing() }
+  claim every breed: Breed { result.of(breed) == @games[Int(breed)].standing }
 
-  Progress { current: @current, pigs: one_for_each(breed => @games[Int(breed)].standing()) }
+  Progress { current: @current, pigs: one_for_each(breed => @games[Int(breed)].standing) }
 }
 
 fn Playroom.own(self) -> edit Game { @games[Int(@current)] }
@@ -53,7 +56,7 @@ pub fn Playroom.grown_up(self) -> GrownUp? { @show?.grown_up }
 
 // The pig may have been picked up or let go, and nothing else differs.
 spec fn is_as_left(game: Game, left: Game) -> Bool {
-  game.bank == left.bank
+  game.standing == left.standing
     and identical(game.shop, left.shop)
     and identical(game.heap, left.heap)
     and identical(game.spill, left.spill)
@@ -67,7 +70,9 @@ spec fn others_wait(room: Playroom, before: Playroom) -> Bool {
 }
 
 spec fn keeps_stars(game: Game, before: Game) -> Bool {
-  every toy: Toy { game.shop.stars[Int(toy)] >= before.shop.stars[Int(toy)] }
+  every toy: Toy {
+    game.standing.stars[Int(toy)] >= before.standing.stars[Int(toy)]
+  }
 }
 
 // Lets go of the pig and ends a show, and then switches to this pig if it's open.
@@ -108,11 +113,11 @@ pub fn Playroom.handle(edit self, input: Input) {
   // Trying a toy again forgets no star, put-back or price, and it's the toy that was tapped.
   spec was = old @own()
   claim if input is :try_again(toy) {
-    @own().shop.stars == was.shop.stars
-      and @own().shop.put_backs == was.shop.put_backs
-      and @own().shop.paid == was.shop.paid
-      and @own().shop.toy
-        == if old @show is none and was.can_try_again() { toy } else { was.shop.toy }
+    @own().standing.stars == was.standing.stars
+      and @own().standing.put_backs == was.standing.put_backs
+      and @own().standing.paid == was.standing.paid
+      and @own().standing.toy
+        == if old @show is none and was.can_try_again() { toy } else { was.standing.toy }
   }
 
   show = @show.take() else return @own().handle(input)

@@ -36,7 +36,7 @@ test "after 40 seconds of a show, a new game is still new" {
   run(edit room, 1)
   readout = Readout.of(room.shown())
   expect readout.speech() == "I need exactly 13¢ for the ball." and readout.in_pig == 500
-  expect readout.score == 3 and not readout.has_knife and room.shown().shop.stars == [0; 6]
+  expect readout.score == 3 and not readout.has_knife and room.shown().standing.stars == [0; 6]
 }
 
 test "the first B or tap on a column only ends the show, and the next puts back a coin" {
@@ -54,9 +54,9 @@ test "the first B or tap on a column only ends the show, and the next puts back 
   room.handle(input)
   expect room.grown_up() is none and speech(room) == "Oh no! That’s 9¢ too much."
   expect Readout.of(room.shown()).columns == Coins { pennies: 1, quarters: 1 }
-  expect room.shown().shop.stars == [0; 6] and room.shown().shop.put_backs == 0
+  expect room.shown().standing.stars == [0; 6] and room.shown().standing.put_backs == 0
   room.handle(input)
-  expect speech(room) == "That’s 1¢. Just 16¢ more!" and room.shown().shop.put_backs == 1
+  expect speech(room) == "That’s 1¢. Just 16¢ more!" and room.shown().standing.put_backs == 1
 }
 
 test "a cheer waits for a show to end, and then buys the toy once" {
@@ -73,7 +73,7 @@ test "a cheer waits for a show to end, and then buys the toy once" {
   run(edit room, 5)
   readout = Readout.of(room.shown())
   expect (readout.in_pig, readout.in_jar) == (487, 13) and room.shown().shop.sales == 1
-  expect room.shown().shop.stars == [3, 0, 0, 0, 0, 0]
+  expect room.shown().standing.stars == [3, 0, 0, 0, 0, 0]
 }
 
 test "a game goes on after a show just as if the pig had only been let go, at any stage" {
@@ -90,6 +90,7 @@ test "a game goes on after a show just as if the pig had only been let go, at an
   }
 
   expect room.shown().heap.coins == game.heap.coins and room.shown().shop == game.shop
+  expect room.shown().standing == game.standing
   expect Readout.of(room.shown()) == Readout.of(game)
 }
 
@@ -161,7 +162,7 @@ test "choosing a locked pig changes nothing" {
   var room = Playroom.resumed(with_shelves([[3, 3, 3, 3, 0, 0]]), 1)
   before = room.progress()
   room.choose(each(Breed.blue, Breed.green, Breed.gold))
-  expect room.progress() == before and room.shown().bank.breed == :pink
+  expect room.progress() == before and room.shown().standing.bank.breed == :pink
 }
 
 test "Blue starts with its own coins and an empty shelf, and a sale there leaves Pink alone" {
@@ -171,9 +172,10 @@ test "Blue starts with its own coins and an empty shelf, and a sale there leaves
   pink = room.progress().of(:pink)
   room.choose(:blue)
   expect room.shown().heap.tally() == Coins { dimes: 20, quarters: 8, halves: 2 }
-  expect room.shown().shop.stars == [0; 6] and speech(room) == "I need exactly 20¢ for the ball."
+  expect room.shown().standing.stars == [0; 6]
+    and speech(room) == "I need exactly 20¢ for the ball."
   pay(edit room, Coins { dimes: 2 })
-  expect room.shown().shop.stars == [3, 0, 0, 0, 0, 0] and room.progress().of(:pink) == pink
+  expect room.shown().standing.stars == [3, 0, 0, 0, 0, 0] and room.progress().of(:pink) == pink
   expect pink.bank.jar.cents() == 11
 }
 
@@ -192,6 +194,7 @@ test "a pig that's left waits at any stage of a sale, and goes on as if it had o
   }
 
   expect room.shown().heap.coins == game.heap.coins and room.shown().shop == game.shop
+  expect room.shown().standing == game.standing
 }
 
 test "a show is of the current pig, and a shelf that it fills opens nothing" {
@@ -200,11 +203,11 @@ test "a show is of the current pig, and a shelf that it fills opens nothing" {
   before = room.progress()
   room.start_show()
   while room.shown().shop.sales == 0 {
-    expect room.shown().time < 200.0 and room.shown().bank.breed == :blue
+    expect room.shown().time < 200.0 and room.shown().standing.bank.breed == :blue
     run(edit room, 1)
   }
 
-  expect room.shown().standing().has_met_goal() and room.progress() == before
+  expect room.shown().standing.has_met_goal() and room.progress() == before
   room.choose(:green)
   expect room.grown_up() is none and room.progress() == before
 }
@@ -217,14 +220,14 @@ test "after a reload in a show that has filled the shelf, I have only my ball, a
   room = Playroom.resumed(room.progress(), 2)
   run(edit room, 1)
   room.start_show()
-  while not room.shown().standing().is_full() {
+  while not room.shown().standing.is_full() {
     expect room.shown().time < 900.0
     run(edit room, 1)
   }
 
   room = Playroom.resumed(room.progress(), 3)
-  expect room.shown().shop.stars == [3, 0, 0, 0, 0, 0] and not room.progress().is_open(:blue)
-  expect room.shown().shop.paid == [13, none, none, none, none, none]
+  expect room.shown().standing.stars == [3, 0, 0, 0, 0, 0] and not room.progress().is_open(:blue)
+  expect room.shown().standing.paid == [13, none, none, none, none, none]
   expect (Readout.of(room.shown()).in_pig, Readout.of(room.shown()).in_jar) == (487, 13)
 }
 
@@ -242,7 +245,7 @@ test "Blue's duck costs what Blue paid, keeps its three stars, and leaves Pink a
   spill_out(edit room.own(), [:half])
   room.handle(:put_back(:half))
   pay(edit room, Coins { dimes: 4 })
-  expect room.shown().shop.stars == blue.stars and speech(room).ends_with("for the sailboat.")
+  expect room.shown().standing.stars == blue.stars and speech(room).ends_with("for the sailboat.")
   expect room.progress().of(:pink) == pink
 }
 
@@ -267,7 +270,8 @@ type Move = antic(Antic) | pay | wait | choose(Breed) | watch | reload | try_aga
 // Shakes out just the coins that finish the sum, if any can.
 fn finish_sum(edit game: Game) {
   if game.shop.stage != :shaking { return }
-  rest = game.heap.tally().fewest_for(game.bank.price - game.bank.counter.cents()) else return
+  rest = game.heap.tally().fewest_for(game.standing.bank.price - game.standing.bank.counter.cents())
+    else return
   spill_out(edit game, rest.kinds())
 }
 
@@ -343,7 +347,7 @@ test "toy after toy can be tried again and bought, at its last price or the next
     room.handle(:try_again(toy))
     expect_bank_agrees(room.shown())
     room = Playroom.resumed(room.progress(), seed)
-    (coins, price) = (room.shown().heap.tally(), room.shown().bank.price)
+    (coins, price) = (room.shown().heap.tally(), room.shown().standing.bank.price)
     if prices.get(toy) is some(paid) {
       expect price
         == List.filled_by(10, more => paid + more).first_where(sum => coins.can_make(sum))
@@ -354,7 +358,7 @@ test "toy after toy can be tried again and bought, at its last price or the next
     room = Playroom.resumed(room.progress(), seed)
     _ = room.advance(0.005)
     room = Playroom.resumed(room.progress(), seed)
-    expect room.shown().shop.stars[Int(toy)] == 3
+    expect room.shown().standing.stars[Int(toy)] == 3
     prices[toy] = price
   }
 }

@@ -1,4 +1,4 @@
-import ./money/bank { Asking, with_counter }
+import ./money/bank { with_counter }
 import ./money/breed { one_for_each }
 import ./money/coins { Coins }
 
@@ -36,6 +36,29 @@ pub fn having(progress: Progress, standing: Standing) -> Progress {
 pub fn in_play(pig: Standing) -> Progress {
   earlier: List<[Stars; 6]> = List.filled(Int(pig.bank.breed), [2; 6])
   having(with_shelves(earlier, current: pig.bank.breed), pig)
+}
+
+fn sell(edit pig: Standing, price: Int = 11, put_backs: Int = 0) {
+  for _ in 0..put_backs { pig.note_put_back() }
+  pig.bank = Bank.new(Asking(price))
+  pig.record_sale()
+}
+
+test "each toy keeps its best stars, and the toys come round again" {
+  var pig = standing(:pink)
+  for put_backs in [0, 1, 3, 4, 9, 0] { sell(edit pig, put_backs: put_backs) }
+  expect pig.stars == [3, 2, 2, 1, 1, 3] and pig.toy == :ball
+  sell(edit pig, put_backs: 5)
+  sell(edit pig)
+  expect pig.stars == [3, 3, 2, 1, 1, 3] and pig.toy == :duck
+}
+
+test "each toy has the price that was last paid for it on record" {
+  var pig = standing(:pink)
+  for price in [12, 30] { sell(edit pig, price: price) }
+  expect pig.paid == [12, 30, none, none, none, none]
+  for price in [40, 50, 70, 100, 11] { sell(edit pig, price: price) }
+  expect pig.paid == [11, 30, 40, 50, 70, 100]
 }
 
 fn open_pigs(progress: Progress) -> List<Breed> {

@@ -23,41 +23,43 @@ pub data Readout {
 }
 
 pub fn Readout.of(game: Game) -> Readout {
-  claim result.total() == 500 and result.in_pig == game.bank.inside.cents()
-  claim game.shop.stage == :paying or result.columns == game.bank.counter
-  claim result.price == game.bank.price and result.verdict == game.bank.verdict()
-  claim result.toy == game.shop.toy and result.score == game.shop.score()
+  spec bank = game.standing.bank
+  claim result.total() == 500 and result.in_pig == bank.inside.cents()
+  claim game.shop.stage == :paying or result.columns == bank.counter
+  claim result.price == bank.price and result.verdict == bank.verdict()
+  claim result.toy == game.standing.toy and result.score == game.standing.score()
 
   // Without hints, her words about a short sum give only the price, or what's on the counter.
-  claim if not game.bank.breed.has_hints and game.bank.verdict() is :short(_) {
-    paid = game.bank.counter.cents()
+  claim if not bank.breed.has_hints and bank.verdict() is :short(_) {
+    paid = bank.counter.cents()
     game.shop.stage == :refilling
       or result.speech()
         == if paid == 0 {
-          "I need exactly {money(game.bank.price)} for the {game.shop.toy.title}."
+          "I need exactly {money(bank.price)} for the {game.standing.toy.title}."
         } else {
           "That’s {money(paid)}."
         }
   }
 
   // At every stage, the child says "Oh no!" just when no coins in the pig can finish the sum.
-  spec owed = game.bank.price - game.bank.counter.cents()
+  spec owed = bank.price - bank.counter.cents()
   claim result.speech().starts_with("Oh no!")
-    == not any more: Coins { game.bank.inside.pays_with(more, owed) }
+    == not any more: Coins { bank.inside.pays_with(more, owed) }
 
+  standing = game.standing
   Readout {
-    breed: game.bank.breed,
+    breed: standing.bank.breed,
     stage: game.shop.stage,
-    toy: game.shop.toy,
-    price: game.bank.price,
-    verdict: game.bank.verdict(),
-    score: game.shop.score(),
+    toy: standing.toy,
+    price: standing.bank.price,
+    verdict: standing.bank.verdict(),
+    score: standing.score(),
     in_pig: game.heap.tally().cents() + game.spill.bound_for(:pig).cents(),
     columns: game.spill.bound_for(:column),
     in_jar: game.spill.bound_for(:jar).cents(),
     has_knife: game.knife.is_poked,
     is_alarmed: game.alarm > 0,
-    is_shelf_full: game.standing().is_full(),
+    is_shelf_full: standing.is_full(),
     can_try_again: game.can_try_again(),
   }
 }

@@ -28,7 +28,7 @@ test "the child says at once when what's left can't make the price" {
 
   // The next price is 22, and it can't be made once a third penny is out, since only five were
   // left.
-  expect game.bank.price == 22
+  expect game.standing.bank.price == 22
   spill_out(edit game, [:penny, :penny])
   expect Readout.of(game).speech() == "That’s 2¢. Just 20¢ more!"
   spill_out(edit game, [:penny])

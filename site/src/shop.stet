@@ -27,31 +27,17 @@ pub type Stars = Int where 0 <= it <= 3
 // What was last paid for each toy. One that was bought before prices were saved has none.
 pub type Paid = [Asking?; 6]
 
-// `toy` is the one that's for sale, and `sales` counts those of this visit. `age` is the time
-// that's been spent in this stage, and `time_since_cheer` runs on from cheering into paying.
+// How far a sale has got, which a reload forgets. `sales` counts those of this visit. `age` is the
+// time that's been spent in this stage, and `time_since_cheer` runs on from cheering into paying.
 pub type Shop {
-  pub readonly toy: Toy = :ball,
   pub readonly stage: Stage = :shaking,
   pub readonly age: F32 = 0,
   pub readonly time_on_sale: F32 = 0,
   pub readonly time_since_cheer: F32 = 0,
   pub readonly sales: Size = 0,
-  pub readonly stars: [Stars; 6] = [0; 6],
-  pub readonly paid: Paid = [none; 6],
-  pub readonly put_backs: Int = 0,
 }
-  claim @put_backs >= 0
 
 pub fn Shop.new() -> Shop { Shop {} }
-
-// A shop that goes on from an earlier visit.
-pub fn Shop.resumed(toy: Toy, stars: [Stars; 6], paid: Paid, put_backs: Int) -> Shop {
-  proved require put_backs >= 0
-  claim result.toy == toy and result.stars == stars and result.put_backs == put_backs
-  claim result.paid == paid
-
-  Shop { toy, stars, paid, put_backs }
-}
 
 pub fn Shop.wait(edit self, seconds: F32) {
   @age += seconds
@@ -64,33 +50,11 @@ pub fn Shop.begin(edit self, stage: Stage) {
   if stage == :cheering { @time_since_cheer = 0 }
 }
 
-pub fn Shop.offer(edit self, toy: Toy) { (@toy, @time_on_sale) = (toy, 0) }
+pub fn Shop.show_new_toy(edit self) { @time_on_sale = 0 }
 
-pub fn Shop.note_put_back(edit self) { @put_backs += 1 }
+pub fn Shop.count_sale(edit self) {
+  claim @sales == old @sales + 1
 
-// The stars that this toy would earn now.
-pub fn Shop.score(self) -> Int {
-  claim (result == 3) == (@put_backs == 0)
-    and (result == 1) == (@put_backs > 3)
-    and 1 <= result <= 3
-
-  if @put_backs == 0 { 3 } else if @put_backs <= 3 { 2 } else { 1 }
-}
-
-pub fn Shop.sell(edit self, price: Asking) {
-  claim @sales == old @sales + 1 and @put_backs == 0
-  claim Int(@toy) == (Int(old @toy) + 1) % 6
-
-  // A toy keeps its best stars, and no other toy's change.
-  claim every toy: Toy {
-    best = old @stars[Int(toy)]
-    @stars[Int(toy)] == if toy == old @toy { max(best, old @score()) } else { best }
-  }
-
-  sold = Int(@toy)
-  @stars[sold] = max(@stars[sold], @score())
-  @paid[sold] = price
-  @toy = Toy.all[(sold + 1) % Toy.all.size]
   @sales += 1
-  (@put_backs, @time_on_sale) = (0, 0)
+  @show_new_toy()
 }

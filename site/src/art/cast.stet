@@ -21,7 +21,7 @@ pub fn pig(game: Game) -> pig_art.Look {
   pull = game.pig.jolt.pull / gravity
   pig_art.Look {
     pose: game.pig.pose,
-    colors: pig_art.colors_of(game.bank.breed),
+    colors: pig_art.colors_of(game.standing.bank.breed),
     gaze: (pull + vec2(1.2, -0.8)).normalize_or_zero(),
     gulp: game.gulp,
     is_squinting: game.gulp > 0
@@ -49,7 +49,7 @@ pub fn child(game: Game) -> child_art.Look {
 
 fn child_mood(game: Game) -> child_art.Mood {
   if game.shop.stage != :shaking { return :delighted }
-  if game.bank.verdict().is_spoiled() or game.alarm > 0 { return :dismayed }
+  if game.standing.bank.verdict().is_spoiled() or game.alarm > 0 { return :dismayed }
   if game.is_tense() or game.pig.pose.angle.cos() < -0.3 { :breathless } else { :hopeful }
 }
 
@@ -87,11 +87,13 @@ pub fn knife(game: Game) -> knife_art.Look {
 // it nears the slot. Those that are sliding out are judged together.
 pub fn coins_inside(game: Game) -> List<Sprite> {
   claim result.map(sprite => sprite.cents) == game.heap.coins.map(coin => F32(coin.kind.cents))
-  claim game.bank.breed.has_hints or result.all(sprite => sprite.light == 1 and sprite.halo.a == 0)
+  claim game.standing.bank.breed.has_hints
+    or result.all(sprite => sprite.light == 1 and sprite.halo.a == 0)
 
-  is_seeking = game.shop.stage == :shaking and game.bank.verdict() is :short(_)
-  shows_hints = is_seeking and game.bank.breed.has_hints
-  outcomes = Kind.all.map(kind => if shows_hints { game.bank.verdict_after(kind) } else { none })
+  bank = game.standing.bank
+  is_seeking = game.shop.stage == :shaking and bank.verdict() is :short(_)
+  shows_hints = is_seeking and bank.breed.has_hints
+  outcomes = Kind.all.map(kind => if shows_hints { bank.verdict_after(kind) } else { none })
   together = if shows_hints { game.coming_verdict() } else { none }
   game.heap.coins.map(coin => {
     var sprite = Sprite.new(coin.kind, game.pig.pose.carrying(coin.pose()))
@@ -140,7 +142,7 @@ pub fn toys(game: Game) -> List<toy_art.Look> {
     toy,
     pose: Pose { at: game.layout.on_shelf(toy) },
     scale: shelf_scale,
-    is_ghost: game.shop.stars[Int(toy)] == 0,
+    is_ghost: game.standing.stars[Int(toy)] == 0,
   })
 
   looks.push(toy_for_sale(game))
@@ -149,7 +151,7 @@ pub fn toys(game: Game) -> List<toy_art.Look> {
 
 // A new toy springs up on the box. It dances when the sum is exact, and then leaps to the shelf.
 fn toy_for_sale(game: Game) -> toy_art.Look {
-  (toy, age, stand) = (game.shop.toy, game.shop.age, game.layout.toy_stand())
+  (toy, age, stand) = (game.standing.toy, game.shop.age, game.layout.toy_stand())
   match game.shop.stage {
     :shaking | :refilling => {
       shown = game.shop.time_on_sale

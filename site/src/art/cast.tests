@@ -16,7 +16,7 @@ test "a coin that would leave the pig unable to finish is dim too, and none is o
   var game = priced(17)
   spill_out(edit game, List.filled(17, Kind.penny))
   run_for(edit game, 7)
-  expect game.bank.price == 22
+  expect game.standing.bank.price == 22
 
   // Three pennies were left, so a third one out couldn't be made up.
   spill_out(edit game, [:penny, :penny])

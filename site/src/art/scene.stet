@@ -39,7 +39,7 @@ pub fn draw(canvas: HTMLCanvasElement, game: Game, helper: GrownUp?, news: News?
 fn draw_room(edit pass: RenderPass, game: Game, blur: F32) {
   (layout, time, pig) = (game.layout, F32(game.time), cast.pig(game))
   var stars: [F32; 6] = [0; 6]
-  for place, count in game.shop.stars { stars[place] = F32(count) }
+  for place, count in game.standing.stars { stars[place] = F32(count) }
   pass.fill(pixel => {
     at = pixel.position_2d()
     var paint = Paint { blur, color: room.color_at(at, layout, time, blur).opaque() }
