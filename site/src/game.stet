@@ -196,6 +196,8 @@ pub fn Game.handle(edit self, input: Input) {
   }
 }
 
+// What a press on the picture takes hold of. These outlines are wider than what's drawn, so that a
+// finger doesn't miss. That would rob a button of its taps, so `Foreground.hides` has its own.
 pub fn Game.part_at(self, at: Vec2) -> Part? {
   if @knife.is_under(at, @pig.pose) { :knife } else if @pig.is_under(at) { :pig } else { none }
 }

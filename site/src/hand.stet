@@ -11,10 +11,15 @@ const key_speed: F32 = 2.2
 // A drag that's slower than this, in millimeters a second, is only a hand that trembles.
 const tremble_speed: F32 = 60
 
+// A hand is still while its unrest is under the first of these, in millimeters. So a press may slip
+// a centimeter. Unrest stops at the second, so a hand is still again half a second after any shake.
+const slip: F32 = 10
+const most_unrest: F32 = 40
+
 type Grip = empty | dragging(from: Vec2, to: Vec2, first_tilt: F32) | keyed(tilt: F32)
 
 // `arrows` has the way of each arrow key that's down, and the last to be pressed counts.
-// `unrest` is how far a drag has lately run ahead of a tremble.
+// `unrest` grows by the distance that's dragged, and drains away at the speed of a tremble.
 pub type Hand {
   grip: Grip = :empty,
   arrows: List<F32> = [],
@@ -28,7 +33,7 @@ pub fn Hand.grab(edit self, at: Vec2, tilt: F32) { @grip = :dragging(at, at, til
 
 pub fn Hand.drag(edit self, at: Vec2) {
   :dragging(from, to, tilt) = @grip else return
-  @unrest = min(@unrest + (at - to).length(), 40)
+  @unrest = min(@unrest + (at - to).length(), most_unrest)
   @grip = :dragging(from, at, tilt)
 }
 
@@ -44,8 +49,8 @@ pub fn Hand.let_go(edit self) { self = Hand {} }
 
 pub fn Hand.settle(edit self, seconds: F32) { @unrest = max(@unrest - tremble_speed * seconds, 0) }
 
-// A press may slip a centimeter and still count. So does a shake, half a second after it ends.
-pub fn Hand.is_still(self) -> Bool { @arrows.is_empty() and not @is_rattling and @unrest < 10 }
+// No key is moving the pig, and any drag has been no more than a tremble or a slip.
+pub fn Hand.is_still(self) -> Bool { @arrows.is_empty() and not @is_rattling and @unrest < slip }
 
 // A pig that's picked up by the keys stays as it's left, until it's let go.
 pub fn Hand.step(edit self, pig_tilt: F32, seconds: F32) {

@@ -7,16 +7,16 @@ import ./readout { Readout, money }
 import ./session { send }
 import ./shop { Toy }
 
-// Inside this, the origin is the layout's `shop`, and an em is ten of its millimeters.
+// The labels are sized in ems, so that they grow with the picture. An em is this many of the
+// world's millimeters, and `em_size` gives that in hundredths of the window's width.
+const em: F32 = 10
+live em_size = 100 * em / session.layout.view.size.x
+
+// Inside this, the origin is the layout's `shop`.
 pub view ShopLabels(readout: Readout) {
   origin = session.layout.to_window(session.layout.shop) * 100
 
-  <div
-    class="shop"
-    style.left="{origin.x}%"
-    style.top="{origin.y}%"
-    style.font-size="{1000 / session.layout.view.size.x}vw"
-  >
+  <div class="shop" style.left="{origin.x}%" style.top="{origin.y}%" style.font-size="{@em_size}vw">
     if readout.is_shelf_full {
       for toy in Toy.all {
         <ToyButton toy={toy} is_open={readout.can_try_again or session.is_watching}/>
@@ -58,12 +58,19 @@ view Speech(readout: Readout) {
   </div>
 }
 
+// In ems, a column's button has room for its label and a margin, and then for each coin, taken to
+// be as thick as a nickel. One with few coins is still tall enough for a finger.
+fn column_height(count: Int) -> F64 {
+  (label_room, coin_room, shortest) = (3.0, 0.56, 6.9)
+  max(shortest, label_room + F64(count) * coin_room)
+}
+
 // The button covers its column, so that a tap on the coins puts one back.
 view ColumnButton(kind: Kind, count: Int, is_open: Bool) {
   <button
     class="plain column"
-    style.left="{(session.layout.column(kind).x - session.layout.shop.x) / 10}em"
-    style.height="{max(6.9, 3.0 + F64(count) * 0.56)}em"
+    style.left="{(session.layout.column(kind).x - session.layout.shop.x) / em}em"
+    style.height="{column_height(count)}em"
     aria-label="Put back a {kind.name}"
     disabled={count == 0 or not is_open}
     on.pointerdown={pointer.press_button(event, kind)}
@@ -76,7 +83,7 @@ view ColumnButton(kind: Kind, count: Int, is_open: Bool) {
 // The button covers a toy and its stars. It isn't `disabled`, or the first coin out would take the
 // focus from someone who plays by the keys.
 view ToyButton(toy: Toy, is_open: Bool) {
-  foot = (session.layout.on_shelf(toy) - session.layout.shop) / 10
+  foot = (session.layout.on_shelf(toy) - session.layout.shop) / em
 
   <button
     class="plain toy"
@@ -104,12 +111,7 @@ pub view Hint() {
   if session.is_watching or session.is_newcomer {
     place = if session.is_watching { session.layout.shelf() - vec2(20, 80) } else { vec2(0, -215) }
     at = session.layout.to_window(place) * 100
-    <p
-      class="hint"
-      style.left="{at.x}%"
-      style.top="{at.y}%"
-      style.font-size="{1000 / session.layout.view.size.x}vw"
-    >
+    <p class="hint" style.left="{at.x}%" style.top="{at.y}%" style.font-size="{@em_size}vw">
       if session.is_watching {
         "This is only a show. Grab the pig to get your own game back."
       } else {
@@ -121,7 +123,7 @@ pub view Hint() {
 
 // This is up among the bunting, unless a show's words are there, as they are in a tall window.
 pub view Unsaved() {
-  makes_way = session.is_watching and session.layout.shop.y < 0
+  makes_way = session.is_watching and session.layout.is_tall
   top = if makes_way { session.layout.to_window(vec2(0, -230)).y * 100 } else { 0 }
 
   <p class="unsaved" role="alert" style.top="{top}%">"This browser won’t save your game."</p>

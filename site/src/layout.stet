@@ -5,14 +5,16 @@ import ./shop { Toy }
 
 // The child, the columns, the toy and the shelf all stand around the point `shop`. It's beside the
 // pig in a wide window, and behind it in a tall one. `view` is what the window shows.
-pub data Layout { view: Camera2d, shop: Vec2 }
+pub data Layout { view: Camera2d, shop: Vec2, is_tall: Bool }
 
 // `aspect` is the window's width over its height.
 pub fn Layout.new(aspect: F32) -> Layout {
   if aspect >= 0.95 {
-    Layout { view: framing(vec2(-165, -300), vec2(445, 85), aspect), shop: vec2(285, 0) }
+    view = framing(vec2(-165, -300), vec2(445, 85), aspect)
+    Layout { view, shop: vec2(285, 0), is_tall: false }
   } else {
-    Layout { view: framing(vec2(-160, -568), vec2(160, 135), aspect), shop: vec2(0, -275) }
+    view = framing(vec2(-160, -568), vec2(160, 135), aspect)
+    Layout { view, shop: vec2(0, -275), is_tall: true }
   }
 }
 

@@ -7,6 +7,7 @@ import ../physics/belly
 import ../physics/heap { gravity }
 import ../pose { Pose }
 import ../shop { Toy }
+import ../spill { Loose }
 import ./child_art
 import ./coin_art { Sprite }
 import ./confetti
@@ -114,22 +115,27 @@ pub fn coins_inside(game: Game) -> List<Sprite> {
 pub fn coins_outside(game: Game) -> List<Sprite> {
   claim result.map(sprite => sprite.cents) == game.spill.coins.map(coin => F32(coin.kind.cents))
 
-  game.spill.coins.map(coin => {
-    Sprite.new(coin.kind, coin.placing.pose, tumble: coin.placing.tumble, scale: coin.placing.scale)
-  })
+  game.spill.coins.map(sprite_of)
+}
+
+fn sprite_of(coin: Loose) -> Sprite {
+  Sprite.new(coin.kind, coin.placing.pose, tumble: coin.placing.tumble, scale: coin.placing.scale)
 }
 
 // What's drawn in front of the shop, from back to front.
-pub type Foreground { pig: pig_art.Look, knife: knife_art.Look, coins: List<Sprite> }
+pub type Foreground { pig: pig_art.Look, knife: knife_art.Look, coins: List<(Kind, Sprite)> }
 
 pub fn Foreground.of(game: Game) -> Foreground {
-  Foreground { pig: pig(game), knife: knife(game), coins: coins_outside(game) }
+  coins = game.spill.coins.map(coin => (coin.kind, sprite_of(coin)))
+  Foreground { pig: pig(game), knife: knife(game), coins }
 }
 
 // Whether what's seen at this place hides a toy or a column. A column's own kind of coin doesn't.
+// This goes by the outlines that are drawn, and not by the wider ones of `Game.part_at`, so that
+// whatever can be seen of a button can be tapped.
 pub fn Foreground.hides(self, at: Vec2, column: Kind?) -> Bool {
-  if @coins.last_where(coin => coin.covers(at)) is some(coin) {
-    return column.map(kind => F32(kind.cents)) != coin.cents
+  if @coins.last_where(((_, sprite)) => sprite.covers(at)) is some((kind, _)) {
+    return column != kind
   }
 
   // Their edges are soft, by about a millimeter.

@@ -13,7 +13,7 @@ import ./glove_art
 import ./paint { Paint }
 import ./room
 
-pub fn draw(canvas: HTMLCanvasElement, game: Game, helper: GrownUp?, news: News?) {
+pub fn draw(canvas: HTMLCanvasElement, game: Game, grown_up: GrownUp?, news: News?) {
   var frame = Frame.new(canvas)
   blur = game.layout.view.size.y / F32(frame.height)
 
@@ -32,7 +32,7 @@ pub fn draw(canvas: HTMLCanvasElement, game: Game, helper: GrownUp?, news: News?
     draw_knife(edit pass, game, blur)
     draw_coins(edit pass, cast.coins_outside(game), blur)
     draw_confetti(edit pass, game, news)
-    if helper is some(grown_up) { draw_glove(edit pass, grown_up, blur) }
+    if grown_up is some(playing) { draw_glove(edit pass, playing, blur) }
   })
 }
 
@@ -108,9 +108,9 @@ fn draw_confetti(edit pass: RenderPass, game: Game, news: News?) {
   pass.draw_quads(scraps, :alpha, scrap => scrap.quad, (_, scrap) => scrap.color.opaque())
 }
 
-fn draw_glove(edit pass: RenderPass, helper: GrownUp, blur: F32) {
+fn draw_glove(edit pass: RenderPass, grown_up: GrownUp, blur: F32) {
   pass.draw_quads(
-    Buffer.of([glove_art.Look { at: helper.finger, is_pressing: helper.is_pressing }]),
+    Buffer.of([glove_art.Look { at: grown_up.finger, is_pressing: grown_up.is_pressing }]),
     :premultiplied,
     glove => glove.quad(),
     (pixel, glove) => glove.color_at(pixel.position_2d(), blur),

@@ -1,6 +1,7 @@
 // Where one pig's money is. Each coin is inside the pig, on the counter beside the price, or in the
 // shop's jar. Other modules can only move coins by these methods, so the rules here hold whatever
-// the physics does.
+// the physics does. What a move needs is a `proved require`, so the game can never ask for a bad
+// one.
 import json { Json }
 import ./breed { Breed }
 import ./coins { Coins, Kind }
@@ -89,7 +90,6 @@ pub fn Bank.verdict(self) -> Verdict {
 
 // A coin slips out of the slot.
 pub fn Bank.let_out(edit self, kind: Kind) {
-  require @inside.of(kind) > 0
   proved require @inside.of(kind) > 0
   claim every other: Kind {
     @counter.of(other) == old @counter.of(other) + Int(other == kind)
@@ -103,7 +103,7 @@ pub fn Bank.let_out(edit self, kind: Kind) {
 }
 
 pub fn Bank.put_back(edit self, kind: Kind) {
-  require @counter.of(kind) > 0
+  proved require @counter.of(kind) > 0
   claim @inside.of(kind) == old @inside.of(kind) + 1
   claim @inside.cents() == old @inside.cents() + kind.cents
   claim every other: Kind {
@@ -186,7 +186,6 @@ fn Bank.most_to_keep(self) -> Coins {
 
 // Pays with the coins on the counter, and sets the next price.
 pub fn Bank.buy(edit self, asking: Asking) {
-  require @counter.cents() == @price
   proved require @counter.cents() == @price
   claim never panics
   claim @breed == old @breed and @counter.size() == 0
