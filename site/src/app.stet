@@ -5,11 +5,13 @@ import ./celebration { Celebration }
 import ./game { Input }
 import ./labels { Hint, ShopLabels, Unsaved }
 import ./pointer
+import ./saving
 import ./session { carry_on, send }
 import ./toolbar { Toolbar }
 
 // Nothing clears the player's game unless they've been asked, and have agreed.
 claim before session.start_over() { dialog.confirm returned true }
+claim before saving.erase() { dialog.confirm returned true }
 
 fn press_key(event: KeyEvent) {
   if event.repeat or event.alt or event.ctrl or event.meta { return }
@@ -70,7 +72,7 @@ view Page() {
     } else if session.readout is some(readout) {
       <ShopLabels readout={readout}/>
       <Hint/>
-      if session.cannot_save { <Unsaved/> }
+      if saving.has_failed { <Unsaved/> }
       <Toolbar readout={readout}/>
       if session.news is some(news) { <Celebration news={news}/> }
     }

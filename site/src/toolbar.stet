@@ -5,6 +5,7 @@ import widgets/shortcuts { Command }
 import ./labels { Totals }
 import ./pig_list { PigList }
 import ./readout { Readout }
+import ./saving
 import ./session { send }
 import ./sound
 
@@ -74,7 +75,7 @@ pub view Toolbar(readout: Readout) {
     </div>
   </footer>
   if @shows_help { <Help on.close={@shows_help = false}/> }
-  if @shows_pigs and session.progress is some(progress) {
+  if @shows_pigs and saving.latest?.progress is some(progress) {
     <PigList progress={progress} on.close={@shows_pigs = false}/>
   }
 }
