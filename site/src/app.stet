@@ -2,10 +2,12 @@
 import browser
 import widgets/dialog
 import ./celebration { Celebration }
+import ./frames
 import ./game { Input }
 import ./labels { Hint, ShopLabels, Unsaved }
 import ./pointer
 import ./saving
+import ./screen
 import ./session { carry_on, send }
 import ./toolbar { Toolbar }
 
@@ -59,7 +61,7 @@ view Page() {
     <canvas
       role="img"
       aria-label="A see-through china pig full of coins. Drag sideways or use the left and right arrows to tip it. Drag up and down or hold the up arrow to shake it."
-      on.mount={await session.play(element)}
+      on.mount={await frames.play(element)}
       on.pointerdown={pointer.press(event)}
       on.pointermove={pointer.drag(event)}
       on.pointerup={pointer.release(event, :lift)}
@@ -67,14 +69,16 @@ view Page() {
       // A touch that ends a show mustn't go on to click a button that has come back under it.
       on.touchend={event.prevent_default()}
     ></canvas>
-    if session.has_gpu == false {
+    if screen.has_gpu == false {
       <p class="no-gpu">"This page needs WebGPU."</p>
-    } else if session.readout is some(readout) {
+    } else if screen.readout is some(readout) {
       <ShopLabels readout={readout}/>
       <Hint/>
       if saving.has_failed { <Unsaved/> }
       <Toolbar readout={readout}/>
-      if session.news is some(news) { <Celebration news={news}/> }
+      if celebration.news is some(news) {
+        <Celebration news={news} on.choose={session.choose(value)}/>
+      }
     }
     <dialog.ConfirmDialog/>
   </main>

@@ -4,22 +4,23 @@ import shading { vec2 }
 import ./money/coins { Kind }
 import ./pointer
 import ./readout { Readout, money }
+import ./screen
 import ./session { send }
 import ./shop { Toy }
 
 // The labels are sized in ems, so that they grow with the picture. An em is this many of the
 // world's millimeters, and `em_size` gives that in hundredths of the window's width.
 const em: F32 = 10
-live em_size = 100 * em / session.layout.view.size.x
+live em_size = 100 * em / screen.layout.view.size.x
 
 // Inside this, the origin is the layout's `shop`.
 pub view ShopLabels(readout: Readout) {
-  origin = session.layout.to_window(session.layout.shop) * 100
+  origin = screen.layout.to_window(screen.layout.shop) * 100
 
   <div class="shop" style.left="{origin.x}%" style.top="{origin.y}%" style.font-size="{@em_size}vw">
     if readout.is_shelf_full {
       for toy in Toy.all {
-        <ToyButton toy={toy} is_open={readout.can_try_again or session.is_watching}/>
+        <ToyButton toy={toy} is_open={readout.can_try_again or session.player.is_watching}/>
       }
     }
     <Speech readout={readout}/>
@@ -69,7 +70,7 @@ fn column_height(count: Int) -> F64 {
 view ColumnButton(kind: Kind, count: Int, is_open: Bool) {
   <button
     class="plain column"
-    style.left="{(session.layout.column(kind).x - session.layout.shop.x) / em}em"
+    style.left="{(screen.layout.column(kind).x - screen.layout.shop.x) / em}em"
     style.height="{column_height(count)}em"
     aria-label="Put back a {kind.name}"
     disabled={count == 0 or not is_open}
@@ -83,7 +84,7 @@ view ColumnButton(kind: Kind, count: Int, is_open: Bool) {
 // The button covers a toy and its stars. It isn't `disabled`, or the first coin out would take the
 // focus from someone who plays by the keys.
 view ToyButton(toy: Toy, is_open: Bool) {
-  foot = (session.layout.on_shelf(toy) - session.layout.shop) / em
+  foot = (screen.layout.on_shelf(toy) - screen.layout.shop) / em
 
   <button
     class="plain toy"
@@ -108,11 +109,13 @@ pub view Totals(readout: Readout) {
 // This is over the pig until the player has had a go. In a show it's above the shelf, where it
 // hides no coin.
 pub view Hint() {
-  if session.is_watching or session.is_newcomer {
-    place = if session.is_watching { session.layout.shelf() - vec2(20, 80) } else { vec2(0, -215) }
-    at = session.layout.to_window(place) * 100
+  is_watching = session.player.is_watching
+
+  if is_watching or session.player.is_newcomer() {
+    place = if is_watching { screen.layout.shelf() - vec2(20, 80) } else { vec2(0, -215) }
+    at = screen.layout.to_window(place) * 100
     <p class="hint" style.left="{at.x}%" style.top="{at.y}%" style.font-size="{@em_size}vw">
-      if session.is_watching {
+      if is_watching {
         "This is only a show. Grab the pig to get your own game back."
       } else {
         "Drag the pig sideways to tip it, and up and down to shake it."
@@ -123,8 +126,8 @@ pub view Hint() {
 
 // This is up among the bunting, unless a show's words are there, as they are in a tall window.
 pub view Unsaved() {
-  makes_way = session.is_watching and session.layout.is_tall
-  top = if makes_way { session.layout.to_window(vec2(0, -230)).y * 100 } else { 0 }
+  makes_way = session.player.is_watching and screen.layout.is_tall
+  top = if makes_way { screen.layout.to_window(vec2(0, -230)).y * 100 } else { 0 }
 
   <p class="unsaved" role="alert" style.top="{top}%">"This browser won’t save your game."</p>
 }

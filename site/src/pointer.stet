@@ -3,6 +3,7 @@ import browser
 import shading { Vec2, vec2 }
 import ./game { Input }
 import ./money/coins { Kind }
+import ./screen
 import ./session { carry_on, send }
 import ./sound
 
@@ -19,7 +20,7 @@ fn canvas() -> browser.Element {
 fn place_of(event: PointerEvent) -> Vec2 {
   box = canvas().get_bounding_client_rect()
   (x, y) = (event.client_x - box.x, event.client_y - box.y)
-  session.layout.from_window(vec2(F32(x / max(box.width, 1.0)), F32(y / max(box.height, 1.0))))
+  screen.layout.from_window(vec2(F32(x / max(box.width, 1.0)), F32(y / max(box.height, 1.0))))
 }
 
 pub fn press(event: PointerEvent) {
@@ -51,7 +52,7 @@ task let_go_on_blur {
 // A clear button lies over the whole picture. So where something else is drawn in front of its toy
 // or its column, the canvas gets the press, and the rest of that gesture.
 pub fn press_button(event: PointerEvent, column: Kind?) {
-  @was_button_hidden = session.foreground?.hides(place_of(event), column) else false
+  @was_button_hidden = screen.foreground?.hides(place_of(event), column) else false
   if not @was_button_hidden { return }
   event.prevent_default()
   canvas().set_pointer_capture(event.id)

@@ -58,7 +58,7 @@ pub view Toolbar(readout: Readout) {
         <Icon name={icons.piggy_bank}/>
         "Pigs"
       </button>
-      <button aria-pressed={session.is_watching} on.click={run(:watch)}>
+      <button aria-pressed={session.player.is_watching} on.click={run(:watch)}>
         <Icon name={icons.eye}/>
         "Watch"
       </button>
