@@ -54,6 +54,10 @@ pub fn Standing.record_sale(edit self) {
     @stars[Int(toy)] == if toy == old @toy { max(best, old @score()) } else { best }
   }
 
+  claim every toy: Toy {
+    @paid[Int(toy)] == if toy == old @toy { some(@bank.price) } else { old @paid[Int(toy)] }
+  }
+
   sold = Int(@toy)
   @stars[sold] = max(@stars[sold], @score())
   @paid[sold] = Asking(@bank.price)
